@@ -1,0 +1,26 @@
+# Notes
+
+## Open questions about the spec
+- **Does an owner still see a share that's lent?** Taken as yes. The owner sees it as owned, and the
+  administrator sees it as administered for the days of the loan.
+- **Who gets a line whose period straddles a transfer?** It's split by the day, as if it were earned
+  evenly, since a line doesn't say on which day it was earned.
+- **Who appoints managers and auditors?** Taken as the owner. Accountants say who the owner is, and
+  can remove anyone.
+- **Is a line listed if its viewer owned some of it, but less than was shown?** Taken as yes.
+- **What if a backdated transfer leaves a later one without the share that it moved?** It's refused,
+  until a correction voids or replaces the later one too.
+
+## What must always hold
+1. The known and unclaimed shares of a song add up to exactly the whole, in every territory and on
+   every day.
+2. Nobody transfers more than they held at the time, whatever order the paperwork arrives in.
+3. I see my own portion of a line and nobody else's, and nothing of a line that I had no share in.
+4. After I sell, I still see the earlier periods just as they were.
+5. My manager or auditor never sees more than I do, and sees nothing once their access has ended.
+6. Every line that was shown to someone who turns out not to have held it is listed, and no other.
+7. Only accountants change who owns what or load lines, and what they recorded is never erased.
+
+## Other rules
+- Ids of songs, parties and lines have 1 to 64 letters, digits, dots, dashes and underscores, and
+  begin with a letter or a digit. Case matters.
