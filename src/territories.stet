@@ -1,0 +1,51 @@
+// Countries, and the sets of them that a deal covers.
+import json { Json }
+
+// The codes of ISO 3166-1, and XK for Kosovo. Others are refused, since a sale in "UK" would
+// silently leave the lines for "GB" with the seller. A territory is saved as its code, so new ones
+// can go anywhere in the list.
+const code_list = """
+  AD AE AF AG AI AL AM AO AQ AR AS AT AU AW AX AZ BA BB BD BE BF BG BH BI BJ
+  BL BM BN BO BQ BR BS BT BV BW BY BZ CA CC CD CF CG CH CI CK CL CM CN CO CR
+  CU CV CW CX CY CZ DE DJ DK DM DO DZ EC EE EG EH ER ES ET FI FJ FK FM FO FR
+  GA GB GD GE GF GG GH GI GL GM GN GP GQ GR GS GT GU GW GY HK HM HN HR HT HU
+  ID IE IL IM IN IO IQ IR IS IT JE JM JO JP KE KG KH KI KM KN KP KR KW KY KZ
+  LA LB LC LI LK LR LS LT LU LV LY MA MC MD ME MF MG MH MK ML MM MN MO MP MQ
+  MR MS MT MU MV MW MX MY MZ NA NC NE NF NG NI NL NO NP NR NU NZ OM PA PE PF
+  PG PH PK PL PM PN PR PS PT PW PY QA RE RO RS RU RW SA SB SC SD SE SG SH SI
+  SJ SK SL SM SN SO SR SS ST SV SX SY SZ TC TD TF TG TH TJ TK TL TM TN TO TR
+  TT TV TW TZ UA UG UM US UY UZ VA VC VE VG VI VN VU WF WS XK YE YT ZA ZM ZW
+  """
+
+const codes: List<Text> = code_list.words().map(code => Text(code))
+const positions: Map<Text, Int> = Map.of_pairs(List.filled_by(count, at => (codes[at], at)))
+
+pub const count = 250
+
+pub type Position = Int where 0 <= it < count
+
+pub data Territory { position: Position }
+
+pub Territory is Shown {
+  fn text(self) -> Text { codes[@position] }
+}
+
+pub Territory is FromText {
+  misfit = `must be a country's ISO code in capitals, such as "GB"`
+
+  fn read(text: Str) -> Territory? { Territory { position: try positions.get(text) } }
+}
+
+pub type Territories = List<Territory> where 1 <= it.size <= count
+
+// In JSON it's "world", {"only": ["US", "CA"]} or {"except": ["US"]}.
+pub type Region = world | only(Territories) | except(Territories)
+pub Region is Json
+
+pub fn Region.covers(self, territory: Territory) -> Bool {
+  match self {
+    :world => true
+    :only(listed) => listed.has(territory)
+    :except(listed) => not listed.has(territory)
+  }
+}
