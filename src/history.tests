@@ -1,0 +1,59 @@
+import ./days { Day }
+import ./ownership { Holder }
+import ./samples { share_of }
+
+const ann = Holder.owner("ann")
+const bo = Holder.owner("bo")
+const cy = Holder.owner("cy")
+
+fn move(from: Holder, to: Holder, share: Str, day: Day) -> Transfer {
+  Transfer { from, to, share: share_of(share), region: :world, day }
+}
+
+fn History.after(self, voided: [Int], recorded: [Transfer]) -> History {
+  @revised(voided, recorded, Revision { by: "clerk", at: Moment.epoch(), note: "" })
+}
+
+// Ann claims the song on day 10, and sells half of it to Bo on `day`.
+fn sold_on(day: Day) -> History {
+  History().after([], [move(:unclaimed, ann, "1/1", 10)]).after([], [move(ann, bo, "1/2", day)])
+}
+
+test "a backdated transfer goes into the chain by its day" {
+  history = sold_on(30).after([], [move(ann, cy, "1/2", 20)])
+  expect history.chain().map(transfer => transfer.to) == [ann, cy, bo]
+  expect history.revision() == 3
+}
+
+test "nobody sells a share before they have it" { expect sold_on(9) fails :overdrawn(_, _, 0) }
+
+test "a backdated sale can't take what a later one needs, unless that's voided too" {
+  late = move(ann, cy, "3/4", 20)
+  expect sold_on(30).after([], [late]) fails :overdrawn(Transfer { day: 30, .. }, _, _)
+  expect sold_on(30).after([2], [late]).chain().size == 2
+}
+
+test "a transfer that another relies on can be replaced, but not just voided" {
+  history = sold_on(each(10, 30))
+  expect history.after([1], []) fails :overdrawn(_, _, 0)
+  expect history.after([1], [move(:unclaimed, ann, "1/2", 10)]).chain().size == 2
+}
+
+test "only a transfer that's in force can be voided" {
+  expect sold_on(30).after([3], []) fails :not_in_force(3)
+  expect sold_on(30).after([2], []).after([2], []) fails :not_in_force(2)
+}
+
+test "a revision has to change something" { expect sold_on(30).after([], []) fails :no_change }
+
+test "a song has a limited number of transfers" {
+  claims = List.filled(max_transfers, move(:unclaimed, ann, "0.01%", 0))
+  expect History().after([], claims).after([], claims[..1]) fails :too_many_transfers
+}
+
+test "a revision extends the history, and nothing else does" {
+  history = sold_on(30)
+  corrected = history.after([2], [move(ann, cy, "1/2", 20)])
+  expect history.extends(history) and corrected.extends(history)
+  expect not history.extends(corrected) and not sold_on(31).extends(history)
+}
