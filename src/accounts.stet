@@ -1,12 +1,17 @@
-// Signing up and logging in. A new account sees nothing until it's given access. Accounts can't be
-// deleted, since the records of who changed and who saw what refer to them.
-import server/http { Anyone, NoLimit, Request, Response, SignedIn }
+// Signing up, logging in and appointing accountants. A new account sees nothing until it's given
+// access. Accounts can't be deleted, since the records of who changed and who saw what refer to
+// them.
+import error
+import server/http { Anyone, NoLimit, Request, Response, SignedIn, Staff }
 import server/members
 import server/verbs { Verbs }
+import ./access
 import ./state { database }
 
 pub fn add_routes(edit router: http.Router<Text>) {
   router.write("POST /logout", log_out)
+  router.write("PUT /accountants/:member", appoint_accountant)
+  router.write("DELETE /accountants/:member", dismiss_accountant)
 
   // These hash a password, so they get a longer time limit.
   router.with(members.slow, group => {
@@ -26,4 +31,20 @@ fn log_in(_: Anyone<NoLimit>, request: Request) -> Response {
 
 fn log_out(caller: SignedIn<Text>, request: Request) -> Response {
   members.log_out(request, caller, database)
+}
+
+fn appoint_accountant(caller: Staff<Text>, request: Request, member: Str) -> Response {
+  set_role(caller, request, member, access.accountant_role)
+}
+
+fn dismiss_accountant(caller: Staff<Text>, request: Request, member: Str) -> Response {
+  set_role(caller, request, member, 0)
+}
+
+fn set_role(caller: Staff<Text>, request: Request, member: Str, role: Int) -> Response {
+  database.write(request, caller, (_, tx) => {
+    if tx.role < access.admin_role { fail error.forbidden("only an admin can do that") }
+    members.set_role(edit tx, member, role, members.as_staff(caller), database)
+    http.empty(204)
+  })
 }

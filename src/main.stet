@@ -33,7 +33,7 @@ fn main() {
   http_config = http.Config {
     max_body: 65_536,
     staff_role: access.accountant_role,
-    logged_params: ["song"],
+    logged_params: ["song", "party", "member"],
   }
 
   // Check the settings first, since opening the data may upgrade it, and that can't be undone.

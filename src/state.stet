@@ -7,7 +7,14 @@ import ./ids { Name }
 
 pub data Song { title: Name }
 
-pub type State { pub songs: store.Table<Text, Song> = store.Table() }
+// A person or a company that can own or administer shares. It needn't have an account.
+pub data Party { name: Name }
+
+pub type State {
+  pub songs: store.Table<Text, Song> = store.Table(),
+  pub parties: store.Table<Text, Party> = store.Table(),
+}
+
 pub State is store.Tables
 
 pub const database = saved_state.Database<State>.new()
@@ -18,10 +25,14 @@ pub State is saved_state.Stored {
   // This runs after every change, whichever route made it. If a rule is broken, nothing is saved.
   fn rules(before: State, after: State, edit tx: Tx) {
     // A new table won't compile until it's listed here.
-    State { songs } = after
+    State { songs, parties } = after
     is_accountant = tx.role >= access.accountant_role
 
     songs_are_kept = songs.all_changes(before.songs, (id, _, _) => is_accountant and songs.has(id))
     tx.guard_rule("only accountants change songs, and none is removed", songs_are_kept)
+
+    parties_are_kept =
+      parties.all_changes(before.parties, (id, _, _) => is_accountant and parties.has(id))
+    tx.guard_rule("only accountants change parties, and none is removed", parties_are_kept)
   }
 }

@@ -19,6 +19,7 @@ fn member_may(member: Str, make_edit: fn(edit State)) -> Bool { is_allowed(membe
 fn sample_state() -> State {
   var state = State {}
   state.songs.insert("song", Song { title: "Song" })
+  state.parties.insert("label", Party { name: "Label" })
   state
 }
 
@@ -26,4 +27,10 @@ test "only accountants change songs, and none is removed" {
   expect accountant_may(state => state.songs.put("song", Song { title: "New" }))
   expect not member_may("ann", state => state.songs.put("song", Song { title: "New" }))
   expect not accountant_may(state => state.songs.remove("song"))
+}
+
+test "only accountants change parties, and none is removed" {
+  expect accountant_may(state => state.parties.put("label", Party { name: "New" }))
+  expect not member_may("ann", state => state.parties.put("label", Party { name: "New" }))
+  expect not accountant_may(state => state.parties.remove("label"))
 }
