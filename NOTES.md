@@ -24,3 +24,12 @@
 ## Other rules
 - Ids of songs, parties and lines have 1 to 64 letters, digits, dots, dashes and underscores, and
   begin with a letter or a digit. Case matters.
+- A transfer's share is a fraction of the whole song, and not of what its giver has.
+- A transfer applies from the start of its day, and has no end. A loan ends with a return, which may
+  be recorded in advance.
+- Transfers on the same day happen in the order that they were recorded, except that those recorded
+  along with a voiding take the place of the first one voided.
+- A share is refused unless it can be kept exactly. Any denominator up to 28 can, and any other that
+  divides 2^10 * 3^5 * 5^6 * 7^2 * 11 * 13 * 17 * 19 * 23, as percentages with four places do.
+- An administrator can't sell or lend on a share that it has on loan.
+- Songs, parties and accounts can't be deleted.

@@ -1,5 +1,7 @@
 // These tests run the real server on a simulated network, disk and clock.
-import server/scenarios { TestClient, anonymous, as_user }
+import json
+import tasks
+import server/scenarios { Reply, TestClient, anonymous, as_user }
 
 fn with_server(scenario: fn()) {
   scenarios.run(main, settings: ["ADMIN_NAME=admin", "ADMIN_PASSWORD=admin password"], scenario)
@@ -48,5 +50,101 @@ test "songs and parties are listed in pages" with scenarios {
     second = admin.get("{path}?limit=2&from={first.text_at("next")}")
     expect first.int_at("items.size") == 2 and first.text_at("items.1.id") == "b"
     expect second.text_at("items.0.id") == "c" and second.json_at("next") == "null"
+  })
+}
+
+// Registers the song "blue" and some parties, and returns an accountant.
+fn open_books() -> TestClient {
+  clerk = log_in("admin")
+  expect clerk.put("/songs/blue", `{"title":"Blue"}`).status() == 200
+  for party in ["ann", "bo", "cy", "agency"] {
+    expect clerk.put("/parties/{party}", json.object().put("name", party).finish()).status() == 200
+  }
+
+  clerk
+}
+
+// Takes words such as "sale ann bo 1/2 2026-02-01", with "-" for a claim's giver.
+fn deal(words: Str, territories: Str = `"world"`) -> Text {
+  [kind, from, to, share, effective] = words.words().list() else panic("a deal has five words")
+  giver = if from == "-" { "null" } else { json.quote(from) }
+  """
+    \{"kind":"{kind}","from":{giver},"to":"{to}","share":"{share}",
+    "effective":"{effective}","territories":{territories}}
+    """
+}
+
+fn revise(clerk: TestClient, voided: [Int], deals: [Text], song: Str = "blue") -> Reply {
+  clerk.post(
+    "/songs/{song}/transfers",
+    "\{\"void\":{json.encode(voided)},\"record\":[{deals.join(",")}]}",
+  )
+}
+
+fn record(clerk: TestClient, words: Str, territories: Str = `"world"`) -> Reply {
+  revise(clerk, [], [deal(words, territories)])
+}
+
+test "a share is claimed, sold in one territory, lent and returned" with scenarios {
+  with_server(() => {
+    clerk = open_books()
+    expect record(clerk, "claim - ann 2/3 2026-01-01").int_at("numbers.0") == 1
+    expect record(clerk, "sale ann bo 1/3 2026-02-01", `{"only":["US"]}`).status() == 201
+    expect record(clerk, "loan ann agency 1/3 2026-03-01").status() == 201
+    expect record(clerk, "return agency ann 1/3 2026-04-01").int_at("revision") == 4
+
+    lent = clerk.get("/songs/blue/holders?territory=US&day=2026-03-31")
+    expect lent.json_at("holders")
+      == `[{"owner":"bo","share":"1/3"},{"owner":"ann","administrator":"agency","share":"1/3"}]`
+    expect lent.text_at("unclaimed") == "1/3"
+
+    returned = clerk.get("/songs/blue/holders?territory=GB&day=2026-04-01")
+    expect returned.json_at("holders") == `[{"owner":"ann","share":"2/3"}]`
+  })
+}
+
+test "a backdated sale that overdraws a later one is refused until that's voided" with scenarios {
+  with_server(() => {
+    clerk = open_books()
+    _ = record(clerk, "claim - ann 1/1 2026-01-01")
+    _ = record(clerk, "sale ann bo 1/2 2026-03-01")
+
+    late = deal("sale ann cy 3/4 2026-02-01", `{"only":["FR"]}`)
+    refused = revise(clerk, [], [late])
+    expect refused.status() == 409 and refused.text_at("transfer.to") == "bo"
+    expect refused.text_at("territory") == "FR" and refused.text_at("held") == "1/4"
+    expect revise(clerk, [2], [late]).int_at("revision") == 3
+
+    // The voided sale stays on record, even if the song gets a new title.
+    expect clerk.put("/songs/blue", `{"title":"Bluer"}`).status() == 200
+    history = clerk.get("/songs/blue/history")
+    expect history.int_at("transfers.2.voided_in") == 3 and history.int_at("revisions.size") == 3
+  })
+}
+
+test "a transfer that makes no sense is refused" with scenarios {
+  with_server(() => {
+    clerk = open_books()
+    expect record(clerk, "claim - nobody 1/2 2026-01-01").text_at("error") == "unknown_party"
+    expect record(clerk, "claim - ann 3/2 2026-01-01").status() == 400
+    expect record(clerk, "claim - ann 1/2 2026-02-30").status() == 400
+    expect record(clerk, "claim - ann 1/2 2026-01-01", `{"only":["UK"]}`).status() == 400
+    expect record(clerk, "claim - ann 1/2 2026-01-01", `{"only":[]}`).status() == 400
+    expect revise(clerk, [], []).status() == 400
+    expect revise(clerk, [1], []).text_at("error") == "not_in_force"
+    expect revise(clerk, [], [deal("claim - ann 1/2 2026-01-01")], song: "red").status() == 404
+  })
+}
+
+test "when one share is sold to three buyers at once, only one gets it" with scenarios {
+  with_server(() => {
+    clerk = open_books()
+    _ = record(clerk, "claim - ann 1/1 2026-01-01")
+    buyers = ["bo", "cy", "agency"]
+    statuses = simulate(only: [], () => tasks.map_index(3, at => {
+      record(clerk, "sale ann {buyers[at]} 2/3 2026-02-01").status()
+    }))
+
+    expect statuses.sorted() == [201, 409, 409]
   })
 }

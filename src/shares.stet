@@ -13,10 +13,12 @@ pub data Share { units: Units }
 type Percent = Decimal(10)
 
 pub Share is Shown {
-  fn text(self) -> Text {
-    divisor = @units.gcd(whole)
-    "{@units / divisor}/{whole / divisor}"
-  }
+  fn text(self) -> Text { fraction(@units) }
+}
+
+pub fn fraction(units: Int) -> Text {
+  divisor = units.gcd(whole)
+  "{units / divisor}/{whole / divisor}"
 }
 
 pub Share is FromText {

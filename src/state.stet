@@ -1,11 +1,13 @@
 // The stored data, and the rules that it follows. Rows are kept in memory, and each change is
 // synced to a log on disk before its response is sent.
+import error
 import server/saved_state { Tx }
 import server/store
 import ./access
+import ./history { History }
 import ./ids { Name }
 
-pub data Song { title: Name }
+pub data Song { title: Name, history: History = History() }
 
 // A person or a company that can own or administer shares. It needn't have an account.
 pub data Party { name: Name }
@@ -19,6 +21,9 @@ pub State is store.Tables
 
 pub const database = saved_state.Database<State>.new()
 
+// Fails with 404 if there's no such song.
+pub fn State.history_of(self, song: Str) -> History { error.found(@songs.get(song)).history }
+
 pub State is saved_state.Stored {
   keeps_members = true
 
@@ -30,6 +35,12 @@ pub State is saved_state.Stored {
 
     songs_are_kept = songs.all_changes(before.songs, (id, _, _) => is_accountant and songs.has(id))
     tx.guard_rule("only accountants change songs, and none is removed", songs_are_kept)
+
+    history_is_kept = songs.all_changes(before.songs, (_, old_song, song) => {
+      (song?.history else History()).extends(old_song?.history else History())
+    })
+
+    tx.guard_rule("a song's history is only added to", history_is_kept)
 
     parties_are_kept =
       parties.all_changes(before.parties, (id, _, _) => is_accountant and parties.has(id))

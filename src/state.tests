@@ -1,5 +1,8 @@
 // These tests break each rule in `State.rules` on purpose. The routes never do, so nothing else
 // would notice if a rule were weakened or removed.
+import ./history { Revision }
+import ./ownership { Transfer }
+import ./samples { share_of }
 
 // Returns whether the rules let a member with this role make the edit to `sample_state()`.
 fn is_allowed(member: Str, role: Int, make_edit: fn(edit State)) -> Bool {
@@ -16,16 +19,34 @@ fn accountant_may(make_edit: fn(edit State)) -> Bool {
 
 fn member_may(member: Str, make_edit: fn(edit State)) -> Bool { is_allowed(member, 0, make_edit) }
 
+fn with_claim(history: History) -> History {
+  claimed = Transfer {
+    from: :unclaimed,
+    to: :owner("label"),
+    share: share_of("1/3"),
+    region: :world,
+    day: 0,
+  }
+
+  history.revised([], [claimed], Revision { by: "clerk", at: Moment.epoch(), note: "" }) catch _ {
+    panic("a third is unclaimed")
+  }
+}
+
+fn edit_song(edit state: State, make_edit: fn(edit Song)) {
+  expect state.songs.update("song", song => make_edit(edit song))
+}
+
 fn sample_state() -> State {
   var state = State {}
-  state.songs.insert("song", Song { title: "Song" })
+  state.songs.insert("song", Song { title: "Song", history: with_claim(History()) })
   state.parties.insert("label", Party { name: "Label" })
   state
 }
 
 test "only accountants change songs, and none is removed" {
-  expect accountant_may(state => state.songs.put("song", Song { title: "New" }))
-  expect not member_may("ann", state => state.songs.put("song", Song { title: "New" }))
+  expect accountant_may(state => edit_song(edit state, song => song.title = "New"))
+  expect not member_may("ann", state => edit_song(edit state, song => song.title = "New"))
   expect not accountant_may(state => state.songs.remove("song"))
 }
 
@@ -33,4 +54,11 @@ test "only accountants change parties, and none is removed" {
   expect accountant_may(state => state.parties.put("label", Party { name: "New" }))
   expect not member_may("ann", state => state.parties.put("label", Party { name: "New" }))
   expect not accountant_may(state => state.parties.remove("label"))
+}
+
+test "a song's history is only added to" {
+  expect accountant_may(
+    state => edit_song(edit state, song => song.history = with_claim(song.history))
+  )
+  expect not accountant_may(state => edit_song(edit state, song => song.history = History()))
 }

@@ -1,0 +1,122 @@
+// The routes by which accountants record and correct transfers, and see who holds a song.
+import error
+import json { Json }
+import time
+import server/http { Request, Response, Staff }
+import server/verbs { Verbs }
+import ./deals { Deal }
+import ./history { Refusal, Revision }
+import ./ids { Id }
+import ./ownership
+import ./shares
+import ./state { database, Song }
+import ./territories { Territory }
+
+pub fn add_routes(edit router: http.Router<Text>) {
+  router.read("GET /songs/:song/history", show_history)
+  router.read("GET /songs/:song/holders", show_holders)
+
+  // There's room for a song's whole history in one request.
+  router.with(http.Options { max_body: 4 << 20, cpu: 2s }, group => {
+    group.write("POST /songs/:song/transfers", revise)
+  })
+}
+
+type Note = Text where it.size <= 500
+data Change is Json { record: List<Deal> = [], void: List<Int> = [], note: Note = "" }
+data Revised is Json { revision: Int, numbers: List<Int> }
+
+fn revise(caller: Staff<Text>, request: Request, song: Id, change: Change) -> Response {
+  recorded = change.record.map(deal => deal.to_transfer())
+  database.write(request, caller, (state, tx) => {
+    row = error.found(state.songs.get(song))
+    for at, deal in change.record {
+      if not deal.parties().all(party => state.parties.has(party)) {
+        unknown = error.bad_request("names a party that isn't registered", code: "unknown_party")
+        fail error.with_field(unknown, "record[{at}]")
+      }
+    }
+
+    revision = Revision { by: tx.user_id, at: tx.now, note: change.note }
+    updated = row.history.revised(change.void, recorded, revision) catch refusal {
+      return refuse(refusal)
+    }
+
+    latest = updated.revision()
+    added = updated.entries.filter(entry => entry.recorded_in == latest)
+    state.songs.put(song, Song { ..row, history: updated })
+    http.json_of(201, Revised { revision: latest, numbers: added.map(entry => entry.number) })
+  })
+}
+
+data Overdrawn is Json {
+  error: Text,
+  message: Text,
+  transfer: Deal,
+  territory: Territory,
+  held: Text,
+}
+
+fn refuse(refusal: Refusal) -> Response {
+  match refusal {
+    :no_change => fail error.bad_request("there's nothing to record or to void")
+    :not_in_force(number) =>
+      fail error.conflict("transfer {number} isn't in force", code: "not_in_force")
+    :too_many_transfers => fail error.conflict(
+      "a song can have {history.max_transfers} transfers",
+      code: "too_many_transfers",
+    )
+    :overdrawn(transfer, territory, available) => http.json(409, json.encode(Overdrawn {
+      error: "overdrawn",
+      message: "this transfer would move more than its giver held",
+      transfer: deals.from_transfer(transfer),
+      territory,
+      held: shares.fraction(available),
+    }))
+  }
+}
+
+data HistoryReply is Json { transfers: List<EntryReply>, revisions: List<RevisionReply> }
+data EntryReply { number: Int, transfer: Deal, recorded_in: Int, voided_in: Int? }
+data RevisionReply { revision: Int, by: Text, at: Moment, note: Text }
+
+fn show_history(_: Staff<Text>, request: Request, song: Id) -> HistoryReply {
+  database.read(request, state => {
+    kept = state.history_of(song)
+    transfers = kept.entries.sorted_by(entry => entry.transfer.day).map(entry => EntryReply {
+      number: entry.number,
+      transfer: deals.from_transfer(entry.transfer),
+      recorded_in: entry.recorded_in,
+      voided_in: entry.voided_in,
+    })
+
+    revisions = List.filled_by(kept.revision(), index => {
+      Revision { by, at, note } = kept.revisions[index]
+      RevisionReply { revision: index + 1, by, at, note }
+    })
+
+    HistoryReply { transfers, revisions }
+  })
+}
+
+data PlaceAndDay is http.Query { territory: Territory, day: time.Date }
+data HoldersReply is Json { holders: List<Holding>, unclaimed: Text }
+data Holding { owner: Text, administrator: Text? = none, share: Text }
+
+fn show_holders(_: Staff<Text>, request: Request, song: Id, wanted: PlaceAndDay) -> HoldersReply {
+  database.read(request, state => {
+    chain = state.history_of(song).chain()
+    var holders = List<Holding>(), unclaimed = 0
+    for holder, units in ownership.holdings(chain, wanted.territory, wanted.day.day_number()) {
+      if units == 0 { continue }
+      share = shares.fraction(units)
+      match holder {
+        :unclaimed => unclaimed = units
+        :owner(owner) => holders.push(Holding { owner, share })
+        :lent(owner, administrator) => holders.push(Holding { owner, administrator, share })
+      }
+    }
+
+    HoldersReply { holders, unclaimed: shares.fraction(unclaimed) }
+  })
+}
