@@ -1,7 +1,7 @@
 // A song's transfers as the accountants recorded them. Each change is a numbered revision. Nothing
 // is erased, so the chain can be rebuilt as it stood after any of them.
 import server/store
-import ./ownership { Overdraft, Transfer }
+import ./ownership { Overdraft, Stake, Transfer, stake_held }
 import ./territories { Territory }
 
 // Voided transfers count too. This keeps the check of a whole chain short, since other writers wait
@@ -39,8 +39,21 @@ pub fn History.revision(self) -> Int { @revisions.size }
 // The transfers that are in force, in the order that they take effect.
 pub fn History.chain(self) -> List<Transfer> {
   claim ownership.is_in_order(result)
+  claim every stake: Stake, territory: Territory, day: Int {
+    stake_held(result, stake, territory, day)
+      == stake_held([], stake, territory, day) + total_gain(@entries, stake, territory, day)
+  }
 
   transfers_in_force(@entries).sorted_by(transfer => transfer.day)
+}
+
+// What the entries that aren't voided add to a stake.
+pub spec fn total_gain(entries: [Entry], stake: Stake, territory: Territory, day: Int) -> Int {
+  entries.sum(entry => if entry.voided_in is none {
+    ownership.gain(entry.transfer, holder => stake.includes(holder), territory, day)
+  } else {
+    0
+  })
 }
 
 fn transfers_in_force(entries: [Entry]) -> List<Transfer> {
@@ -51,6 +64,17 @@ fn transfers_in_force(entries: [Entry]) -> List<Transfer> {
 // anyone would then transfer more than they held, even in a transfer that was recorded long ago.
 pub fn History.revised(self, voided: [Int], recorded: [Transfer], revision: Revision) -> History {
   claim if succeeds { ownership.is_sound(result.chain()) }
+
+  // Days before everything that's recorded or voided are left as they were.
+  claim if succeeds {
+    every stake: Stake, territory: Territory, day: Int {
+      if recorded.all(transfer => day < transfer.day)
+          and @entries.all(entry => day < entry.transfer.day or not voided.has(entry.number)) {
+        stake_held(result.chain(), stake, territory, day)
+          == stake_held(@chain(), stake, territory, day)
+      }
+    }
+  }
 
   if voided.is_empty() and recorded.is_empty() { fail Refusal.no_change }
   if recorded.size > max_transfers - @entries.size { fail Refusal.too_many_transfers }
@@ -72,6 +96,23 @@ pub fn History.revised(self, voided: [Int], recorded: [Transfer], revision: Revi
   // Replacements take the place of what they correct, so that they still come before the transfers
   // of the same day that relied on it.
   place = @entries.find_where(entry => voided.has(entry.number)) else @entries.size
+  prove every stake: Stake, territory: Territory, day: Int {
+    total_gain(kept[..place] + added + kept[place..], stake, territory, day)
+      == total_gain(kept, stake, territory, day) + total_gain(added, stake, territory, day)
+  }
+
+  prove every stake: Stake, territory: Territory, day: Int {
+    if recorded.all(transfer => day < transfer.day) {
+      total_gain(added, stake, territory, day) == 0
+    }
+  }
+
+  prove every stake: Stake, territory: Territory, day: Int {
+    if @entries.all(entry => day < entry.transfer.day or not voided.has(entry.number)) {
+      total_gain(kept, stake, territory, day) == total_gain(@entries, stake, territory, day)
+    }
+  }
+
   history = History {
     entries: kept[..place] + added + kept[place..],
     revisions: @revisions + [revision],

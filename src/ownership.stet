@@ -34,6 +34,21 @@ pub spec fn held(
   opening + chain.sum(transfer => gain(transfer, counted, territory, day))
 }
 
+// The holdings that are added up for one portion of a line.
+pub type Stake = owned_by(Text) | administered_by(Text) | unclaimed
+
+pub fn Stake.includes(self, holder: Holder) -> Bool {
+  match self {
+    :owned_by(party) => holder is :owner(owner) | :lent(owner, _) and owner == party
+    :administered_by(party) => holder is :lent(_, administrator) and administrator == party
+    :unclaimed => holder is :unclaimed
+  }
+}
+
+pub spec fn stake_held(chain: [Transfer], stake: Stake, territory: Territory, day: Int) -> Int {
+  held(chain, holder => stake.includes(holder), territory, day)
+}
+
 pub spec fn is_in_order(chain: [Transfer]) -> Bool {
   every later in 0..chain.size {
     every earlier in 0..later { chain[earlier].day <= chain[later].day }
