@@ -33,3 +33,6 @@
   divides 2^10 * 3^5 * 5^6 * 7^2 * 11 * 13 * 17 * 19 * 23, as percentages with four places do.
 - An administrator can't sell or lend on a share that it has on loan.
 - Songs, parties and accounts can't be deleted.
+- A line is never edited or removed. A wrong one is offset by another with a negative amount.
+- A portion is rounded toward zero at six decimal places, so a line's portions can fall short of it
+  by under a millionth each. Currencies are never converted.

@@ -148,3 +148,58 @@ test "when one share is sold to three buyers at once, only one gets it" with sce
     expect statuses.sorted() == [201, 409, 409]
   })
 }
+
+// Takes words such as "jan US 2026-01-01 2026-01-31 310".
+fn line(words: Str, song: Str = "blue") -> Text {
+  [id, territory, first, last, amount] = words.words().list() else panic("a line has five words")
+  """
+    \{"id":"{id}","song":"{song}","territory":"{territory}","first_day":"{first}",
+    "last_day":"{last}","amount":{amount},"currency":"USD"}
+    """
+}
+
+fn load(clerk: TestClient, lines: [Text]) -> Reply {
+  clerk.post("/lines", "\{\"lines\":[{lines.join(",")}]}")
+}
+
+const january = "jan US 2026-01-01 2026-01-31 310"
+const february = "feb US 2026-02-01 2026-02-28 280"
+
+test "a line is loaded once, and a batch with a bad line saves nothing" with scenarios {
+  with_server(() => {
+    clerk = open_books()
+    expect clerk.put("/songs/green", `{"title":"Green"}`).status() == 200
+    expect load(clerk, [line(january)]).body == `{"added":1,"unchanged":0}`
+    expect load(clerk, [line(january)]).body == `{"added":0,"unchanged":1}`
+
+    (bad, status) = each(
+      (line("jan US 2026-01-01 2026-01-31 311"), 409),
+      (line(january, song: "green"), 409),
+      (line("feb US 2026-02-01 2026-02-28 1"), 409),
+      (line("x US 2026-01-01 2026-01-31 1", song: "red"), 400),
+      (line("x US 2026-01-02 2026-01-01 1"), 400),
+      (line("x US 2016-01-01 2026-01-08 1"), 400),
+      (line("x US 2026-01-01 2026-01-31 0.0000001"), 400),
+      (line("x US 2026-01-01 2026-01-31 100000000001"), 400),
+    )
+
+    refused = load(clerk, [line(february), bad])
+    expect refused.status() == status and refused.text_at("field").starts_with("lines[1]")
+    expect clerk.get("/songs/blue/lines").int_at("items.size") == 1
+  })
+}
+
+test "an accountant sees how a line is split" with scenarios {
+  with_server(() => {
+    clerk = open_books()
+    _ = record(clerk, "claim - ann 1/2 2026-01-01")
+    _ = record(clerk, "loan ann agency 1/2 2026-01-22")
+    _ = load(clerk, [line(january)])
+
+    split = clerk.get("/lines/jan")
+    expect split.json_at("parties.0.owned.amount") == "155.000000"
+    expect split.json_at("parties.1.administered.amount") == "50.000000"
+    expect split.json_at("unclaimed.amount") == "155.000000"
+    expect clerk.get("/lines/feb").status() == 404
+  })
+}

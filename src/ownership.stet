@@ -7,6 +7,14 @@ import ./territories { Region, Territory }
 // A share that's lent still belongs to its owner, but can't be sold or lent as if it were free.
 pub type Holder = unclaimed | owner(Text) | lent(owner: Text, administrator: Text)
 
+pub fn Holder.parties(self) -> List<Text> {
+  match self {
+    :unclaimed => []
+    :owner(owner) => [owner]
+    :lent(owner, administrator) => [owner, administrator]
+  }
+}
+
 pub data Transfer { from: Holder, to: Holder, share: Share, region: Region, day: Day }
 
 // How much the transfer adds to what the `counted` holders have in a territory on a day.

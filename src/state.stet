@@ -6,15 +6,25 @@ import server/store
 import ./access
 import ./history { History }
 import ./ids { Name }
+import ./lines { Line }
 
 pub data Song { title: Name, history: History = History() }
 
 // A person or a company that can own or administer shares. It needn't have an account.
 pub data Party { name: Name }
 
+pub data LineIndexes { id: store.Index<Text> }
+
+pub LineIndexes is store.Indexes<(Text, Text), Line> {
+  fn add_keys(edit self, key: (Text, Text), _line: Line) { @id.add_unique(key.1) }
+}
+
 pub type State {
   pub songs: store.Table<Text, Song> = store.Table(),
   pub parties: store.Table<Text, Party> = store.Table(),
+
+  // By song and id.
+  pub lines: store.Table<(Text, Text), Line, store.InMemory, LineIndexes> = store.Table(),
 }
 
 pub State is store.Tables
@@ -30,7 +40,7 @@ pub State is saved_state.Stored {
   // This runs after every change, whichever route made it. If a rule is broken, nothing is saved.
   fn rules(before: State, after: State, edit tx: Tx) {
     // A new table won't compile until it's listed here.
-    State { songs, parties } = after
+    State { songs, parties, lines } = after
     is_accountant = tx.role >= access.accountant_role
 
     songs_are_kept = songs.all_changes(before.songs, (id, _, _) => is_accountant and songs.has(id))
@@ -45,5 +55,11 @@ pub State is saved_state.Stored {
     parties_are_kept =
       parties.all_changes(before.parties, (id, _, _) => is_accountant and parties.has(id))
     tx.guard_rule("only accountants change parties, and none is removed", parties_are_kept)
+
+    lines_are_fixed = lines.all_changes(before.lines, ((song, _), old_line, _) => {
+      is_accountant and old_line is none and songs.has(song)
+    })
+
+    tx.guard_rule("only accountants add a song's lines, and none is changed", lines_are_fixed)
   }
 }

@@ -1,8 +1,9 @@
 // These tests break each rule in `State.rules` on purpose. The routes never do, so nothing else
 // would notice if a rule were weakened or removed.
+import ./days { Period }
 import ./history { Revision }
 import ./ownership { Transfer }
-import ./samples { share_of }
+import ./samples { country, share_of }
 
 // Returns whether the rules let a member with this role make the edit to `sample_state()`.
 fn is_allowed(member: Str, role: Int, make_edit: fn(edit State)) -> Bool {
@@ -37,10 +38,20 @@ fn edit_song(edit state: State, make_edit: fn(edit Song)) {
   expect state.songs.update("song", song => make_edit(edit song))
 }
 
+fn sample_line() -> Line {
+  Line {
+    territory: country("US"),
+    period: Period { first: 1, last: 30 },
+    amount: 9,
+    currency: "USD",
+  }
+}
+
 fn sample_state() -> State {
   var state = State {}
   state.songs.insert("song", Song { title: "Song", history: with_claim(History()) })
   state.parties.insert("label", Party { name: "Label" })
+  state.lines.insert(("song", "line"), sample_line())
   state
 }
 
@@ -61,4 +72,13 @@ test "a song's history is only added to" {
     state => edit_song(edit state, song => song.history = with_claim(song.history))
   )
   expect not accountant_may(state => edit_song(edit state, song => song.history = History()))
+}
+
+test "only accountants add a song's lines, and none is changed" {
+  line = sample_line()
+  expect accountant_may(state => state.lines.insert(("song", "new"), line))
+  expect not member_may("ann", state => state.lines.insert(("song", "new"), line))
+  expect not accountant_may(state => state.lines.insert(("unknown", "new"), line))
+  expect not accountant_may(state => state.lines.put(("song", "line"), Line { ..line, amount: 1 }))
+  expect not accountant_may(state => state.lines.remove(("song", "line")))
 }
