@@ -36,3 +36,6 @@
 - A line is never edited or removed. A wrong one is offset by another with a negative amount.
 - A portion is rounded toward zero at six decimal places, so a line's portions can fall short of it
   by under a millionth each. Currencies are never converted.
+- A delegate whose scope has dates sees only the lines that lie wholly within them.
+- Delegates can't appoint others. When an owner's account loses a party, so do the delegates that it
+  appointed.

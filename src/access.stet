@@ -1,5 +1,37 @@
-// Who may do what.
+// Who may do what. Accountants keep the books and see them all. Anyone else needs a grant for a
+// party, and sees only that party's portions.
+import error
+import server/saved_state { Tx }
+import ./grants { Grant }
+import ./state { State }
 
 // The roles of accounts. Everyone else has role 0.
 pub const accountant_role = 1
 pub const admin_role = 2
+
+pub fn is_owner(state: State, party: Str, member: Str) -> Bool {
+  state.grants.get((party, member)) is some(grant) and grant.role is :owner
+}
+
+// A delegate's grant works only until it expires, and while the owner who made it still is one.
+pub fn live_grant(state: State, party: Str, member: Str, now: Moment) -> Grant? {
+  grant = try state.grants.get((party, member))
+  if grant.expires is some(end) and now >= end { return none }
+  if grant.role is :owner or is_owner(state, party, grant.by) { grant } else { none }
+}
+
+// A delegate gets 403, and anyone else 404, as if there were no such party.
+pub fn check_owner(state: State, party: Str, member: Str, now: Moment) {
+  grant = error.found(live_grant(state, party, member, now))
+  if grant.role is not :owner { fail error.forbidden("only the party's owner can do that") }
+}
+
+// Whether the member who is making this change may add, replace or remove `member`'s grant.
+// Accountants appoint owners, and owners appoint delegates. Anyone may give up their own access,
+// which ends that of the delegates they appointed.
+pub fn may_change_grant(state: State, tx: Tx, party: Str, member: Str, new_grant: Grant?) -> Bool {
+  is_accountant = tx.role >= accountant_role
+  manages = is_owner(state, party, tx.user_id) and not is_owner(state, party, member)
+  grant = new_grant else return is_accountant or manages or member == tx.user_id
+  grant.by == tx.user_id and if grant.role is :owner { is_accountant } else { manages }
+}

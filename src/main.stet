@@ -12,6 +12,7 @@ import server/saved_state
 import ./access
 import ./accounts
 import ./catalog_routes
+import ./grant_routes
 import ./line_routes
 import ./state { database }
 import ./transfer_routes
@@ -21,6 +22,7 @@ fn add_routes(edit router: http.Router<Text>) {
   catalog_routes.add_routes(edit router)
   transfer_routes.add_routes(edit router)
   line_routes.add_routes(edit router)
+  grant_routes.add_routes(edit router)
   router.health("/healthz", () => true)
 }
 

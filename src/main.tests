@@ -1,7 +1,7 @@
 // These tests run the real server on a simulated network, disk and clock.
 import json
 import tasks
-import server/scenarios { Reply, TestClient, anonymous, as_user }
+import server/scenarios { Reply, TestClient, anonymous, as_user, wait }
 
 fn with_server(scenario: fn()) {
   scenarios.run(main, settings: ["ADMIN_NAME=admin", "ADMIN_PASSWORD=admin password"], scenario)
@@ -201,5 +201,75 @@ test "an accountant sees how a line is split" with scenarios {
     expect split.json_at("parties.1.administered.amount") == "50.000000"
     expect split.json_at("unclaimed.amount") == "155.000000"
     expect clerk.get("/lines/feb").status() == 404
+  })
+}
+
+// Signs someone up, and makes them the owner of the party that has their name.
+fn owner_of(clerk: TestClient, party: Str) -> Person {
+  person = sign_up(party)
+  expect clerk.put("/parties/{party}/owners/{person.id}", "").status() == 204
+  person
+}
+
+const manager = `{"role":"manager","scope":{}}`
+
+fn auditor_for(duration: Duration, scope: Str = `{}`) -> Text {
+  "\{\"role\":\"auditor\",\"scope\":{scope},\"expires\":\"{Clock.now() + duration}\"}"
+}
+
+fn party_count(person: Person) -> Int { person.client.get("/me/parties").int_at("items.size") }
+
+test "only an owner appoints delegates, and an auditor's access runs out" with scenarios {
+  with_server(() => {
+    clerk = open_books()
+    (ann, bo, max) = (owner_of(clerk, "ann"), owner_of(clerk, "bo"), sign_up("max"))
+    path = "/parties/ann/delegates/{max.id}"
+    expect bo.client.put(path, manager).status() == 404
+    expect ann.client.put("/parties/ann/delegates/{ann.id}", manager).status() == 409
+    expect ann.client.put("/parties/ann/delegates/nobody", manager).status() == 404
+    for bad in [
+      `{"role":"owner","scope":{}}`,
+      `{"role":"auditor","scope":{}}`,
+      `{"role":"manager"}`,
+    ] {
+      expect ann.client.put(path, bad).status() == 400
+    }
+
+    expect ann.client.put(path, auditor_for(-1ms)).status() == 400
+    expect ann.client.put(path, auditor_for(2h)).status() == 204
+    expect max.client.put("/parties/ann/delegates/{bo.id}", manager).status() == 403
+    expect max.client.get("/parties/ann/people").status() == 403
+    expect ann.client.get("/parties/ann/people").int_at("items.size") == 2
+
+    expect party_count(max) == 1
+    wait(2h)
+    expect party_count(max) == 0
+  })
+}
+
+test "an owner's delegates go with them, for good" with scenarios {
+  with_server(() => {
+    clerk = open_books()
+    (ann, max) = (owner_of(clerk, "ann"), sign_up("max"))
+    expect ann.client.put("/parties/ann/delegates/{max.id}", manager).status() == 204
+    expect max.client.delete("/parties/ann/people/{ann.id}").status() == 403
+
+    expect each(clerk, ann.client).delete("/parties/ann/people/{ann.id}").status() == 204
+    expect clerk.put("/parties/ann/owners/{ann.id}", "").status() == 204
+    expect party_count(ann) == 1 and party_count(max) == 0
+  })
+}
+
+test "a delegate who is appointed as their owner is removed has no access" with scenarios {
+  with_server(() => {
+    clerk = open_books()
+    (ann, max) = (owner_of(clerk, "ann"), sign_up("max"))
+    statuses = simulate(only: [], () => tasks.map_index(2, at => {
+      if at == 0 { return clerk.delete("/parties/ann/people/{ann.id}").status() }
+      ann.client.put("/parties/ann/delegates/{max.id}", manager).status()
+    }))
+
+    expect statuses[0] == 204 and statuses[1] is 204 | 404
+    expect clerk.get("/parties/ann/people").int_at("items.size") == 0
   })
 }

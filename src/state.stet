@@ -4,6 +4,7 @@ import error
 import server/saved_state { Tx }
 import server/store
 import ./access
+import ./grants { Grant }
 import ./history { History }
 import ./ids { Name }
 import ./lines { Line }
@@ -19,12 +20,21 @@ pub LineIndexes is store.Indexes<(Text, Text), Line> {
   fn add_keys(edit self, key: (Text, Text), _line: Line) { @id.add_unique(key.1) }
 }
 
+pub data GrantIndexes { member: store.Index<Text> }
+
+pub GrantIndexes is store.Indexes<(Text, Text), Grant> {
+  fn add_keys(edit self, key: (Text, Text), _grant: Grant) { @member.add(key.1) }
+}
+
 pub type State {
   pub songs: store.Table<Text, Song> = store.Table(),
   pub parties: store.Table<Text, Party> = store.Table(),
 
   // By song and id.
   pub lines: store.Table<(Text, Text), Line, store.InMemory, LineIndexes> = store.Table(),
+
+  // By party and member.
+  pub grants: store.Table<(Text, Text), Grant, store.InMemory, GrantIndexes> = store.Table(),
 }
 
 pub State is store.Tables
@@ -40,7 +50,7 @@ pub State is saved_state.Stored {
   // This runs after every change, whichever route made it. If a rule is broken, nothing is saved.
   fn rules(before: State, after: State, edit tx: Tx) {
     // A new table won't compile until it's listed here.
-    State { songs, parties, lines } = after
+    State { songs, parties, lines, grants } = after
     is_accountant = tx.role >= access.accountant_role
 
     songs_are_kept = songs.all_changes(before.songs, (id, _, _) => is_accountant and songs.has(id))
@@ -61,5 +71,11 @@ pub State is saved_state.Stored {
     })
 
     tx.guard_rule("only accountants add a song's lines, and none is changed", lines_are_fixed)
+
+    grants_are_allowed = grants.all_changes(before.grants, ((party, member), _, grant) => {
+      access.may_change_grant(before, tx, party, member, grant)
+    })
+
+    tx.guard_rule("accountants appoint owners, and owners appoint delegates", grants_are_allowed)
   }
 }

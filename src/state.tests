@@ -1,6 +1,7 @@
 // These tests break each rule in `State.rules` on purpose. The routes never do, so nothing else
 // would notice if a rule were weakened or removed.
 import ./days { Period }
+import ./grants { Role }
 import ./history { Revision }
 import ./ownership { Transfer }
 import ./samples { country, share_of }
@@ -47,11 +48,17 @@ fn sample_line() -> Line {
   }
 }
 
+fn grant(edit state: State, member: Str, role: Role, by: Str) {
+  state.grants.put(("label", member), Grant { role, member_name: member, by })
+}
+
 fn sample_state() -> State {
   var state = State {}
   state.songs.insert("song", Song { title: "Song", history: with_claim(History()) })
   state.parties.insert("label", Party { name: "Label" })
   state.lines.insert(("song", "line"), sample_line())
+  for owner in ["ann", "bo"] { grant(edit state, owner, :owner, "clerk") }
+  grant(edit state, "max", :manager, "ann")
   state
 }
 
@@ -81,4 +88,18 @@ test "only accountants add a song's lines, and none is changed" {
   expect not accountant_may(state => state.lines.insert(("unknown", "new"), line))
   expect not accountant_may(state => state.lines.put(("song", "line"), Line { ..line, amount: 1 }))
   expect not accountant_may(state => state.lines.remove(("song", "line")))
+}
+
+test "accountants appoint owners, and owners appoint delegates" {
+  expect accountant_may(state => grant(edit state, "cy", :owner, "clerk"))
+  expect not member_may("ann", state => grant(edit state, "cy", :owner, "ann"))
+
+  expect member_may("ann", state => grant(edit state, "cy", :manager, "ann"))
+  expect not member_may("ann", state => grant(edit state, "cy", :manager, "bo"))
+  expect not member_may("ann", state => grant(edit state, "bo", :manager, "ann"))
+  expect not member_may("max", state => grant(edit state, "cy", :manager, "max"))
+  expect not accountant_may(state => grant(edit state, "cy", :manager, "clerk"))
+
+  expect member_may(each("ann", "bo", "max"), state => state.grants.remove(("label", "max")))
+  expect not member_may(each("bo", "max", "cy"), state => state.grants.remove(("label", "ann")))
 }
