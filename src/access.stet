@@ -3,6 +3,9 @@
 import error
 import server/saved_state { Tx }
 import ./grants { Grant }
+import ./lines { Line }
+import ./ownership { Transfer }
+import ./portions { View, is_portion }
 import ./state { State }
 
 // The roles of accounts. Everyone else has role 0.
@@ -18,6 +21,40 @@ pub fn live_grant(state: State, party: Str, member: Str, now: Moment) -> Grant? 
   grant = try state.grants.get((party, member))
   if grant.expires is some(end) and now >= end { return none }
   if grant.role is :owner or is_owner(state, party, grant.by) { grant } else { none }
+}
+
+// A member who has been found to have access to a party.
+pub check Viewer { pub readonly party: Text, pub readonly member: Text, pub readonly grant: Grant }
+
+// Fails with 404 if the member has no access, as if there were no such party.
+pub fn viewer_for(state: State, party: Str, member: Str, now: Moment) -> Viewer {
+  claim succeeds
+    == (state.grants.row((party, member)) is some(grant)
+      and not (grant.expires is some(end) and end <= now)
+      and (grant.role is :owner or state.grants.row((party, grant.by))?.role == :owner))
+
+  claim if succeeds {
+    result.party == party
+      and result.member == member
+      and state.grants.row((party, member)) == result.grant
+  }
+
+  Viewer { party, member, grant: error.found(live_grant(state, party, member, now)) }
+}
+
+// The party's own view of a line, or none if that's outside the viewer's scope.
+pub fn Viewer.view(self, chain: [Transfer], song: Str, line: Line) -> View? {
+  // A delegate sees just what the owner sees, or nothing.
+  claim if @grant.scope.has(song, line) {
+    is_portion(result?.owned, chain, :owned_by(@party), line)
+      and is_portion(result?.administered, chain, :administered_by(@party), line)
+  } else {
+    result is none
+  }
+
+  claim if result is some(found) { found.owned is not none or found.administered is not none }
+
+  if @grant.scope.has(song, line) { portions.view(chain, @party, line) } else { none }
 }
 
 // A delegate gets 403, and anyone else 404, as if there were no such party.

@@ -106,8 +106,7 @@ fn show_split(_: Staff<Text>, request: Request, line: Id) -> Split {
   database.read(request, state => {
     ((song, _), row) = error.found(state.lines.find(it => it.id, line))
     chain = state.history_of(song).chain()
-    named = Set.of(chain.flat_map(transfer => transfer.to.parties()))
-    parties = named.keys().filter_map(party => {
+    parties = ownership.parties(chain).filter_map(party => {
       view = try portions.view(chain, party, row)
       PartyPortions {
         party,

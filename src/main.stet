@@ -15,6 +15,7 @@ import ./catalog_routes
 import ./grant_routes
 import ./line_routes
 import ./state { database }
+import ./statement_routes
 import ./transfer_routes
 
 fn add_routes(edit router: http.Router<Text>) {
@@ -23,6 +24,7 @@ fn add_routes(edit router: http.Router<Text>) {
   transfer_routes.add_routes(edit router)
   line_routes.add_routes(edit router)
   grant_routes.add_routes(edit router)
+  statement_routes.add_routes(edit router)
   router.health("/healthz", () => true)
 }
 

@@ -273,3 +273,75 @@ test "a delegate who is appointed as their owner is removed has no access" with 
     expect clerk.get("/parties/ann/people").int_at("items.size") == 0
   })
 }
+
+fn statement(person: Person, party: Str, filter: Str = `{}`, query: Str = "") -> Reply {
+  person.client.post("/parties/{party}/statement{query}", filter)
+}
+
+// The given field of each item in a list, as in "feb jan".
+fn each_item(reply: Reply, field: Str, list: Str = "items") -> Text {
+  List.filled_by(reply.int_at("{list}.size"), at => reply.text_at("{list}.{at}.{field}")).join(" ")
+}
+
+// Ann owns all of the song, which has lines for January and February.
+fn books_with_lines() -> TestClient {
+  clerk = open_books()
+  expect record(clerk, "claim - ann 1/1 2025-01-01").status() == 201
+  expect load(clerk, [line(january), line(february)]).status() == 200
+  clerk
+}
+
+test "a seller keeps the earlier periods, and a buyer sees only their portion" with scenarios {
+  with_server(() => {
+    clerk = books_with_lines()
+    (ann, bo, cy) = (owner_of(clerk, "ann"), owner_of(clerk, "bo"), owner_of(clerk, "cy"))
+    before = statement(ann, "ann").json_at("items.1")
+    _ = record(clerk, "sale ann bo 1/4 2026-02-01")
+    _ = record(clerk, "sale ann cy 3/4 2026-02-01")
+
+    expect statement(ann, "ann").json_at("items") == "[{before}]"
+    expect statement(bo, "bo").json_at("items")
+      == `[{"song":"blue","title":"Blue","line":"feb","territory":"US",`
+        + `"first_day":"2026-02-01","last_day":"2026-02-28","currency":"USD",`
+        + `"owned":{"amount":70.000000,`
+        + `"shares":[{"first_day":"2026-02-01","last_day":"2026-02-28","share":"1/4"}]}}]`
+    expect statement(cy, "bo").status() == 404 and statement(cy, "nobody").status() == 404
+  })
+}
+
+test "a delegate sees the owner's lines within their scope, until they're removed" with scenarios {
+  with_server(() => {
+    clerk = books_with_lines()
+    (ann, max) = (owner_of(clerk, "ann"), sign_up("max"))
+    path = "/parties/ann/delegates/{max.id}"
+    _ = ann.client.put(path, manager)
+    expect statement(max, "ann").body == statement(ann, "ann").body
+
+    _ = ann.client.put(path, auditor_for(2h, `{"last_day":"2026-02-27"}`))
+    repeating = Person { ..max, client: max.client.with_header("idempotency-key", "k") }
+    expect each_item(statement(repeating, "ann", `{"last_day":"2030-01-01"}`), "line") == "jan"
+
+    if each(true, false) { wait(2h) } else { _ = ann.client.delete("/parties/ann/people/{max.id}") }
+    expect statement(repeating, "ann", `{"last_day":"2030-01-01"}`).status() == 404
+  })
+}
+
+test "a statement comes in pages across songs, and can be filtered" with scenarios {
+  with_server(() => {
+    clerk = books_with_lines()
+    ann = owner_of(clerk, "ann")
+    _ = clerk.put("/songs/green", `{"title":"Green"}`)
+    _ = revise(clerk, [], [deal("claim - ann 1/2 2025-01-01", `{"only":["FR"]}`)], song: "green")
+    others = ["a FR", "b DE", "c FR", "z DE"].map(
+      start => line("{start} 2026-01-01 2026-01-31 1", song: "green")
+    )
+    _ = load(clerk, others)
+
+    first = statement(ann, "ann", query: "?limit=3")
+    second = statement(ann, "ann", query: "?limit=1&from={first.text_at("next")}")
+    expect each_item(first, "line") == "feb jan a"
+    expect each_item(second, "line") == "c" and second.json_at("next") == "null"
+    expect each_item(statement(ann, "ann", `{"songs":["green"]}`), "line") == "a c"
+    expect each_item(statement(ann, "ann", `{"first_day":"2026-02-01"}`), "line") == "feb"
+  })
+}

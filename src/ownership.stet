@@ -7,7 +7,7 @@ import ./territories { Region, Territory }
 // A share that's lent still belongs to its owner, but can't be sold or lent as if it were free.
 pub type Holder = unclaimed | owner(Text) | lent(owner: Text, administrator: Text)
 
-pub fn Holder.parties(self) -> List<Text> {
+fn Holder.parties(self) -> List<Text> {
   match self {
     :unclaimed => []
     :owner(owner) => [owner]
@@ -16,6 +16,11 @@ pub fn Holder.parties(self) -> List<Text> {
 }
 
 pub data Transfer { from: Holder, to: Holder, share: Share, region: Region, day: Day }
+
+// Everyone who owns or administers a share at some point in the chain.
+pub fn parties(chain: [Transfer]) -> List<Text> {
+  Set.of(chain.flat_map(transfer => transfer.to.parties())).keys()
+}
 
 // How much the transfer adds to what the `counted` holders have in a territory on a day.
 pub spec fn gain(

@@ -8,11 +8,22 @@ import ./grants { Grant }
 import ./history { History }
 import ./ids { Name }
 import ./lines { Line }
+import ./ownership
+import ./statements { Showing, ShowingKey }
 
 pub data Song { title: Name, history: History = History() }
 
 // A person or a company that can own or administer shares. It needn't have an account.
 pub data Party { name: Name }
+
+pub data SongIndexes { party: store.Index<Text> }
+
+// A song is found by each party that a transfer in force gives a share to.
+pub SongIndexes is store.Indexes<Text, Song> {
+  fn add_keys(edit self, _id: Text, song: Song) {
+    for party in ownership.parties(song.history.chain()) { @party.add(party) }
+  }
+}
 
 pub data LineIndexes { id: store.Index<Text> }
 
@@ -27,7 +38,7 @@ pub GrantIndexes is store.Indexes<(Text, Text), Grant> {
 }
 
 pub type State {
-  pub songs: store.Table<Text, Song> = store.Table(),
+  pub songs: store.Table<Text, Song, store.InMemory, SongIndexes> = store.Table(),
   pub parties: store.Table<Text, Party> = store.Table(),
 
   // By song and id.
@@ -35,6 +46,8 @@ pub type State {
 
   // By party and member.
   pub grants: store.Table<(Text, Text), Grant, store.InMemory, GrantIndexes> = store.Table(),
+
+  pub showings: store.Table<ShowingKey, Showing> = store.Table(),
 }
 
 pub State is store.Tables
@@ -50,7 +63,7 @@ pub State is saved_state.Stored {
   // This runs after every change, whichever route made it. If a rule is broken, nothing is saved.
   fn rules(before: State, after: State, edit tx: Tx) {
     // A new table won't compile until it's listed here.
-    State { songs, parties, lines, grants } = after
+    State { songs, parties, lines, grants, showings } = after
     is_accountant = tx.role >= access.accountant_role
 
     songs_are_kept = songs.all_changes(before.songs, (id, _, _) => is_accountant and songs.has(id))
@@ -77,5 +90,11 @@ pub State is saved_state.Stored {
     })
 
     tx.guard_rule("accountants appoint owners, and owners appoint delegates", grants_are_allowed)
+
+    showings_are_fixed = showings.all_changes(before.showings, (key, old_showing, _) => {
+      old_showing is none and key.member == tx.user_id
+    })
+
+    tx.guard_rule("a showing is recorded by its viewer, and never changed", showings_are_fixed)
   }
 }

@@ -4,6 +4,7 @@ import ./days { Period }
 import ./grants { Role }
 import ./history { Revision }
 import ./ownership { Transfer }
+import ./portions { View }
 import ./samples { country, share_of }
 
 // Returns whether the rules let a member with this role make the edit to `sample_state()`.
@@ -52,6 +53,15 @@ fn grant(edit state: State, member: Str, role: Role, by: Str) {
   state.grants.put(("label", member), Grant { role, member_name: member, by })
 }
 
+fn showing_key(member: Str) -> ShowingKey {
+  ShowingKey { song: "song", last_day: 30, line: "line", party: "label", member, revision: 1 }
+}
+
+fn record_showing(edit state: State, member: Str, at: Moment = Moment.epoch()) {
+  view = View { owned: none, administered: none }
+  state.showings.put(showing_key(member), Showing { view, member_name: member, role: :owner, at })
+}
+
 fn sample_state() -> State {
   var state = State {}
   state.songs.insert("song", Song { title: "Song", history: with_claim(History()) })
@@ -59,6 +69,7 @@ fn sample_state() -> State {
   state.lines.insert(("song", "line"), sample_line())
   for owner in ["ann", "bo"] { grant(edit state, owner, :owner, "clerk") }
   grant(edit state, "max", :manager, "ann")
+  record_showing(edit state, "ann")
   state
 }
 
@@ -102,4 +113,11 @@ test "accountants appoint owners, and owners appoint delegates" {
 
   expect member_may(each("ann", "bo", "max"), state => state.grants.remove(("label", "max")))
   expect not member_may(each("bo", "max", "cy"), state => state.grants.remove(("label", "ann")))
+}
+
+test "a showing is recorded by its viewer, and never changed" {
+  expect member_may("bo", state => record_showing(edit state, "bo"))
+  expect not member_may("ann", state => record_showing(edit state, "bo"))
+  expect not member_may("ann", state => record_showing(edit state, "ann", Moment.epoch() + 1s))
+  expect not member_may("ann", state => state.showings.remove(showing_key("ann")))
 }

@@ -1,0 +1,75 @@
+// The one route by which owners and their delegates see lines.
+import json { Json }
+import time
+import server/http { Request, SignedIn }
+import server/rules
+import server/verbs { Verbs }
+import ./access
+import ./days
+import ./grants { Scope }
+import ./ids { Id }
+import ./pages { Page, Wanted }
+import ./replies { PortionReply }
+import ./state { database }
+import ./statements { Item }
+import ./territories { Territory }
+
+// It's a POST because it saves a record of what it shows.
+pub fn add_routes(edit router: http.Router<Text>) {
+  router.with(http.Options { cpu: 2s }, group => {
+    group.write("POST /parties/:party/statement", show_statement)
+  })
+}
+
+data ItemReply is Json {
+  song: Text,
+  title: Text,
+  line: Text,
+  territory: Territory,
+  first_day: time.Date,
+  last_day: time.Date,
+  currency: Text,
+  owned: PortionReply?,
+  administered: PortionReply?,
+}
+
+fn show_statement(
+  caller: SignedIn<Text>,
+  request: Request,
+  party: Id,
+  wanted: Wanted,
+  filter: Scope,
+) -> Page<ItemReply> {
+  // The cursor is the last line's key. Only a line that the viewer could see is ever used as one.
+  (song, line) = wanted.from.cut('~')
+  now = Clock.now()
+  found = database.read(request, state => {
+    viewer = access.viewer_for(state, party, caller.id, now)
+    statements.find(state, viewer, filter, (song, line else ""), wanted.limit)
+  })
+
+  // Access and ownership may have changed since, so both are looked up again. This isn't a
+  // `database.write`, which would answer a repeated idempotency key with what was true before.
+  items = database.change(rules.caller(caller), (state, tx) => {
+    viewer = access.viewer_for(state, party, tx.user_id, tx.now)
+    statements.show(edit state, viewer, found.keys, tx.now)
+  })
+
+  next = if found.has_more { found.keys.last().map(key => "{key.0}~{key.1}") } else { none }
+  Page { items: items.map(item => to_reply(item)), next }
+}
+
+fn to_reply(item: Item) -> ItemReply {
+  Item { song, title, line, territory, period, currency, view } = item
+  ItemReply {
+    song,
+    title,
+    line,
+    territory,
+    first_day: days.date_of(period.first),
+    last_day: days.date_of(period.last),
+    currency,
+    owned: replies.of_portion(view.owned),
+    administered: replies.of_portion(view.administered),
+  }
+}
