@@ -1,0 +1,98 @@
+// Whether a view that was shown had more in it than its party turns out to have held.
+import ./days { Period }
+import ./lines { Line }
+import ./ownership { Transfer, stake_held }
+import ./portions { Portion, View, daily_shares }
+
+// The units that a portion showed for a day.
+pub spec fn shown_on(portion: Portion?, day: Int) -> Int {
+  found = portion else return 0
+  found.spans.sum(span => if span.period.has(day) { span.share.units } else { 0 })
+}
+
+// By how much the view overstated a day. A share that was shown as owned has to be owned, but one
+// that was shown as administered may turn out to be owned.
+pub spec fn excess_on(shown: View, chain: [Transfer], party: Str, line: Line, day: Int) -> Int {
+  owned = shown_on(shown.owned, day) - stake_held(chain, :owned_by(party), line.territory, day)
+  administered = shown_on(shown.administered, day)
+    - stake_held(chain, :administered_by(party), line.territory, day)
+  max(max(owned, owned + administered), 0)
+}
+
+pub fn is_overstated(shown: View, chain: [Transfer], party: Str, line: Line) -> Bool {
+  claim result == any at in 0..line.period.size() {
+    excess_on(shown, chain, party, line, line.period.first + at) > 0
+  }
+
+  daily_excess(shown, chain, party, line).any(excess => excess > 0)
+}
+
+// Whether going from one chain to the other left some day overstated by more than it was.
+pub fn is_worsened(
+  shown: View,
+  before: [Transfer],
+  after: [Transfer],
+  party: Str,
+  line: Line,
+) -> Bool {
+  claim result == any at in 0..line.period.size() {
+    day = line.period.first + at
+    excess_on(shown, after, party, line, day) > excess_on(shown, before, party, line, day)
+  }
+
+  was = daily_excess(shown, before, party, line)
+  for at, excess in daily_excess(shown, after, party, line) {
+    if excess > was[at] { return true }
+  }
+
+  false
+}
+
+fn daily_excess(shown: View, chain: [Transfer], party: Str, line: Line) -> List<Int> {
+  claim result.size == line.period.size()
+  claim every at in 0..result.size {
+    result[at] == excess_on(shown, chain, party, line, line.period.first + at)
+  }
+
+  Line { territory, period, .. } = line
+  shown_owned = daily_shown(shown.owned, period)
+  shown_administered = daily_shown(shown.administered, period)
+  owned = daily_shares(chain, :owned_by(party), territory, period)
+  administered = daily_shares(chain, :administered_by(party), territory, period)
+  List.filled_by(period.size(), at => {
+    owned_excess = shown_owned[at] - owned[at]
+    max(max(owned_excess, owned_excess + shown_administered[at] - administered[at]), 0)
+  })
+}
+
+fn daily_shown(portion: Portion?, period: Period) -> List<Int> {
+  claim result.size == period.size()
+  claim every at in 0..result.size { result[at] == shown_on(portion, period.first + at) }
+
+  var daily = List.filled(period.size(), 0)
+  found = portion else return daily
+  for done, span in found.spans {
+    invariant daily.size == period.size()
+    invariant every at in 0..daily.size {
+      daily[at] == found.spans[..done].sum(each_span => if each_span.period.has(period.first + at) {
+        each_span.share.units
+      } else {
+        0
+      })
+    }
+
+    spec earlier = daily
+    for day in span.period.first..span.period.last + 1 {
+      invariant daily.size == period.size()
+      invariant every at in 0..daily.size {
+        daily[at]
+          == earlier[at]
+            + if span.period.first <= period.first + at < day { span.share.units } else { 0 }
+      }
+
+      daily[day - period.first] += span.share.units
+    }
+  }
+
+  daily
+}
