@@ -1,6 +1,7 @@
 // A song's transfers as the accountants recorded them. Each change is a numbered revision. Nothing
 // is erased, so the chain can be rebuilt as it stood after any of them.
 import server/store
+import ./days { Day }
 import ./ownership { Overdraft, Stake, Transfer, stake_held }
 import ./territories { Territory }
 
@@ -126,12 +127,24 @@ pub fn History.revised(self, voided: [Int], recorded: [Transfer], revision: Revi
   history
 }
 
-// Whether this has all that `earlier` has, apart from voiding transfers that were in force.
-pub fn History.extends(self, earlier: History) -> Bool {
-  kept = @entries.filter(entry => entry.recorded_in <= earlier.revision()).map(entry => {
-    is_voided_since = entry.voided_in is some(revision) and revision > earlier.revision()
-    if is_voided_since { Entry { ..entry, voided_in: none } } else { entry }
+// The history as it was just after that revision.
+pub fn History.as_of(self, revision: Int) -> History {
+  entries = @entries.filter(entry => entry.recorded_in <= revision).map(entry => {
+    is_voided_later = entry.voided_in is some(later) and later > revision
+    if is_voided_later { Entry { ..entry, voided_in: none } } else { entry }
   })
 
-  kept == earlier.entries and @revisions.first_items(earlier.revision()) == earlier.revisions
+  History { entries, revisions: @revisions.first_items(revision) }
+}
+
+// Whether this has all that `earlier` has, apart from voiding transfers that were in force.
+pub fn History.extends(self, earlier: History) -> Bool { @as_of(earlier.revision()) == earlier }
+
+// The earliest day of a transfer that the revision recorded or voided. With no revision, it's the
+// earliest of any.
+pub fn History.first_day_changed(self, revision: Int?) -> Day? {
+  changed = @entries.filter(
+    entry => revision is none or revision == entry.recorded_in or revision == entry.voided_in
+  )
+  changed.map(entry => entry.transfer.day).min()
 }

@@ -1,4 +1,3 @@
-import ./days { Day }
 import ./ownership { Holder }
 import ./samples { share_of }
 

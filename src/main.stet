@@ -12,6 +12,7 @@ import server/saved_state
 import ./access
 import ./accounts
 import ./catalog_routes
+import ./exposure_routes
 import ./grant_routes
 import ./line_routes
 import ./state { database }
@@ -25,6 +26,7 @@ fn add_routes(edit router: http.Router<Text>) {
   line_routes.add_routes(edit router)
   grant_routes.add_routes(edit router)
   statement_routes.add_routes(edit router)
+  exposure_routes.add_routes(edit router)
   router.health("/healthz", () => true)
 }
 

@@ -345,3 +345,66 @@ test "a statement comes in pages across songs, and can be filtered" with scenari
     expect each_item(statement(ann, "ann", `{"first_day":"2026-02-01"}`), "line") == "feb"
   })
 }
+
+test "a backdated sale lists the lines that were shown to the seller's people" with scenarios {
+  with_server(() => {
+    clerk = books_with_lines()
+    (ann, max, idle) = (owner_of(clerk, "ann"), sign_up("max"), sign_up("idle"))
+    for person in [max, idle] {
+      _ = ann.client.put("/parties/ann/delegates/{person.id}", manager)
+    }
+
+    for person in [ann, max, ann] { _ = statement(person, "ann") }
+    _ = ann.client.delete("/parties/ann/people/{max.id}")
+
+    // March's line is loaded after they looked.
+    _ = load(clerk, [line("mar US 2026-03-01 2026-03-31 1")])
+    sale = record(clerk, "sale ann bo 1/1 2026-02-15")
+    expect each_item(sale, "line", "exposures.items") == "feb feb"
+    expect each_item(sale, "member_name", "exposures.items") == "ann max"
+    expect sale.json_at("exposures.items.0.shown.owned.amount") == "280.000000"
+    expect sale.json_at("exposures.items.0.held.owned.amount") == "140.000000"
+    expect clerk.get("/songs/blue/exposures").body == sale.json_at("exposures")
+
+    // Another sale lists only what it exposed itself.
+    expect record(clerk, "sale bo cy 1/1 2026-02-20").int_at("exposures.items.size") == 0
+
+    // Once the sale turns out to be a mistake, nothing is wrong, but its own list stays.
+    _ = revise(clerk, [2, 3], [])
+    expect clerk.get("/songs/blue/exposures").int_at("items.size") == 0
+    expect clerk.get("/songs/blue/exposures?revision=2").body == sale.json_at("exposures")
+    expect clerk.get("/songs/blue/exposures?revision={each(0, 5)}").status() == 404
+  })
+}
+
+test "a line that's read during a backdated sale is either hidden or listed" with scenarios {
+  with_server(() => {
+    clerk = books_with_lines()
+    ann = owner_of(clerk, "ann")
+    replies = simulate(only: [], () => tasks.map_index(3, at => {
+      if at == 0 { record(clerk, "sale ann bo 1/1 2026-02-01") } else { statement(ann, "ann") }
+    }))
+
+    saw_february = replies[1..].any(reply => each_item(reply, "line") == "feb jan")
+    expect each_item(replies[0], "line", "exposures.items") == if saw_february { "feb" } else { "" }
+  })
+}
+
+test "whatever fails, a line that was shown is on record, and a sale is saved once" with scenarios {
+  with_server(() => {
+    clerk = books_with_lines()
+    ann = owner_of(clerk, "ann")
+    retrying = clerk.with_header("idempotency-key", "sale")
+    shown = simulate(() => {
+      reply = statement(ann, "ann")
+      _ = record(retrying, "sale ann bo 1/4 2026-02-01")
+      reply
+    })
+
+    expect record(retrying, "sale ann bo 1/4 2026-02-01").int_at("revision") == 2
+    expect clerk.get("/songs/blue/history").int_at("transfers.size") == 2
+    if shown.end is :status(200) {
+      expect each_item(clerk.get("/songs/blue/exposures"), "line") == "feb"
+    }
+  })
+}

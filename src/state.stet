@@ -47,7 +47,8 @@ pub type State {
   // By party and member.
   pub grants: store.Table<(Text, Text), Grant, store.InMemory, GrantIndexes> = store.Table(),
 
-  pub showings: store.Table<ShowingKey, Showing> = store.Table(),
+  // By song first.
+  pub showings: store.Table<(Text, ShowingKey), Showing> = store.Table(),
 }
 
 pub State is store.Tables
@@ -91,7 +92,7 @@ pub State is saved_state.Stored {
 
     tx.guard_rule("accountants appoint owners, and owners appoint delegates", grants_are_allowed)
 
-    showings_are_fixed = showings.all_changes(before.showings, (key, old_showing, _) => {
+    showings_are_fixed = showings.all_changes(before.showings, ((_, key), old_showing, _) => {
       old_showing is none and key.member == tx.user_id
     })
 

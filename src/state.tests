@@ -53,8 +53,8 @@ fn grant(edit state: State, member: Str, role: Role, by: Str) {
   state.grants.put(("label", member), Grant { role, member_name: member, by })
 }
 
-fn showing_key(member: Str) -> ShowingKey {
-  ShowingKey { song: "song", last_day: 30, line: "line", party: "label", member, revision: 1 }
+fn showing_key(member: Str) -> (Text, ShowingKey) {
+  ("song", ShowingKey { last_day: 30, line: "line", party: "label", member, revision: 1 })
 }
 
 fn record_showing(edit state: State, member: Str, at: Moment = Moment.epoch()) {

@@ -14,14 +14,7 @@ pub data Showing { view: View, member_name: Text, role: Role, at: Moment }
 
 // A song's showings are in order of their lines' last days, so that a transfer can skip those that
 // end before it. `revision` is the song's at the time.
-pub data ShowingKey {
-  song: Text,
-  last_day: Day,
-  line: Text,
-  party: Text,
-  member: Text,
-  revision: Int,
-}
+pub data ShowingKey { last_day: Day, line: Text, party: Text, member: Text, revision: Int }
 
 pub ShowingKey is Ordered
 
@@ -77,7 +70,6 @@ pub fn show(edit state: State, viewer: Viewer, keys: [LineKey], now: Moment) -> 
       line = state.lines.get(key) else panic("lines are never removed")
       view = viewer.view(chain, song, line) else continue
       showing_key = ShowingKey {
-        song,
         last_day: line.period.last,
         line: key.1,
         party: viewer.party,
@@ -85,7 +77,7 @@ pub fn show(edit state: State, viewer: Viewer, keys: [LineKey], now: Moment) -> 
         revision: history.revision(),
       }
 
-      record(edit state, showing_key, Showing {
+      record(edit state, song, showing_key, Showing {
         view,
         member_name: viewer.grant.member_name,
         role: viewer.grant.role,
@@ -107,7 +99,10 @@ pub fn show(edit state: State, viewer: Viewer, keys: [LineKey], now: Moment) -> 
   items
 }
 
-fn record(edit state: State, key: ShowingKey, showing: Showing) {
-  earlier = state.showings.all().from(ShowingKey { ..key, revision: 0 }).through(key).values()
-  if not earlier.any(other => other.view == showing.view) { state.showings.insert(key, showing) }
+fn record(edit state: State, song: Str, key: ShowingKey, showing: Showing) {
+  first = ShowingKey { ..key, revision: 0 }
+  earlier = state.showings.all().from((song, first)).through((song, key)).values()
+  if not earlier.any(other => other.view == showing.view) {
+    state.showings.insert((song, key), showing)
+  }
 }

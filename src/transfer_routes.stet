@@ -5,9 +5,11 @@ import time
 import server/http { Request, Response, Staff }
 import server/verbs { Verbs }
 import ./deals { Deal }
+import ./exposure_routes { ExposureReply }
 import ./history { Refusal, Revision }
 import ./ids { Id }
 import ./ownership
+import ./pages { Page }
 import ./shares
 import ./state { database, Song }
 import ./territories { Territory }
@@ -24,7 +26,7 @@ pub fn add_routes(edit router: http.Router<Text>) {
 
 type Note = Text where it.size <= 500
 data Change is Json { record: List<Deal> = [], void: List<Int> = [], note: Note = "" }
-data Revised is Json { revision: Int, numbers: List<Int> }
+data Revised is Json { revision: Int, numbers: List<Int>, exposures: Page<ExposureReply> }
 
 fn revise(caller: Staff<Text>, request: Request, song: Id, change: Change) -> Response {
   recorded = change.record.map(deal => deal.to_transfer())
@@ -45,7 +47,12 @@ fn revise(caller: Staff<Text>, request: Request, song: Id, change: Change) -> Re
     latest = updated.revision()
     added = updated.entries.filter(entry => entry.recorded_in == latest)
     state.songs.put(song, Song { ..row, history: updated })
-    http.json_of(201, Revised { revision: latest, numbers: added.map(entry => entry.number) })
+    exposures = exposure_routes.first_page(state, song, latest)
+    http.json_of(201, Revised {
+      revision: latest,
+      numbers: added.map(entry => entry.number),
+      exposures,
+    })
   })
 }
 
