@@ -1,7 +1,9 @@
 // These tests run the real server on a simulated network, disk and clock.
 import json
+import random
 import tasks
 import server/scenarios { Reply, TestClient, anonymous, as_user, wait }
+import ./model { Earnings, Model, Move, Piece }
 
 fn with_server(scenario: fn()) {
   scenarios.run(main, settings: ["ADMIN_NAME=admin", "ADMIN_PASSWORD=admin password"], scenario)
@@ -406,5 +408,103 @@ test "whatever fails, a line that was shown is on record, and a sale is saved on
     if shown.end is :status(200) {
       expect each_item(clerk.get("/songs/blue/exposures"), "line") == "feb"
     }
+  })
+}
+
+// A deal that's often possible, since its giver has a piece somewhere on its day, and its JSON.
+fn draw_deal(edit rng: random.Rng, books: Model) -> (Move, Text) {
+  (day, pieces) = (1 + rng.below(model.last_day), 1 + rng.below(4))
+  from = books.pieces(model.countries[rng.below(3)], day)[rng.below(12)]
+  others = model.parties.filter(party => party != from.owner)
+  other = others[rng.below(others.size)]
+  (words, to) = if from.owner == "" {
+    ("claim - {other}", Piece { owner: other })
+  } else if from.administrator != "" {
+    ("return {from.administrator} {from.owner}", Piece { owner: from.owner })
+  } else if rng.below(3) == 0 {
+    ("loan {from.owner} {other}", Piece { owner: from.owner, administrator: other })
+  } else {
+    ("sale {from.owner} {other}", Piece { owner: other })
+  }
+
+  regions: List<(Text, List<Text>)> = [
+    (`"world"`, ["US", "FR", "JP"]),
+    (`{"only":["US"]}`, ["US"]),
+    (`{"only":["US","FR"]}`, ["US", "FR"]),
+    (`{"except":["US"]}`, ["FR", "JP"]),
+  ]
+
+  (region, countries) = regions[rng.below(regions.size)]
+  (Move { from, to, pieces, countries, day }, deal("{words} {pieces}/12 2026-01-0{day}", region))
+}
+
+fn exposure_list(reply: Reply, list: Str) -> List<Text> {
+  found = List.filled_by(reply.int_at("{list}.size"), at => {
+    "{reply.text_at("{list}.{at}.party")}:{reply.text_at("{list}.{at}.line")}"
+  })
+
+  found.sorted()
+}
+
+// Each line earns 12 a day, so a party's amount is its count of pieces over all the days.
+fn expect_statement(edit books: Model, person: Person, party: Str, earnings: [Earnings]) {
+  var expected = List<Text>()
+  for earned in earnings {
+    seen = books.show(party, earned) else continue
+    expected.push("{earned.id} {seen.sum(day => day.0)} {seen.sum(day => day.1)}")
+  }
+
+  shown = json.parse(statement(person, party).body).at("items").items().map(item => {
+    [owned, administered] = ["owned", "administered"].map(
+      name => item.at(name).at("amount").opt_float() else 0.0
+    ) else panic("there are two")
+    "{item.at("line").text()} {owned} {administered}"
+  })
+
+  expect shown == expected
+}
+
+test "the server agrees with a plain model" (seed: u64) with scenarios {
+  set_time_limit(120s)
+  with_server(() => {
+    clerk = open_books()
+    people = model.parties.map(party => owner_of(clerk, party))
+    var earnings = List<Earnings>()
+    for country in model.countries.sorted() {
+      for (first, last) in [(1, 2), (1, 6), (3, 3), (4, 6)] {
+        id = "{country}{first}{last}"
+        earnings.push(Earnings { id, country, first, last })
+        _ = load(clerk, [
+          line("{id} {country} 2026-01-0{first} 2026-01-0{last} {12 * (last - first + 1)}"),
+        ])
+      }
+    }
+
+    var rng = random.new(seed), books = Model {}
+    for _ in 0..30 {
+      // It records a deal, voids one, or replaces one.
+      (move, text) = draw_deal(edit rng, books)
+      voided = if books.moves.size > 0 and rng.below(3) == 0 {
+        some(rng.below(books.moves.size))
+      } else {
+        none
+      }
+
+      adds = voided is none or rng.below(2) == 0
+      numbers: List<Int> = if voided is some(at) { [books.moves[at].0] } else { [] }
+      reply = revise(clerk, numbers, if adds { [text] } else { [] })
+
+      before = copy books
+      if books.revise(voided, if adds { move } else { none }) {
+        expect exposure_list(reply, "exposures.items") == books.exposures(since: before)
+      } else {
+        expect reply.text_at("error") == "overdrawn"
+      }
+
+      viewer = rng.below(3)
+      expect_statement(edit books, people[viewer], model.parties[viewer], earnings)
+    }
+
+    expect exposure_list(clerk.get("/songs/blue/exposures?limit=200"), "items") == books.exposures()
   })
 }
