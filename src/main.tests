@@ -2,6 +2,8 @@
 import json
 import random
 import tasks
+import server/access_test { Customer }
+import server/request_search
 import server/scenarios { Reply, TestClient, anonymous, as_user, wait }
 import ./model { Earnings, Model, Move, Piece }
 
@@ -35,6 +37,8 @@ test "an admin appoints and dismisses accountants, who can't appoint others" wit
     expect admin.put("/accountants/{clerk.id}", "").status() == 204
     expect clerk.client.put("/parties/label", `{"name":"Label"}`).status() == 200
     expect clerk.client.put("/accountants/{bo.id}", "").status() == 403
+    expect bo.client.put("/accountants/{bo.id}", "").status() == 403
+    expect anonymous().put("/accountants/{bo.id}", "").status() == 401
     expect admin.put("/accountants/nobody", "").status() == 404
 
     expect admin.delete("/accountants/{clerk.id}").status() == 204
@@ -506,5 +510,84 @@ test "the server agrees with a plain model" (seed: u64) with scenarios {
     }
 
     expect exposure_list(clerk.get("/songs/blue/exposures?limit=200"), "items") == books.exposures()
+  })
+}
+
+// A customer is a party with a song of its own, an owner and two delegates. Its song has a line
+// that was shown and then partly sold.
+fn set_up_customer(name: Str) -> Customer {
+  admin = log_in("admin")
+  (party, buyer, song) = ("{name}-party", "{name}-buyer", "{name}-song")
+  for id in [party, buyer] {
+    _ = admin.put("/parties/{id}", json.object().put("name", id).finish())
+  }
+
+  _ = admin.put("/songs/{song}", json.object().put("title", "{name} title").finish())
+  _ = revise(admin, [], [deal("claim - {party} 1/1 2026-01-01")], song)
+  _ = load(admin, [line("{name}-line US 2026-01-01 2026-01-31 310", song)])
+
+  scope = """
+    \{"songs":["{song}"],"territories":\{"only":["US"]},
+    "first_day":"2026-01-01","last_day":"2026-12-31"}
+    """
+
+  (owner, delegate, spare) = (sign_up(name), sign_up("{name}-manager"), sign_up("{name}-auditor"))
+  _ = admin.put("/parties/{party}/owners/{owner.id}", "")
+  _ = owner.client.put("/parties/{party}/delegates/{delegate.id}", manager)
+  _ = owner.client.put("/parties/{party}/delegates/{spare.id}", auditor_for(48h, scope))
+  for person in [owner, spare] { _ = statement(person, party) }
+  _ = revise(admin, [], [deal("sale {party} {buyer} 1/10 2026-01-10")], song)
+
+  clerk = sign_up("{name}-clerk")
+  _ = admin.put("/accountants/{clerk.id}", "")
+  Customer {
+    people: [owner.client, delegate.client],
+    staff: [admin, clerk.client],
+    staff_only: [
+      "/accountants/*", "/songs/*", "/lines/*", "/parties", "/parties/:party",
+      "/parties/:party/owners/*",
+    ],
+    refused: [
+      (delegate.client, "PUT /parties/:party/delegates/*"),
+      (delegate.client, "GET /parties/:party/people"),
+    ],
+    leavers: [
+      (spare.client, owner.client.new_request("DELETE", "/parties/{party}/people/{spare.id}", "")),
+    ],
+  }
+}
+
+// This test and the next find each route by themselves, including any that's added later.
+test "each route keeps parties apart" with scenarios {
+  set_time_limit(5m)
+  access_test.run(with_server, set_up_customer, [
+    // An owner may appoint any account whose id they've been given, even another party's owner.
+    :shared_input("PUT /parties/:party/delegates/:member", "member"),
+
+    // The search would make a delegate an accountant, and then object that they still are one after
+    // leaving the party. The test of appointing accountants covers who may use this route.
+    :untested("PUT /accountants/:member"),
+  ])
+}
+
+test "no sequence of requests breaks a rule" (seed: request_search.Seed) with scenarios {
+  request_search.run(with_server, seed, set_up_customer)
+}
+
+test "a co-owner can't tell that the other share of their song was sold or lent" with scenarios {
+  with_server(() => {
+    clerk = books_with_lines()
+    _ = record(clerk, "sale ann bo 1/2 2026-01-01")
+    bo = owner_of(clerk, "bo")
+    before = statement(bo, "bo")
+    expect record(clerk, "{each("sale", "loan")} ann cy 1/2 2026-01-15").status() == 201
+    expect each_item(before, "line") == "feb jan" and statement(bo, "bo").body == before.body
+  })
+}
+
+test "an owner can't record a transfer, even of their own song" with scenarios {
+  with_server(() => {
+    ann = owner_of(books_with_lines(), "ann")
+    expect record(ann.client, "sale ann bo 1/2 2026-01-01").status() == 403
   })
 }
