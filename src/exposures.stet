@@ -57,7 +57,9 @@ pub fn list(
       }
 
       if is_listed {
-        items.push(Exposure { key, showing, line, held: portions.view(chain, key.party, line) })
+        held = portions.view(chain, key.party, line)
+        spent += showing.view.cost() + (held?.cost() else 0)
+        items.push(Exposure { key, showing, line, held })
       }
     }
 

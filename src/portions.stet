@@ -14,6 +14,11 @@ pub data Portion { spans: List<Span>, amount: Money }
 // All that a party is told of a line's money.
 pub data View { owned: Portion?, administered: Portion? }
 
+// About how much work it is to write a view out, in units of looking at one transfer.
+pub fn View.cost(self) -> Int {
+  50 * ((@owned?.spans.size else 0) + (@administered?.spans.size else 0))
+}
+
 // Returns none if the party neither owned nor administered a share on any of the line's days.
 pub fn view(chain: [Transfer], party: Str, line: Line) -> View? {
   claim is_portion(result?.owned, chain, :owned_by(party), line)

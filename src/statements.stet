@@ -23,13 +23,14 @@ pub type LineKey = (Text, Text)
 
 pub data Found { keys: List<LineKey>, has_more: Bool }
 
-// A page ends early once it has this many runs of days, to keep its reply and its change small.
-const max_spans = 5_000
+// A page ends early once its lines would take this much work to show, since other writers wait for
+// that. A unit is about the work of looking at one transfer.
+const page_budget = 200_000
 
 // Finds the next lines that the viewer has a portion of. It may pass over many others, so it's
 // apart from `show`, which holds up other writers.
 pub fn find(state: State, viewer: Viewer, filter: Scope, after: LineKey, limit: Int) -> Found {
-  var keys = List<LineKey>(), spans = 0
+  var keys = List<LineKey>(), spent = 0
   for row in state.songs.all_with_key(it => it.party, viewer.party).from(after.0) {
     song = row.key()
     if not filter.has_song(song) or not viewer.grant.scope.has_song(song) { continue }
@@ -39,9 +40,9 @@ pub fn find(state: State, viewer: Viewer, filter: Scope, after: LineKey, limit: 
       line = line_row.value()
       if not filter.has(song, line) { continue }
       view = viewer.view(chain, song, line) else continue
-      if keys.size >= limit or spans >= max_spans { return Found { keys, has_more: true } }
+      if keys.size >= limit or spent >= page_budget { return Found { keys, has_more: true } }
       keys.push(line_row.key())
-      spans += (view.owned?.spans.size else 0) + (view.administered?.spans.size else 0)
+      spent += chain.size + view.cost()
     }
   }
 
