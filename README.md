@@ -1,4 +1,113 @@
 # Who Sees Which Royalties
 
-An HTTP service that shows each owner of a song, and their managers and auditors, only their own
-portion of its royalty lines. SPEC.md is the brief, and NOTES.md has the rules.
+An HTTP service that follows who owned each share of a song, by territory and day, and shows each
+owner, administrator, manager or auditor only their own portion of its royalty lines. When a
+backdated transfer arrives, every view follows it, and the reply lists the lines that were already
+shown to someone who didn't hold them. SPEC.md is the brief, and NOTES.md has the decisions.
+
+## Running it
+
+    stet build
+    ADMIN_NAME=admin ADMIN_PASSWORD='a long password' tmp/main
+
+It listens on `HOST` and `PORT` (127.0.0.1:8080), and keeps its data in the folder `DATA` (data/).
+The admin is an accountant who can also appoint others. In another shell:
+
+```sh
+api() { curl -s -X "$2" "127.0.0.1:8080$3" -H "Authorization: Bearer $1" ${4:+--json "$4"}; echo; }
+field() { python3 -c "import json, sys; print(json.load(sys.stdin)['$1'])"; }
+
+clerk=$(curl -s 127.0.0.1:8080/login --json '{"name":"admin","password":"a long password"}' | field token)
+ann=$(curl -s 127.0.0.1:8080/join --json '{"name":"ann","password":"another password"}')
+
+# Ann has two thirds of a song, which earned $310 in January.
+api $clerk PUT /songs/blue '{"title":"Blue"}'
+api $clerk PUT /parties/ann '{"name":"Ann Lee"}'
+api $clerk PUT /parties/label '{"name":"Label Ltd"}'
+api $clerk PUT /parties/ann/owners/$(echo "$ann" | field id)
+api $clerk POST /songs/blue/transfers '{"record":[{"kind":"claim","to":"ann","share":"2/3",
+  "territories":"world","effective":"2025-01-01"}]}'
+api $clerk POST /lines '{"lines":[{"id":"jan-us","song":"blue","territory":"US",
+  "first_day":"2026-01-01","last_day":"2026-01-31","amount":310,"currency":"USD"}]}'
+
+# She sees 206.666666.
+api $(echo "$ann" | field token) POST /parties/ann/statement '{}'
+
+# A sale arrives late. The reply lists the line that she saw, of which she held only 100.
+api $clerk POST /songs/blue/transfers '{"record":[{"kind":"sale","from":"ann","to":"label",
+  "share":"2/3","territories":{"only":["US"]},"effective":"2026-01-16"}]}'
+```
+
+## Routes
+
+A *party* is a person or a company that holds shares. A *member* is an account, named in paths by
+the `id` that it gets on joining. Anyone may join, and sees nothing until they're given a party.
+
+| Route | Who | What it does |
+|-|-|-|
+| `POST /join`, `/login` | anyone | Takes `name` and `password`, and returns `id` and `token` |
+| `POST /logout` | members | Ends the session |
+| `GET /healthz` | anyone | Says that the server is up |
+| `PUT`, `DELETE /accountants/:member` | admin | Appoints or dismisses an accountant |
+| `PUT /songs/:song`, `GET /songs` | accountants | Registers a song with its `title`, or lists them |
+| `PUT /parties/:party`, `GET /parties` | accountants | The same for parties, with a `name` |
+| `POST /songs/:song/transfers` | accountants | Makes a revision, from `record`, `void` and a `note` |
+| `GET /songs/:song/history` | accountants | Every transfer and revision |
+| `GET /songs/:song/holders?territory=&day=` | accountants | The known and unclaimed shares |
+| `GET /songs/:song/exposures` | accountants | The lines that were wrongly shown, as things stand. With `?revision=`, those that one revision exposed |
+| `POST /lines`, `GET /songs/:song/lines` | accountants | Loads a batch, or lists a song's lines. A line that's already there is skipped |
+| `GET /lines/:line` | accountants | A line, with every party's portion |
+| `PUT /parties/:party/owners/:member` | accountants | Lets an account act as the party's owner |
+| `PUT /parties/:party/delegates/:member` | its owners | Takes a `role` (`manager` or `auditor`), a `scope`, and a time that it `expires`, which an auditor must have |
+| `GET /parties/:party/people` | its owners, accountants | Who has access |
+| `DELETE /parties/:party/people/:member` | the same, or that member | Ends it. An owner can't remove another owner |
+| `GET /me/parties` | members | The parties that the caller can see |
+| `POST /parties/:party/statement` | its owners and delegates | The party's portions, filtered by the scope in the body. It's a POST because it records what it shows |
+
+**Transfers.** `record` lists new ones, and `void` lists the numbers of wrong ones. They're applied
+together or not at all. Each has a `kind`, a `share` (`"1/3"` or `"12.5%"`), an `effective` date, and
+`territories` (`"world"`, `{"only":["US"]}` or `{"except":["US"]}`). If anyone would then have moved
+more than they held, the reply is 409 `overdrawn`, with the transfer and territory at fault. Send an
+`idempotency-key` header to make a retry safe.
+
+| `kind` | `from` | `to` |
+|-|-|-|
+| `claim` | (the unclaimed share) | its first owner |
+| `sale` | the seller | the buyer. For a share that's on loan, add `administrator`, and the loan goes with it |
+| `loan` | the owner | the administrator |
+| `return` | the administrator | the owner |
+
+**A scope** may have `songs`, `territories`, `first_day` and `last_day`. `{}` is everything.
+
+**Lists** return `items` and `next`, and take `?limit=` (up to 200) and `?from=` with the last `next`.
+A page may be short, or even empty, so go on until `next` is null. The `exposures` in a revision's
+reply are the first page of `/songs/:song/exposures?revision=N`.
+
+**Limits.** A song has up to 2,000 transfers, a party 1,000 people, and a batch 10,000 lines in 4 MB.
+A line covers up to 3,660 days, and its amount is within ±100 billion, to six places. Data is held in
+memory and synced to disk before each reply. A million lines took about 100 MB.
+
+## How the rules are checked
+
+Proved, for calls that return:
+- A song's known and unclaimed shares add up to exactly the whole in every territory on every day.
+- A revision is accepted only if nobody then transfers more than they held, and the overdraft that a
+  refusal names is real. No share in such a history is ever negative or over the whole.
+- A portion has just the days on which its party held a share, with those shares, and its amount is
+  the line's times their average, rounded toward zero. It's never more than the line.
+- A revision doesn't change the shares on days before the transfers that it records or voids, and a
+  portion depends only on its line's days. So a seller keeps the earlier periods.
+- A viewer is given the party's own portion of a line that's in their scope, and nothing of any other
+  line. A delegate is admitted only before they expire, and while whoever appointed them is an owner.
+- A view that was shown is judged wrong exactly when it had more, on some day, than the party held.
+
+Checked on every change, which isn't saved if it breaks one: only accountants change songs, parties
+and lines; histories, lines and the records of what was shown are only added to; only accountants
+appoint owners, and only owners appoint delegates.
+
+Only tested, mostly against a plain model, and with races, crashes and disk faults:
+- Turning a request into transfers, and that a revision records and voids just those.
+- Which territories are in a region, which lines are in a scope, and which holdings count as a
+  party's own or administered ones. The proofs take those as given.
+- Finding a party's lines, recording that they were shown, and finding those records again.
+- That the routes pass the right party and history to the proved code, and write out its answers.
