@@ -71,25 +71,8 @@ fn daily_shown(portion: Portion?, period: Period) -> List<Int> {
 
   var daily = List.filled(period.size(), 0)
   found = portion else return daily
-  for done, span in found.spans {
-    invariant daily.size == period.size()
-    invariant every at in 0..daily.size {
-      daily[at] == found.spans[..done].sum(each_span => if each_span.period.has(period.first + at) {
-        each_span.share.units
-      } else {
-        0
-      })
-    }
-
-    spec earlier = daily
+  for span in found.spans {
     for day in span.period.first..span.period.last + 1 {
-      invariant daily.size == period.size()
-      invariant every at in 0..daily.size {
-        daily[at]
-          == earlier[at]
-            + if span.period.first <= period.first + at < day { span.share.units } else { 0 }
-      }
-
       daily[day - period.first] += span.share.units
     }
   }

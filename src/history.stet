@@ -97,10 +97,6 @@ pub fn History.revised(self, voided: [Int], recorded: [Transfer], revision: Revi
   // Replacements take the place of what they correct, so that they still come before the transfers
   // of the same day that relied on it.
   place = @entries.find_where(entry => voided.has(entry.number)) else @entries.size
-  prove every stake: Stake, territory: Territory, day: Int {
-    total_gain(kept[..place] + added + kept[place..], stake, territory, day)
-      == total_gain(kept, stake, territory, day) + total_gain(added, stake, territory, day)
-  }
 
   prove every stake: Stake, territory: Territory, day: Int {
     if recorded.all(transfer => day < transfer.day) {

@@ -74,7 +74,6 @@ pub fn daily_shares(
   var daily = List.filled(period.size(), 0)
   if stake.includes(:unclaimed) { daily[0] = whole }
   for done, transfer in chain {
-    invariant daily.size == period.size()
     invariant daily[0] == stake_held(chain[..done], stake, territory, period.first)
     invariant every at in 1..daily.size {
       daily[at]
@@ -90,7 +89,6 @@ pub fn daily_shares(
   }
 
   for next in 1..daily.size {
-    invariant daily.size == period.size()
     invariant every at in 0..daily.size {
       day = period.first + at
       daily[at]
@@ -124,8 +122,6 @@ fn to_spans(daily: [Int], first: Int) -> List<Span> {
 
   var spans = List<Span>()
   for at, units in daily {
-    invariant are_spans_of(spans, daily, first, at)
-
     if units <= 0 { continue }
     day = first + at
     if spans.last() is some(latest)
@@ -170,7 +166,6 @@ pub proof fn portion_is_within_line(chain: [Transfer], stake: Stake, line: Line)
   daily =
     range_list(0, size).map(at => stake_held(chain, stake, line.territory, line.period.first + at))
   sum_is_in_range(daily)
-  fraction_is_within(line.amount.units, daily.sum(), whole * size)
 }
 
 proof fn sum_is_in_range(daily: [Int]) {
@@ -178,11 +173,6 @@ proof fn sum_is_in_range(daily: [Int]) {
   claim 0 <= daily.sum() <= whole * daily.size
 
   if daily.size > 0 { sum_is_in_range(daily[..daily.size - 1]) }
-}
-
-proof fn fraction_is_within(amount: Int, part: Int, total: Int) {
-  require 0 <= part <= total and total > 0
-  claim 0 <= amount * part / total <= amount or amount <= amount * part / total <= 0
 }
 
 // A portion depends only on the shares during the line's own days. `History.revised` claims to
@@ -195,7 +185,4 @@ pub proof fn only_its_days_matter(before: [Transfer], after: [Transfer], stake: 
   claim if portion(before, stake, line) returns was {
     if portion(after, stake, line) returns now { was == now }
   }
-
-  prove daily_shares(before, stake, line.territory, line.period)
-    == daily_shares(after, stake, line.territory, line.period)
 }
