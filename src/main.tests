@@ -592,3 +592,21 @@ test "an owner can't record a transfer, even of their own song" with scenarios {
     expect record(ann.client, "sale ann bo 1/2 2026-01-01").status() == 403
   })
 }
+
+test "a co-owner's pages are the same after any number of sales of the other share" with scenarios {
+  set_time_limit(120s)
+  with_server(() => {
+    clerk = open_books()
+    for party in ["ann", "bo"] { _ = record(clerk, "claim - {party} 1/2 2000-01-01") }
+    months = List.filled_by(300, at => "{2001 + at / 12}-{(1 + at % 12).zero_pad(2)}")
+    _ = load(clerk, months.map(month => line("{month} US {month}-01 {month}-28 100")))
+    ann = owner_of(clerk, "ann")
+    before = statement(ann, "ann", query: "?limit=200")
+    expect before.int_at("items.size") == 200
+
+    sales = List.filled(1_997, deal("sale bo cy 0.01% 2000-06-01"))
+    expect revise(clerk, [], sales).status() == 201
+    after = statement(ann, "ann", query: "?limit=200")
+    expect after.int_at("items.size") == 200 and after.body == before.body
+  })
+}

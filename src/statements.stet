@@ -23,8 +23,8 @@ pub type LineKey = (Text, Text)
 
 pub data Found { keys: List<LineKey>, has_more: Bool }
 
-// A page ends early once its lines would take this much work to show, since other writers wait for
-// that. A unit is about the work of looking at one transfer.
+// A page ends early once its views would take this much work to write out, since other writers wait
+// for that. Only what's shown may count toward it, or a page's length would tell of what isn't.
 const page_budget = 200_000
 
 // Finds the next lines that the viewer has a portion of. It may pass over many others, so it's
@@ -42,7 +42,7 @@ pub fn find(state: State, viewer: Viewer, filter: Scope, after: LineKey, limit: 
       view = viewer.view(chain, song, line) else continue
       if keys.size >= limit or spent >= page_budget { return Found { keys, has_more: true } }
       keys.push(line_row.key())
-      spent += chain.size + view.cost()
+      spent += view.cost()
     }
   }
 
