@@ -179,6 +179,13 @@ pub proof fn shares_stay_in_range(
   splits(chain, _ => true, counted, holder => not counted(holder), territory, day)
 }
 
+pub proof fn stake_stays_in_range(chain: [Transfer], stake: Stake, territory: Territory, day: Int) {
+  require is_sound(chain)
+  claim 0 <= stake_held(chain, stake, territory, day) <= whole
+
+  shares_stay_in_range(chain, holder => stake.includes(holder), territory, day)
+}
+
 // The group is those who are `counted` and aren't `left_out`.
 proof fn never_negative(
   chain: [Transfer],

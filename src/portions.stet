@@ -36,8 +36,9 @@ pub fn portion(chain: [Transfer], stake: Stake, line: Line) -> Portion? {
   from_daily_shares(daily_shares(chain, stake, line.territory, line.period), line)
 }
 
-// A portion shows just the days on which the stake had a share, each with that day's share. Its
-// amount is the line's times the average share, rounded toward zero. With no such day there's none.
+// A portion shows just the days on which the stake had a share, each once and with that day's
+// share. Its amount is the line's times the average share, rounded toward zero. With no such day
+// there's none.
 pub spec fn is_portion(given: Portion?, chain: [Transfer], stake: Stake, line: Line) -> Bool {
   Period { first, last } = line.period
   found = given
@@ -47,6 +48,7 @@ pub spec fn is_portion(given: Portion?, chain: [Transfer], stake: Stake, line: L
     range_list(0, last - first + 1).sum(at => stake_held(chain, stake, line.territory, first + at))
   found.amount.units == line.amount.units * share_days / (whole * (last - first + 1))
     and not found.spans.is_empty()
+    and are_apart(found.spans)
     and (every span in found.spans {
       every day in span.period.first..=span.period.last {
         first <= day <= last and span.share.units == stake_held(chain, stake, line.territory, day)
@@ -55,6 +57,18 @@ pub spec fn is_portion(given: Portion?, chain: [Transfer], stake: Stake, line: L
     and every day in first..=last {
       stake_held(chain, stake, line.territory, day) <= 0
         or found.spans.any(span => span.period.has(day))
+    }
+}
+
+// The spans are in order, and no day is in two of them. A span is only cut where its share changes,
+// since any other cut could tell of someone else's transfer.
+pub spec fn are_apart(spans: [Span]) -> Bool {
+  (every later in 0..spans.size {
+    every earlier in 0..later { spans[earlier].period.last < spans[later].period.first }
+  })
+    and every at in 1..spans.size {
+      spans[at - 1].period.last + 1 < spans[at].period.first
+        or spans[at - 1].share != spans[at].share
     }
 }
 
@@ -119,6 +133,7 @@ fn from_daily_shares(daily: [Int], line: Line) -> Portion? {
 
 fn to_spans(daily: [Int], first: Int) -> List<Span> {
   claim are_spans_of(result, daily, first, daily.size)
+  claim are_apart(result)
 
   var spans = List<Span>()
   for at, units in daily {
@@ -159,7 +174,7 @@ pub proof fn portion_is_within_line(chain: [Transfer], stake: Stake, line: Line)
   }
 
   prove every day: Int { 0 <= stake_held(chain, stake, line.territory, day) <= whole } by {
-    ownership.shares_stay_in_range(chain, holder => stake.includes(holder), line.territory, day)
+    ownership.stake_stays_in_range(chain, stake, line.territory, day)
   }
 
   size = line.period.last - line.period.first + 1
