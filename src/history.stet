@@ -40,12 +40,21 @@ pub fn History.revision(self) -> Int { @revisions.size }
 // The transfers that are in force, in the order that they take effect.
 pub fn History.chain(self) -> List<Transfer> {
   claim ownership.is_in_order(result)
+  claim is_permutation(result, in_force(@entries))
   claim every stake: Stake, territory: Territory, day: Int {
     stake_held(result, stake, territory, day)
       == stake_held([], stake, territory, day) + total_gain(@entries, stake, territory, day)
   }
 
   transfers_in_force(@entries).sorted_by(transfer => transfer.day)
+}
+
+pub spec fn in_force(entries: [Entry]) -> [Transfer] {
+  entries.filter(entry => entry.voided_in is none).map(entry => entry.transfer)
+}
+
+spec fn in_force_except(entries: [Entry], numbers: [Int]) -> [Transfer] {
+  in_force(entries.filter(entry => not numbers.has(entry.number)))
 }
 
 // What the entries that aren't voided add to a stake.
@@ -65,6 +74,25 @@ fn transfers_in_force(entries: [Entry]) -> List<Transfer> {
 // anyone would then transfer more than they held, even in a transfer that was recorded long ago.
 pub fn History.revised(self, voided: [Int], recorded: [Transfer], revision: Revision) -> History {
   claim if succeeds { ownership.is_sound(result.chain()) }
+  claim if succeeds { result == @proposed(voided, recorded, revision) }
+
+  // A sound revision is never refused.
+  claim succeeds
+    == (voided.size + recorded.size > 0
+      and @entries.size + recorded.size <= max_transfers
+      and (every number in voided { @is_in_force(number) })
+      and ownership.is_sound(@proposed(voided, recorded, revision).chain()))
+
+  // What a refusal says is true.
+  claim if fails :no_change { voided.size + recorded.size == 0 }
+  claim if fails :too_many_transfers { @entries.size + recorded.size > max_transfers }
+  claim if fails :not_in_force(number) { voided.has(number) and not @is_in_force(number) }
+  claim if fails :overdrawn(transfer, territory, available) {
+    chain = @proposed(voided, recorded, revision).chain()
+    any at in 0..chain.size {
+      chain[at] == transfer and ownership.is_overdraft(chain, at, territory, available)
+    }
+  }
 
   // Days before everything that's recorded or voided are left as they were.
   claim if succeeds {
@@ -82,6 +110,34 @@ pub fn History.revised(self, voided: [Int], recorded: [Transfer], revision: Revi
   for number in voided {
     if not @entries.any(entry => entry.number == number and entry.voided_in is none) {
       fail Refusal.not_in_force(number)
+    }
+  }
+
+  history = @proposed(voided, recorded, revision)
+  chain = history.chain()
+  if ownership.find_overdraft(chain) is some(Overdraft { at, territory, available }) {
+    fail Refusal.overdrawn(chain[at], territory, available)
+  }
+
+  history
+}
+
+pub spec fn History.is_in_force(self, number: Int) -> Bool {
+  any entry in @entries { entry.number == number and entry.voided_in is none }
+}
+
+// The history that a revision would make, whether or not it's sound.
+fn History.proposed(self, voided: [Int], recorded: [Transfer], revision: Revision) -> History {
+  claim result.revisions == @revisions + [revision]
+
+  // It voids and records just what it's asked to.
+  claim is_permutation(result.chain(), in_force_except(@entries, voided) + recorded)
+
+  claim every stake: Stake, territory: Territory, day: Int {
+    if recorded.all(transfer => day < transfer.day)
+        and @entries.all(entry => day < entry.transfer.day or not voided.has(entry.number)) {
+      total_gain(result.entries, stake, territory, day)
+        == total_gain(@entries, stake, territory, day)
     }
   }
 
@@ -110,17 +166,27 @@ pub fn History.revised(self, voided: [Int], recorded: [Transfer], revision: Revi
     }
   }
 
-  history = History {
-    entries: kept[..place] + added + kept[place..],
-    revisions: @revisions + [revision],
+  prove in_force(added) == recorded
+  proof voiding_leaves_the_rest(@entries, kept, voided)
+  prove in_force(kept) == in_force(kept[..place]) + in_force(kept[place..])
+  prove in_force(kept[..place] + added + kept[place..])
+    == in_force(kept[..place]) + recorded + in_force(kept[place..])
+  prove is_permutation(in_force(kept[..place] + added + kept[place..]), in_force(kept) + recorded)
+
+  History { entries: kept[..place] + added + kept[place..], revisions: @revisions + [revision] }
+}
+
+proof fn voiding_leaves_the_rest(entries: [Entry], kept: [Entry], voided: [Int]) {
+  require kept.size == entries.size
+  require every at, entry in entries {
+    if voided.has(entry.number) { kept[at].voided_in is not none } else { kept[at] == entry }
   }
 
-  chain = history.chain()
-  if ownership.find_overdraft(chain) is some(Overdraft { at, territory, available }) {
-    fail Refusal.overdrawn(chain[at], territory, available)
-  }
+  claim in_force(kept) == in_force_except(entries, voided)
 
-  history
+  if kept.size > 0 {
+    voiding_leaves_the_rest(entries[..kept.size - 1], kept[..kept.size - 1], voided)
+  }
 }
 
 // The history as it was just after that revision.

@@ -86,12 +86,19 @@ pub spec fn is_sound(chain: [Transfer]) -> Bool {
 // A transfer, by its place in the chain, whose giver had only `available` units in a territory.
 pub data Overdraft { at: Size, territory: Territory, available: Int }
 
+// Whether the overdraft is real: its giver had just that much, and the transfer moves more.
+pub spec fn is_overdraft(chain: [Transfer], at: Int, territory: Territory, available: Int) -> Bool {
+  transfer = chain.get(at) else return false
+  transfer.region.covers(territory)
+    and available == held(chain[..at], holder => holder == transfer.from, territory, transfer.day)
+    and available < transfer.share.units
+}
+
 pub fn find_overdraft(chain: [Transfer]) -> Overdraft? {
   proved require is_in_order(chain)
+  claim (result is none) == is_sound(chain)
   claim if result is some(found) {
-    found.at < chain.size and not is_funded(chain, found.at, found.territory)
-  } else {
-    is_sound(chain)
+    is_overdraft(chain, found.at, found.territory, found.available)
   }
 
   for position in 0..territories.count {
@@ -110,7 +117,7 @@ pub fn find_overdraft(chain: [Transfer]) -> Overdraft? {
 fn find_overdraft_in(chain: [Transfer], territory: Territory) -> Overdraft? {
   proved require is_in_order(chain)
   claim if result is some(found) {
-    found.at < chain.size and not is_funded(chain, found.at, found.territory)
+    is_overdraft(chain, found.at, found.territory, found.available)
   } else {
     every at in 0..chain.size { is_funded(chain, at, territory) }
   }
