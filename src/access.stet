@@ -72,3 +72,34 @@ pub fn may_change_grant(state: State, tx: Tx, party: Str, member: Str, new_grant
   grant = new_grant else return is_accountant or manages or member == tx.user_id
   grant.by == tx.user_id and if grant.role is :owner { is_accountant } else { manages }
 }
+
+// The delegates that they appointed go for good, and don't come back if they're made an owner
+// again.
+pub fn remove_grant(edit state: State, party: Str, member: Str) {
+  claim every other_party: Text, other: Text {
+    was = (old state).grants.row((other_party, other))
+    goes = other_party == party and (other == member or is_delegate_of(was, member))
+    state.grants.row((other_party, other)) == if goes { none } else { was }
+  }
+
+  state.grants.remove((party, member))
+  spec before = state.grants
+  keys = state.grants.all().under(party).keys()
+  for done, key in keys {
+    invariant every other: (Text, Text) {
+      state.grants.row(other)
+        == if keys[..done].has(other) and is_delegate_of(before.row(other), member) {
+          none
+        } else {
+          before.row(other)
+        }
+    }
+
+    grant = state.grants.get(key) else panic("each key comes once")
+    if grant.role is not :owner and grant.by == member { state.grants.remove(key) }
+  }
+}
+
+spec fn is_delegate_of(grant: Grant?, member: Str) -> Bool {
+  grant is some(found) and found.role is not :owner and found.by == member
+}

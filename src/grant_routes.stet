@@ -73,13 +73,7 @@ fn revoke(caller: SignedIn<Text>, request: Request, party: Id, member: Str) -> R
 
     if not state.grants.has((party, member)) { fail error.not_found() }
     tx.allow_when_full()
-    state.grants.remove((party, member))
-
-    // Their delegates go for good, and don't come back if they're made an owner again.
-    for (key, grant) in state.grants.all().under(party).to_list() {
-      if grant.role is not :owner and grant.by == member { state.grants.remove(key) }
-    }
-
+    access.remove_grant(edit state, party, member)
     http.empty(204)
   })
 }

@@ -22,8 +22,15 @@ pub type History {
 
 pub History is store.Row, Equal
 
+// No entry names a revision that's still to come.
+pub spec fn History.is_numbered(self) -> Bool {
+  every entry in @entries {
+    entry.recorded_in <= @revisions.size and (entry.voided_in else 0) <= @revisions.size
+  }
+}
+
 pub fn History.new() -> History {
-  claim ownership.is_sound(result.chain())
+  claim ownership.is_sound(result.chain()) and result.is_numbered() and result.revision() == 0
 
   History {}
 }
@@ -75,6 +82,7 @@ fn transfers_in_force(entries: [Entry]) -> List<Transfer> {
 pub fn History.revised(self, voided: [Int], recorded: [Transfer], revision: Revision) -> History {
   claim if succeeds { ownership.is_sound(result.chain()) }
   claim if succeeds { result == @proposed(voided, recorded, revision) }
+  claim if succeeds and @is_numbered() { result.is_numbered() and result.extends(self) }
 
   // A sound revision is never refused.
   claim succeeds
@@ -129,6 +137,7 @@ pub spec fn History.is_in_force(self, number: Int) -> Bool {
 // The history that a revision would make, whether or not it's sound.
 fn History.proposed(self, voided: [Int], recorded: [Transfer], revision: Revision) -> History {
   claim result.revisions == @revisions + [revision]
+  claim if @is_numbered() { result.is_numbered() and result.extends(self) }
 
   // It voids and records just what it's asked to.
   claim is_permutation(result.chain(), in_force_except(@entries, voided) + recorded)
@@ -143,7 +152,8 @@ fn History.proposed(self, voided: [Int], recorded: [Transfer], revision: Revisio
 
   next = @revision() + 1
   kept = @entries.map(entry => {
-    if voided.has(entry.number) { Entry { ..entry, voided_in: next } } else { entry }
+    is_voided_now = entry.voided_in is none and voided.has(entry.number)
+    if is_voided_now { Entry { ..entry, voided_in: next } } else { entry }
   })
 
   added = List.filled_by(recorded.size, at => {
@@ -168,12 +178,26 @@ fn History.proposed(self, voided: [Int], recorded: [Transfer], revision: Revisio
 
   prove in_force(added) == recorded
   proof voiding_leaves_the_rest(@entries, kept, voided)
-  prove in_force(kept) == in_force(kept[..place]) + in_force(kept[place..])
-  prove in_force(kept[..place] + added + kept[place..])
-    == in_force(kept[..place]) + recorded + in_force(kept[place..])
-  prove is_permutation(in_force(kept[..place] + added + kept[place..]), in_force(kept) + recorded)
+  proof splicing_adds(kept, added, place)
+  prove if @is_numbered() {
+    (kept[..place] + added + kept[place..]).filter(entry => entry.recorded_in < next) == kept
+  }
 
   History { entries: kept[..place] + added + kept[place..], revisions: @revisions + [revision] }
+}
+
+proof fn splicing_adds(kept: [Entry], added: [Entry], place: Int) {
+  require 0 <= place <= kept.size
+
+  spec spliced = kept[..place] + added + kept[place..]
+  claim is_permutation(in_force(spliced), in_force(kept) + in_force(added))
+  claim every stake: Stake, territory: Territory, day: Int {
+    total_gain(spliced, stake, territory, day)
+      == total_gain(kept, stake, territory, day) + total_gain(added, stake, territory, day)
+  }
+
+  prove in_force(kept) == in_force(kept[..place]) + in_force(kept[place..])
+  prove in_force(spliced) == in_force(kept[..place]) + in_force(added) + in_force(kept[place..])
 }
 
 proof fn voiding_leaves_the_rest(entries: [Entry], kept: [Entry], voided: [Int]) {
@@ -200,7 +224,11 @@ pub fn History.as_of(self, revision: Int) -> History {
 }
 
 // Whether this has all that `earlier` has, apart from voiding transfers that were in force.
-pub fn History.extends(self, earlier: History) -> Bool { @as_of(earlier.revision()) == earlier }
+pub fn History.extends(self, earlier: History) -> Bool {
+  claim if self == earlier and @is_numbered() { result }
+
+  @as_of(earlier.revision()) == earlier
+}
 
 // The earliest day of a transfer that the revision recorded or voided. With no revision, it's the
 // earliest of any.

@@ -4,7 +4,7 @@ import error
 import server/saved_state { Tx }
 import server/store
 import ./access
-import ./grants { Grant }
+import ./grants { Grant, Scope }
 import ./history { History }
 import ./ids { Name }
 import ./lines { Line }
@@ -58,17 +58,47 @@ pub const database = saved_state.Database<State>.new()
 // Fails with 404 if there's no such song.
 pub fn State.history_of(self, song: Str) -> History { error.found(@songs.get(song)).history }
 
+// What's proved of every state that the server can reach. Nothing tests it as the server runs.
+pub spec fn State.is_valid(self) -> Bool { @has_sound_histories() and @has_sound_grants() }
+
+// Nobody has transferred more than they held. The proofs about shares and portions require this.
+pub spec fn State.has_sound_histories(self) -> Bool {
+  every id: Text {
+    if @songs.row(id) is some(song) {
+      ownership.is_sound(song.history.chain()) and song.history.is_numbered()
+    }
+  }
+}
+
+// An owner's access has no limits, and whoever appointed a delegate is still an owner.
+spec fn State.has_sound_grants(self) -> Bool {
+  every party: Text, member: Text {
+    if @grants.row((party, member)) is some(grant) {
+      if grant.role is :owner {
+        grant.scope == Scope {} and grant.expires is none
+      } else {
+        @grants.row((party, grant.by))?.role == :owner
+      }
+    }
+  }
+}
+
+pub proof fn new_state_is_valid() { claim State {}.is_valid() }
+
 pub State is saved_state.Stored {
   keeps_members = true
 
   // This runs after every change, whichever route made it. If a rule is broken, nothing is saved.
+  // Each `proved require` also shows that no route can break its rule.
   fn rules(before: State, after: State, edit tx: Tx) {
     // A new table won't compile until it's listed here.
     State { songs, parties, lines, grants, showings } = after
     is_accountant = tx.role >= access.accountant_role
 
     songs_are_kept = songs.all_changes(before.songs, (id, _, _) => is_accountant and songs.has(id))
-    tx.guard_rule("only accountants change songs, and none is removed", songs_are_kept)
+    keeps_songs =
+      tx.keeps_rule("only accountants change songs, and none is removed", songs_are_kept)
+    proved require keeps_songs
 
     history_is_kept = songs.all_changes(before.songs, (_, old_song, song) => {
       (song?.history else History()).extends(old_song?.history else History())
@@ -78,13 +108,17 @@ pub State is saved_state.Stored {
 
     parties_are_kept =
       parties.all_changes(before.parties, (id, _, _) => is_accountant and parties.has(id))
-    tx.guard_rule("only accountants change parties, and none is removed", parties_are_kept)
+    keeps_parties =
+      tx.keeps_rule("only accountants change parties, and none is removed", parties_are_kept)
+    proved require keeps_parties
 
     lines_are_fixed = lines.all_changes(before.lines, ((song, _), old_line, _) => {
       is_accountant and old_line is none and songs.has(song)
     })
 
-    tx.guard_rule("only accountants add a song's lines, and none is changed", lines_are_fixed)
+    keeps_lines =
+      tx.keeps_rule("only accountants add a song's lines, and none is changed", lines_are_fixed)
+    proved require keeps_lines
 
     grants_are_allowed = grants.all_changes(before.grants, ((party, member), _, grant) => {
       access.may_change_grant(before, tx, party, member, grant)
@@ -96,6 +130,15 @@ pub State is saved_state.Stored {
       old_showing is none and key.member == tx.user_id
     })
 
-    tx.guard_rule("a showing is recorded by its viewer, and never changed", showings_are_fixed)
+    keeps_showings =
+      tx.keeps_rule("a showing is recorded by its viewer, and never changed", showings_are_fixed)
+    proved require keeps_showings
+
+    // Only the tests that break a rule on purpose skip the proof.
+    if not tx.skips_proof {
+      proved require if before.is_valid() { after.is_valid() }
+      proved require if before.is_valid() { history_is_kept }
+      proved require if before.is_valid() { grants_are_allowed }
+    }
   }
 }
