@@ -103,3 +103,25 @@ pub fn remove_grant(edit state: State, party: Str, member: Str) {
 spec fn is_delegate_of(grant: Grant?, member: Str) -> Bool {
   grant is some(found) and found.role is not :owner and found.by == member
 }
+
+// Whenever a delegate is admitted, so is the owner who appointed them. Any line that the delegate
+// is given, that owner is given too, with the same view.
+pub proof fn delegate_sees_no_more(
+  state: State,
+  party: Str,
+  member: Str,
+  now: Moment,
+  chain: [Transfer],
+  song: Str,
+  line: Line,
+) {
+  require state.is_valid()
+  claim if viewer_for(state, party, member, now) returns delegate
+      and delegate.grant.role is not :owner {
+    owner = viewer_for(state, party, delegate.grant.by, now)
+    owner.grant.role is :owner
+      and if delegate.view(chain, song, line) returns some(view) {
+        owner.view(chain, song, line) == view
+      }
+  }
+}
