@@ -7,10 +7,9 @@ import server/verbs { Verbs }
 import ./days { Period }
 import ./ids { Id }
 import ./lines { Amount, Currency, Line }
-import ./ownership
 import ./pages { Page, Wanted }
-import ./portions
 import ./replies { PortionReply }
+import ./splits { Part }
 import ./state { database, State }
 import ./territories { Territory }
 
@@ -99,23 +98,20 @@ fn list_lines(_: Staff<Text>, request: Request, song: Id, wanted: Wanted) -> Pag
   })
 }
 
-data Split is Json { line: WholeLine, parties: List<PartyPortions>, unclaimed: PortionReply? }
+data SplitReply is Json { line: WholeLine, parties: List<PartyPortions>, unclaimed: PortionReply? }
 data PartyPortions { party: Text, owned: PortionReply?, administered: PortionReply? }
 
-fn show_split(_: Staff<Text>, request: Request, line: Id) -> Split {
+fn show_split(_: Staff<Text>, request: Request, line: Id) -> SplitReply {
   database.read(request, state => {
     ((song, _), row) = error.found(state.lines.find(it => it.id, line))
-    chain = state.history_of(song).chain()
-    parties = ownership.parties(chain).filter_map(party => {
-      view = try portions.view(chain, party, row)
-      PartyPortions {
-        party,
-        owned: replies.of_portion(view.owned),
-        administered: replies.of_portion(view.administered),
-      }
+    split = splits.split(state.history_of(song).chain(), row)
+    parties = split.parts.map((Part { party, view }) => PartyPortions {
+      party,
+      owned: replies.of_portion(view.owned),
+      administered: replies.of_portion(view.administered),
     })
 
-    unclaimed = replies.of_portion(portions.portion(chain, :unclaimed, row))
-    Split { line: whole_line(song, line, row), parties, unclaimed }
+    unclaimed = replies.of_portion(split.unclaimed)
+    SplitReply { line: whole_line(song, line, row), parties, unclaimed }
   })
 }

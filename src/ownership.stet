@@ -8,6 +8,8 @@ import ./territories { Region, Territory }
 pub type Holder = unclaimed | owner(Text) | lent(owner: Text, administrator: Text)
 
 fn Holder.parties(self) -> List<Text> {
+  claim every party: Text { result.has(party) == names(self, party) }
+
   match self {
     :unclaimed => []
     :owner(owner) => [owner]
@@ -19,7 +21,26 @@ pub data Transfer { from: Holder, to: Holder, share: Share, region: Region, day:
 
 // Everyone who owns or administers a share at some point in the chain.
 pub fn parties(chain: [Transfer]) -> List<Text> {
+  claim result.all_distinct(party => party)
+  claim every party: Text { result.has(party) == is_given_a_share(chain, party) }
+
+  prove every party: Text {
+    chain.flat_map(transfer => transfer.to.parties()).has(party) == is_given_a_share(chain, party)
+  }
+
   Set.of(chain.flat_map(transfer => transfer.to.parties())).keys()
+}
+
+pub spec fn is_given_a_share(chain: [Transfer], party: Str) -> Bool {
+  any transfer in chain { names(transfer.to, party) }
+}
+
+spec fn names(holder: Holder, party: Str) -> Bool {
+  match holder {
+    :unclaimed => false
+    :owner(owner) => owner == party
+    :lent(owner, administrator) => owner == party or administrator == party
+  }
 }
 
 // How much the transfer adds to what the `counted` holders have in a territory on a day.
@@ -191,6 +212,15 @@ pub proof fn stake_stays_in_range(chain: [Transfer], stake: Stake, territory: Te
   claim 0 <= stake_held(chain, stake, territory, day) <= whole
 
   shares_stay_in_range(chain, holder => stake.includes(holder), territory, day)
+}
+
+// A party has nothing unless some transfer gives it a share.
+pub proof fn outsiders_hold_nothing(chain: [Transfer], party: Str) {
+  claim every territory: Territory, day: Int {
+    is_given_a_share(chain, party)
+      or (stake_held(chain, :owned_by(party), territory, day) <= 0
+        and stake_held(chain, :administered_by(party), territory, day) <= 0)
+  }
 }
 
 // The group is those who are `counted` and aren't `left_out`.

@@ -21,13 +21,17 @@ pub fn View.cost(self) -> Int {
 
 // Returns none if the party neither owned nor administered a share on any of the line's days.
 pub fn view(chain: [Transfer], party: Str, line: Line) -> View? {
-  claim is_portion(result?.owned, chain, :owned_by(party), line)
-  claim is_portion(result?.administered, chain, :administered_by(party), line)
-  claim if result is some(found) { found.owned is not none or found.administered is not none }
+  claim is_view(result, chain, party, line)
 
   owned = portion(chain, :owned_by(party), line)
   administered = portion(chain, :administered_by(party), line)
   if owned is none and administered is none { none } else { View { owned, administered } }
+}
+
+pub spec fn is_view(given: View?, chain: [Transfer], party: Str, line: Line) -> Bool {
+  is_portion(given?.owned, chain, :owned_by(party), line)
+    and is_portion(given?.administered, chain, :administered_by(party), line)
+    and (given is none or given?.owned is not none or given?.administered is not none)
 }
 
 pub fn portion(chain: [Transfer], stake: Stake, line: Line) -> Portion? {
@@ -200,4 +204,10 @@ pub proof fn only_its_days_matter(before: [Transfer], after: [Transfer], stake: 
   claim if portion(before, stake, line) returns was {
     if portion(after, stake, line) returns now { was == now }
   }
+}
+
+pub proof fn outsiders_see_nothing(chain: [Transfer], party: Str, line: Line) {
+  claim ownership.is_given_a_share(chain, party) or is_view(none, chain, party, line)
+
+  ownership.outsiders_hold_nothing(chain, party)
 }
