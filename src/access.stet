@@ -5,7 +5,7 @@ import server/saved_state { Tx }
 import ./grants { Grant }
 import ./lines { Line }
 import ./ownership { Transfer }
-import ./portions { View, is_portion }
+import ./portions { View, is_view }
 import ./state { State }
 
 // The roles of accounts. Everyone else has role 0.
@@ -46,13 +46,10 @@ pub fn viewer_for(state: State, party: Str, member: Str, now: Moment) -> Viewer 
 pub fn Viewer.view(self, chain: [Transfer], song: Str, line: Line) -> View? {
   // A delegate sees just what the owner sees, or nothing.
   claim if @grant.scope.has(song, line) {
-    is_portion(result?.owned, chain, :owned_by(@party), line)
-      and is_portion(result?.administered, chain, :administered_by(@party), line)
+    is_view(result, chain, @party, line)
   } else {
     result is none
   }
-
-  claim if result is some(found) { found.owned is not none or found.administered is not none }
 
   if @grant.scope.has(song, line) { portions.view(chain, @party, line) } else { none }
 }

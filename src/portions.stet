@@ -211,3 +211,23 @@ pub proof fn outsiders_see_nothing(chain: [Transfer], party: Str, line: Line) {
 
   ownership.outsiders_hold_nothing(chain, party)
 }
+
+pub proof fn is_never_both(view: View, chain: [Transfer], party: Str, line: Line) {
+  claim not (is_view(view, chain, party, line) and is_view(none, chain, party, line))
+
+  if view.owned is some(found) and found.spans.size > 0 {
+    prove found.spans[0].period.has(found.spans[0].period.first)
+    prove if is_view(view, chain, party, line) {
+      line.period.has(found.spans[0].period.first)
+        and stake_held(chain, :owned_by(party), line.territory, found.spans[0].period.first) > 0
+    }
+  }
+
+  if view.administered is some(found) and found.spans.size > 0 {
+    prove if is_view(view, chain, party, line) {
+      line.period.has(found.spans[0].period.first)
+        and stake_held(chain, :administered_by(party), line.territory, found.spans[0].period.first)
+          > 0
+    }
+  }
+}

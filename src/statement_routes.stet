@@ -3,6 +3,7 @@ import json { Json }
 import time
 import server/http { Request, SignedIn }
 import server/rules
+import server/saved_state
 import server/verbs { Verbs }
 import ./access
 import ./days
@@ -10,7 +11,7 @@ import ./grants { Scope }
 import ./ids { Id }
 import ./pages { Page, Wanted }
 import ./replies { PortionReply }
-import ./state { database }
+import ./state { database, State }
 import ./statements { Item }
 import ./territories { Territory }
 
@@ -40,6 +41,17 @@ fn show_statement(
   wanted: Wanted,
   filter: Scope,
 ) -> Page<ItemReply> {
+  // The reply has just the items that `show` put on record for this party, in a change that was
+  // saved.
+  claim if succeeds {
+    any saved_state.Database<State>.change<List<Item>>(_, _) returned items {
+      result.items == items.map(item => to_reply(item))
+        and any statements.show(_, viewer, _, _) returned shown {
+          shown == items and viewer.party == party
+        }
+    }
+  }
+
   // The cursor is the last line's key. Only a line that the viewer could see is ever used as one.
   (song, line) = wanted.from.cut('~')
   now = Clock.now()

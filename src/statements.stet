@@ -2,10 +2,11 @@
 // that's shown is put on record in the same change, so a later correction can tell who saw what.
 import ./access { Viewer }
 import ./days { Day, Period }
-import ./grants { Role, Scope }
+import ./grants { Grant, Role, Scope }
+import ./lines { Line }
 import ./ownership { Transfer }
-import ./portions { View }
-import ./state { Song, State }
+import ./portions { View, is_view }
+import ./state { State }
 import ./territories { Territory }
 
 // That a member was shown a view of a line, and when that first happened. It's only recorded again
@@ -60,50 +61,129 @@ pub data Item {
   view: View,
 }
 
+pub fn Item.key(self) -> LineKey { (@song, @line) }
+
+// Whether the line is in the viewer's scope, and their party had a share on one of its days.
+pub spec fn is_visible(state: State, viewer: Viewer, key: LineKey) -> Bool {
+  song = state.songs.row(key.0) else return false
+  line = state.lines.row(key) else return false
+  viewer.grant.scope.has(key.0, line)
+    and not is_view(none, song.history.chain(), viewer.party, line)
+}
+
+// Whether the item is a line in the viewer's scope, with their party's view of it as things stand.
+pub spec fn is_right(item: Item, state: State, viewer: Viewer) -> Bool {
+  song = state.songs.row(item.song) else return false
+  line = state.lines.row((item.song, item.line)) else return false
+  viewer.grant.scope.has(item.song, line)
+    and is_view(item.view, song.history.chain(), viewer.party, line)
+    and (item.title, item.territory, item.period, item.currency)
+      == (song.title, line.territory, line.period, line.currency)
+}
+
+// Whether this row of the showings says that the viewer was shown the item.
+pub spec fn records(state: State, song: Str, key: ShowingKey, viewer: Viewer, item: Item) -> Bool {
+  state.showings.row((song, key))?.view == item.view
+    and song == item.song
+    and key.line == item.line
+    and key.party == viewer.party
+    and key.member == viewer.member
+}
+
+pub spec fn is_on_record(state: State, viewer: Viewer, item: Item) -> Bool {
+  any key: ShowingKey { records(state, item.song, key, viewer, item) }
+}
+
+// Whether the only change is to add rows that record these items, under their songs' latest
+// revisions.
+pub spec fn only_records(before: State, after: State, viewer: Viewer, items: [Item]) -> Bool {
+  identical(after, State { ..before, showings: after.showings })
+    and every song: Text, key: ShowingKey {
+      after.showings.row((song, key)) == before.showings.row((song, key))
+        or (before.showings.row((song, key)) is none
+          and key.revision == before.songs.row(song)?.history.revisions.size
+          and any item in items {
+            records(after, song, key, viewer, item) and key.last_day == item.period.last
+          })
+    }
+}
+
 // Returns the viewer's portions of these lines as they are now, and records that they were shown.
 pub fn show(edit state: State, viewer: Viewer, keys: [LineKey], now: Moment) -> List<Item> {
-  var items = List<Item>()
-  for run in keys.chunks_by(key => key.0[..]) {
-    song = run[0].0
-    Song { title, history } = state.songs.get(song) else panic("songs are never removed")
-    chain = history.chain()
-    for key in run {
-      line = state.lines.get(key) else panic("lines are never removed")
-      view = viewer.view(chain, song, line) else continue
-      showing_key = ShowingKey {
-        last_day: line.period.last,
-        line: key.1,
-        party: viewer.party,
-        member: viewer.member,
-        revision: history.revision(),
-      }
+  claim result.map(item => item.key()) == keys.filter(key => is_visible(old state, viewer, key))
+  claim every item in result { is_right(item, old state, viewer) }
 
-      record(edit state, song, showing_key, Showing {
-        view,
-        member_name: viewer.grant.member_name,
-        role: viewer.grant.role,
-        at: now,
-      })
+  // Everything that's shown is on record, and nothing else is put there.
+  claim every item in result { is_on_record(state, viewer, item) }
+  claim only_records(old state, state, viewer, result)
 
-      items.push(Item {
-        song,
-        title,
-        line: key.1,
-        territory: line.territory,
-        period: line.period,
-        currency: line.currency,
-        view,
-      })
-    }
+  items = items_of(state, viewer, keys)
+  for done, item in items {
+    invariant every earlier in items[..done] { is_on_record(state, viewer, earlier) }
+    invariant only_records(old state, state, viewer, items)
+
+    record(edit state, viewer, item, now)
   }
 
   items
 }
 
-fn record(edit state: State, song: Str, key: ShowingKey, showing: Showing) {
+fn items_of(state: State, viewer: Viewer, keys: [LineKey]) -> List<Item> {
+  claim result.map(item => item.key()) == keys.filter(key => is_visible(state, viewer, key))
+  claim every item in result { is_right(item, state, viewer) }
+
+  // A song's lines come together, so its chain is kept from one to the next.
+  var items = List<Item>(), title = "", chain = List<Transfer>()
+  for at, key in keys {
+    invariant items.map(item => item.key())
+      == keys[..at].filter(earlier => is_visible(state, viewer, earlier))
+    invariant every item in items { is_right(item, state, viewer) }
+    invariant at == 0
+      or (state.songs.row(keys[at - 1].0) is some(song)
+        and title == song.title
+        and chain == song.history.chain())
+
+    if at == 0 or key.0 != keys[at - 1].0 {
+      song = state.songs.get(key.0) else panic("songs are never removed")
+      title = song.title
+      chain = song.history.chain()
+    }
+
+    line = state.lines.get(key) else panic("lines are never removed")
+    view = viewer.view(chain, key.0, line) else continue
+    proof portions.is_never_both(view, chain, viewer.party, line)
+    prove is_visible(state, viewer, key)
+    Line { territory, period, currency, .. } = line
+    items.push(Item { song: key.0, title, line: key.1, territory, period, currency, view })
+  }
+
+  items
+}
+
+fn record(edit state: State, viewer: Viewer, item: Item, now: Moment) {
+  claim is_on_record(state, viewer, item)
+  claim only_records(old state, state, viewer, [item])
+
+  revision = state.songs.read(item.song, song => song.history.revision())
+    else panic("songs are never removed")
+  key = ShowingKey {
+    last_day: item.period.last,
+    line: item.line,
+    party: viewer.party,
+    member: viewer.member,
+    revision,
+  }
+
   first = ShowingKey { ..key, revision: 0 }
-  earlier = state.showings.all().from((song, first)).through((song, key)).values()
-  if not earlier.any(other => other.view == showing.view) {
-    state.showings.insert((song, key), showing)
+  rows = state.showings.all().under(item.song).from((item.song, first)).through((item.song, key))
+
+  // A proof doesn't know which keys lie between two records, so each is compared too.
+  is_repeat = rows.to_list().any((((_, earlier), showing)) => {
+    ShowingKey { ..earlier, revision } == key and showing.view == item.view
+  })
+
+  if not is_repeat {
+    Grant { member_name, role, .. } = viewer.grant
+    state.showings.insert((item.song, key), Showing { view: item.view, member_name, role, at: now })
   }
 }
