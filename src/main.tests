@@ -396,6 +396,25 @@ test "a line that's read during a backdated sale is either hidden or listed" wit
   })
 }
 
+test "a cursor doesn't name a line that a backdated sale has just taken away" with scenarios {
+  with_server(() => {
+    clerk = books_with_lines()
+    ann = owner_of(clerk, "ann")
+    replies = simulate(only: [], () => tasks.map_index(3, at => {
+      if at == 0 { return record(clerk, "sale ann bo 1/1 2026-02-01") }
+      statement(ann, "ann", query: "?limit=1")
+    }))
+
+    for page in replies[1..] {
+      expect not page.contains("feb") or each_item(replies[0], "line", "exposures.items") == "feb"
+      if each_item(page, "line") != "jan" {
+        rest = statement(ann, "ann", query: "?from={page.text_at("next")}")
+        expect each_item(rest, "line") == "jan"
+      }
+    }
+  })
+}
+
 test "whatever fails, a line that was shown is on record, and a sale is saved once" with scenarios {
   with_server(() => {
     clerk = books_with_lines()

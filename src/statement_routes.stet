@@ -12,7 +12,7 @@ import ./ids { Id }
 import ./pages { Page, Wanted }
 import ./replies { PortionReply }
 import ./state { database, State }
-import ./statements { Item }
+import ./statements { Item, LineKey }
 import ./territories { Territory }
 
 // It's a POST because it saves a record of what it shows.
@@ -52,12 +52,12 @@ fn show_statement(
     }
   }
 
-  // The cursor is the last line's key. Only a line that the viewer could see is ever used as one.
   (song, line) = wanted.from.cut('~')
+  after: LineKey = (song, line else "")
   now = Clock.now()
   found = database.read(request, state => {
     viewer = access.viewer_for(state, party, caller.id, now)
-    statements.find(state, viewer, filter, (song, line else ""), wanted.limit)
+    statements.find(state, viewer, filter, after, wanted.limit)
   })
 
   // Access and ownership may have changed since, so both are looked up again. This isn't a
@@ -67,7 +67,10 @@ fn show_statement(
     statements.show(edit state, viewer, found.keys, tx.now)
   })
 
-  next = if found.has_more { found.keys.last().map(key => "{key.0}~{key.1}") } else { none }
+  // The cursor is the key of the last line that was shown, and not of one that was only found. If a
+  // transfer has just taken them all away, the next page starts where this one did.
+  last = items.last().map(item => item.key()) else after
+  next = if found.has_more { some("{last.0}~{last.1}") } else { none }
   Page { items: items.map(item => to_reply(item)), next }
 }
 
