@@ -23,15 +23,32 @@ pub spec fn excess_on(shown: View, chain: [Transfer], party: Str, line: Line, da
   max(max(owned, owned + administered), 0)
 }
 
-pub fn is_overstated(shown: View, chain: [Transfer], party: Str, line: Line) -> Bool {
-  claim result == any at in 0..line.period.size() {
+pub spec fn has_excess(shown: View, chain: [Transfer], party: Str, line: Line) -> Bool {
+  any at in 0..line.period.size() {
     excess_on(shown, chain, party, line, line.period.first + at) > 0
   }
+}
+
+// Whether going from one chain to the other left some day overstated by more than it was.
+pub spec fn has_more_excess(
+  shown: View,
+  before: [Transfer],
+  after: [Transfer],
+  party: Str,
+  line: Line,
+) -> Bool {
+  any at in 0..line.period.size() {
+    day = line.period.first + at
+    excess_on(shown, after, party, line, day) > excess_on(shown, before, party, line, day)
+  }
+}
+
+pub fn is_overstated(shown: View, chain: [Transfer], party: Str, line: Line) -> Bool {
+  claim result == has_excess(shown, chain, party, line)
 
   daily_excess(shown, chain, party, line).any(excess => excess > 0)
 }
 
-// Whether going from one chain to the other left some day overstated by more than it was.
 pub fn is_worsened(
   shown: View,
   before: [Transfer],
@@ -39,10 +56,7 @@ pub fn is_worsened(
   party: Str,
   line: Line,
 ) -> Bool {
-  claim result == any at in 0..line.period.size() {
-    day = line.period.first + at
-    excess_on(shown, after, party, line, day) > excess_on(shown, before, party, line, day)
-  }
+  claim result == has_more_excess(shown, before, after, party, line)
 
   was = daily_excess(shown, before, party, line)
   for at, excess in daily_excess(shown, after, party, line) {

@@ -4,14 +4,15 @@ import json { Json }
 import time
 import server/http { Request, Staff }
 import server/verbs { Verbs }
-import ./days
-import ./exposures { Exposure }
+import ./days { Day }
+import ./exposures { Exposure, Listed }
 import ./grants { Role }
 import ./ids { Id }
 import ./pages { Page, Wanted }
 import ./portions { View }
 import ./replies { PortionReply }
 import ./state { database, State }
+import ./statements { ShowingKey }
 import ./territories { Territory }
 
 pub fn add_routes(edit router: http.Router<Text>) {
@@ -56,16 +57,17 @@ fn list_exposures(
   database.read(request, state => {
     latest = state.history_of(song).revision()
     if cause.revision is some(revision) and not (1 <= revision <= latest) { fail error.not_found() }
-    to_reply(exposures.list(state, song, cause.revision, wanted, read_budget))
+    after = read_cursor(wanted.from)
+    to_reply(exposures.list(state, song, cause.revision, after, wanted.limit, read_budget))
   })
 }
 
 // The first page of what a revision exposed, for the reply to the change that makes it.
 pub fn first_page(state: State, song: Str, revision: Int) -> Page<ExposureReply> {
-  to_reply(exposures.list(state, song, revision, Wanted {}, change_budget))
+  to_reply(exposures.list(state, song, revision, none, Wanted {}.limit, change_budget))
 }
 
-fn to_reply(page: Page<Exposure>) -> Page<ExposureReply> {
+fn to_reply(page: Listed) -> Page<ExposureReply> {
   items = page.items.map((Exposure { key, showing, line, held }) => ExposureReply {
     line: key.line,
     territory: line.territory,
@@ -82,7 +84,24 @@ fn to_reply(page: Page<Exposure>) -> Page<ExposureReply> {
     held: view_reply(held),
   })
 
-  Page { items, next: page.next }
+  Page { items, next: page.last.map(key => write_cursor(key)) }
+}
+
+// No id has a tilde.
+fn write_cursor(key: ShowingKey) -> Text {
+  "{key.last_day}~{key.line}~{key.party}~{key.member}~{key.revision}"
+}
+
+// Anything that isn't a cursor asks for the first page.
+fn read_cursor(text: Str) -> ShowingKey? {
+  [day, line, party, member, revision] = text.split('~').list() else return none
+  ShowingKey {
+    last_day: try Day.of(try day.to_int()),
+    line,
+    party,
+    member,
+    revision: try revision.to_int(),
+  }
 }
 
 fn view_reply(view: View?) -> ViewReply {

@@ -1,10 +1,12 @@
 // The lines that were shown to someone who turns out not to have held them. They're worked out from
 // the showings and the history whenever they're asked for, so the list is never out of date.
-import ./days { Day }
+part proofs/exposures
+
+import server/store
 import ./excess
 import ./history { History }
 import ./lines { Line }
-import ./pages { Page, Wanted }
+import ./ownership { Transfer }
 import ./portions { View }
 import ./state { State }
 import ./statements { Showing, ShowingKey }
@@ -12,11 +14,48 @@ import ./statements { Showing, ShowingKey }
 // `held` is what the party should have been shown.
 pub data Exposure { key: ShowingKey, showing: Showing, line: Line, held: View? }
 
-// Showings are read in batches of this many, between tests of the budget.
-const batch_size = 20
+// `last` is the last showing that was looked at, if there are more.
+pub data Listed { items: List<Exposure>, last: ShowingKey? }
+
+pub type RevisionNumber = Int where it >= 1
 
 // What reading a showing takes from the budget.
 const row_cost = 50
+
+// With no revision, whether the showing has more, on some day, than its party now holds. With one,
+// whether it came before that revision, which left some day overstated by more than it was.
+pub spec fn is_exposed(
+  state: State,
+  song: Str,
+  key: ShowingKey,
+  revision: RevisionNumber?,
+) -> Bool {
+  opaque
+
+  claim if result { state.showings.row((song, key)) is not none }
+
+  history = state.songs.row(song)?.history else return false
+  shown = state.showings.row((song, key))?.view else return false
+  line = state.lines.row((song, key.line)) else return false
+  number = revision else return excess.has_excess(shown, history.chain(), key.party, line)
+  (before, after) = (history.as_of(number - 1).chain(), history.as_of(number).chain())
+  key.revision < number and excess.has_more_excess(shown, before, after, key.party, line)
+}
+
+// Whether the item is an exposed showing, with its line and what its party really held.
+pub spec fn is_right(item: Exposure, state: State, song: Str, revision: RevisionNumber?) -> Bool {
+  opaque
+  history = state.songs.row(song)?.history else return false
+  chain = if revision is some(number) { history.as_of(number).chain() } else { history.chain() }
+  is_exposed(state, song, item.key, revision)
+    and state.showings.row((song, item.key)) == item.showing
+    and state.lines.row((song, item.key.line)) == item.line
+    and portions.is_view(item.held, chain, item.key.party, item.line)
+}
+
+spec fn lists(items: [Exposure], key: ShowingKey) -> Bool {
+  any item in items { item.key == key }
+}
 
 // With a `revision`, lists what that revision exposed, which never changes afterward. Otherwise
 // lists what's wrong by the latest one.
@@ -26,44 +65,153 @@ const row_cost = 50
 pub fn list(
   state: State,
   song: Str,
-  revision: Int?,
-  wanted: Wanted,
+  revision: RevisionNumber?,
+  after: ShowingKey?,
+  limit: Int,
   budget: Int,
-) -> Page<Exposure> {
-  history = state.history_of(song)
-  judged = revision else history.revision()
-  chain = history.as_of(judged).chain()
-  earlier_chain = revision.map(number => history.as_of(number - 1).chain())
-  first_day = history.first_day_changed(revision) else return Page { items: [], next: none }
-  start = ShowingKey { last_day: first_day, line: "", party: "", member: "", revision: 0 }
+) -> Listed {
+  claim succeeds == (state.songs.row(song) is not none)
+  claim if succeeds {
+    every item in result.items { is_right(item, state, song, revision) }
+  }
 
-  var items = List<Exposure>(), cursor = wanted.from, spent = 0
-  loop {
-    rows = state.showings.all().under(song).from((song, start))
-    batch = rows.page(
-      cursor,
-      min(batch_size, wanted.limit - items.size),
-      ((_, key), showing) => (key, showing),
-    )
-    for (key, showing) in batch.items {
-      spent += row_cost
-      if key.revision >= judged { continue }
-
-      line = state.lines.get((song, key.line)) else panic("lines are never removed")
-      spent += history.entries.size + line.period.size()
-      is_listed = match earlier_chain {
-        some(before) => excess.is_worsened(showing.view, before, chain, key.party, line)
-        none => excess.is_overstated(showing.view, chain, key.party, line)
+  // No showing is skipped, from where this page starts to where the next one does.
+  claim if succeeds and state.is_valid() {
+    every key: ShowingKey {
+      if is_exposed(state, song, key, revision) and is_after(key, after) {
+        lists(result.items, key) or (result.last is not none and is_after(key, result.last))
       }
+    }
+  }
 
-      if is_listed {
-        held = portions.view(chain, key.party, line)
-        spent += showing.view.cost() + (held?.cost() else 0)
-        items.push(Exposure { key, showing, line, held })
+  history = state.history_of(song)
+
+  // A revision leaves alone the lines that end before all that it changed.
+  var start = after
+  if revision is some(number) {
+    proof earlier_lines_are_safe(state, song, history, number)
+    first_day = history.first_day_changed(number) else return Listed { items: [], last: none }
+    floor = ShowingKey { last_day: first_day, line: "", party: "", member: "", revision: -1 }
+    if is_after(floor, after) { start = floor }
+  }
+
+  prove if state.is_valid() {
+    every key: ShowingKey {
+      if is_exposed(state, song, key, revision) and is_after(key, after) { is_after(key, start) }
+    }
+  }
+
+  judge = Judge(history, revision)
+  var items = List<Exposure>(), last: ShowingKey? = none, spent = 0
+  for row in showings_after(state, song, start) {
+    invariant every item in items { is_right(item, state, song, revision) }
+    invariant every key: ShowingKey {
+      if _rest.rows_left().has((song, key)) { is_after(key, last) }
+    }
+
+    invariant if state.is_valid() {
+      every key: ShowingKey {
+        if is_exposed(state, song, key, revision) and is_after(key, start) {
+          lists(items, key) or _rest.rows_left().has((song, key))
+        }
       }
     }
 
-    cursor = batch.next else return Page { items, next: none }
-    if items.size >= wanted.limit or spent >= budget { return Page { items, next: cursor } }
+    if last is not none and (items.size >= limit or spent >= budget) {
+      return Listed { items, last }
+    }
+
+    key = row.key().1
+    if judge.exposure(state, song, key, row.value(), edit spent) is some(found) {
+      items.push(found)
+    }
+
+    last = key
   }
+
+  Listed { items, last: none }
+}
+
+fn is_after(key: ShowingKey, cursor: ShowingKey?) -> Bool { key > (cursor else return true) }
+
+inline fn showings_after(
+  state: State,
+  song: Str,
+  start: ShowingKey?,
+) -> store.Iter<(Text, ShowingKey), Showing> {
+  from state
+  claim every key: ShowingKey {
+    if state.showings.row((song, key)) is not none and is_after(key, start) {
+      result.rows_left().has((song, key))
+    }
+  }
+
+  rows = state.showings.all().under(song)
+  key = start else return rows
+
+  // A proof doesn't know how the store compares keys that have a record in them, so this sees that
+  // the last row to be passed over doesn't belong in the walk.
+  for passed in state.showings.all().under(song).through((song, key)).reversed() {
+    if passed.key().1 > key { panic("a walk starts where it's asked to") }
+    break
+  }
+
+  rows.after((song, key))
+}
+
+// The chains that a song's showings are judged by. `before` is only used with a revision.
+type Judge {
+  history: read History,
+  revision: RevisionNumber?,
+  before: List<Transfer>,
+  chain: List<Transfer>,
+}
+  claim if @revision is some(number) {
+    @before == @history.as_of(number - 1).chain() and @chain == @history.as_of(number).chain()
+  } else {
+    @chain == @history.chain()
+  }
+
+fn Judge.new(history: History, revision: RevisionNumber?) -> Judge {
+  number = revision else return Judge { history, revision, before: [], chain: history.chain() }
+  Judge {
+    history,
+    revision,
+    before: history.as_of(number - 1).chain(),
+    chain: history.as_of(number).chain(),
+  }
+}
+
+// Adds the work that it does to `spent`.
+fn Judge.exposure(
+  self,
+  state: State,
+  song: Str,
+  key: ShowingKey,
+  showing: Showing,
+  edit spent: Int,
+) -> Exposure? {
+  proved require state.songs.row(song)?.history == @history
+    and state.showings.row((song, key)) == showing
+  claim if result is some(found) { found.key == key and is_right(found, state, song, @revision) }
+  claim if result is none and state.is_valid() { not is_exposed(state, song, key, @revision) }
+
+  spent += row_cost
+  if key.revision >= (@revision else @history.revision()) {
+    proof latest_is_right(state, song, key)
+    return none
+  }
+
+  line = state.lines.get((song, key.line)) else panic("lines are never removed")
+  spent += @history.entries.size + line.period.size()
+  is_listed = if @revision is none {
+    excess.is_overstated(showing.view, @chain, key.party, line)
+  } else {
+    excess.is_worsened(showing.view, @before, @chain, key.party, line)
+  }
+
+  if not is_listed { return none }
+  held = portions.view(@chain, key.party, line)
+  spent += showing.view.cost() + (held?.cost() else 0)
+  Exposure { key, showing, line, held }
 }

@@ -34,14 +34,14 @@ test "pages list each exposure once, however small their budget or limit" {
   _ = statements.show(edit state, viewer, state.lines.all().keys(), Moment.epoch())
   record_transfer(edit state, :owner("ann"), :owner("bo"), 150)
 
-  revision: Int? = each(none, 2)
+  revision: RevisionNumber? = each(none, 2)
   (limit, budget) = each((7, 1_000_000), (200, 1))
-  var listed = List<Text>(), from = "", page_count = 1
+  var listed = List<Text>(), after: ShowingKey? = none, page_count = 1
   loop {
-    page = list(state, "song", revision, Wanted { from, limit }, budget)
+    page = list(state, "song", revision, after, limit, budget)
     expect page.items.size <= limit
     listed += page.items.map(exposure => exposure.key.line)
-    from = page.next else break
+    after = page.last else break
     page_count += 1
   }
 

@@ -215,12 +215,35 @@ proof fn voiding_leaves_the_rest(entries: [Entry], kept: [Entry], voided: [Int])
 
 // The history as it was just after that revision.
 pub fn History.as_of(self, revision: Int) -> History {
+  claim every stake: Stake, territory: Territory, day: Int {
+    total_gain(result.entries, stake, territory, day)
+      == gain_as_of(@entries, revision, stake, territory, day)
+  }
+
   entries = @entries.filter(entry => entry.recorded_in <= revision).map(entry => {
     is_voided_later = entry.voided_in is some(later) and later > revision
     if is_voided_later { Entry { ..entry, voided_in: none } } else { entry }
   })
 
   History { entries, revisions: @revisions.first_items(revision) }
+}
+
+// What the entries that were in force after that revision add to a stake.
+spec fn gain_as_of(
+  entries: [Entry],
+  revision: Int,
+  stake: Stake,
+  territory: Territory,
+  day: Int,
+) -> Int {
+  entries.sum(
+    entry => if entry.recorded_in <= revision
+        and not (entry.voided_in is some(voided) and voided <= revision) {
+      ownership.gain(entry.transfer, holder => stake.includes(holder), territory, day)
+    } else {
+      0
+    }
+  )
 }
 
 // Whether this has all that `earlier` has, apart from voiding transfers that were in force.
@@ -230,11 +253,41 @@ pub fn History.extends(self, earlier: History) -> Bool {
   @as_of(earlier.revision()) == earlier
 }
 
-// The earliest day of a transfer that the revision recorded or voided. With no revision, it's the
-// earliest of any.
-pub fn History.first_day_changed(self, revision: Int?) -> Day? {
-  changed = @entries.filter(
-    entry => revision is none or revision == entry.recorded_in or revision == entry.voided_in
-  )
-  changed.map(entry => entry.transfer.day).min()
+// The earliest day of a transfer that the revision recorded or voided.
+pub fn History.first_day_changed(self, revision: Int) -> Day? {
+  require revision >= 1
+  claim every stake: Stake, territory: Territory, day: Int {
+    if not (result is some(first) and first <= day) {
+      stake_held(@as_of(revision).chain(), stake, territory, day)
+        == stake_held(@as_of(revision - 1).chain(), stake, territory, day)
+    }
+  }
+
+  changed = @entries.filter(entry => entry.recorded_in == revision or entry.voided_in == revision)
+  first = changed.map(entry => entry.transfer.day).min()
+  prove every entry in @entries {
+    if entry.recorded_in == revision or entry.voided_in == revision {
+      first is some(day) and day <= entry.transfer.day
+    }
+  }
+
+  prove every stake: Stake, territory: Territory, day: Int {
+    if not (first is some(earliest) and earliest <= day) {
+      gain_as_of(@entries, revision, stake, territory, day)
+        == gain_as_of(@entries, revision - 1, stake, territory, day)
+    }
+  } by {
+    same_gain(@entries, revision, stake, territory, day)
+  }
+
+  first
+}
+
+proof fn same_gain(entries: [Entry], revision: Int, stake: Stake, territory: Territory, day: Int) {
+  require every entry in entries {
+    if entry.recorded_in == revision or entry.voided_in == revision { day < entry.transfer.day }
+  }
+
+  claim gain_as_of(entries, revision, stake, territory, day)
+    == gain_as_of(entries, revision - 1, stake, territory, day)
 }

@@ -9,6 +9,7 @@ import ./history { History }
 import ./ids { Name }
 import ./lines { Line }
 import ./ownership
+import ./portions
 import ./statements { Showing, ShowingKey }
 
 pub data Song { title: Name, history: History = History() }
@@ -59,7 +60,9 @@ pub const database = saved_state.Database<State>.new()
 pub fn State.history_of(self, song: Str) -> History { error.found(@songs.get(song)).history }
 
 // What's proved of every state that the server can reach. Nothing tests it as the server runs.
-pub spec fn State.is_valid(self) -> Bool { @has_sound_histories() and @has_sound_grants() }
+pub spec fn State.is_valid(self) -> Bool {
+  @has_sound_histories() and @has_sound_grants() and @has_sound_showings()
+}
 
 // Nobody has transferred more than they held. The proofs about shares and portions require this.
 pub spec fn State.has_sound_histories(self) -> Bool {
@@ -79,6 +82,20 @@ spec fn State.has_sound_grants(self) -> Bool {
       } else {
         @grants.row((party, grant.by))?.role == :owner
       }
+    }
+  }
+}
+
+// A showing is filed under its line's last day, and is right until its song is next revised.
+pub spec fn State.has_sound_showings(self) -> Bool {
+  every id: Text, key: ShowingKey {
+    if @showings.row((id, key)) is some(showing) {
+      @songs.row(id) is some(song)
+        and @lines.row((id, key.line)) is some(line)
+        and key.last_day == line.period.last
+        and 0 <= key.revision <= song.history.revision()
+        and (key.revision < song.history.revision()
+          or portions.is_view(showing.view, song.history.chain(), key.party, line))
     }
   }
 }
