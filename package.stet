@@ -9,7 +9,7 @@ limits src/main.stet
   // So that the rules on the saved data are proved for every change.
   nobody may use saved_state.Tx.skip_proof
   // A party is only given a portion by `statements.show`, which puts that on record.
-  only src/statements may use src/access.Viewer.view
+  only src/search, src/statements may use src/access.Viewer.view
   only src/access, src/exposures, src/splits may use src/portions.view, src/portions.portion
   only src/statement_routes may use src/statements.show
   only src/line_routes may use src/splits.split

@@ -11,6 +11,7 @@ import ./grants { Scope }
 import ./ids { Id }
 import ./pages { Page, Wanted }
 import ./replies { PortionReply }
+import ./search { Query }
 import ./state { database, State }
 import ./statements { Item, LineKey }
 import ./territories { Territory }
@@ -57,7 +58,7 @@ fn show_statement(
   now = Clock.now()
   found = database.read(request, state => {
     viewer = access.viewer_for(state, party, caller.id, now)
-    statements.find(state, viewer, filter, after, wanted.limit)
+    search.find(state, viewer, Query { filter, after, limit: wanted.limit })
   })
 
   // Access and ownership may have changed since, so both are looked up again. This isn't a

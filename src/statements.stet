@@ -2,7 +2,7 @@
 // that's shown is put on record in the same change, so a later correction can tell who saw what.
 import ./access { Viewer }
 import ./days { Day, Period }
-import ./grants { Grant, Role, Scope }
+import ./grants { Grant, Role }
 import ./lines { Line }
 import ./ownership { Transfer }
 import ./portions { View, is_view }
@@ -21,34 +21,6 @@ pub ShowingKey is Ordered
 
 // A line's song and id, which is the order of a statement.
 pub type LineKey = (Text, Text)
-
-pub data Found { keys: List<LineKey>, has_more: Bool }
-
-// A page ends early once its views would take this much work to write out, since other writers wait
-// for that. Only what's shown may count toward it, or a page's length would tell of what isn't.
-const page_budget = 200_000
-
-// Finds the next lines that the viewer has a portion of. It may pass over many others, so it's
-// apart from `show`, which holds up other writers.
-pub fn find(state: State, viewer: Viewer, filter: Scope, after: LineKey, limit: Int) -> Found {
-  var keys = List<LineKey>(), spent = 0
-  for row in state.songs.all_with_key(it => it.party, viewer.party).from(after.0) {
-    song = row.key()
-    if not filter.has_song(song) or not viewer.grant.scope.has_song(song) { continue }
-
-    chain = row.value().history.chain()
-    for line_row in state.lines.all().under(song).after(after) {
-      line = line_row.value()
-      if not filter.has(song, line) { continue }
-      view = viewer.view(chain, song, line) else continue
-      if keys.size >= limit or spent >= page_budget { return Found { keys, has_more: true } }
-      keys.push(line_row.key())
-      spent += view.cost()
-    }
-  }
-
-  Found { keys, has_more: false }
-}
 
 // What's shown of a line. It leaves out the line's whole amount.
 pub data Item {
