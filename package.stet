@@ -11,5 +11,5 @@ limits src/main.stet
   // A party is only given a portion by `statements.show`, which puts that on record.
   only src/search, src/statements may use src/access.Viewer.view
   only src/access, src/exposures, src/splits may use src/portions.view, src/portions.portion
-  only src/statement_routes may use src/statements.show
+  only src/privacy, src/statement_routes may use src/statements.show
   only src/line_routes may use src/splits.split

@@ -102,11 +102,13 @@ pub fn History.revised(self, voided: [Int], recorded: [Transfer], revision: Revi
     }
   }
 
-  // Days before everything that's recorded or voided are left as they were.
+  // It leaves alone the days before what it records or voids, and the shares of everyone else.
   claim if succeeds {
     every stake: Stake, territory: Territory, day: Int {
-      if recorded.all(transfer => day < transfer.day)
-          and @entries.all(entry => day < entry.transfer.day or not voided.has(entry.number)) {
+      if recorded.all(transfer => spares(transfer, stake, day))
+          and @entries.all(
+            entry => spares(entry.transfer, stake, day) or not voided.has(entry.number)
+          ) {
         stake_held(result.chain(), stake, territory, day)
           == stake_held(@chain(), stake, territory, day)
       }
@@ -130,6 +132,11 @@ pub fn History.revised(self, voided: [Int], recorded: [Transfer], revision: Revi
   history
 }
 
+// Whether the transfer comes after that day, or is between other holders.
+spec fn spares(transfer: Transfer, stake: Stake, day: Int) -> Bool {
+  day < transfer.day or not (stake.includes(transfer.from) or stake.includes(transfer.to))
+}
+
 pub spec fn History.is_in_force(self, number: Int) -> Bool {
   any entry in @entries { entry.number == number and entry.voided_in is none }
 }
@@ -143,8 +150,10 @@ fn History.proposed(self, voided: [Int], recorded: [Transfer], revision: Revisio
   claim is_permutation(result.chain(), in_force_except(@entries, voided) + recorded)
 
   claim every stake: Stake, territory: Territory, day: Int {
-    if recorded.all(transfer => day < transfer.day)
-        and @entries.all(entry => day < entry.transfer.day or not voided.has(entry.number)) {
+    if recorded.all(transfer => spares(transfer, stake, day))
+        and @entries.all(
+          entry => spares(entry.transfer, stake, day) or not voided.has(entry.number)
+        ) {
       total_gain(result.entries, stake, territory, day)
         == total_gain(@entries, stake, territory, day)
     }
@@ -165,13 +174,13 @@ fn History.proposed(self, voided: [Int], recorded: [Transfer], revision: Revisio
   place = @entries.find_where(entry => voided.has(entry.number)) else @entries.size
 
   prove every stake: Stake, territory: Territory, day: Int {
-    if recorded.all(transfer => day < transfer.day) {
+    if recorded.all(transfer => spares(transfer, stake, day)) {
       total_gain(added, stake, territory, day) == 0
     }
   }
 
   prove every stake: Stake, territory: Territory, day: Int {
-    if @entries.all(entry => day < entry.transfer.day or not voided.has(entry.number)) {
+    if @entries.all(entry => spares(entry.transfer, stake, day) or not voided.has(entry.number)) {
       total_gain(kept, stake, territory, day) == total_gain(@entries, stake, territory, day)
     }
   }

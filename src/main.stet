@@ -15,6 +15,7 @@ import ./catalog_routes
 import ./exposure_routes
 import ./grant_routes
 import ./line_routes
+import ./privacy
 import ./state { database }
 import ./statement_routes
 import ./transfer_routes
