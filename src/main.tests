@@ -5,7 +5,7 @@ import tasks
 import server/access_test { Customer }
 import server/request_search
 import server/scenarios { Reply, TestClient, anonymous, as_user, wait }
-import ./model { Earnings, Model, Move, Piece }
+import ./model { Earnings, Model, Move, Piece, Shortage }
 
 fn with_server(scenario: fn()) {
   scenarios.run(main, settings: ["ADMIN_NAME=admin", "ADMIN_PASSWORD=admin password"], scenario)
@@ -442,9 +442,11 @@ fn draw_deal(edit rng: random.Rng, books: Model) -> (Move, Text) {
   other = others[rng.below(others.size)]
   (words, to) = if from.owner == "" {
     ("claim - {other}", Piece { owner: other })
-  } else if from.administrator != "" {
+  } else if from.administrator != "" and rng.below(3) == 0 {
     ("return {from.administrator} {from.owner}", Piece { owner: from.owner })
-  } else if rng.below(3) == 0 {
+  } else if from.administrator != "" and other != from.administrator {
+    ("sale {from.owner} {other}", Piece { ..from, owner: other })
+  } else if from.administrator == "" and rng.below(2) == 0 {
     ("loan {from.owner} {other}", Piece { owner: from.owner, administrator: other })
   } else {
     ("sale {from.owner} {other}", Piece { owner: other })
@@ -458,7 +460,54 @@ fn draw_deal(edit rng: random.Rng, books: Model) -> (Move, Text) {
   ]
 
   (region, countries) = regions[rng.below(regions.size)]
-  (Move { from, to, pieces, countries, day }, deal("{words} {pieces}/12 2026-01-0{day}", region))
+  var text = deal("{words} {pieces}/12 2026-01-0{day}", region)
+  if words.starts_with("sale") and from.administrator != "" {
+    text.insert(1, "\"administrator\":\"{from.administrator}\",")
+  }
+
+  (Move { from, to, pieces, countries, day }, text)
+}
+
+// Voids up to two transfers and records up to three, in one revision. Each deal may rest on the
+// last.
+fn expect_revision(edit rng: random.Rng, edit books: Model, clerk: TestClient) {
+  var voided = List<Int>(), moves = List<Move>(), deals = List<Text>()
+  if books.moves.size > 0 and rng.below(3) == 0 {
+    for _ in 0..1 + rng.below(2) { voided.push(books.moves[rng.below(books.moves.size)].0) }
+  }
+
+  for _ in 0..max(rng.below(4), 1 - voided.size) {
+    so_far = books.revised(voided, moves)
+    (move, text) = draw_deal(edit rng, if so_far.is_possible() { so_far } else { books })
+    moves.push(move)
+    deals.push(text)
+  }
+
+  reply = revise(clerk, voided, deals)
+  revised = books.revised(voided, moves)
+  if not revised.is_possible() { return expect_overdraft(reply, revised) }
+
+  expect reply.json_at("numbers")
+    == json.encode(List.filled_by(moves.size, at => books.recorded + 1 + at))
+  expect exposure_list(reply, "exposures.items") == revised.exposures(since: books)
+  books = revised
+}
+
+fn twelfths(fraction: Str) -> Int {
+  [top, bottom] = fraction.split('/').map(part => part.to_int() else panic("not a number"))
+    else panic("not a fraction")
+  expect 12 * top % bottom == 0
+  12 * top / bottom
+}
+
+fn expect_overdraft(reply: Reply, refused: Model) {
+  expect reply.text_at("error") == "overdrawn"
+  territory = reply.text_at("territory")
+  shortage = refused.shortage(if model.countries.has(territory) { territory } else { "JP" })
+  expect shortage is some(Shortage { move, held })
+    and twelfths(reply.text_at("held")) == held
+    and twelfths(reply.text_at("transfer.share")) == move.pieces
+    and reply.text_at("transfer.effective") == "2026-01-0{move.day}"
 }
 
 fn exposure_list(reply: Reply, list: Str) -> List<Text> {
@@ -505,25 +554,7 @@ test "the server agrees with a plain model" (seed: u64) with scenarios {
 
     var rng = random.new(seed), books = Model {}
     for _ in 0..30 {
-      // It records a deal, voids one, or replaces one.
-      (move, text) = draw_deal(edit rng, books)
-      voided = if books.moves.size > 0 and rng.below(3) == 0 {
-        some(rng.below(books.moves.size))
-      } else {
-        none
-      }
-
-      adds = voided is none or rng.below(2) == 0
-      numbers: List<Int> = if voided is some(at) { [books.moves[at].0] } else { [] }
-      reply = revise(clerk, numbers, if adds { [text] } else { [] })
-
-      before = copy books
-      if books.revise(voided, if adds { move } else { none }) {
-        expect exposure_list(reply, "exposures.items") == books.exposures(since: before)
-      } else {
-        expect reply.text_at("error") == "overdrawn"
-      }
-
+      expect_revision(edit rng, edit books, clerk)
       viewer = rng.below(3)
       expect_statement(edit books, people[viewer], model.parties[viewer], earnings)
     }

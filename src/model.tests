@@ -26,14 +26,16 @@ pub data Model {
   shown: List<(Text, Earnings, Seen)> = [],
 }
 
-// Returns none if someone had to hand over a piece that they didn't have.
-fn pieces_on(moves: [(Int, Move)], country: Str, day: Int) -> List<Piece>? {
+// A move whose giver had only `held` pieces.
+pub data Shortage { move: Move, held: Int }
+
+fn pieces_on(moves: [(Int, Move)], country: Str, day: Int) -> List<Piece> {
   var pieces = List.filled(12, Piece {})
   for today in 1..=day {
     for (_, move) in moves {
       if move.day != today or not move.countries.any(named => named == country) { continue }
-      for _ in 0..move.pieces {
-        at = try pieces.find(move.from)
+      for held in 0..move.pieces {
+        at = pieces.find(move.from) else fail Shortage { move, held }
         pieces[at] = move.to
       }
     }
@@ -43,19 +45,23 @@ fn pieces_on(moves: [(Int, Move)], country: Str, day: Int) -> List<Piece>? {
 }
 
 pub fn Model.pieces(self, country: Str, day: Int) -> List<Piece> {
-  pieces_on(@moves, country, day) else panic("only possible histories are kept")
+  pieces_on(@moves, country, day) catch _ { panic("only possible histories are kept") }
 }
 
-// `voided` is a place in `moves`. Returns false, and changes nothing, if the result is impossible.
-pub fn Model.revise(edit self, voided: Int?, added: Move?) -> Bool {
-  var moves = copy @moves
-  if voided is some(at) { _ = moves.remove(at) }
-  if added is some(move) { moves.insert(voided else moves.size, (@recorded + 1, move)) }
-  if countries.any(country => pieces_on(moves, country, last_day) is none) { return false }
+// The first move in the country that couldn't be made.
+pub fn Model.shortage(self, country: Str) -> Shortage? {
+  _ = pieces_on(@moves, country, last_day) catch shortage { return shortage }
+  none
+}
 
-  @moves = moves
-  if added is not none { @recorded += 1 }
-  true
+pub fn Model.is_possible(self) -> Bool { countries.all(country => @shortage(country) is none) }
+
+// The model with some moves voided by their numbers, and others added. It may be impossible.
+pub fn Model.revised(self, voided: [Int], added: [Move]) -> Model {
+  place = @moves.find_where(((number, _)) => voided.has(number)) else @moves.size
+  var moves = @moves.filter(((number, _)) => not voided.has(number))
+  for at, move in added { moves.insert(place + at, (@recorded + 1 + at, move)) }
+  Model { ..self, moves, recorded: @recorded + added.size }
 }
 
 pub fn Model.portion(self, party: Str, line: Earnings) -> Seen {
