@@ -5,7 +5,7 @@ import tasks
 import server/access_test { Customer }
 import server/request_search
 import server/scenarios { Reply, TestClient, anonymous, as_user, wait }
-import ./model { Earnings, Model, Move, Piece, Shortage }
+import ./model { Catalog, Delegate, Earnings, Model, Move, Piece, Reader, Scope, Seen, Shortage }
 
 fn with_server(scenario: fn()) {
   scenarios.run(main, settings: ["ADMIN_NAME=admin", "ADMIN_PASSWORD=admin password"], scenario)
@@ -470,7 +470,7 @@ fn draw_deal(edit rng: random.Rng, books: Model) -> (Move, Text) {
 
 // Voids up to two transfers and records up to three, in one revision. Each deal may rest on the
 // last.
-fn expect_revision(edit rng: random.Rng, edit books: Model, clerk: TestClient) {
+fn expect_revision(edit rng: random.Rng, edit books: Model, clerk: TestClient, song: Str) {
   var voided = List<Int>(), moves = List<Move>(), deals = List<Text>()
   if books.moves.size > 0 and rng.below(3) == 0 {
     for _ in 0..1 + rng.below(2) { voided.push(books.moves[rng.below(books.moves.size)].0) }
@@ -483,13 +483,14 @@ fn expect_revision(edit rng: random.Rng, edit books: Model, clerk: TestClient) {
     deals.push(text)
   }
 
-  reply = revise(clerk, voided, deals)
+  reply = revise(clerk, voided, deals, song)
   revised = books.revised(voided, moves)
   if not revised.is_possible() { return expect_overdraft(reply, revised) }
 
   expect reply.json_at("numbers")
     == json.encode(List.filled_by(moves.size, at => books.recorded + 1 + at))
-  expect exposure_list(reply, "exposures.items") == revised.exposures(since: books)
+  path = "/songs/{song}/exposures?revision={reply.int_at("revision")}&"
+  expect exposure_list(clerk, path, reply.json_at("exposures")) == revised.exposures(since: books)
   books = revised
 }
 
@@ -510,56 +511,192 @@ fn expect_overdraft(reply: Reply, refused: Model) {
     and reply.text_at("transfer.effective") == "2026-01-0{move.day}"
 }
 
-fn exposure_list(reply: Reply, list: Str) -> List<Text> {
-  found = List.filled_by(reply.int_at("{list}.size"), at => {
-    "{reply.text_at("{list}.{at}.party")}:{reply.text_at("{list}.{at}.line")}"
-  })
+// The first page of a list, and all that follow it.
+fn all_pages(first: Str, fetch: fn(Str) -> Reply) -> List<Text> {
+  var pages: List<Text> = [first]
+  while json.parse(pages[pages.size - 1]).at("next").opt_text() is some(cursor) {
+    pages.push(fetch(cursor).body)
+  }
+
+  pages
+}
+
+// `path` ends with ? or &.
+fn exposure_list(clerk: TestClient, path: Str, first: Str) -> List<Text> {
+  var found = List<Text>()
+  for page in all_pages(first, cursor => clerk.get("{path}limit=3&from={cursor}")) {
+    for item in json.parse(page).at("items").items() {
+      found.push(["member_name", "party", "line"].map(name => item.at(name).text()).join(":"))
+    }
+  }
 
   found.sorted()
 }
 
-// Each line earns 12 a day, so a party's amount is its count of pieces over all the days.
-fn expect_statement(edit books: Model, person: Person, party: Str, earnings: [Earnings]) {
-  var expected = List<Text>()
-  for earned in earnings {
-    seen = books.show(party, earned) else continue
-    expected.push("{earned.id} {seen.sum(day => day.0)} {seen.sum(day => day.1)}")
+fn day_in(node: json.Node) -> Int {
+  node.text().trim_prefix("2026-01-0").to_int() else panic("not a day")
+}
+
+// The pieces on each of a line's days. It earns 12 a day, so the amount is their count.
+fn daily_pieces(portion: json.Node, first: Int, last: Int) -> List<Int> {
+  var daily = List.filled(last - first + 1, 0)
+  amount = portion.at("amount").opt_float() else return daily
+  for span in portion.at("shares").items() {
+    for day in day_in(span.at("first_day"))..=day_in(span.at("last_day")) {
+      daily[day - first] += twelfths(span.at("share").text())
+    }
   }
 
-  shown = json.parse(statement(person, party).body).at("items").items().map(item => {
-    [owned, administered] = ["owned", "administered"].map(
-      name => item.at(name).at("amount").opt_float() else 0.0
-    ) else panic("there are two")
-    "{item.at("line").text()} {owned} {administered}"
-  })
+  expect amount == F64(daily.sum())
+  daily
+}
 
-  expect shown == expected
+fn seen_in(view: json.Node, first: Int, last: Int) -> Seen {
+  owned = daily_pieces(view.at("owned"), first, last)
+  administered = daily_pieces(view.at("administered"), first, last)
+  List.filled_by(owned.size, at => (owned[at], administered[at]))
+}
+
+fn draw_scope(edit rng: random.Rng) -> (Scope, Text) {
+  scopes: List<(Scope, Text)> = [
+    (Scope { songs: ["green"] }, `{"songs":["green"]}`),
+    (Scope { countries: ["FR", "JP"] }, `{"territories":{"except":["US"]}}`),
+    (Scope { first: 3 }, `{"first_day":"2026-01-03"}`),
+    (
+      Scope { songs: ["blue"], countries: ["US"], last: 3 },
+      `{"songs":["blue"],"territories":{"only":["US"]},"last_day":"2026-01-03"}`,
+    ),
+  ]
+
+  if rng.below(2) == 0 { (Scope {}, `{}`) } else { scopes[rng.below(scopes.size)] }
+}
+
+fn draw_reader(edit rng: random.Rng) -> Reader {
+  Reader { member: model.members[rng.below(4)], party: model.parties[rng.below(3)] }
+}
+
+// The model, and the people who use the server.
+data Trial { catalog: Catalog = Catalog {}, clerk: TestClient, people: Map<Text, Person> }
+
+fn Trial.person(self, name: Str) -> Person { @people.get(name) else panic("they signed up") }
+
+fn start_trial() -> Trial {
+  clerk = open_books()
+  _ = clerk.put("/songs/green", `{"title":"Green"}`)
+  people = Map.of(
+    model.members,
+    name => (name, if name == "max" { sign_up(name) } else { owner_of(clerk, name) }),
+  )
+  var trial = Trial { clerk, people }, batch = List<Text>()
+  for song in model.songs {
+    for country in model.countries {
+      for (first, last) in [(1, 2), (1, 6), (3, 3), (4, 6)] {
+        id = "{country}{first}{last}-{song}"
+        trial.catalog.lines.push(Earnings { id, song, country, first, last })
+        batch.push(
+          line("{id} {country} 2026-01-0{first} 2026-01-0{last} {12 * (last - first + 1)}", song)
+        )
+      }
+    }
+  }
+
+  expect load(trial.clerk, batch).status() == 200
+  trial
+}
+
+// Appoints or removes a delegate, lets time pass, or removes an owner and appoints them again.
+fn Trial.change_access(edit self, edit rng: random.Rng) {
+  reader = draw_reader(edit rng)
+  (owner, id, path) =
+    (@person(reader.party).client, @person(reader.member).id, "/parties/{reader.party}")
+  if reader.member == reader.party {
+    if rng.below(2) == 0 { return wait(40m) }
+    expect @clerk.delete("{path}/people/{id}").status() == 204
+    expect @clerk.put("{path}/owners/{id}", "").status() == 204
+    @catalog.delegates.retain((delegate, _) => delegate.party != reader.party)
+  } else if rng.below(4) == 0 {
+    was_delegate = @catalog.delegates.swap_remove(reader) is not none
+    expect owner.delete("{path}/people/{id}").status() == if was_delegate { 204 } else { 404 }
+  } else {
+    (scope, text) = draw_scope(edit rng)
+    expires = if rng.below(2) == 0 { some(Clock.now() + 1h) } else { none }
+    body = if expires is none {
+      "\{\"role\":\"manager\",\"scope\":{text}}"
+    } else {
+      auditor_for(1h, text)
+    }
+
+    expect owner.put("{path}/delegates/{id}", body).status() == 204
+    @catalog.delegates[reader] = Delegate { scope, expires }
+  }
+}
+
+// Returns what the model shows, and the server's pages.
+fn Trial.expect_statement(
+  edit self,
+  reader: Reader,
+  filter: (Scope, Text),
+  limit: Int,
+) -> (List<(Text, Seen)>, List<Text>) {
+  (person, query) = (@person(reader.member), "?limit={limit}")
+  reply = statement(person, reader.party, filter.1, query)
+  expected = @catalog.statement(reader, filter.0, Clock.now()) else {
+    expect reply.status() == 404
+    return ([], [reply.body])
+  }
+
+  pages = all_pages(
+    reply.body,
+    cursor => statement(person, reader.party, filter.1, "{query}&from={cursor}"),
+  )
+  var shown = List<(Text, Seen)>()
+  for page in pages {
+    for item in json.parse(page).at("items").items() {
+      (first, last) = (day_in(item.at("first_day")), day_in(item.at("last_day")))
+      shown.push((item.at("line").text(), seen_in(item, first, last)))
+    }
+  }
+
+  expect shown == expected and pages.size == max(shown.size.ceil_div(limit), 1)
+  (expected, pages)
+}
+
+fn Trial.expect_books(self, song: Str, books: Model) {
+  path = "/songs/{song}/exposures?"
+  expect exposure_list(@clerk, path, @clerk.get("{path}limit=3").body) == books.exposures()
+  for earned in @catalog.lines.filter(earned => earned.song == song) {
+    Earnings { id, country, first, last, .. } = earned
+    split = json.parse(@clerk.get("/lines/{id}").body)
+    parts =
+      split.at("parties").items().map(part => (part.at("party").text(), seen_in(part, first, last)))
+    expected = model.parties.map(party => (party, books.portion(party, earned)))
+    expect parts.sorted() == expected.filter(((_, seen)) => seen.any(day => day != (0, 0)))
+    expect daily_pieces(split.at("unclaimed"), first, last) == List.filled_by(
+      last - first + 1,
+      at => books.pieces(country, first + at).count(piece => piece.owner == ""),
+    )
+  }
 }
 
 test "the server agrees with a plain model" (seed: u64) with scenarios {
-  set_time_limit(120s)
+  set_time_limit(5m)
   with_server(() => {
-    clerk = open_books()
-    people = model.parties.map(party => owner_of(clerk, party))
-    var earnings = List<Earnings>()
-    for country in model.countries.sorted() {
-      for (first, last) in [(1, 2), (1, 6), (3, 3), (4, 6)] {
-        id = "{country}{first}{last}"
-        earnings.push(Earnings { id, country, first, last })
-        _ = load(clerk, [
-          line("{id} {country} 2026-01-0{first} 2026-01-0{last} {12 * (last - first + 1)}"),
-        ])
-      }
+    var rng = random.new(seed), trial = start_trial()
+    for _ in 0..45 {
+      trial.change_access(edit rng)
+      (reader, filter, limit) = (draw_reader(edit rng), draw_scope(edit rng), 2 + rng.below(8))
+      (was_held, was_sent) = trial.expect_statement(reader, filter, limit)
+
+      song = model.songs[min(rng.below(3), 1)]
+      edit books = trial.catalog.songs.get(song) else panic("it's in the catalog")
+      expect_revision(edit rng, edit books, trial.clerk, song)
+
+      // A reader whose own portions are as they were is sent the very same bytes.
+      (held, sent) = trial.expect_statement(reader, filter, limit)
+      if held == was_held { expect sent == was_sent }
     }
 
-    var rng = random.new(seed), books = Model {}
-    for _ in 0..30 {
-      expect_revision(edit rng, edit books, clerk)
-      viewer = rng.below(3)
-      expect_statement(edit books, people[viewer], model.parties[viewer], earnings)
-    }
-
-    expect exposure_list(clerk.get("/songs/blue/exposures?limit=200"), "items") == books.exposures()
+    for song, books in trial.catalog.songs { trial.expect_books(song, books) }
   })
 }
 

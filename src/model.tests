@@ -1,8 +1,13 @@
-// A slow, plain model of one song, written from the spec and NOTES.md. It calls none of the
-// service's code. The song is twelve pieces in each territory, and history is replayed day by day,
+// A slow, plain model of the books, written from the spec and NOTES.md. It calls none of the
+// service's code. A song is twelve pieces in each territory, and history is replayed day by day,
 // handing pieces over one at a time.
 
 pub const parties: List<Text> = ["ann", "bo", "cy"]
+
+// Each party is owned by the member who has its name. Any other member may be its delegate.
+pub const members: List<Text> = ["ann", "bo", "cy", "max"]
+
+pub const songs: List<Text> = ["blue", "green"]
 
 // No deal names JP, so it stands for the rest of the world.
 pub const countries: List<Text> = ["US", "FR", "JP"]
@@ -15,15 +20,18 @@ pub data Piece { owner: Text = "", administrator: Text = "" }
 
 pub data Move { from: Piece, to: Piece, pieces: Int, countries: List<Text>, day: Int }
 
-pub data Earnings { id: Text, country: Text, first: Int, last: Int }
+pub data Earnings { id: Text, song: Text, country: Text, first: Int, last: Int }
 
 // The pieces that a party owned and administered on each of a line's days.
 pub type Seen = List<(Int, Int)>
 
+pub data Reader { member: Text, party: Text }
+
+// One song.
 pub data Model {
   moves: List<(Int, Move)> = [],
   recorded: Int = 0,
-  shown: List<(Text, Earnings, Seen)> = [],
+  shown: List<(Reader, Earnings, Seen)> = [],
 }
 
 // A move whose giver had only `held` pieces.
@@ -75,17 +83,17 @@ pub fn Model.portion(self, party: Str, line: Earnings) -> Seen {
 }
 
 // Returns none if there's nothing to show.
-pub fn Model.show(edit self, party: Str, line: Earnings) -> Seen? {
-  seen = @portion(party, line)
+pub fn Model.show(edit self, reader: Reader, line: Earnings) -> Seen? {
+  seen = @portion(reader.party, line)
   if seen.all(day => day == (0, 0)) { return none }
-  @shown.push_unique((party, line, seen))
+  @shown.push_unique((reader, line, seen))
   seen
 }
 
 // How many pieces too many each showing had on each of its days.
 fn Model.excesses(self) -> List<List<Int>> {
-  @shown.map(((party, line, seen)) => {
-    held = @portion(party, line)
+  @shown.map(((reader, line, seen)) => {
+    held = @portion(reader.party, line)
     List.filled_by(seen.size, at => {
       not_owned = max(seen[at].0 - held[at].0, 0)
       not_held = max(seen[at].0 + seen[at].1 - held[at].0 - held[at].1, 0)
@@ -94,20 +102,66 @@ fn Model.excesses(self) -> List<List<Int>> {
   })
 }
 
-// The showings that are wrong, each as its party and line. With `since`, only those that are more
+// The showings that are wrong, each as its reader and line. With `since`, only those that are more
 // wrong on some day than they were then.
 pub fn Model.exposures(self, since: Model? = none) -> List<Text> {
   earlier = since.map(model => model.excesses())
   var found = List<Text>()
   for index, excesses in @excesses() {
-    (party, line, _) = @shown[index]
+    (reader, line, _) = @shown[index]
     for at, excess in excesses {
       if excess > (earlier.map(all => all[index][at]) else 0) {
-        found.push("{party}:{line.id}")
+        found.push("{reader.member}:{reader.party}:{line.id}")
         break
       }
     }
   }
 
   found.sorted()
+}
+
+pub data Scope {
+  songs: List<Text> = songs,
+  countries: List<Text> = countries,
+  first: Int = 1,
+  last: Int = last_day,
+}
+
+fn Scope.has(self, line: Earnings) -> Bool {
+  @songs.has(line.song)
+    and @countries.has(line.country)
+    and @first <= line.first
+    and line.last <= @last
+}
+
+pub data Delegate { scope: Scope, expires: Moment? }
+
+pub data Catalog {
+  songs: Map<Text, Model> = Map.of(songs, song => (song, Model {})),
+  lines: List<Earnings> = [],
+  delegates: Map<Reader, Delegate> = Map(),
+}
+
+// Each line's id, with what's shown of it. Returns none if the reader has no access.
+pub fn Catalog.statement(
+  edit self,
+  reader: Reader,
+  filter: Scope,
+  now: Moment,
+) -> List<(Text, Seen)>? {
+  var scope = Scope {}
+  if reader.member != reader.party {
+    delegate = try @delegates.get(reader)
+    if delegate.expires is some(end) and end <= now { return none }
+    scope = delegate.scope
+  }
+
+  var shown = List<(Text, Seen)>()
+  for line in @lines.sorted_by(line => (line.song[..], line.id[..])) {
+    if not scope.has(line) or not filter.has(line) { continue }
+    edit song = @songs.get(line.song) else panic("each line has a song")
+    if song.show(reader, line) is some(seen) { shown.push((line.id, seen)) }
+  }
+
+  shown
 }
