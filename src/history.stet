@@ -1,5 +1,7 @@
 // A song's transfers as the accountants recorded them. Each change is a numbered revision. Nothing
 // is erased, so the chain can be rebuilt as it stood after any of them.
+part proofs/history
+
 import server/store
 import ./days { Day }
 import ./ownership { Overdraft, Stake, Transfer, stake_held }
@@ -195,33 +197,6 @@ fn History.proposed(self, voided: [Int], recorded: [Transfer], revision: Revisio
   History { entries: kept[..place] + added + kept[place..], revisions: @revisions + [revision] }
 }
 
-proof fn splicing_adds(kept: [Entry], added: [Entry], place: Int) {
-  require 0 <= place <= kept.size
-
-  spec spliced = kept[..place] + added + kept[place..]
-  claim is_permutation(in_force(spliced), in_force(kept) + in_force(added))
-  claim every stake: Stake, territory: Territory, day: Int {
-    total_gain(spliced, stake, territory, day)
-      == total_gain(kept, stake, territory, day) + total_gain(added, stake, territory, day)
-  }
-
-  prove in_force(kept) == in_force(kept[..place]) + in_force(kept[place..])
-  prove in_force(spliced) == in_force(kept[..place]) + in_force(added) + in_force(kept[place..])
-}
-
-proof fn voiding_leaves_the_rest(entries: [Entry], kept: [Entry], voided: [Int]) {
-  require kept.size == entries.size
-  require every at, entry in entries {
-    if voided.has(entry.number) { kept[at].voided_in is not none } else { kept[at] == entry }
-  }
-
-  claim in_force(kept) == in_force_except(entries, voided)
-
-  if kept.size > 0 {
-    voiding_leaves_the_rest(entries[..kept.size - 1], kept[..kept.size - 1], voided)
-  }
-}
-
 // The history as it was just after that revision.
 pub fn History.as_of(self, revision: Int) -> History {
   claim every stake: Stake, territory: Territory, day: Int {
@@ -259,6 +234,15 @@ spec fn gain_as_of(
 pub fn History.extends(self, earlier: History) -> Bool {
   claim if self == earlier and @is_numbered() { result }
 
+  // Nothing is erased or rewritten, and what was voided stays so.
+  claim if result {
+    earlier.revisions.is_prefix_of(@revisions) and every entry in earlier.entries {
+      any kept in @entries {
+        kept == entry or (entry.voided_in is none and Entry { ..kept, voided_in: none } == entry)
+      }
+    }
+  }
+
   @as_of(earlier.revision()) == earlier
 }
 
@@ -290,13 +274,4 @@ pub fn History.first_day_changed(self, revision: Int) -> Day? {
   }
 
   first
-}
-
-proof fn same_gain(entries: [Entry], revision: Int, stake: Stake, territory: Territory, day: Int) {
-  require every entry in entries {
-    if entry.recorded_in == revision or entry.voided_in == revision { day < entry.transfer.day }
-  }
-
-  claim gain_as_of(entries, revision, stake, territory, day)
-    == gain_as_of(entries, revision - 1, stake, territory, day)
 }
