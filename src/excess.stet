@@ -2,16 +2,12 @@
 import ./days { Period }
 import ./lines { Line }
 import ./ownership { Stake, Transfer, stake_held }
-import ./portions { Portion, Span, View, daily_shares, is_portion }
+import ./portions { Portion, View, daily_shares, is_portion }
 
 // The units that a portion showed for a day.
 pub spec fn shown_on(portion: Portion?, day: Int) -> Int {
   found = portion else return 0
-  units_on(found.spans, day)
-}
-
-spec fn units_on(spans: [Span], day: Int) -> Int {
-  spans.sum(span => if span.period.has(day) { span.share.units } else { 0 })
+  found.spans.sum(span => if span.period.has(day) { span.share.units } else { 0 })
 }
 
 // By how much the view overstated a day. A share that was shown as owned has to be owned, but one
@@ -108,19 +104,6 @@ pub proof fn shows_what_was_held(
 ) {
   require is_portion(portion, chain, stake, line) and line.period.has(day)
   claim shown_on(portion, day) == max(stake_held(chain, stake, line.territory, day), 0)
-
-  if portion is some(found) { one_span_counts(found.spans, day) }
-}
-
-proof fn one_span_counts(spans: [Span], day: Int) {
-  require portions.are_apart(spans)
-  claim every span in spans {
-    if span.period.has(day) { units_on(spans, day) == span.share.units }
-  }
-
-  claim if not spans.any(span => span.period.has(day)) { units_on(spans, day) == 0 }
-
-  if spans.size > 0 { one_span_counts(spans[..spans.size - 1], day) }
 }
 
 // Nobody is blamed for a view that was right: by the chain that it came from, it has no excess.
@@ -131,6 +114,7 @@ pub proof fn a_right_view_has_no_excess(shown: View, chain: [Transfer], party: S
   claim every day in line.period.first..=line.period.last {
     excess_on(shown, chain, party, line, day) == 0
   } by {
+    // Each portion shows what was held, which is never negative.
     shows_what_was_held(shown.owned, chain, :owned_by(party), line, day)
     shows_what_was_held(shown.administered, chain, :administered_by(party), line, day)
     ownership.stake_stays_in_range(chain, :owned_by(party), line.territory, day)

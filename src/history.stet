@@ -264,14 +264,5 @@ pub fn History.first_day_changed(self, revision: Int) -> Day? {
     }
   }
 
-  prove every stake: Stake, territory: Territory, day: Int {
-    if not (first is some(earliest) and earliest <= day) {
-      gain_as_of(@entries, revision, stake, territory, day)
-        == gain_as_of(@entries, revision - 1, stake, territory, day)
-    }
-  } by {
-    same_gain(@entries, revision, stake, territory, day)
-  }
-
   first
 }

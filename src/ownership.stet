@@ -214,15 +214,6 @@ pub proof fn stake_stays_in_range(chain: [Transfer], stake: Stake, territory: Te
   shares_stay_in_range(chain, holder => stake.includes(holder), territory, day)
 }
 
-// A party has nothing unless some transfer gives it a share.
-pub proof fn outsiders_hold_nothing(chain: [Transfer], party: Str) {
-  claim every territory: Territory, day: Int {
-    is_given_a_share(chain, party)
-      or (stake_held(chain, :owned_by(party), territory, day) <= 0
-        and stake_held(chain, :administered_by(party), territory, day) <= 0)
-  }
-}
-
 // The group is those who are `counted` and aren't `left_out`.
 proof fn never_negative(
   chain: [Transfer],

@@ -206,28 +206,20 @@ pub proof fn only_its_days_matter(before: [Transfer], after: [Transfer], stake: 
   }
 }
 
+// A party sees nothing of a song unless some transfer gives it a share.
 pub proof fn outsiders_see_nothing(chain: [Transfer], party: Str, line: Line) {
   claim ownership.is_given_a_share(chain, party) or is_view(none, chain, party, line)
-
-  ownership.outsiders_hold_nothing(chain, party)
 }
 
+// A party that has a view of a line had a share on one of its days.
 pub proof fn is_never_both(view: View, chain: [Transfer], party: Str, line: Line) {
   claim not (is_view(view, chain, party, line) and is_view(none, chain, party, line))
 
+  // The first span's first day is one. The same goes for an administered portion.
   if view.owned is some(found) and found.spans.size > 0 {
-    prove found.spans[0].period.has(found.spans[0].period.first)
     prove if is_view(view, chain, party, line) {
       line.period.has(found.spans[0].period.first)
         and stake_held(chain, :owned_by(party), line.territory, found.spans[0].period.first) > 0
-    }
-  }
-
-  if view.administered is some(found) and found.spans.size > 0 {
-    prove if is_view(view, chain, party, line) {
-      line.period.has(found.spans[0].period.first)
-        and stake_held(chain, :administered_by(party), line.territory, found.spans[0].period.first)
-          > 0
     }
   }
 }

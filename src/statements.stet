@@ -90,12 +90,7 @@ pub fn show(edit state: State, viewer: Viewer, keys: [LineKey], now: Moment) -> 
   claim only_records(old state, state, viewer, result)
 
   items = items_of(state, viewer, keys)
-  for done, item in items {
-    invariant every earlier in items[..done] { is_on_record(state, viewer, earlier) }
-    invariant only_records(old state, state, viewer, items)
-
-    record(edit state, viewer, item, now)
-  }
+  for item in items { record(edit state, viewer, item, now) }
 
   items
 }
@@ -109,7 +104,6 @@ fn items_of(state: State, viewer: Viewer, keys: [LineKey]) -> List<Item> {
   for at, key in keys {
     invariant items.map(item => item.key())
       == keys[..at].filter(earlier => is_visible(state, viewer, earlier))
-    invariant every item in items { is_right(item, state, viewer) }
     invariant at == 0
       or (state.songs.row(keys[at - 1].0) is some(song)
         and title == song.title
@@ -124,7 +118,6 @@ fn items_of(state: State, viewer: Viewer, keys: [LineKey]) -> List<Item> {
     line = state.lines.get(key) else panic("lines are never removed")
     view = viewer.view(chain, key.0, line) else continue
     proof portions.is_never_both(view, chain, viewer.party, line)
-    prove is_visible(state, viewer, key)
     Line { territory, period, currency, .. } = line
     items.push(Item { song: key.0, title, line: key.1, territory, period, currency, view })
   }

@@ -27,12 +27,3 @@ proof fn voiding_leaves_the_rest(entries: [Entry], kept: [Entry], voided: [Int])
     voiding_leaves_the_rest(entries[..kept.size - 1], kept[..kept.size - 1], voided)
   }
 }
-
-proof fn same_gain(entries: [Entry], revision: Int, stake: Stake, territory: Territory, day: Int) {
-  require every entry in entries {
-    if entry.recorded_in == revision or entry.voided_in == revision { day < entry.transfer.day }
-  }
-
-  claim gain_as_of(entries, revision, stake, territory, day)
-    == gain_as_of(entries, revision - 1, stake, territory, day)
-}

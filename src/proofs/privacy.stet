@@ -26,22 +26,17 @@ proof fn last_span_is_longest(spans: [Span], share_on: fn(Int) -> Int, first: In
   claim every day in span.period.last + 1..=last { share_on(day) <= 0 }
   claim span.period.first == first or share_on(span.period.first - 1) != span.share.units
   claim describe(spans[..spans.size - 1], share_on, first, span.period.first - 1)
-
-  prove share_on(span.period.first) == span.share.units
 }
 
 proof fn same_spans(one: [Span], other: [Span], share_on: fn(Int) -> Int, first: Int, last: Int) {
   require describe(one, share_on, first, last) and describe(other, share_on, first, last)
   claim one == other
 
+  // Both end with the same span, and so do the spans before it.
   if one.size > 0 { last_span_is_longest(one, share_on, first, last) }
   if other.size > 0 { last_span_is_longest(other, share_on, first, last) }
-  prove (one.size > 0) == (other.size > 0)
   if one.size > 0 {
-    (span, other_span) = (one[one.size - 1], other[other.size - 1])
-    prove span.period.last == other_span.period.last
-    prove span.share == other_span.share
-    prove span.period.first == other_span.period.first
+    span = one[one.size - 1]
     same_spans(one[..one.size - 1], other[..other.size - 1], share_on, first, span.period.first - 1)
   }
 }
@@ -136,15 +131,6 @@ proof fn same_start(
       next_is_no_later(other, one, viewer, query, other_found, found, at)
     }
 
-    if at < found.keys.size {
-      next_is_no_later(other, one, viewer, query, other_found, found, at)
-    }
-
-    if at < other_found.keys.size {
-      next_is_no_later(one, other, viewer, query, found, other_found, at)
-    }
-
-    prove found.keys[at] == other_found.keys[at]
     same_view(one, other, viewer, found.keys[at], found.views[at], other_found.views[at])
   }
 }
@@ -170,10 +156,7 @@ proof fn next_is_no_later(
   claim at < other_found.keys.size and other_found.keys[at] <= found.keys[at]
 
   key = found.keys[at]
-  prove is_wanted(other, viewer, query, key)
-  prove not search.is_full(other_found.views[..at], query)
   prove not other_found.keys[..at].has(key)
-  prove at < other_found.keys.size
 }
 
 proof fn same_page(

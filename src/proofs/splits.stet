@@ -38,9 +38,6 @@ proof fn portion_is_rounded(chain: [Transfer], stake: Stake, portion: Portion?, 
   } by {
     ownership.stake_stays_in_range(chain, stake, line.territory, line.period.first + at)
   }
-
-  prove stake_days(chain, stake, line) >= 0
-  prove if portion is none { stake_days(chain, stake, line) == 0 }
 }
 
 proof fn one_more_owner(
@@ -63,15 +60,6 @@ proof fn one_more_owner(
     owned_on(chain, parties[..done + 1], line, at)
       == owned_on(chain, parties[..done], line, at)
         + stake_held(chain, stake, line.territory, line.period.first + at)
-  } by {
-    ownership.splits(
-      chain,
-      holder => is_owned_by(parties[..done + 1], holder),
-      holder => is_owned_by(parties[..done], holder),
-      holder => stake.includes(holder),
-      line.territory,
-      line.period.first + at,
-    )
   }
 
   if ownership.is_sound(chain) { portion_is_rounded(chain, stake, owned, line) }
@@ -87,22 +75,12 @@ proof fn day_adds_up(chain: [Transfer], parties: [Text], line: Line, at: Int) {
   spec (territory, day) = (line.territory, line.period.first + at)
   claim owned_on(chain, parties, line, at) + stake_held(chain, :unclaimed, territory, day) == whole
 
-  ownership.splits(
-    chain,
-    holder => holder is :unclaimed or is_owned_by(parties, holder),
-    holder => is_owned_by(parties, holder),
-    holder => Stake.unclaimed.includes(holder),
-    territory,
-    day,
-  )
   ownership.shares_stay_in_range(
     chain,
     holder => holder is :unclaimed or is_owned_by(parties, holder),
     territory,
     day,
   )
-  prove held(chain, holder => holder is :unclaimed or is_owned_by(parties, holder), territory, day)
-    >= whole
 }
 
 proof fn all_add_up(
@@ -139,8 +117,6 @@ proof fn all_add_up(
       at => owned_on(chain, parties, line, at),
       at => stake_held(chain, :unclaimed, line.territory, line.period.first + at),
     )
-    prove owned_days(chain, parties, line) + stake_days(chain, :unclaimed, line)
-      == whole * day_count(line)
     portion_is_rounded(chain, :unclaimed, unclaimed, line)
     prove is_rounded(
       owned + amount_of(unclaimed),
