@@ -39,6 +39,8 @@
 - A delegate whose scope has dates sees only the lines that lie wholly within them.
 - Delegates can't appoint others. When an owner's account loses a party, so do the delegates that it
   appointed.
+- Where a statement's page ends depends only on what's shown on it, and its cursor only names a
+  line that was shown.
 - A line counts as shown once the statement that has it is saved, even if the reply is then lost. If
   that can't be saved, the line isn't shown.
 - A share that was shown as owned is listed if it turns out to have only been administered, but not

@@ -89,25 +89,54 @@ memory and synced to disk before each reply. A million lines took about 100 MB.
 
 ## How the rules are checked
 
-Proved, for calls that return:
+The proofs are about calls that return, and take the store's word for what its tables do.
+
+**Proved of the saved data,** for every route and any that's added:
+- In every saved history, nobody transfers more than they held. So no share is ever negative or over
+  the whole.
+- An owner's access has no limits, and whoever appointed a delegate is still an owner.
+- Only accountants change songs, parties and lines. Histories, lines and the records of what was
+  shown are only added to. Only accountants appoint owners, and only owners appoint delegates.
+
+That last group is also checked on every change, which isn't saved if it breaks one. The others are
+proved from an empty store onward, and aren't checked when data is loaded.
+
+**Proved of shares and portions:**
 - A song's known and unclaimed shares add up to exactly the whole in every territory on every day.
-- A revision is accepted only if nobody then transfers more than they held, and the overdraft that a
-  refusal names is real. No share in such a history is ever negative or over the whole.
-- A portion has just the days on which its party held a share, with those shares, and its amount is
-  the line's times their average, rounded toward zero. It's never more than the line.
-- A revision doesn't change the shares on days before the transfers that it records or voids, and a
-  portion depends only on its line's days. So a seller keeps the earlier periods.
-- A viewer is given the party's own portion of a line that's in their scope, and nothing of any other
-  line. A delegate is admitted only before they expire, and while whoever appointed them is an owner.
-- A view that was shown is judged wrong exactly when it had more, on some day, than the party held.
+- A revision records and voids just the transfers that it's given. If it changes something, voids
+  only what's in force and fits the limit, it's accepted exactly when nobody then transfers more
+  than they held. A refusal's reason is true, down to the transfer, the territory and the share
+  held.
+- A revision leaves alone the days before what it records or voids, and the shares of parties that
+  it doesn't name. A portion depends only on its line's days, so a seller keeps the earlier periods.
+- A portion has just the days on which its party held a share, each once and with that share. Its
+  amount is the line's times their average, rounded toward zero, and is never more than the line.
+- A line's owned portions and its unclaimed one add up to it, short by under a millionth each.
 
-Checked on every change, which isn't saved if it breaks one: only accountants change songs, parties
-and lines; histories, lines and the records of what was shown are only added to; only accountants
-appoint owners, and only owners appoint delegates.
+**Proved of statements:**
+- A viewer is given only the party's own portions of the lines in their scope. A delegate is
+  admitted only before they expire, and is given nothing that the owner who appointed them wouldn't
+  be.
+- A page has the viewer's next lines in order, with none left out, and ends early only when it's
+  full. A transfer that lands while it's being made can shorten it.
+- A page's items, and whether there are more, don't depend on anyone else's shares or on any line
+  that the viewer can't see. How long the reply takes does depend on them, and isn't hidden.
+- Every item in a statement's reply is on record, in a change that was saved, and nothing else is
+  put on record with it.
 
-Only tested, mostly against a plain model, and with races, crashes and disk faults:
-- Turning a request into transfers, and that a revision records and voids just those.
+The second and third suppose that the index of songs by party misses none, which is only tested.
+
+**Proved of exposures:**
+- A showing is listed only if it had more, on some day, than its party held. For one revision, it's
+  listed only if that revision made such a day worse.
+- No such showing is skipped between where a page starts and where the next one does. That the store
+  starts a page at the right row is checked on every call.
+
+**Only tested,** mostly against a plain model, and with races, crashes and disk faults:
+- Turning a request into transfers, and the order of transfers on the same day.
 - Which territories are in a region, which lines are in a scope, and which holdings count as a
   party's own or administered ones. The proofs take those as given.
-- Finding a party's lines, recording that they were shown, and finding those records again.
-- That the routes pass the right party and history to the proved code, and write out its answers.
+- Writing and reading cursors, that paging comes to an end, and that no exposure is listed twice.
+- That the routes pass the right caller, party and history to the proved code, and write out its
+  answers, such as a share's fraction.
+- That only accountants can read the books, and that the other routes keep parties apart.
