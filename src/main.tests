@@ -128,6 +128,24 @@ test "a backdated sale that overdraws a later one is refused until that's voided
   })
 }
 
+test "a correction may rest on a transfer of its own day that stays in force" with scenarios {
+  with_server(() => {
+    clerk = open_books()
+    _ = record(clerk, "claim - ann 1/2 2026-01-01")
+    _ = record(clerk, "sale ann bo 1/2 2026-02-01")
+    _ = record(clerk, "loan bo cy 1/2 2026-02-01")
+    _ = record(clerk, "claim - cy 1/4 2026-03-01")
+
+    // Ann's share was larger, and Bo's administrator was the agency.
+    fixes = [deal("claim - ann 2/3 2026-01-01"), deal("loan bo agency 1/2 2026-02-01")]
+    expect revise(clerk, [1, 3], fixes).status() == 201
+
+    // Cy's share came from a buyer, on the day that the buyer got it.
+    _ = record(clerk, "claim - bo 1/12 2026-04-01")
+    expect revise(clerk, [4], [deal("sale bo cy 1/12 2026-04-01")]).status() == 201
+  })
+}
+
 test "a transfer that makes no sense is refused" with scenarios {
   with_server(() => {
     clerk = open_books()
