@@ -1,3 +1,4 @@
+import random
 import ./ownership { Holder }
 import ./samples { share_of }
 
@@ -55,4 +56,40 @@ test "a revision extends the history, and nothing else does" {
   corrected = history.after([2], [move(ann, cy, "1/2", 20)])
   expect history.extends(history) and corrected.extends(history)
   expect not history.extends(corrected) and not sold_on(31).extends(history)
+}
+
+// Adds transfers that can be made, on so few days that many rest on another of the same day.
+fn History.with_drawn(self, edit rng: random.Rng, count: Int) -> History {
+  holders: List<Holder> = [:unclaimed, ann, bo, cy]
+  var history = copy self
+  for _ in 0..count {
+    (from, to) = (holders[rng.below(4)], holders[1 + rng.below(3)])
+    if from == to { continue }
+    drawn = move(from, to, "{1 + rng.below(2)}/2", rng.below(2))
+    history = history.after([], [drawn]) catch _ { continue }
+  }
+
+  history
+}
+
+test "transfers that are replaced in one revision each keep their place" (seed: u64) {
+  var rng = random.new(seed)
+  history = History().with_drawn(edit rng, 20)
+  var replaced = history.entries.filter(_ => rng.below(2) == 0)
+  rng.shuffle(edit replaced)
+  if replaced.is_empty() { return }
+
+  (numbers, transfers) =
+    (replaced.map(entry => entry.number), replaced.map(entry => entry.transfer))
+  expect history.after(numbers, transfers).chain() == history.chain()
+}
+
+test "what can be voided and then recorded can be done in one revision" (seed: u64) {
+  var rng = random.new(seed)
+  history = History().with_drawn(edit rng, 20)
+  for entry in history.entries {
+    voided = history.after([entry.number], []) catch _ { continue }
+    added = voided.with_drawn(edit rng, 5).entries[history.entries.size..].map(new => new.transfer)
+    expect history.after([entry.number], added).chain().size == voided.chain().size + added.size
+  }
 }
