@@ -27,8 +27,10 @@
 - A transfer's share is a fraction of the whole song, and not of what its giver has.
 - A transfer applies from the start of its day, and has no end. A loan ends with a return, which may
   be recorded in advance.
-- Transfers on the same day happen in the order that they were recorded, except that those recorded
-  along with a voiding take the place of the first one voided.
+- Transfers on the same day happen in the order that they were recorded. In a correction, each in
+  `record` takes the place of the one at its position in `void`, and any more follow the last. If
+  that overdraws, they all take the place of the earliest one voided, or failing that go last. No
+  other order is tried, and a refusal describes the first.
 - A share is refused unless it can be kept exactly. Any denominator up to 28 can, and any other that
   divides 2^10 * 3^5 * 5^6 * 7^2 * 11 * 13 * 17 * 19 * 23, as percentages with four places do.
 - An administrator can't sell or lend on a share that it has on loan.

@@ -105,7 +105,8 @@ proved from an empty store onward, and aren't checked when data is loaded.
 - A song's known and unclaimed shares add up to exactly the whole in every territory on every day.
 - A revision records and voids just the transfers that it's given. If it changes something, voids
   only what's in force and fits the limit, it's accepted exactly when nobody then transfers more
-  than they held. A refusal's reason is true, down to the transfer, the territory and the share
+  than they held, in one of the orders that are tried for a day's transfers (NOTES.md has them). A
+  refusal's reason is true of the first order, down to the transfer, the territory and the share
   held.
 - A revision leaves alone the days before what it records or voids, and the shares of parties that
   it doesn't name. A portion depends only on its line's days, so a seller keeps the earlier periods.

@@ -83,22 +83,27 @@ fn transfers_in_force(entries: [Entry]) -> List<Transfer> {
 // anyone would then transfer more than they held, even in a transfer that was recorded long ago.
 pub fn History.revised(self, voided: [Int], recorded: [Transfer], revision: Revision) -> History {
   claim if succeeds { ownership.is_sound(result.chain()) }
-  claim if succeeds { result == @proposed(voided, recorded, revision) }
+  claim if succeeds {
+    any places in @placings(voided) { result == @proposed(voided, recorded, revision, places) }
+  }
+
   claim if succeeds and @is_numbered() { result.is_numbered() and result.extends(self) }
 
-  // A sound revision is never refused.
+  // A revision is never refused if one of the placings makes it sound.
   claim succeeds
     == (voided.size + recorded.size > 0
       and @entries.size + recorded.size <= max_transfers
       and (every number in voided { @is_in_force(number) })
-      and ownership.is_sound(@proposed(voided, recorded, revision).chain()))
+      and any places in @placings(voided) {
+        ownership.is_sound(@proposed(voided, recorded, revision, places).chain())
+      })
 
-  // What a refusal says is true.
+  // What a refusal says is true, with each new transfer in the place of the one that it replaces.
   claim if fails :no_change { voided.size + recorded.size == 0 }
   claim if fails :too_many_transfers { @entries.size + recorded.size > max_transfers }
   claim if fails :not_in_force(number) { voided.has(number) and not @is_in_force(number) }
   claim if fails :overdrawn(transfer, territory, available) {
-    chain = @proposed(voided, recorded, revision).chain()
+    chain = @proposed(voided, recorded, revision, voided).chain()
     any at in 0..chain.size {
       chain[at] == transfer and ownership.is_overdraft(chain, at, territory, available)
     }
@@ -125,13 +130,29 @@ pub fn History.revised(self, voided: [Int], recorded: [Transfer], revision: Revi
     }
   }
 
-  history = @proposed(voided, recorded, revision)
-  chain = history.chain()
-  if ownership.find_overdraft(chain) is some(Overdraft { at, territory, available }) {
-    fail Refusal.overdrawn(chain[at], territory, available)
+  var refusal: Refusal? = none
+  for places in @placings(voided) {
+    history = @proposed(voided, recorded, revision, places)
+    chain = history.chain()
+    Overdraft { at, territory, available } = ownership.find_overdraft(chain) else return history
+    if refusal is none { refusal = Refusal.overdrawn(chain[at], territory, available) }
   }
 
-  history
+  fail refusal else panic("there's always a placing")
+}
+
+// Where new transfers may go among the others of their day, best first: each in the place of the
+// one that it replaces, all in the place of the first one voided, or all last.
+fn History.placings(self, voided: [Int]) -> List<List<Int>> {
+  claim result.first() == voided and result.has([])
+
+  var placings: List<List<Int>> = [copy voided]
+  if @entries.first_where(entry => voided.has(entry.number)) is some(first) {
+    placings.push_unique([first.number])
+  }
+
+  placings.push_unique([])
+  placings
 }
 
 // Whether the transfer comes after that day, or is between other holders.
@@ -143,8 +164,15 @@ pub spec fn History.is_in_force(self, number: Int) -> Bool {
   any entry in @entries { entry.number == number and entry.voided_in is none }
 }
 
-// The history that a revision would make, whether or not it's sound.
-fn History.proposed(self, voided: [Int], recorded: [Transfer], revision: Revision) -> History {
+// The history that a revision would make, whether or not it's sound. Each new transfer goes just
+// before the entry whose number is at its position in `places`, or else is the last number there.
+fn History.proposed(
+  self,
+  voided: [Int],
+  recorded: [Transfer],
+  revision: Revision,
+  places: [Int],
+) -> History {
   claim result.revisions == @revisions + [revision]
   claim if @is_numbered() { result.is_numbered() and result.extends(self) }
 
@@ -171,10 +199,6 @@ fn History.proposed(self, voided: [Int], recorded: [Transfer], revision: Revisio
     Entry { number: @entries.size + 1 + at, transfer: recorded[at], recorded_in: next }
   })
 
-  // Replacements take the place of what they correct, so that they still come before the transfers
-  // of the same day that relied on it.
-  place = @entries.find_where(entry => voided.has(entry.number)) else @entries.size
-
   prove every stake: Stake, territory: Territory, day: Int {
     if recorded.all(transfer => spares(transfer, stake, day)) {
       total_gain(added, stake, territory, day) == 0
@@ -189,12 +213,23 @@ fn History.proposed(self, voided: [Int], recorded: [Transfer], revision: Revisio
 
   prove in_force(added) == recorded
   proof voiding_leaves_the_rest(@entries, kept, voided)
-  proof splicing_adds(kept, added, place)
-  prove if @is_numbered() {
-    (kept[..place] + added + kept[place..]).filter(entry => entry.recorded_in < next) == kept
+  History { entries: spliced(kept, added, places), revisions: @revisions + [revision] }
+}
+
+fn spliced(kept: [Entry], added: [Entry], places: [Int]) -> List<Entry> {
+  claim is_merge(result, kept, added)
+
+  var entries = copy kept
+  for at, entry in added {
+    invariant is_merge(entries, kept, added[..at])
+
+    number = places.get(at) else places.last()
+    place = entries.find_where(other => other.number == number) else entries.size
+    proof inserting_adds(entries, kept, added[..at], entry, place)
+    entries.insert(place, entry)
   }
 
-  History { entries: kept[..place] + added + kept[place..], revisions: @revisions + [revision] }
+  entries
 }
 
 // The history as it was just after that revision.

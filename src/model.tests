@@ -66,9 +66,22 @@ pub fn Model.is_possible(self) -> Bool { countries.all(country => @shortage(coun
 
 // The model with some moves voided by their numbers, and others added. It may be impossible.
 pub fn Model.revised(self, voided: [Int], added: [Move]) -> Model {
-  place = @moves.find_where(((number, _)) => voided.has(number)) else @moves.size
-  var moves = @moves.filter(((number, _)) => not voided.has(number))
-  for at, move in added { moves.insert(place + at, (@recorded + 1 + at, move)) }
+  in_place = @placed(voided, added, at => voided.get(at) else voided.last())
+  first = @moves.first_where(((number, _)) => voided.has(number))?.0
+  tries = [in_place, @placed(voided, added, _ => first), @placed(voided, added, _ => none)]
+  tries.first_where(model => model.is_possible()) else in_place
+}
+
+// `replaced` gives the number of the move whose place a new one takes, or none if it goes last.
+fn Model.placed(self, voided: [Int], added: [Move], replaced: fn(Int) -> Int?) -> Model {
+  new = List.filled_by(added.size, at => (replaced(at), (@recorded + 1 + at, added[at])))
+  var moves = List<(Int, Move)>()
+  for (number, move) in @moves {
+    moves += new.filter(((place, _)) => place == number).map(((_, numbered)) => numbered)
+    if not voided.has(number) { moves.push((number, move)) }
+  }
+
+  moves += new.filter(((place, _)) => place is none).map(((_, numbered)) => numbered)
   Model { ..self, moves, recorded: @recorded + added.size }
 }
 

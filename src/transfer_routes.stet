@@ -50,7 +50,7 @@ fn revise(caller: Staff<Text>, request: Request, song: Id, change: Change) -> Re
     exposures = exposure_routes.first_page(state, song, latest)
     http.json_of(201, Revised {
       revision: latest,
-      numbers: added.map(entry => entry.number),
+      numbers: added.map(entry => entry.number).sorted(),
       exposures,
     })
   })

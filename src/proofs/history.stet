@@ -1,18 +1,33 @@
 // Lemmas about what a revision does to a history's entries.
 part of history
 
-proof fn splicing_adds(kept: [Entry], added: [Entry], place: Int) {
-  require 0 <= place <= kept.size
+// Whether the entries are those of both lists, with the kept ones still in their order.
+spec fn is_merge(entries: [Entry], kept: [Entry], added: [Entry]) -> Bool {
+  (every entry in entries { kept.has(entry) or added.has(entry) })
+    and is_permutation(in_force(entries), in_force(kept) + in_force(added))
+    and (every stake: Stake, territory: Territory, day: Int {
+      total_gain(entries, stake, territory, day)
+        == total_gain(kept, stake, territory, day) + total_gain(added, stake, territory, day)
+    })
+    and every revision: Int {
+      if added.all(entry => entry.recorded_in > revision) {
+        entries.filter(entry => entry.recorded_in <= revision)
+          == kept.filter(entry => entry.recorded_in <= revision)
+      }
+    }
+}
 
-  spec spliced = kept[..place] + added + kept[place..]
-  claim is_permutation(in_force(spliced), in_force(kept) + in_force(added))
-  claim every stake: Stake, territory: Territory, day: Int {
-    total_gain(spliced, stake, territory, day)
-      == total_gain(kept, stake, territory, day) + total_gain(added, stake, territory, day)
-  }
+proof fn inserting_adds(entries: [Entry], kept: [Entry], added: [Entry], entry: Entry, place: Int) {
+  require 0 <= place <= entries.size and is_merge(entries, kept, added)
 
-  prove in_force(kept) == in_force(kept[..place]) + in_force(kept[place..])
-  prove in_force(spliced) == in_force(kept[..place]) + in_force(added) + in_force(kept[place..])
+  spec longer = entries[..place] + [entry] + entries[place..]
+  claim is_merge(longer, kept, added + [entry])
+
+  prove entries == entries[..place] + entries[place..]
+  prove in_force(entries) == in_force(entries[..place]) + in_force(entries[place..])
+  prove in_force(longer)
+    == in_force(entries[..place]) + in_force([entry]) + in_force(entries[place..])
+  prove in_force(added + [entry]) == in_force(added) + in_force([entry])
 }
 
 proof fn voiding_leaves_the_rest(entries: [Entry], kept: [Entry], voided: [Int]) {
