@@ -160,6 +160,15 @@ test "a transfer that makes no sense is refused" with scenarios {
   })
 }
 
+test "a revision can't list more to void than a song can have" with scenarios {
+  with_server(() => {
+    clerk = open_books()
+    _ = record(clerk, "claim - ann 1/1 2026-01-01")
+    expect revise(clerk, List.filled(2_001, 1), []).status() == 400
+    expect revise(clerk, List.filled(2_000, 1), []).status() == 201
+  })
+}
+
 test "when one share is sold to three buyers at once, only one gets it" with scenarios {
   with_server(() => {
     clerk = open_books()
