@@ -82,6 +82,8 @@ fn transfers_in_force(entries: [Entry]) -> List<Transfer> {
 // Returns the history with some transfers voided and others recorded, as one revision. Fails if
 // anyone would then transfer more than they held, even in a transfer that was recorded long ago.
 pub fn History.revised(self, voided: [Int], recorded: [Transfer], revision: Revision) -> History {
+  // It's searched for each entry, while other writers wait.
+  proved require voided.size <= max_transfers
   claim if succeeds { ownership.is_sound(result.chain()) }
   claim if succeeds {
     any places in @placings(voided) { result == @proposed(voided, recorded, revision, places) }
