@@ -25,7 +25,8 @@ pub fn add_routes(edit router: http.Router<Text>) {
 }
 
 type Note = Text where it.size <= 500
-data Change is Json { record: List<Deal> = [], void: List<Int> = [], note: Note = "" }
+type Numbers = List<Int> where it.size <= history.max_transfers
+data Change is Json { record: List<Deal> = [], void: Numbers = [], note: Note = "" }
 data Revised is Json { revision: Int, numbers: List<Int>, exposures: Page<ExposureReply> }
 
 fn revise(caller: Staff<Text>, request: Request, song: Id, change: Change) -> Response {
