@@ -1,8 +1,10 @@
 #!/usr/bin/env python3
-"""Checks that the lines which a statement passes over take little time each."""
+"""Checks that a statement passes over a line that isn't the viewer's in about the same short time,
+whatever the song's history, the line's length, the request's filter and the viewer's scope."""
+import itertools
 import time
 
-from largest import all_territories, call, day, start
+from largest import MAX_DAYS, all_territories, call, day, start
 
 LINES = 100_000
 TERRITORIES = all_territories()
@@ -21,46 +23,80 @@ def line(song, name, territory, first, days):
             "last_day": day(first + days - 1), "amount": 1, "currency": "USD"}
 
 
-def time_statement(clerk, viewer, song, deals=(), wanted=None):
-    """The song's first owner sold it on day 100, and has one line. Many more begin on day 5,000."""
+def sold(party):
+    return [deal("sale", party, "buyer", "1/1", 100)]
+
+
+def resold(party):
+    return sold(party) + [deal("sale", "buyer", "other", "1/10", 101 + at, {"only": [territory]})
+                          for territory in TERRITORIES for at in range(7)]
+
+
+def piecemeal(party):
+    return [deal("sale", party, "buyer", "1/7", 100 + at, {"only": [territory]})
+            for territory in TERRITORIES for at in range(7)]
+
+
+def borrowed(party):
+    """The party has the song on loan for many single days, before the hidden lines and after."""
+    days = [*range(200, 1_198, 2), *range(10_000, 10_998, 2)]
+    return sold(party) + [move for at in days for move in (
+        deal("loan", "buyer", party, "1/1", at), deal("return", party, "buyer", "1/1", at + 1))]
+
+
+def add_song(clerk, owner, history, days):
+    """The song's first owner is a party of the same name, which has only one of its lines."""
+    song = f"{history.__name__}-{days}"
     call(clerk, "PUT", f"/songs/{song}", {"title": "t"})
     call(clerk, "PUT", f"/parties/{song}", {"name": "n"})
-    call(clerk, "PUT", f"/parties/{song}/owners/{viewer['id']}")
-    sold = [deal("claim", None, song, "1/1", 0), deal("sale", song, "buyer", "1/1", 100)]
-    call(clerk, "POST", f"/songs/{song}/transfers", {"record": sold + list(deals)})
+    call(clerk, "PUT", f"/parties/{song}/owners/{owner['id']}")
+    deals = [deal("claim", None, song, "1/1", 0)] + history(song)
+    call(clerk, "POST", f"/songs/{song}/transfers", {"record": deals})
 
     call(clerk, "POST", "/lines", {"lines": [line(song, "own", "US", 0, 30)]})
     for first in range(0, LINES, 10_000):
-        batch = [line(song, at, TERRITORIES[at % len(TERRITORIES)], 5_000, 30)
+        batch = [line(song, at, TERRITORIES[at % len(TERRITORIES)], 5_000, days)
                  for at in range(first, first + 10_000)]
         call(clerk, "POST", "/lines", {"lines": batch})
+    return song
 
-    times = []
-    for _ in range(5):
-        began = time.monotonic()
-        page = call(viewer["token"], "POST", f"/parties/{song}/statement", wanted or {})
-        times.append(time.monotonic() - began)
-        assert [item["line"] for item in page["items"]] == [f"{song}-own"] and page["next"] is None
-    print(f"{song}: {min(times):.3f} s")
-    return min(times)
+
+def time_statement(viewer, song, wanted):
+    began = time.monotonic()
+    page = call(viewer["token"], "POST", f"/parties/{song}/statement", wanted)
+    assert [item["line"] for item in page["items"]] == [f"{song}-own"] and page["next"] is None
+    return time.monotonic() - began
 
 
 def main():
     server = start()
     try:
         clerk = call(None, "POST", "/login", {"name": "admin", "password": "a long password"})["token"]
-        viewer = call(None, "POST", "/join", {"name": "ann", "password": "another password"})
+        owner, manager = (call(None, "POST", "/join", {"name": name, "password": "another password"})
+                          for name in ("ann", "max"))
         for party in "buyer", "other":
             call(clerk, "PUT", f"/parties/{party}", {"name": "n"})
+        songs = [add_song(clerk, owner, history, days)
+                 for history in (sold, resold, piecemeal, borrowed) for days in (30, MAX_DAYS)]
 
-        plain = time_statement(clerk, viewer, "plain")
-        resales = [deal("sale", "buyer", "other", "1/10", 101 + at, {"only": [territory]})
-                   for territory in TERRITORIES for at in range(7)]
-        times = [
-            time_statement(clerk, viewer, "resold", deals=resales),
-            time_statement(clerk, viewer, "listed", wanted={"songs": ["x"] * 12_000 + ["listed"]}),
-        ]
-        assert max(times) <= MAX_RATIO * plain, "a statement is slow to pass over lines"
+        slow = []
+        for song in songs:
+            unknown = [f"{at:0{len(song)}}" for at in range(60_000 // (len(song) + 3))]
+            scopes = {"plain": {},
+                      "long": {"songs": unknown + [song], "territories": {"only": TERRITORIES}}}
+            for scope, wanted in itertools.product(scopes, scopes):
+                call(owner["token"], "PUT", f"/parties/{song}/delegates/{manager['id']}",
+                     {"role": "manager", "scope": scopes[scope]})
+
+                # The two take turns, so that a busy spell slows both.
+                plain, taken = map(min, zip(*(
+                    (time_statement(owner, songs[0], {}), time_statement(manager, song, scopes[wanted]))
+                    for _ in range(5))))
+                case = f"{song}, {scope} scope, {wanted} filter: {taken / plain:.1f} times {plain:.3f} s"
+                print(case)
+                if taken > MAX_RATIO * plain:
+                    slow.append(case)
+        assert not slow, f"{len(slow)} statements are slow to pass over lines, such as {slow[0]}"
     finally:
         server.kill()
         server.wait()
