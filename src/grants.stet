@@ -33,9 +33,22 @@ pub fn Scope.has_song(self, song: Str) -> Bool {
   songs.any(listed => listed == song)
 }
 
+pub fn Scope.has(self, song: Str, line: Line) -> Bool { @has_line(line) and @has_song(song) }
+
 // A line has to be wholly within the days, since its amount would tell of the others too.
-pub fn Scope.has(self, song: Str, line: Line) -> Bool {
+pub fn Scope.has_line(self, line: Line) -> Bool {
   if @first_day is some(first) and line.period.first < first.day_number() { return false }
   if @last_day is some(last) and line.period.last > last.day_number() { return false }
-  @territories.covers(line.territory) and @has_song(song)
+  @territories.covers(line.territory)
 }
+
+// A scope's songs, for asking about many without going through its list each time.
+pub type SongSet { listed: Set<Text>? }
+
+pub fn SongSet.new(scope: Scope) -> SongSet {
+  claim every song: Text { result.has(song) == scope.has_song(song) }
+
+  SongSet { listed: scope.songs.map(songs => Set.of(songs.map(song => Text(song)))) }
+}
+
+pub fn SongSet.has(self, song: Str) -> Bool { @listed?.has(song) else true }

@@ -1,11 +1,12 @@
 // Finds the lines for a page of a statement. That may pass over many others, so it's apart from
 // `statements.show`, which holds up other writers.
 import ./access { Viewer }
-import ./grants { Scope }
+import ./grants { Scope, SongSet }
 import ./ownership { Transfer }
 import ./portions { View }
 import ./state { State }
 import ./statements { LineKey, is_visible }
+import ./tenures { Tenure }
 
 pub data Query { filter: Scope, after: LineKey, limit: Int }
 
@@ -86,6 +87,7 @@ pub fn find(state: State, viewer: Viewer, query: Query) -> Found {
     songs.rows_left().has(id) == (id >= query.after.0 and is_in_index(state, viewer.party, id))
   }
 
+  (asked_for, allowed) = (SongSet(query.filter), SongSet(viewer.grant.scope))
   var found = Found {}, spent = 0
   for row in songs {
     invariant is_start(found, state, viewer, query) and not found.has_more
@@ -104,7 +106,7 @@ pub fn find(state: State, viewer: Viewer, query: Query) -> Found {
 
     song = row.key()
     prove is_in_index(state, viewer.party, song)
-    if not query.filter.has_song(song) or not viewer.grant.scope.has_song(song) { continue }
+    if not asked_for.has(song) or not allowed.has(song) { continue }
     found.add_song(edit spent, state, viewer, query, song, row.value().history.chain())
     if found.has_more { return found }
   }
@@ -122,7 +124,7 @@ fn Found.add_song(
   chain: [Transfer],
 ) {
   proved require state.songs.row(song) is some(row) and row.history.chain() == chain
-  proved require is_in_index(state, viewer.party, song)
+  proved require is_in_index(state, viewer.party, song) and query.filter.has_song(song)
   proved require is_start(self, state, viewer, query) and not @has_more
   proved require spent == @views.sum(view => view.cost())
   proved require every listed in @keys { listed.0 < song }
@@ -140,7 +142,10 @@ fn Found.add_song(
     }
   }
 
+  // There may be millions of lines to pass over, so each of those gets only quick tests.
+  var tenure = Tenure(chain, viewer.party)
   for row in state.lines.all().under(song).after(query.after) {
+    invariant tenure.chain == chain and tenure.party == viewer.party
     invariant is_start(self, state, viewer, query) and not @has_more
     invariant spent == @views.sum(view => view.cost())
     invariant every listed in @keys { listed.0 <= song }
@@ -157,7 +162,8 @@ fn Found.add_song(
     }
 
     line = row.value()
-    if not query.filter.has(song, line) { continue }
+    if not query.filter.has_line(line) or not viewer.grant.scope.has_line(line) { continue }
+    if not tenure.touches(line) { continue }
     view = viewer.view(chain, song, line) else continue
     proof portions.is_never_both(view, chain, viewer.party, line)
     key = row.key()

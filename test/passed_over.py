@@ -6,7 +6,7 @@ import time
 
 from largest import MAX_DAYS, all_territories, call, day, start
 
-LINES = 100_000
+LINES = 200_000
 TERRITORIES = all_territories()
 
 # Each time is compared with that of the plainest song, so the machine's speed doesn't matter.
