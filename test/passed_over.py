@@ -4,7 +4,7 @@ whatever the song's history, the line's length, the request's filter and the vie
 import itertools
 import time
 
-from largest import MAX_DAYS, all_territories, call, day, start
+from largest import MAX_DAYS, MAX_LINES, all_territories, call, day, start
 
 LINES = 200_000
 TERRITORIES = all_territories()
@@ -44,27 +44,29 @@ def borrowed(party):
         deal("loan", "buyer", party, "1/1", at), deal("return", party, "buyer", "1/1", at + 1))]
 
 
-def add_song(clerk, owner, history, days):
-    """The song's first owner is a party of the same name, which has only one of its lines."""
-    song = f"{history.__name__}-{days}"
-    call(clerk, "PUT", f"/songs/{song}", {"title": "t"})
-    call(clerk, "PUT", f"/parties/{song}", {"name": "n"})
-    call(clerk, "PUT", f"/parties/{song}/owners/{owner['id']}")
-    deals = [deal("claim", None, song, "1/1", 0)] + history(song)
-    call(clerk, "POST", f"/songs/{song}/transfers", {"record": deals})
+def add_party(clerk, owner, history, days, song_count):
+    """The party is its songs' first owner, and has only one of their lines."""
+    party = f"{history.__name__}-{days}-{song_count}"
+    call(clerk, "PUT", f"/parties/{party}", {"name": "n"})
+    call(clerk, "PUT", f"/parties/{party}/owners/{owner['id']}")
+    songs = [f"{party}.{at}" for at in range(song_count)]
+    deals = [deal("claim", None, party, "1/1", 0)] + history(party)
+    lines = [line(songs[0], "own", "US", 0, 30)]
+    for song in songs:
+        call(clerk, "PUT", f"/songs/{song}", {"title": "t"})
+        call(clerk, "POST", f"/songs/{song}/transfers", {"record": deals})
+        lines += [line(song, at, TERRITORIES[at % len(TERRITORIES)], 5_000, days)
+                  for at in range(LINES // song_count)]
 
-    call(clerk, "POST", "/lines", {"lines": [line(song, "own", "US", 0, 30)]})
-    for first in range(0, LINES, 10_000):
-        batch = [line(song, at, TERRITORIES[at % len(TERRITORIES)], 5_000, days)
-                 for at in range(first, first + 10_000)]
-        call(clerk, "POST", "/lines", {"lines": batch})
-    return song
+    for first in range(0, len(lines), MAX_LINES):
+        call(clerk, "POST", "/lines", {"lines": lines[first:first + MAX_LINES]})
+    return party, songs
 
 
-def time_statement(viewer, song, wanted):
+def time_statement(viewer, party, wanted):
     began = time.monotonic()
-    page = call(viewer["token"], "POST", f"/parties/{song}/statement", wanted)
-    assert [item["line"] for item in page["items"]] == [f"{song}-own"] and page["next"] is None
+    page = call(viewer["token"], "POST", f"/parties/{party}/statement", wanted)
+    assert [item["line"] for item in page["items"]] == [f"{party}.0-own"] and page["next"] is None
     return time.monotonic() - began
 
 
@@ -76,23 +78,26 @@ def main():
                           for name in ("ann", "max"))
         for party in "buyer", "other":
             call(clerk, "PUT", f"/parties/{party}", {"name": "n"})
-        songs = [add_song(clerk, owner, history, days)
-                 for history in (sold, resold, piecemeal, borrowed) for days in (30, MAX_DAYS)]
+        catalogs = [add_party(clerk, owner, history, days, 1)
+                    for history in (sold, resold, piecemeal, borrowed) for days in (30, MAX_DAYS)]
+        catalogs.append(add_party(clerk, owner, resold, 30, 200))
+        plainest, _ = catalogs[0]
 
         slow = []
-        for song in songs:
-            unknown = [f"{at:0{len(song)}}" for at in range(60_000 // (len(song) + 3))]
+        for party, songs in catalogs:
+            size = len(songs[0])
+            unknown = [f"{at:0{size}}" for at in range(55_000 // (size + 3))]
             scopes = {"plain": {},
-                      "long": {"songs": unknown + [song], "territories": {"only": TERRITORIES}}}
+                      "long": {"songs": unknown + songs, "territories": {"only": TERRITORIES}}}
             for scope, wanted in itertools.product(scopes, scopes):
-                call(owner["token"], "PUT", f"/parties/{song}/delegates/{manager['id']}",
+                call(owner["token"], "PUT", f"/parties/{party}/delegates/{manager['id']}",
                      {"role": "manager", "scope": scopes[scope]})
 
                 # The two take turns, so that a busy spell slows both.
                 plain, taken = map(min, zip(*(
-                    (time_statement(owner, songs[0], {}), time_statement(manager, song, scopes[wanted]))
+                    (time_statement(owner, plainest, {}), time_statement(manager, party, scopes[wanted]))
                     for _ in range(5))))
-                case = f"{song}, {scope} scope, {wanted} filter: {taken / plain:.1f} times {plain:.3f} s"
+                case = f"{party}, {scope} scope, {wanted} filter: {taken / plain:.1f} times {plain:.3f} s"
                 print(case)
                 if taken > MAX_RATIO * plain:
                     slow.append(case)
