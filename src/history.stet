@@ -58,6 +58,28 @@ pub fn History.chain(self) -> List<Transfer> {
   transfers_in_force(@entries).sorted_by(transfer => transfer.day)
 }
 
+// The part of the chain that gives the party a share or takes one from it. That's all that its
+// portions depend on, and it's quicker to make and to go through.
+pub fn History.chain_of(self, party: Str) -> List<Transfer> {
+  claim ownership.is_in_order(result)
+  claim ownership.agree_for(result, @chain(), party)
+
+  var own = List<Transfer>()
+  for done, entry in @entries {
+    invariant every stake: Stake, territory: Territory, day: Int {
+      if stake is :owned_by(name) | :administered_by(name) and name == party {
+        stake_held(own, stake, territory, day)
+          == total_gain(@entries[..done], stake, territory, day)
+      }
+    }
+
+    if entry.voided_in is none and entry.transfer.involves(party) { own.push(entry.transfer) }
+  }
+
+  own.sort_by(transfer => transfer.day)
+  own
+}
+
 pub spec fn in_force(entries: [Entry]) -> [Transfer] {
   entries.filter(entry => entry.voided_in is none).map(entry => entry.transfer)
 }

@@ -83,6 +83,26 @@ pub spec fn stake_held(chain: [Transfer], stake: Stake, territory: Territory, da
   held(chain, holder => stake.includes(holder), territory, day)
 }
 
+pub fn Transfer.involves(self, party: Str) -> Bool { @from.involves(party) or @to.involves(party) }
+
+fn Holder.involves(self, party: Str) -> Bool {
+  match self {
+    :unclaimed => false
+    :owner(owner) => owner == party
+    :lent(owner, administrator) => owner == party or administrator == party
+  }
+}
+
+// Whether the party owns and administers the same by both chains, everywhere and on every day.
+pub spec fn agree_for(one: [Transfer], other: [Transfer], party: Str) -> Bool {
+  every territory: Territory, day: Int {
+    stake_held(one, :owned_by(party), territory, day)
+        == stake_held(other, :owned_by(party), territory, day)
+      and stake_held(one, :administered_by(party), territory, day)
+        == stake_held(other, :administered_by(party), territory, day)
+  }
+}
+
 pub spec fn is_in_order(chain: [Transfer]) -> Bool {
   every later in 0..chain.size {
     every earlier in 0..later { chain[earlier].day <= chain[later].day }

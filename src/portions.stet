@@ -206,6 +206,18 @@ pub proof fn only_its_days_matter(before: [Transfer], after: [Transfer], stake: 
   }
 }
 
+// A party's view is the same by any chain that agrees on its own shares.
+pub proof fn only_its_shares_matter(
+  given: View?,
+  one: [Transfer],
+  other: [Transfer],
+  party: Str,
+  line: Line,
+) {
+  require ownership.agree_for(one, other, party)
+  claim is_view(given, one, party, line) == is_view(given, other, party, line)
+}
+
 // A party sees nothing of a song unless some transfer gives it a share.
 pub proof fn outsiders_see_nothing(chain: [Transfer], party: Str, line: Line) {
   claim ownership.is_given_a_share(chain, party) or is_view(none, chain, party, line)

@@ -107,7 +107,14 @@ pub fn find(state: State, viewer: Viewer, query: Query) -> Found {
     song = row.key()
     prove is_in_index(state, viewer.party, song)
     if not asked_for.has(song) or not allowed.has(song) { continue }
-    found.add_song(edit spent, state, viewer, query, song, row.value().history.chain())
+    found.add_song(
+      edit spent,
+      state,
+      viewer,
+      query,
+      song,
+      row.value().history.chain_of(viewer.party),
+    )
     if found.has_more { return found }
   }
 
@@ -123,7 +130,9 @@ fn Found.add_song(
   song: Str,
   chain: [Transfer],
 ) {
-  proved require state.songs.row(song) is some(row) and row.history.chain() == chain
+  proved require state.songs.row(song) is some(row)
+    and ownership.agree_for(chain, row.history.chain(), viewer.party)
+  proved require ownership.is_in_order(chain)
   proved require is_in_index(state, viewer.party, song) and query.filter.has_song(song)
   proved require is_start(self, state, viewer, query) and not @has_more
   proved require spent == @views.sum(view => view.cost())
@@ -141,6 +150,8 @@ fn Found.add_song(
       if is_wanted(state, viewer, query, key) and key.0 <= song { @keys.has(key) }
     }
   }
+
+  spec whole_chain = state.songs.row(song)?.history.chain() else []
 
   // There may be millions of lines to pass over, so each of those gets only quick tests.
   var tenure = Tenure(chain, viewer.party)
@@ -163,8 +174,10 @@ fn Found.add_song(
 
     line = row.value()
     if not query.filter.has_line(line) or not viewer.grant.scope.has_line(line) { continue }
+    proof portions.only_its_shares_matter(none, chain, whole_chain, viewer.party, line)
     if not tenure.touches(line) { continue }
     view = viewer.view(chain, song, line) else continue
+    proof portions.only_its_shares_matter(view, chain, whole_chain, viewer.party, line)
     proof portions.is_never_both(view, chain, viewer.party, line)
     key = row.key()
     prove key.0 == song and query.after < key and state.lines.row(key) == line

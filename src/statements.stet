@@ -107,16 +107,19 @@ fn items_of(state: State, viewer: Viewer, keys: [LineKey]) -> List<Item> {
     invariant at == 0
       or (state.songs.row(keys[at - 1].0) is some(song)
         and title == song.title
-        and chain == song.history.chain())
+        and ownership.agree_for(chain, song.history.chain(), viewer.party))
 
     if at == 0 or key.0 != keys[at - 1].0 {
       song = state.songs.get(key.0) else panic("songs are never removed")
       title = song.title
-      chain = song.history.chain()
+      chain = song.history.chain_of(viewer.party)
     }
 
     line = state.lines.get(key) else panic("lines are never removed")
+    spec whole_chain = state.songs.row(key.0)?.history.chain() else []
+    proof portions.only_its_shares_matter(none, chain, whole_chain, viewer.party, line)
     view = viewer.view(chain, key.0, line) else continue
+    proof portions.only_its_shares_matter(view, chain, whole_chain, viewer.party, line)
     proof portions.is_never_both(view, chain, viewer.party, line)
     Line { territory, period, currency, .. } = line
     items.push(Item { song: key.0, title, line: key.1, territory, period, currency, view })
