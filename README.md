@@ -125,8 +125,6 @@ proved from an empty store onward, and aren't checked when data is loaded.
 - Every item in a statement's reply is on record, in a change that was saved, and nothing else is
   put on record with it.
 
-The second and third suppose that the index of songs by party misses none, which is only tested.
-
 **Proved of exposures:**
 - A showing is listed only if it had more, on some day, than its party held. For one revision, it's
   listed only if that revision made such a day worse.

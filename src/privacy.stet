@@ -37,14 +37,6 @@ spec fn has_same_shares(one: [Transfer], other: [Transfer], stake: Stake, line: 
   }
 }
 
-// Whether `SongIndexes` finds the song of each line that the viewer can see. A proof can't follow
-// that function through the store, so this is only tested.
-spec fn is_indexed(state: State, viewer: Viewer) -> Bool {
-  every key: LineKey {
-    if is_visible(state, viewer, key) { search.is_in_index(state, viewer.party, key.0) }
-  }
-}
-
 // The route makes its reply from the request, these items and `has_more`.
 pub fn statement_hides_the_rest(
   edit one: State,
@@ -55,8 +47,7 @@ pub fn statement_hides_the_rest(
 ) -> ProofOnly<Bool> fails nothing {
   claim result
 
-  spec applies =
-    look_alike(one, other, viewer) and is_indexed(one, viewer) and is_indexed(other, viewer)
+  spec applies = look_alike(one, other, viewer)
   found = search.find(one, viewer, query)
   other_found = search.find(other, viewer, query)
   prove if applies {

@@ -21,7 +21,7 @@ pub data Found {
 // for that. Only what's shown may count toward it, or a page's length would tell of what isn't.
 const page_budget = 200_000
 
-pub spec fn is_in_index(state: State, party: Str, song: Str) -> Bool {
+spec fn is_in_index(state: State, party: Str, song: Str) -> Bool {
   opaque
   state.songs.rows_with(it => it.party, party).has(song)
 }
@@ -29,12 +29,9 @@ pub spec fn is_in_index(state: State, party: Str, song: Str) -> Bool {
 pub spec fn is_wanted(state: State, viewer: Viewer, query: Query, key: LineKey) -> Bool {
   opaque
 
-  claim if result {
-    query.after < key and is_in_index(state, viewer.party, key.0)
-  }
+  claim if result { query.after < key and is_visible(state, viewer, key) }
 
   query.after < key
-    and is_in_index(state, viewer.party, key.0)
     and is_visible(state, viewer, key)
     and state.lines.row(key) is some(line)
     and query.filter.has(key.0, line)
@@ -87,6 +84,13 @@ pub fn find(state: State, viewer: Viewer, query: Query) -> Found {
     songs.rows_left().has(id) == (id >= query.after.0 and is_in_index(state, viewer.party, id))
   }
 
+  // The index misses no song that has a line for the viewer.
+  prove every key: LineKey {
+    if is_visible(state, viewer, key) { is_in_index(state, viewer.party, key.0) }
+  } by {
+    visible_needs_a_share(state, viewer, key)
+  }
+
   (asked_for, allowed) = (SongSet(query.filter), SongSet(viewer.grant.scope))
   var found = Found {}, spent = 0
   for row in songs {
@@ -105,7 +109,6 @@ pub fn find(state: State, viewer: Viewer, query: Query) -> Found {
     }
 
     song = row.key()
-    prove is_in_index(state, viewer.party, song)
     if not asked_for.has(song) or not allowed.has(song) { continue }
     found.add_song(
       edit spent,
@@ -121,6 +124,17 @@ pub fn find(state: State, viewer: Viewer, query: Query) -> Found {
   found
 }
 
+proof fn visible_needs_a_share(state: State, viewer: Viewer, key: LineKey) {
+  claim if is_visible(state, viewer, key) {
+    state.songs.row(key.0) is some(song)
+      and ownership.is_given_a_share(song.history.chain(), viewer.party)
+  }
+
+  if state.songs.row(key.0) is some(song) and state.lines.row(key) is some(line) {
+    portions.outsiders_see_nothing(song.history.chain(), viewer.party, line)
+  }
+}
+
 fn Found.add_song(
   edit self,
   edit spent: Int,
@@ -133,7 +147,7 @@ fn Found.add_song(
   proved require state.songs.row(song) is some(row)
     and ownership.agree_for(chain, row.history.chain(), viewer.party)
   proved require ownership.is_in_order(chain)
-  proved require is_in_index(state, viewer.party, song) and query.filter.has_song(song)
+  proved require query.filter.has_song(song)
   proved require is_start(self, state, viewer, query) and not @has_more
   proved require spent == @views.sum(view => view.cost())
   proved require every listed in @keys { listed.0 < song }

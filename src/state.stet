@@ -22,7 +22,19 @@ pub data SongIndexes { party: store.Index<Text> }
 // A song is found by each party that a transfer in force gives a share to.
 pub SongIndexes is store.Indexes<Text, Song> {
   fn add_keys(edit self, _id: Text, song: Song) {
-    for party in ownership.parties(song.history.chain()) { @party.add(party) }
+    claim every name: Text {
+      @party.has(name)
+        == ((old @party).has(name) or ownership.is_given_a_share(song.history.chain(), name))
+    }
+
+    parties = ownership.parties(song.history.chain())
+    for done, party in parties {
+      invariant every name: Text {
+        @party.has(name) == ((old @party).has(name) or parties[..done].has(name))
+      }
+
+      @party.add(party)
+    }
   }
 }
 

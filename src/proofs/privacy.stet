@@ -167,7 +167,7 @@ proof fn same_page(
   found: Found,
   other_found: Found,
 ) {
-  require look_alike(one, other, viewer) and is_indexed(one, viewer) and is_indexed(other, viewer)
+  require look_alike(one, other, viewer)
   require is_page(found, one, viewer, query) and is_page(other_found, other, viewer, query)
   claim found.keys == other_found.keys and found.has_more == other_found.has_more
 
