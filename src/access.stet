@@ -64,6 +64,18 @@ pub fn check_owner(state: State, party: Str, member: Str, now: Moment) {
 // Accountants appoint owners, and owners appoint delegates. Anyone may give up their own access,
 // which ends that of the delegates they appointed.
 pub fn may_change_grant(state: State, tx: Tx, party: Str, member: Str, new_grant: Grant?) -> Bool {
+  // The rule on the saved data calls this too, so it would share a mistake here.
+  claim if result and tx.role < accountant_role {
+    actor_is_owner = state.grants.row((party, tx.user_id))?.role == :owner
+    member_is_owner = state.grants.row((party, member))?.role == :owner
+    new_grant?.role != :owner
+      and ((actor_is_owner and not member_is_owner) or (new_grant is none and member == tx.user_id))
+  }
+
+  claim if result and new_grant is some(grant) and grant.role is not :owner {
+    state.grants.row((party, tx.user_id))?.role == :owner
+  }
+
   is_accountant = tx.role >= accountant_role
   manages = is_owner(state, party, tx.user_id) and not is_owner(state, party, member)
   grant = new_grant else return is_accountant or manages or member == tx.user_id
