@@ -731,13 +731,15 @@ test "the server agrees with a plain model" (seed: u64) with scenarios {
 // that was shown and then partly sold.
 fn set_up_customer(name: Str) -> Customer {
   admin = log_in("admin")
-  (party, buyer, song) = ("{name}-party", "{name}-buyer", "{name}-song")
-  for id in [party, buyer] {
+  (party, buyer, agency, song) = ("{name}-party", "{name}-buyer", "{name}-agency", "{name}-song")
+  for id in [party, buyer, agency] {
     _ = admin.put("/parties/{id}", json.object().put("name", id).finish())
   }
 
   _ = admin.put("/songs/{song}", json.object().put("title", "{name} title").finish())
-  _ = revise(admin, [], [deal("claim - {party} 1/1 2026-01-01")], song)
+
+  // The shares are small so that these requests can be sent again.
+  _ = revise(admin, [], [deal("claim - {party} 1/100 2026-01-01")], song)
   _ = load(admin, [line("{name}-line US 2026-01-01 2026-01-31 310", song)])
 
   scope = """
@@ -750,7 +752,18 @@ fn set_up_customer(name: Str) -> Customer {
   _ = owner.client.put("/parties/{party}/delegates/{delegate.id}", manager)
   _ = owner.client.put("/parties/{party}/delegates/{spare.id}", auditor_for(48h, scope))
   for person in [owner, spare] { _ = statement(person, party) }
-  _ = revise(admin, [], [deal("sale {party} {buyer} 1/10 2026-01-10")], song)
+  _ = revise(admin, [], [deal("sale {party} {buyer} 1/10000 2026-01-10")], song)
+
+  var lent_sale = deal("sale {party} {buyer} 1/10000 2026-02-02")
+  lent_sale.insert(1, "\"administrator\":\"{agency}\",")
+  loan = [
+    deal("loan {party} {agency} 1/1000 2026-02-01"),
+    lent_sale,
+    deal("return {agency} {party} 1/10000 2026-02-03"),
+  ]
+
+  _ = revise(admin, [], loan, song)
+  _ = revise(admin, [4, 5], loan[1..], song)
 
   clerk = sign_up("{name}-clerk")
   _ = admin.put("/accountants/{clerk.id}", "")
