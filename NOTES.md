@@ -1,6 +1,23 @@
 # Notes
 
 ## Open questions about the spec
+- **How much may one party store?** Taken as no limit. Each person who reads a line adds a record
+  that's kept in memory for good, so one owner with 100,000 lines and about 100 delegates' accounts
+  can fill 1 GB in three minutes. Everyone's unseen lines then get 507 until the server has more
+  memory. A party's scopes can also take 650 MB. A quota, or keeping those records on disk, would
+  limit this.
+- **Are 2,000 transfers enough for a song?** Taken as yes, though that's only eight deals in each
+  territory, and voided ones count. At the limit a transfer can still be voided, but no sale or
+  correction can be recorded. A higher limit makes other writers wait longer for a revision.
+- **Should a dismissed accountant lose the parties that they gave themselves?** Taken as no, like
+  any owner whom they appointed, and nothing lists one account's parties for the admin. Accountants
+  could be barred from appointing themselves, or their appointments could be listed for review.
+- **Is a line listed if the wrong account was made a party's owner?** Taken as no, since the party
+  did hold it. The showing is on record, so a removal could list it.
+- **May a party work out a line's total?** Taken as yes. It's shown its share and its amount, which
+  give the total, but not who has the rest. Only leaving the share out would hide that.
+- **Must a statement's timing hide the other shares?** Taken as no. It's a few milliseconds longer
+  for a song with very many deals or hidden lines. Replies could be padded to a fixed time.
 - **Does an owner still see a share that's lent?** Taken as yes. The owner sees it as owned, and the
   administrator sees it as administered for the days of the loan.
 - **Who gets a line whose period straddles a transfer?** It's split by the day, as if it were earned
@@ -39,6 +56,8 @@
 - A portion is rounded toward zero at six decimal places, so a line's portions can fall short of it
   by under a millionth each. Currencies are never converted.
 - A delegate whose scope has dates sees only the lines that lie wholly within them.
+- A delegate whose time has run out sees nothing, but stays on the party's list of people, and counts
+  toward its limit, until they're removed.
 - Delegates can't appoint others. When an owner's account loses a party, so do the delegates that it
   appointed.
 - Where a statement's page ends depends only on what's shown on it, and its cursor only names a

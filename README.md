@@ -59,7 +59,7 @@ the `id` that it gets on joining. Anyone may join, and sees nothing until they'r
 | `GET /lines/:line` | accountants | A line, with every party's portion |
 | `PUT /parties/:party/owners/:member` | accountants | Lets an account act as the party's owner |
 | `PUT /parties/:party/delegates/:member` | its owners | Takes a `role` (`manager` or `auditor`), a `scope`, and a time that it `expires`, which an auditor must have |
-| `GET /parties/:party/people` | its owners, accountants | Who has access |
+| `GET /parties/:party/people` | its owners, accountants | Who has been given access, and until when |
 | `DELETE /parties/:party/people/:member` | the same, or that member | Ends it. An owner can't remove another owner |
 | `GET /me/parties` | members | The parties that the caller can see |
 | `POST /parties/:party/statement` | its owners and delegates | The party's portions, filtered by the scope in the body. It's a POST because it records what it shows |
@@ -138,4 +138,5 @@ proved from an empty store onward, and aren't checked when data is loaded.
 - Writing and reading cursors, that paging comes to an end, and that no exposure is listed twice.
 - That the routes pass the right caller, party and history to the proved code, and write out its
   answers, such as a share's fraction.
+- That a statement passes quickly over the lines that aren't the viewer's.
 - That only accountants can read the books, and that the other routes keep parties apart.
