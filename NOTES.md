@@ -16,8 +16,8 @@
   did hold it. The showing is on record, so a removal could list it.
 - **May a party work out a line's total?** Taken as yes. It's shown its share and its amount, which
   give the total, but not who has the rest. Only leaving the share out would hide that.
-- **Must a statement's timing hide the other shares?** Taken as no. It's a few milliseconds longer
-  for a song with very many deals or hidden lines. Replies could be padded to a fixed time.
+- **Must a statement's timing hide the other shares?** Taken as no. It grows by about 30 ms for a
+  million hidden lines, and slightly with other people's deals. Replies could be padded.
 - **Does an owner still see a share that's lent?** Taken as yes. The owner sees it as owned, and the
   administrator sees it as administered for the days of the loan.
 - **Who gets a line whose period straddles a transfer?** It's split by the day, as if it were earned

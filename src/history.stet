@@ -245,6 +245,7 @@ fn spliced(kept: [Entry], added: [Entry], places: [Int]) -> List<Entry> {
 
   var entries = copy kept
   for at, entry in added {
+    // This is what the lemma below carries from one entry to the next.
     invariant is_merge(entries, kept, added[..at])
 
     number = places.get(at) else places.last()
