@@ -56,8 +56,8 @@
 - A portion is rounded toward zero at six decimal places, so a line's portions can fall short of it
   by under a millionth each. Currencies are never converted.
 - A delegate whose scope has dates sees only the lines that lie wholly within them.
-- A delegate whose time has run out sees nothing, but stays on the party's list of people, and counts
-  toward its limit, until they're removed.
+- A delegate whose time has run out sees nothing, but stays on the party's list of people, and
+  counts toward its limit, until they're removed.
 - Delegates can't appoint others. When an owner's account loses a party, so do the delegates that it
   appointed.
 - Where a statement's page ends depends only on what's shown on it, and its cursor only names a
