@@ -1,11 +1,6 @@
 # Notes
 
 ## Open questions about the spec
-- **How much may one party store?** Taken as no limit. Each person who reads a line adds a record
-  that's kept in memory for good, so one owner with 100,000 lines and about 100 delegates' accounts
-  can fill 1 GB in three minutes. Everyone's unseen lines then get 507 until the server has more
-  memory. A party's scopes can also take 650 MB. A quota, or keeping those records on disk, would
-  limit this.
 - **Are 2,000 transfers enough for a song?** Taken as yes, though that's only eight deals in each
   territory, and voided ones count. At the limit a transfer can still be voided, but no sale or
   correction can be recorded. A higher limit makes other writers wait longer for a revision.
@@ -37,6 +32,7 @@
 5. My manager or auditor never sees more than I do, and sees nothing once their access has ended.
 6. Every line that was shown to someone who turns out not to have held it is listed, and no other.
 7. Only accountants change who owns what or load lines, and what they recorded is never erased.
+8. No amount of reading by one party's people uses up the memory that everyone else needs.
 
 ## Other rules
 - Ids of songs, parties and lines have 1 to 64 letters, digits, dots, dashes and underscores, and
@@ -62,6 +58,7 @@
   appointed.
 - Where a statement's page ends depends only on what's shown on it, and its cursor only names a
   line that was shown.
+- Reading has no quota, and no record of a showing is ever dropped.
 - A line counts as shown once the statement that has it is saved, even if the reply is then lost. If
   that can't be saved, the line isn't shown.
 - A share that was shown as owned is listed if it turns out to have only been administered, but not

@@ -84,8 +84,31 @@ A page may be short, or even empty, so go on until `next` is null. The `exposure
 reply are the first page of `/songs/:song/exposures?revision=N`.
 
 **Limits.** A song has up to 2,000 transfers, a party 1,000 people, and a batch 10,000 lines in 4 MB.
-A line covers up to 3,660 days, and its amount is within ±100 billion, to six places. Data is held in
-memory and synced to disk before each reply. A million lines took about 100 MB.
+A line covers up to 3,660 days, and its amount is within ±100 billion, to six places.
+
+## Memory and disk
+
+Every change is synced to disk before its reply. All but the showings is also held in memory, where
+a million lines take about 100 MB. A party's delegates can take up to 650 MB, if all 1,000 have the
+longest scopes.
+
+**A showing** is the record that one person saw one line. Reading the line again adds nothing, unless
+its portion has changed. It costs disk and no memory of its own: 50 to 100 bytes, depending on the
+length of its ids, and about 13 more for each change of share within the line's period. Allow three
+times that, since the files are rewritten as they grow. Reading 240,000 new lines takes 3 to 5 s.
+
+The showings' caches and buffers grow to about a third of the memory limit (`STET_MEMORY`) and stay
+there, however much is shown. Writes are refused at three quarters, so set the limit to three times
+what the rest takes. An ordinary start reads no showings.
+
+**When the disk is full,** a page of a statement that has anything new to record gets 507, and shows
+nothing. So do transfers, batches and other writes that add data. Pages that the reader has already
+seen still work, and so do the accountants' lists. No record is dropped, and it all works again once
+there's room, with no restart. Up to 350 MB of the disk is held in reserve.
+
+**Data from a version that kept showings in memory** is moved to disk at the first start, which
+takes about 3 s for each million. That one start needs the memory limit that the data was written
+under. The older version can't open the folder afterward, so copy it first if you may go back.
 
 ## How the rules are checked
 
@@ -138,5 +161,7 @@ proved from an empty store onward, and aren't checked when data is loaded.
 - Writing and reading cursors, that paging comes to an end, and that no exposure is listed twice.
 - That the routes pass the right caller, party and history to the proved code, and write out its
   answers, such as a share's fraction.
+- That reading doesn't use up memory, and what happens on a full disk. slow/many_readers.py tries
+  four million showings, and isn't part of the gate.
 - That a statement passes quickly over the lines that aren't the viewer's.
 - That only accountants can read the books, and that the other routes keep parties apart.

@@ -138,7 +138,7 @@ inline fn showings_after(
   state: State,
   song: Str,
   start: ShowingKey?,
-) -> store.Iter<(Text, ShowingKey), Showing> {
+) -> store.Iter<(Text, ShowingKey), Showing, store.OnDisk> {
   from state
   claim every key: ShowingKey {
     if state.showings.row((song, key)) is not none and is_after(key, start) {

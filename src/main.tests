@@ -4,7 +4,7 @@ import random
 import tasks
 import server/access_test { Customer }
 import server/request_search
-import server/scenarios { Reply, TestClient, anonymous, as_user, wait }
+import server/scenarios { Reply, TestClient, anonymous, as_user, set_disk_fault, wait }
 import ./model { Catalog, Delegate, Earnings, Model, Move, Piece, Reader, Scope, Seen, Shortage }
 
 fn with_server(scenario: fn()) {
@@ -458,6 +458,28 @@ test "whatever fails, a line that was shown is on record, and a sale is saved on
     if shown.end is :status(200) {
       expect each_item(clerk.get("/songs/blue/exposures"), "line") == "feb"
     }
+  })
+}
+
+test "on a full disk, a line is only shown if it's already on record" with scenarios {
+  with_server(() => {
+    clerk = books_with_lines()
+    ann = owner_of(clerk, "ann")
+    just_january = `{"last_day":"2026-01-31"}`
+    _ = statement(ann, "ann", just_january)
+
+    set_disk_fault(:full)
+    refused = statement(ann, "ann")
+    expect refused.status() == 507 and not refused.contains("feb")
+    expect each_item(statement(ann, "ann", just_january), "line") == "jan"
+    expect record(clerk, "sale ann bo 1/2 2026-01-01").status() == 507
+    expect clerk.get("/songs/blue/exposures").status() == 200
+
+    set_disk_fault(:ok)
+    wait(1m)
+    sale = record(clerk, "sale ann bo 1/2 2026-01-01")
+    expect each_item(sale, "line", "exposures.items") == "jan"
+    expect each_item(statement(ann, "ann"), "line") == "feb jan"
   })
 }
 

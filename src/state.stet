@@ -1,5 +1,5 @@
-// The stored data, and the rules that it follows. Rows are kept in memory, and each change is
-// synced to a log on disk before its response is sent.
+// The stored data, and the rules that it follows. All rows but the showings are kept in memory, and
+// each change is synced to a log on disk before its response is sent.
 import error
 import server/saved_state { Tx }
 import server/store
@@ -60,8 +60,8 @@ pub type State {
   // By party and member.
   pub grants: store.Table<(Text, Text), Grant, store.InMemory, GrantIndexes> = store.Table(),
 
-  // By song first.
-  pub showings: store.Table<(Text, ShowingKey), Showing> = store.Table(),
+  // By song first. These grow with reading, which has no limit, so they can't be in memory.
+  pub showings: store.Table<(Text, ShowingKey), Showing, store.OnDisk> = store.Table(),
 }
 
 pub State is store.Tables

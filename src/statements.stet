@@ -146,12 +146,10 @@ fn record(edit state: State, viewer: Viewer, item: Item, now: Moment) {
   rows = state.showings.all().under(item.song).from((item.song, first)).through((item.song, key))
 
   // A proof doesn't know which keys lie between two records, so each is compared too.
-  is_repeat = rows.to_list().any((((_, earlier), showing)) => {
-    ShowingKey { ..earlier, revision } == key and showing.view == item.view
-  })
-
-  if not is_repeat {
-    Grant { member_name, role, .. } = viewer.grant
-    state.showings.insert((item.song, key), Showing { view: item.view, member_name, role, at: now })
+  for row in rows {
+    if ShowingKey { ..row.key().1, revision } == key and row.value().view == item.view { return }
   }
+
+  Grant { member_name, role, .. } = viewer.grant
+  state.showings.insert((item.song, key), Showing { view: item.view, member_name, role, at: now })
 }
