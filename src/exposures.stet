@@ -19,8 +19,9 @@ pub data Listed { items: List<Exposure>, last: ShowingKey? }
 
 pub type RevisionNumber = Int where it >= 1
 
-// What reading a showing takes from the budget.
+// What reading a showing from the disk takes from the budget, and what each of its spans adds.
 const row_cost = 50
+const span_cost = 5
 
 // With no revision, whether the showing has more, on some day, than its party now holds. With one,
 // whether it came before that revision, which left some day overstated by more than it was.
@@ -196,7 +197,7 @@ fn Judge.exposure(
   claim if result is some(found) { found.key == key and is_right(found, state, song, @revision) }
   claim if result is none and state.is_valid() { not is_exposed(state, song, key, @revision) }
 
-  spent += row_cost
+  spent += row_cost + span_cost * showing.view.span_count()
   if key.revision >= (@revision else @history.revision()) {
     proof latest_is_right(state, song, key)
     return none

@@ -14,15 +14,20 @@ fn record_transfer(edit state: State, from: Holder, to: Holder, day: Day) {
   })
 }
 
-test "pages list each exposure once, however small their budget or limit" {
+fn song_of_ann() -> State {
   var state = State {}
   state.songs.insert("song", Song { title: "Song" })
   state.grants.insert(("ann", "ann"), Grant { role: :owner, member_name: "ann", by: "" })
   record_transfer(edit state, :unclaimed, :owner("ann"), 0)
+  state
+}
+
+// Shows Ann a line that starts on each day from 100 to 199.
+fn show_lines(edit state: State, day_count: Int) {
   for day in 100..200 {
     line = Line {
       territory: country("US"),
-      period: Period { first: day, last: day },
+      period: Period { first: day, last: day + day_count - 1 },
       amount: 1,
       currency: "USD",
     }
@@ -32,6 +37,11 @@ test "pages list each exposure once, however small their budget or limit" {
 
   viewer = access.viewer_for(state, "ann", "ann", Moment.epoch())
   _ = statements.show(edit state, viewer, state.lines.all().keys(), Moment.epoch())
+}
+
+test "pages list each exposure once, however small their budget or limit" {
+  var state = song_of_ann()
+  show_lines(edit state, 1)
   record_transfer(edit state, :owner("ann"), :owner("bo"), 150)
 
   revision: RevisionNumber? = each(none, 2)
@@ -46,4 +56,17 @@ test "pages list each exposure once, however small their budget or limit" {
   }
 
   expect listed == List.filled_by(50, at => "{150 + at}") and page_count > 1
+}
+
+test "a page passes over fewer showings if they have many spans" {
+  var state = song_of_ann()
+  breaks = each(0, 50)
+  for at in 0..breaks {
+    record_transfer(edit state, :owner("ann"), :owner("bo"), 200 + 2 * at)
+    record_transfer(edit state, :owner("bo"), :owner("ann"), 201 + 2 * at)
+  }
+
+  show_lines(edit state, 300)
+  page = list(state, "song", none, none, 200, 10_000)
+  expect page.items.is_empty() and (page.last is none) == (breaks == 0)
 }

@@ -14,10 +14,12 @@ pub data Portion { spans: List<Span>, amount: Money }
 // All that a party is told of a line's money.
 pub data View { owned: Portion?, administered: Portion? }
 
-// About how much work it is to write a view out, in units of looking at one transfer.
-pub fn View.cost(self) -> Int {
-  50 * ((@owned?.spans.size else 0) + (@administered?.spans.size else 0))
+pub fn View.span_count(self) -> Int {
+  (@owned?.spans.size else 0) + (@administered?.spans.size else 0)
 }
+
+// About how much work it is to write a view out, in units of looking at one transfer.
+pub fn View.cost(self) -> Int { 50 * @span_count() }
 
 // Returns none if the party neither owned nor administered a share on any of the line's days.
 pub fn view(chain: [Transfer], party: Str, line: Line) -> View? {
