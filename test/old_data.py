@@ -1,0 +1,34 @@
+#!/usr/bin/env python3
+"""Opens data that was written while showings were kept in memory, and checks that it's all there.
+
+In old_data.tar.gz, the accountant Cal made Ann the owner of `ann` and himself the owner of `bob`,
+and was later dismissed. `ann` claimed the song `blue`, and Ann and her manager Max read its lines
+`jan` and `feb`. Half was then sold to `bob` from February, and Ann read them again."""
+import os
+import subprocess
+
+from books import list_exposures, log_in_admin, revise, sale
+from largest import start
+
+
+def main():
+    archive = os.path.join(os.path.dirname(os.path.abspath(__file__)), "old_data.tar.gz")
+    subprocess.run(["tar", "-xzf", archive], check=True)
+
+    # The first start moves the showings, and the second finds them on disk.
+    for _ in range(2):
+        server = start()
+        try:
+            clerk = log_in_admin()
+            assert sorted(list_exposures(clerk, "blue", 2)) == [("feb", "ann"), ("feb", "max")]
+
+            revision = revise(clerk, "blue", [sale("1/8", "2026-01-01")])
+            assert sorted(list_exposures(clerk, "blue", revision)) == [
+                ("feb", "ann"), ("feb", "ann"), ("feb", "max"), ("jan", "ann"), ("jan", "max")]
+        finally:
+            server.kill()
+            server.wait()
+
+
+if __name__ == "__main__":
+    main()
