@@ -342,6 +342,41 @@ test "a seller keeps the earlier periods, and a buyer sees only their portion" w
   })
 }
 
+test "a song with 2,000 transfers can be corrected until it has had 4,000" with scenarios {
+  set_time_limit(120s)
+  with_server(() => {
+    clerk = open_books()
+    cy = owner_of(clerk, "cy")
+    _ = load(clerk, [line(january)])
+    _ = record(clerk, "claim - ann 1/1 2010-01-01")
+    loans = List.filled_by(1_999, at => {
+      deal(if at % 2 == 0 { "loan ann bo 1/2 2011-01-01" } else { "return bo ann 1/2 2011-01-01" })
+    })
+
+    expect revise(clerk, [], loans).int_at("numbers.1998") == 2_000
+
+    sale = deal("sale ann cy 1/4 2026-01-16")
+    too_many = revise(clerk, [], [sale])
+    expect too_many.status() == 409 and too_many.text_at("error") == "too_many_transfers"
+    corrected = revise(clerk, [2_000], [sale])
+    expect corrected.status() == 201 and corrected.json_at("numbers") == "[2001]"
+    expect statement(cy, "cy").json_at("items.0.owned.amount") == "40.000000"
+    expect too_many.text_at("message") == "a song can have 2000 transfers in force"
+
+    // Replacing the loans uses up the numbers in one step. slow/many_corrections.py takes them one
+    // at a time.
+    expect revise(clerk, List.filled_by(1_998, at => 2 + at), loans[..1_998]).status() == 201
+    expect revise(clerk, [2_001], [sale]).json_at("numbers") == "[4000]"
+
+    before = clerk.get("/songs/blue/history").body
+    used_up = revise(clerk, [4_000], [sale])
+    expect used_up.status() == 409 and used_up.text_at("error") == "too_many_transfers"
+    expect used_up.text_at("message") == "a song can have 4000 transfers, counting the voided ones"
+    expect clerk.get("/songs/blue/history").body == before
+    expect revise(clerk, [4_000], []).status() == 201
+  })
+}
+
 test "a delegate sees the owner's lines within their scope, until they're removed" with scenarios {
   with_server(() => {
     clerk = books_with_lines()
