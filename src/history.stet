@@ -116,7 +116,7 @@ pub fn History.revised(self, voided: [Int], recorded: [Transfer], revision: Revi
   // A revision is never refused if one of the placings makes it sound.
   claim succeeds
     == (voided.size + recorded.size > 0
-      and @entries.size + recorded.size <= max_transfers
+      and @has_room(voided, recorded)
       and (every number in voided { @is_in_force(number) })
       and any places in @placings(voided) {
         ownership.is_sound(@proposed(voided, recorded, revision, places).chain())
@@ -124,7 +124,7 @@ pub fn History.revised(self, voided: [Int], recorded: [Transfer], revision: Revi
 
   // What a refusal says is true, with each new transfer in the place of the one that it replaces.
   claim if fails :no_change { voided.size + recorded.size == 0 }
-  claim if fails :too_many_transfers { @entries.size + recorded.size > max_transfers }
+  claim if fails :too_many_transfers { not @has_room(voided, recorded) }
   claim if fails :not_in_force(number) { voided.has(number) and not @is_in_force(number) }
   claim if fails :overdrawn(transfer, territory, available) {
     chain = @proposed(voided, recorded, revision, voided).chain()
@@ -163,6 +163,14 @@ pub fn History.revised(self, voided: [Int], recorded: [Transfer], revision: Revi
   }
 
   fail refusal else panic("there's always a placing")
+}
+
+// Whether the song is left within its limits. There's always room just to void. The numbers are
+// written out, so that the claims don't follow a slip in the code's.
+spec fn History.has_room(self, voided: [Int], recorded: [Transfer]) -> Bool {
+  recorded.is_empty()
+    or (in_force_except(@entries, voided).size + recorded.size <= 2_000
+      and @entries.size + recorded.size <= 4_000)
 }
 
 // Where new transfers may go among the others of their day, best first: each in the place of the
