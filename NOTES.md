@@ -1,9 +1,6 @@
 # Notes
 
 ## Open questions about the spec
-- **Are 2,000 transfers enough for a song?** Taken as yes, though that's only eight deals in each
-  territory, and voided ones count. At the limit a transfer can still be voided, but no sale or
-  correction can be recorded. A higher limit makes other writers wait longer for a revision.
 - **Should a dismissed accountant lose the parties that they gave themselves?** Taken as no, like
   any owner whom they appointed, and nothing lists one account's parties for the admin. Accountants
   could be barred from appointing themselves, or their appointments could be listed for review.
@@ -44,6 +41,9 @@
   `record` takes the place of the one at its position in `void`, and any more follow the last. If
   that overdraws, they all take the place of the earliest one voided, or failing that go last. No
   other order is tried, and a refusal describes the first.
+- A revision gets `too_many_transfers` only if it would leave its song with more than 2,000 in force,
+  or more than 4,000 counting the voided ones. The message says which, and gives the 4,000 if it's
+  both. A revision that only voids never gets it.
 - A share is refused unless it can be kept exactly. Any denominator up to 28 can, and any other that
   divides 2^10 * 3^5 * 5^6 * 7^2 * 11 * 13 * 17 * 19 * 23, as percentages with four places do.
 - An administrator can't sell or lend on a share that it has on loan.

@@ -83,8 +83,9 @@ more than they held, the reply is 409 `overdrawn`, with the transfer and territo
 A page may be short, or even empty, so go on until `next` is null. The `exposures` in a revision's
 reply are the first page of `/songs/:song/exposures?revision=N`.
 
-**Limits.** A song has up to 2,000 transfers, a party 1,000 people, and a batch 10,000 lines in 4 MB.
-A line covers up to 3,660 days, and its amount is within ±100 billion, to six places.
+**Limits.** A song has up to 2,000 transfers in force, and 4,000 counting the voided ones. A party has
+up to 1,000 people, and a batch 10,000 lines in 4 MB. A line covers up to 3,660 days, and its amount
+is within ±100 billion, to six places.
 
 ## Memory and disk
 
@@ -127,10 +128,10 @@ proved from an empty store onward, and aren't checked when data is loaded.
 **Proved of shares and portions:**
 - A song's known and unclaimed shares add up to exactly the whole in every territory on every day.
 - A revision records and voids just the transfers that it's given. If it changes something, voids
-  only what's in force and fits the limit, it's accepted exactly when nobody then transfers more
-  than they held, in one of the orders that are tried for a day's transfers (NOTES.md has them). A
-  refusal's reason is true of the first order, down to the transfer, the territory and the share
-  held.
+  only what's in force, and either records nothing or leaves the song within both limits, it's
+  accepted exactly when nobody then transfers more than they held, in one of the orders that are
+  tried for a day's transfers (NOTES.md has them). A refusal's reason is true of the first order,
+  down to which limit was passed, or the transfer, the territory and the share held.
 - A revision leaves alone the days before what it records or voids, and the shares of parties that
   it doesn't name. A portion depends only on its line's days, so a seller keeps the earlier periods.
 - A portion has just the days on which its party held a share, each once and with that share. Its

@@ -7,9 +7,11 @@ import ./days { Day }
 import ./ownership { Overdraft, Stake, Transfer, stake_held }
 import ./territories { Territory }
 
-// Voided transfers count too. This keeps the check of a whole chain short, since other writers wait
-// for it.
-pub const max_transfers = 2_000
+// This keeps the check of a whole chain short, since other writers wait for it.
+pub const max_in_force = 2_000
+
+// Voided transfers count too. Each revision writes them all again.
+pub const max_recorded = 4_000
 
 // Transfers and revisions are both numbered from 1.
 pub data Entry { number: Int, transfer: Transfer, recorded_in: Int, voided_in: Int? = none }
@@ -40,7 +42,8 @@ pub fn History.new() -> History {
 pub type Refusal =
   | no_change
   | not_in_force(number: Int)
-  | too_many_transfers
+  | too_many_in_force
+  | too_many_recorded
   | overdrawn(transfer: Transfer, territory: Territory, available: Int)
 
 // The number of the latest revision, or 0 if there's none.
@@ -105,7 +108,7 @@ fn transfers_in_force(entries: [Entry]) -> List<Transfer> {
 // anyone would then transfer more than they held, even in a transfer that was recorded long ago.
 pub fn History.revised(self, voided: [Int], recorded: [Transfer], revision: Revision) -> History {
   // It's searched for each entry, while other writers wait.
-  proved require voided.size <= max_transfers
+  proved require voided.size <= max_in_force
   claim if succeeds { ownership.is_sound(result.chain()) }
   claim if succeeds {
     any places in @placings(voided) { result == @proposed(voided, recorded, revision, places) }
@@ -124,7 +127,11 @@ pub fn History.revised(self, voided: [Int], recorded: [Transfer], revision: Revi
 
   // What a refusal says is true, with each new transfer in the place of the one that it replaces.
   claim if fails :no_change { voided.size + recorded.size == 0 }
-  claim if fails :too_many_transfers { not @has_room(voided, recorded) }
+  claim if fails :too_many_in_force {
+    recorded.size > 0 and in_force_except(@entries, voided).size + recorded.size > 2_000
+  }
+
+  claim if fails :too_many_recorded { recorded.size > 0 and @entries.size + recorded.size > 4_000 }
   claim if fails :not_in_force(number) { voided.has(number) and not @is_in_force(number) }
   claim if fails :overdrawn(transfer, territory, available) {
     chain = @proposed(voided, recorded, revision, voided).chain()
@@ -147,7 +154,12 @@ pub fn History.revised(self, voided: [Int], recorded: [Transfer], revision: Revi
   }
 
   if voided.is_empty() and recorded.is_empty() { fail Refusal.no_change }
-  if recorded.size > max_transfers - @entries.size { fail Refusal.too_many_transfers }
+  if not recorded.is_empty() {
+    if recorded.size > max_recorded - @entries.size { fail Refusal.too_many_recorded }
+    kept = @entries.count(entry => entry.voided_in is none and not voided.has(entry.number))
+    if recorded.size > max_in_force - kept { fail Refusal.too_many_in_force }
+  }
+
   for number in voided {
     if not @entries.any(entry => entry.number == number and entry.voided_in is none) {
       fail Refusal.not_in_force(number)

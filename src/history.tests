@@ -46,9 +46,15 @@ test "only a transfer that's in force can be voided" {
 
 test "a revision has to change something" { expect sold_on(30).after([], []) fails :no_change }
 
-test "a song has a limited number of transfers" {
-  claims = List.filled(max_transfers, move(:unclaimed, ann, "0.01%", 0))
-  expect History().after([], claims).after([], claims[..1]) fails :too_many_transfers
+test "a song has a limited number of transfers in force" {
+  claims = List.filled(max_in_force, move(:unclaimed, ann, "0.01%", 0))
+  full = History().after([], claims)
+  expect full.after([], claims[..1]) fails :too_many_in_force
+  expect full.after([1, 2], claims[..2]).chain().size == max_in_force
+
+  // A number that's listed twice, or was voided before, makes no more room.
+  expect full.after([1, 1], claims[..2]) fails :too_many_in_force
+  expect full.after([1], []).after([1], claims[..2]) fails :too_many_in_force
 }
 
 test "a revision extends the history, and nothing else does" {

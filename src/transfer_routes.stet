@@ -18,14 +18,14 @@ pub fn add_routes(edit router: http.Router<Text>) {
   router.read("GET /songs/:song/history", show_history)
   router.read("GET /songs/:song/holders", show_holders)
 
-  // There's room for a song's whole history in one request.
+  // There's room for a song's whole chain in one request.
   router.with(http.Options { max_body: 4 << 20, cpu: 2s }, group => {
     group.write("POST /songs/:song/transfers", revise)
   })
 }
 
 type Note = Text where it.size <= 500
-type Numbers = List<Int> where it.size <= history.max_transfers
+type Numbers = List<Int> where it.size <= history.max_in_force
 data Change is Json { record: List<Deal> = [], void: Numbers = [], note: Note = "" }
 data Revised is Json { revision: Int, numbers: List<Int>, exposures: Page<ExposureReply> }
 
@@ -70,8 +70,12 @@ fn refuse(refusal: Refusal) -> Response {
     :no_change => fail error.bad_request("there's nothing to record or to void")
     :not_in_force(number) =>
       fail error.conflict("transfer {number} isn't in force", code: "not_in_force")
-    :too_many_transfers => fail error.conflict(
-      "a song can have {history.max_transfers} transfers",
+    :too_many_in_force => fail error.conflict(
+      "a song can have {history.max_in_force} transfers in force",
+      code: "too_many_transfers",
+    )
+    :too_many_recorded => fail error.conflict(
+      "a song can have {history.max_recorded} transfers, counting the voided ones",
       code: "too_many_transfers",
     )
     :overdrawn(transfer, territory, available) => http.json(409, json.encode(Overdrawn {

@@ -9,7 +9,7 @@ import urllib.error
 import urllib.request
 from decimal import Decimal
 
-MAX_TRANSFERS, MAX_LINES, MAX_DAYS = 2_000, 10_000, 3_660
+MAX_IN_FORCE, MAX_RECORDED, MAX_LINES, MAX_DAYS = 2_000, 4_000, 10_000, 3_660
 FIRST_DAY = datetime.date(2016, 1, 1)
 SONG, SELLER, BUYER = (letter * 64 for letter in "sab")
 
@@ -54,7 +54,7 @@ def sale(offset, territories):
 
 
 def load_largest(clerk):
-    """A song whose share changes every day, one transfer short of the limit, and a full batch."""
+    """A song whose share changes every day, one transfer short of both limits, and a full batch."""
     call(clerk, "PUT", f"/songs/{SONG}", {"title": "t" * 500})
     for party in SELLER, BUYER:
         call(clerk, "PUT", f"/parties/{party}", {"name": "n" * 500})
@@ -62,8 +62,10 @@ def load_largest(clerk):
     everywhere = {"only": all_territories()}
     deals = [{"kind": "claim", "to": SELLER, "share": "1/1", "territories": everywhere,
               "effective": day(0)}]
-    deals += [sale(offset, everywhere) for offset in range(1, MAX_TRANSFERS - 1)]
-    call(clerk, "POST", f"/songs/{SONG}/transfers", {"record": deals}, "a whole history")
+    deals += [sale(offset, everywhere) for offset in range(1, MAX_IN_FORCE)]
+    call(clerk, "POST", f"/songs/{SONG}/transfers", {"record": deals}, "a whole chain")
+    correction = {"void": list(range(1, MAX_IN_FORCE + 1)), "record": deals[:-1]}
+    call(clerk, "POST", f"/songs/{SONG}/transfers", correction, "a correction of all of it")
 
     lines = [{"id": f"{number:064}", "song": SONG, "territory": "ZW", "first_day": day(0),
               "last_day": day(MAX_DAYS - 1), "amount": 100_000_000_000, "currency": "USD"}
@@ -100,13 +102,13 @@ def main():
         page = call(clerk, "POST", f"/songs/{SONG}/transfers", late, "a backdated sale")["exposures"]
         listed = [item["line"] for item in page["items"]]
         while page["next"]:
-            path = f"/songs/{SONG}/exposures?revision=2&limit=200&from={page['next']}"
+            path = f"/songs/{SONG}/exposures?revision=3&limit=200&from={page['next']}"
             page = call(clerk, "GET", path, label="more exposures")
             listed += [item["line"] for item in page["items"]]
         assert listed == shown
 
         history = call(clerk, "GET", f"/songs/{SONG}/history", label="the history")
-        assert len(history["transfers"]) == MAX_TRANSFERS
+        assert len(history["transfers"]) == MAX_RECORDED
     finally:
         server.kill()
         server.wait()
