@@ -110,9 +110,11 @@ fn items_of(state: State, viewer: Viewer, keys: [LineKey]) -> List<Item> {
         and ownership.agree_for(chain, song.history.chain(), viewer.party))
 
     if at == 0 or key.0 != keys[at - 1].0 {
-      song = state.songs.get(key.0) else panic("songs are never removed")
-      title = song.title
-      chain = song.history.chain_of(viewer.party)
+      // `get` would copy the whole history.
+      (title, chain) = state.songs.read(
+        key.0,
+        song => (song.title, song.history.chain_of(viewer.party)),
+      ) else panic("songs are never removed")
     }
 
     line = state.lines.get(key) else panic("lines are never removed")
