@@ -342,6 +342,30 @@ test "a seller keeps the earlier periods, and a buyer sees only their portion" w
   })
 }
 
+// Signs someone up, and makes them an accountant.
+fn accountant(admin: TestClient, name: Str) -> Person {
+  person = sign_up(name)
+  expect admin.put("/accountants/{person.id}", "").status() == 204
+  person
+}
+
+test "an accountant can't make their own account an owner" with scenarios {
+  with_server(() => {
+    admin = books_with_lines()
+    person = if each(true, false) { accountant(admin, "cal") } else { enter("/login", "admin") }
+    path = "/parties/ann/owners/{person.id}"
+    refused = person.client.put(path, "")
+    expect refused.status() == 403 and refused.text_at("error") == "own_account"
+    expect statement(person, "ann").status() == 404
+    expect admin.get("/parties/ann/people").int_at("items.size") == 0
+
+    // Another accountant may appoint them, and they can't then take over that appointment.
+    expect accountant(admin, "dee").client.put(path, "").status() == 204
+    expect person.client.put(path, "").status() == 403
+    expect statement(person, "ann").status() == 200
+  })
+}
+
 test "a song with 2,000 transfers can be corrected until it has had 4,000" with scenarios {
   set_time_limit(120s)
   with_server(() => {
