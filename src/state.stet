@@ -155,6 +155,13 @@ pub State is saved_state.Stored {
 
     tx.guard_rule("accountants appoint owners, and owners appoint delegates", grants_are_allowed)
 
+    none_is_own = grants.all_changes(before.grants, ((_, member), _, grant) => {
+      grant?.role != :owner or member != tx.user_id
+    })
+
+    keeps_owners = tx.keeps_rule("nobody makes their own account an owner", none_is_own)
+    proved require keeps_owners
+
     showings_are_fixed = showings.all_changes(before.showings, ((_, key), old_showing, _) => {
       old_showing is none and key.member == tx.user_id
     })

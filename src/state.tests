@@ -115,6 +115,13 @@ test "accountants appoint owners, and owners appoint delegates" {
   expect not member_may(each("bo", "max", "cy"), state => state.grants.remove(("label", "ann")))
 }
 
+test "nobody makes their own account an owner" {
+  role = each(access.accountant_role, access.admin_role)
+  member = each("clerk", "ann", "max")
+  expect not is_allowed(member, role, state => grant(edit state, member, :owner, member))
+  expect is_allowed("other", role, state => grant(edit state, member, :owner, "other"))
+}
+
 test "a showing is recorded by its viewer, and never changed" {
   expect member_may("bo", state => record_showing(edit state, "bo"))
   expect not member_may("ann", state => record_showing(edit state, "bo"))
