@@ -30,6 +30,7 @@
 6. Every line that was shown to someone who turns out not to have held it is listed, and no other.
 7. Only accountants change who owns what or load lines, and what they recorded is never erased.
 8. No amount of reading by one party's people uses up the memory that everyone else needs.
+9. No accountant, the admin included, can make their own account an owner.
 
 ## Other rules
 - Ids of songs, parties and lines have 1 to 64 letters, digits, dots, dashes and underscores, and

@@ -57,7 +57,7 @@ the `id` that it gets on joining. Anyone may join, and sees nothing until they'r
 | `GET /songs/:song/exposures` | accountants | The lines that were wrongly shown, as things stand. With `?revision=`, those that one revision exposed |
 | `POST /lines`, `GET /songs/:song/lines` | accountants | Loads a batch, or lists a song's lines. A line that's already there is skipped |
 | `GET /lines/:line` | accountants | A line, with every party's portion |
-| `PUT /parties/:party/owners/:member` | accountants | Lets an account act as the party's owner |
+| `PUT /parties/:party/owners/:member` | accountants | Lets an account act as the party's owner. Naming their own gets 403 `own_account` |
 | `PUT /parties/:party/delegates/:member` | its owners | Takes a `role` (`manager` or `auditor`), a `scope`, and a time that it `expires`, which an auditor must have |
 | `GET /parties/:party/people` | its owners, accountants | Who has been given access, and until when |
 | `DELETE /parties/:party/people/:member` | the same, or that member | Ends it. An owner can't remove another owner |
@@ -121,6 +121,7 @@ The proofs are about calls that return, and take the store's word for what its t
 - An owner's access has no limits, and whoever appointed a delegate is still an owner.
 - Only accountants change songs, parties and lines. Histories, lines and the records of what was
   shown are only added to. Only accountants appoint owners, and only owners appoint delegates.
+  Nobody makes their own account an owner.
 
 That last group is also checked on every change, which isn't saved if it breaks one. The others are
 proved from an empty store onward, and aren't checked when data is loaded.

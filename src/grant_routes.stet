@@ -22,6 +22,13 @@ const max_people = 1_000
 
 fn appoint_owner(caller: Staff<Text>, request: Request, party: Id, member: Str) -> Response {
   database.write(request, caller, (state, tx) => {
+    if member == tx.user_id {
+      fail error.forbidden(
+        "an accountant can't make their own account an owner",
+        code: "own_account",
+      )
+    }
+
     if not state.parties.has(party) { fail error.not_found() }
     grant = Grant { role: :owner, member_name: name_of(tx, member), by: tx.user_id }
     save_grant(edit state, party, member, grant)
