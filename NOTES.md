@@ -1,9 +1,6 @@
 # Notes
 
 ## Open questions about the spec
-- **Should a dismissed accountant lose the parties that they gave themselves?** Taken as no, like
-  any owner whom they appointed, and nothing lists one account's parties for the admin. Accountants
-  could be barred from appointing themselves, or their appointments could be listed for review.
 - **Is a line listed if the wrong account was made a party's owner?** Taken as no, since the party
   did hold it. The showing is on record, so a removal could list it.
 - **May a party work out a line's total?** Taken as yes. It's shown its share and its amount, which
@@ -57,6 +54,11 @@
   counts toward its limit, until they're removed.
 - Delegates can't appoint others. When an owner's account loses a party, so do the delegates that it
   appointed.
+- Dismissing an accountant removes no owner, not even their own account if they appointed it while
+  that was allowed.
+- An account's appointments are the owners whom it appointed and who still are owners, in order of
+  party and then member id, whether or not it's still an accountant. An owner who was appointed twice
+  counts for whoever did it last. Delegates aren't listed, and an unknown account gets 404.
 - Where a statement's page ends depends only on what's shown on it, and its cursor only names a
   line that was shown.
 - Reading has no quota, and no record of a showing is ever dropped.

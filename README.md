@@ -49,6 +49,7 @@ the `id` that it gets on joining. Anyone may join, and sees nothing until they'r
 | `POST /logout` | members | Ends the session |
 | `GET /healthz` | anyone | Says that the server is up |
 | `PUT`, `DELETE /accountants/:member` | admin | Appoints or dismisses an accountant |
+| `GET /accountants/:member/appointments` | accountants | The owners whom that account appointed, each with its `party`, `member` and `name` |
 | `PUT /songs/:song`, `GET /songs` | accountants | Registers a song with its `title`, or lists them |
 | `PUT /parties/:party`, `GET /parties` | accountants | The same for parties, with a `name` |
 | `POST /songs/:song/transfers` | accountants | Makes a revision, from `record`, `void` and a `note` |
@@ -166,4 +167,5 @@ proved from an empty store onward, and aren't checked when data is loaded.
 - That reading doesn't use up memory, and what happens on a full disk. slow/many_readers.py tries
   four million showings, and isn't part of the gate.
 - That a statement passes quickly over the lines that aren't the viewer's.
+- The list of an accountant's appointments.
 - That only accountants can read the books, and that the other routes keep parties apart.

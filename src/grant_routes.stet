@@ -16,6 +16,7 @@ pub fn add_routes(edit router: http.Router<Text>) {
   router.write("DELETE /parties/:party/people/:member", revoke)
   router.read("GET /parties/:party/people", list_people)
   router.read("GET /me/parties", list_my_parties)
+  router.read("GET /accountants/:member/appointments", list_appointments)
 }
 
 const max_people = 1_000
@@ -115,6 +116,24 @@ fn list_my_parties(caller: SignedIn<Text>, request: Request, wanted: Wanted) -> 
     pages.of(rows.page(wanted.from, wanted.limit, ((party, member), _) => {
       Grant { role, scope, expires, .. } = try access.live_grant(state, party, member, now)
       AccessReply { party, role, scope, expires }
+    }))
+  })
+}
+
+data AppointmentReply is Json { party: Text, member: Text, name: Text }
+
+// The account needn't still be an accountant.
+fn list_appointments(
+  _: Staff<Text>,
+  request: Request,
+  member: Str,
+  wanted: Wanted,
+) -> Page<AppointmentReply> {
+  if database.members().get(member) is none { fail error.not_found() }
+  database.read(request, state => {
+    rows = state.grants.all_with_key(it => it.owner_by, member)
+    pages.of(rows.page(wanted.from, wanted.limit, ((party, owner), grant) => {
+      AppointmentReply { party, member: owner, name: grant.member_name }
     }))
   })
 }

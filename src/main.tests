@@ -366,6 +366,57 @@ test "an accountant can't make their own account an owner" with scenarios {
   })
 }
 
+test "an accountant's appointments are listed while they last, even after a dismissal"
+    with scenarios {
+  with_server(() => {
+    admin = open_books()
+    (cal, dee, eve, max) =
+      (accountant(admin, "cal"), sign_up("dee"), sign_up("eve"), sign_up("max"))
+    for (party, owner) in [("bo", dee), ("ann", dee), ("cy", eve)] {
+      expect cal.client.put("/parties/{party}/owners/{owner.id}", "").status() == 204
+    }
+
+    expect dee.client.put("/parties/ann/delegates/{max.id}", manager).status() == 204
+    expect admin.put("/parties/cy/owners/{eve.id}", "").status() == 204
+    expect admin.delete("/accountants/{cal.id}").status() == 204
+
+    path = "/accountants/{cal.id}/appointments"
+    of_dee = ["ann", "bo"].map(party => {
+      json.object().put("party", party).put("member", dee.id).put("name", "dee").finish()
+    })
+
+    expect admin.get(path).body == "\{\"items\":[{of_dee.join(",")}],\"next\":null}"
+    expect party_count(dee) == 2
+    admins = admin.get("/accountants/{enter("/login", "admin").id}/appointments")
+    expect each_item(admins, "name") == "eve"
+    expect admin.get("/accountants/{dee.id}/appointments").int_at("items.size") == 0
+
+    expect admin.delete("/parties/ann/people/{dee.id}").status() == 204
+    expect each_item(accountant(admin, "flo").client.get(path), "party") == "bo"
+    for person in [cal, dee] { expect person.client.get(path).status() == 403 }
+    expect anonymous().get(path).status() == 401
+    expect admin.get("/accountants/nobody/appointments").status() == 404
+  })
+}
+
+test "appointments come in pages, by party and then by member" with scenarios {
+  with_server(() => {
+    (clerk, admin) = (open_books(), enter("/login", "admin"))
+    owners = ["eve", "dee", "flo"].map(name => sign_up(name).id).sorted()
+    for party in ["bo", "ann"] {
+      for owner in owners.reversed() { _ = clerk.put("/parties/{party}/owners/{owner}", "") }
+    }
+
+    path = "/accountants/{admin.id}/appointments?limit=4"
+    first = clerk.get(path)
+    second = clerk.get("{path}&from={first.text_at("next")}")
+    expect each_item(first, "party") == "ann ann ann bo" and each_item(second, "party") == "bo bo"
+    expect "{each_item(first, "member")} {each_item(second, "member")}"
+      == (owners + owners).join(" ")
+    expect second.json_at("next") == "null"
+  })
+}
+
 test "a song with 2,000 transfers can be corrected until it has had 4,000" with scenarios {
   set_time_limit(120s)
   with_server(() => {

@@ -44,10 +44,14 @@ pub LineIndexes is store.Indexes<(Text, Text), Line> {
   fn add_keys(edit self, key: (Text, Text), _line: Line) { @id.add_unique(key.1) }
 }
 
-pub data GrantIndexes { member: store.Index<Text> }
+// `owner_by` finds the owners whom an account appointed.
+pub data GrantIndexes { member: store.Index<Text>, owner_by: store.Index<Text> }
 
 pub GrantIndexes is store.Indexes<(Text, Text), Grant> {
-  fn add_keys(edit self, key: (Text, Text), _grant: Grant) { @member.add(key.1) }
+  fn add_keys(edit self, key: (Text, Text), grant: Grant) {
+    @member.add(key.1)
+    if grant.role is :owner { @owner_by.add(grant.by) }
+  }
 }
 
 pub type State {

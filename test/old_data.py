@@ -8,7 +8,7 @@ import os
 import subprocess
 
 from books import list_exposures, log_in_admin, revise, sale
-from largest import start
+from largest import call, start
 
 
 def main():
@@ -25,6 +25,10 @@ def main():
             revision = revise(clerk, "blue", [sale("1/8", "2026-01-01")])
             assert sorted(list_exposures(clerk, "blue", revision)) == [
                 ("feb", "ann"), ("feb", "ann"), ("feb", "max"), ("jan", "ann"), ("jan", "max")]
+
+            [cal] = call(clerk, "GET", "/parties/bob/people")["items"]
+            appointed = call(clerk, "GET", f"/accountants/{cal['member']}/appointments")["items"]
+            assert [(item["party"], item["name"]) for item in appointed] == [("ann", "ann"), ("bob", "cal")]
         finally:
             server.kill()
             server.wait()
