@@ -46,6 +46,10 @@
   divides 2^10 * 3^5 * 5^6 * 7^2 * 11 * 13 * 17 * 19 * 23, as percentages with four places do.
 - An administrator can't sell or lend on a share that it has on loan.
 - Songs, parties and accounts can't be deleted.
+- A new password has to be one that joining would accept, or it gets 400. A wrong old one gets 403,
+  and after five of those an account has one try every 30 s. Neither refusal changes anything. An
+  account that changes its password keeps its role and its parties.
+- `ADMIN_PASSWORD` is only the admin's first password. A restart doesn't bring it back.
 - A line is never edited or removed. A wrong one is offset by another with a negative amount.
 - A portion is rounded toward zero at six decimal places, so a line's portions can fall short of it
   by under a millionth each. Currencies are never converted.

@@ -47,6 +47,7 @@ the `id` that it gets on joining. Anyone may join, and sees nothing until they'r
 |-|-|-|
 | `POST /join`, `/login` | anyone | Takes `name` and `password`, and returns `id` and `token` |
 | `POST /logout` | members | Ends the session |
+| `POST /me/password` | members | Takes `old_password` and `new_password`, ends all of the account's sessions, and returns a new `token` |
 | `GET /healthz` | anyone | Says that the server is up |
 | `PUT`, `DELETE /accountants/:member` | admin | Appoints or dismisses an accountant |
 | `GET /accountants/:member/appointments` | accountants | The owners whom that account appointed, each with its `party`, `member` and `name` |
@@ -167,5 +168,5 @@ proved from an empty store onward, and aren't checked when data is loaded.
 - That reading doesn't use up memory, and what happens on a full disk. slow/many_readers.py tries
   four million showings, and isn't part of the gate.
 - That a statement passes quickly over the lines that aren't the viewer's.
-- The list of an accountant's appointments.
+- The list of an accountant's appointments, and changing a password.
 - That only accountants can read the books, and that the other routes keep parties apart.

@@ -1,7 +1,8 @@
-// Signing up, logging in and appointing accountants. A new account sees nothing until it's given
-// access. Accounts can't be deleted, since the records of who changed and who saw what refer to
-// them.
+// Signing up, logging in, changing passwords and appointing accountants. A new account sees nothing
+// until it's given access. Accounts can't be deleted, since the records of who changed and who saw
+// what refer to them.
 import error
+import server/account
 import server/http { Anyone, NoLimit, Request, Response, SignedIn, Staff }
 import server/members
 import server/verbs { Verbs }
@@ -17,6 +18,7 @@ pub fn add_routes(edit router: http.Router<Text>) {
   router.with(members.slow, group => {
     group.write("POST /join", join)
     group.write("POST /login", log_in)
+    group.write("POST /me/password", change_password)
   })
 }
 
@@ -31,6 +33,20 @@ fn log_in(_: Anyone<NoLimit>, request: Request) -> Response {
 
 fn log_out(caller: SignedIn<Text>, request: Request) -> Response {
   members.log_out(request, caller, database)
+}
+
+// All of the account's sessions end, and the reply has the token of a new one.
+fn change_password(caller: SignedIn<Text>, request: Request) -> Response {
+  old_password = account.password_in(request, "old_password")
+  new_password = account.password_in(request, "new_password")
+  members.new_password(
+    request,
+    caller,
+    old_password,
+    new_password,
+    database,
+    (_, member) => member.to_response(),
+  )
 }
 
 fn appoint_accountant(caller: Staff<Text>, request: Request, member: Str) -> Response {

@@ -4,7 +4,7 @@ import random
 import tasks
 import server/access_test { Customer }
 import server/request_search
-import server/scenarios { Reply, TestClient, anonymous, as_user, set_disk_fault, wait }
+import server/scenarios { Reply, TestClient, anonymous, as_user, kill, set_disk_fault, start, wait }
 import ./model { Catalog, Delegate, Earnings, Model, Move, Piece, Reader, Scope, Seen, Shortage }
 
 fn with_server(scenario: fn()) {
@@ -414,6 +414,73 @@ test "appointments come in pages, by party and then by member" with scenarios {
     expect "{each_item(first, "member")} {each_item(second, "member")}"
       == (owners + owners).join(" ")
     expect second.json_at("next") == "null"
+  })
+}
+
+fn change_password(client: TestClient, old_password: Str, new_password: Str) -> Reply {
+  body = json.object().put("old_password", old_password).put("new_password", new_password)
+  client.post("/me/password", body.finish())
+}
+
+fn try_login(name: Str, password: Str) -> Reply {
+  anonymous().post("/login", json.object().put("name", name).put("password", password).finish())
+}
+
+test "a new password ends the account's sessions, and a refused one changes nothing"
+    with scenarios {
+  with_server(() => {
+    clerk = books_with_lines()
+    ann = owner_of(clerk, "ann")
+    sessions = [ann, enter("/login", "ann")]
+    expect change_password(anonymous(), "ann password", "a better one").status() == 401
+    expect change_password(ann.client, "a wrong guess", "a better one").status() == 403
+    expect ann.client.post("/me/password", `{"new_password":"a better one"}`).status() == 400
+    for bad in ["abc", "password", "x".repeat(4_097)] {
+      joining = json.object().put("name", "newcomer").put("password", bad).finish()
+      expect anonymous().post("/join", joining).status() == 400
+      expect change_password(ann.client, "ann password", bad).status() == 400
+    }
+
+    for session in sessions { expect statement(session, "ann").status() == 200 }
+
+    changed = change_password(ann.client, "ann password", "a better one")
+    expect changed.status() == 200
+    client = as_user("ann").with_header("authorization", "Bearer {changed.text_at("token")}")
+    expect each_item(statement(Person { ..ann, client }, "ann"), "line") == "feb jan"
+    for session in sessions { expect statement(session, "ann").status() == 401 }
+    expect try_login("ann", "ann password").status() == 401
+    expect try_login("ann", "a better one").text_at("id") == ann.id
+    expect clerk.get("/songs").status() == 200
+  })
+}
+
+test "the admin's new password outlasts a restart with the old settings" with scenarios {
+  with_server(() => {
+    expect change_password(log_in("admin"), "admin password", "a better one").status() == 200
+    kill()
+    start([])
+
+    expect try_login("admin", "admin password").status() == 401
+    admin = as_user("admin").with_login(try_login("admin", "a better one"))
+    expect admin.put("/accountants/{sign_up("cal").id}", "").status() == 204
+  })
+}
+
+test "a leaked password that's used as it's being changed leaves one way in" with scenarios {
+  with_server(() => {
+    sessions = [sign_up("ann").client, log_in("ann")]
+    replies = simulate(only: [], () => tasks.map_index(3, at => {
+      if at == 2 { return try_login("ann", "ann password") }
+      change_password(sessions[at], "ann password", "better password {at}")
+    }))
+
+    [winner] = [0, 1].filter(at => replies[at].status() == 200) else panic("just one change wins")
+    expect try_login("ann", "better password {winner}").status() == 200
+    for at, reply in replies {
+      if reply.status() != 200 { continue }
+      status = as_user("ann").with_login(reply).get("/me/parties").status()
+      expect status == if at == winner { 200 } else { 401 }
+    }
   })
 }
 
@@ -879,7 +946,10 @@ fn set_up_customer(name: Str) -> Customer {
     "first_day":"2026-01-01","last_day":"2026-12-31"}
     """
 
-  (owner, delegate, spare) = (sign_up(name), sign_up("{name}-manager"), sign_up("{name}-auditor"))
+  // The password is changed to itself, so that this can be sent again too.
+  changed = change_password(sign_up(name).client, "{name} password", "{name} password")
+  owner = Person { id: changed.text_at("id"), client: as_user(name).with_login(changed) }
+  (delegate, spare) = (sign_up("{name}-manager"), sign_up("{name}-auditor"))
   _ = admin.put("/parties/{party}/owners/{owner.id}", "")
   _ = owner.client.put("/parties/{party}/delegates/{delegate.id}", manager)
   _ = owner.client.put("/parties/{party}/delegates/{spare.id}", auditor_for(48h, scope))
