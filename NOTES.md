@@ -1,22 +1,5 @@
 # Notes
 
-## Open questions about the spec
-- **Is a line listed if the wrong account was made a party's owner?** Taken as no, since the party
-  did hold it. The showing is on record, so a removal could list it.
-- **May a party work out a line's total?** Taken as yes. It's shown its share and its amount, which
-  give the total, but not who has the rest. Only leaving the share out would hide that.
-- **Must a statement's timing hide the other shares?** Taken as no. It grows by about 30 ms for a
-  million hidden lines, and slightly with other people's deals. Replies could be padded.
-- **Does an owner still see a share that's lent?** Taken as yes. The owner sees it as owned, and the
-  administrator sees it as administered for the days of the loan.
-- **Who gets a line whose period straddles a transfer?** It's split by the day, as if it were earned
-  evenly, since a line doesn't say on which day it was earned.
-- **Who appoints managers and auditors?** Taken as the owner. Accountants say who the owner is, and
-  can remove anyone.
-- **Is a line listed if its viewer owned some of it, but less than was shown?** Taken as yes.
-- **What if a backdated transfer leaves a later one without the share that it moved?** It's refused,
-  until a correction voids or replaces the later one too.
-
 ## What must always hold
 1. The known and unclaimed shares of a song add up to exactly the whole, in every territory and on
    every day.
@@ -35,6 +18,8 @@
 - A transfer's share is a fraction of the whole song, and not of what its giver has.
 - A transfer applies from the start of its day, and has no end. A loan ends with a return, which may
   be recorded in advance.
+- A backdated transfer that leaves a later one without the share that it moved is refused, until a
+  correction voids or replaces the later one too.
 - Transfers on the same day happen in the order that they were recorded. In a correction, each in
   `record` takes the place of the one at its position in `void`, and any more follow the last. If
   that overdraws, they all take the place of the earliest one voided, or failing that go last. No
@@ -44,6 +29,8 @@
   both. A revision that only voids never gets it.
 - A share is refused unless it can be kept exactly. Any denominator up to 28 can, and any other that
   divides 2^10 * 3^5 * 5^6 * 7^2 * 11 * 13 * 17 * 19 * 23, as percentages with four places do.
+- An owner still sees a share that's lent, as owned. The administrator sees it as administered, for
+  the days of the loan.
 - An administrator can't sell or lend on a share that it has on loan.
 - Songs, parties and accounts can't be deleted.
 - A new password has to be one that joining would accept, or it gets 400. A wrong old one gets 403,
@@ -51,8 +38,14 @@
   account that changes its password keeps its role and its parties.
 - `ADMIN_PASSWORD` is only the admin's first password. A restart doesn't bring it back.
 - A line is never edited or removed. A wrong one is offset by another with a negative amount.
+- A line whose period straddles a transfer is split by the day, as if it were earned evenly.
+- A party is shown its share and its amount, so it can work out a line's total, but not who has the
+  rest.
+- A statement's timing needn't hide the other shares or lines, and replies aren't padded.
 - A portion is rounded toward zero at six decimal places, so a line's portions can fall short of it
   by under a millionth each. Currencies are never converted.
+- Accountants say who a party's owners are, and can remove anyone. Owners appoint its managers and
+  auditors.
 - A delegate whose scope has dates sees only the lines that lie wholly within them.
 - A delegate whose time has run out sees nothing, but stays on the party's list of people, and
   counts toward its limit, until they're removed.
@@ -68,7 +61,11 @@
 - Reading has no quota, and no record of a showing is ever dropped.
 - A line counts as shown once the statement that has it is saved, even if the reply is then lost. If
   that can't be saved, the line isn't shown.
+- A line is listed if its viewer's party held some of it, but less than was shown.
+- A line isn't listed just because the wrong account was made its party's owner, since the party did
+  hold it.
 - A share that was shown as owned is listed if it turns out to have only been administered, but not
   the other way around.
 - A person who was shown different portions of one line, before and after a correction, can be listed
   once for each.
+- The saved histories aren't checked at start-up.
