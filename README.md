@@ -98,7 +98,7 @@ longest scopes.
 **A showing** is the record that one person saw one line. Reading the line again adds nothing, unless
 its portion has changed. It costs disk and no memory of its own: 50 to 100 bytes, depending on the
 length of its ids, and about 13 more for each change of share within the line's period. Allow three
-times that, since the files are rewritten as they grow. Reading 240,000 new lines takes 3 to 5 s.
+times that, since the files are rewritten as they grow. Reading 240,000 new lines takes 2 to 5 s.
 
 The showings' caches and buffers grow to about a third of the memory limit (`STET_MEMORY`) and stay
 there, however much is shown. Writes are refused at three quarters, so set the limit to three times
@@ -165,8 +165,10 @@ proved from an empty store onward, and aren't checked when data is loaded.
 - Writing and reading cursors, that paging comes to an end, and that no exposure is listed twice.
 - That the routes pass the right caller, party and history to the proved code, and write out its
   answers, such as a share's fraction.
-- That reading doesn't use up memory, and what happens on a full disk. slow/many_readers.py tries
-  four million showings, and isn't part of the gate.
+- That reading doesn't use up memory, what happens on a full disk, and that older data opens.
 - That a statement passes quickly over the lines that aren't the viewer's.
 - The list of an accountant's appointments, and changing a password.
 - That only accountants can read the books, and that the other routes keep parties apart.
+
+The gate doesn't run the scripts in slow/, which make four million showings in 256 MB, and correct one
+song 2,000 times. Each says how to run it.
