@@ -1,5 +1,9 @@
 # Notes
 
+## Open questions
+- Are a deal's `note` and `songs` among the terms that a repeat has to match? They're taken to be, so
+  a repeat with another note gets `deal_differs`, and no note is silently dropped.
+
 ## What must always hold
 1. The known and unclaimed shares of a song add up to exactly the whole, in every territory and on
    every day.
@@ -11,10 +15,12 @@
 7. Only accountants change who owns what or load lines, and what they recorded is never erased.
 8. No amount of reading by one party's people uses up the memory that everyone else needs.
 9. No accountant, the admin included, can make their own account an owner.
+10. A deal moves exactly its part of what the giver held, and nobody else's share.
+11. A deal, or its voiding, changes all of its songs or none, even through a crash.
 
 ## Other rules
-- Ids of songs, parties and lines have 1 to 64 letters, digits, dots, dashes and underscores, and
-  begin with a letter or a digit. Case matters.
+- Ids of songs, parties, lines and deals have 1 to 64 letters, digits, dots, dashes and underscores,
+  and begin with a letter or a digit. Case matters.
 - A transfer's share is a fraction of the whole song, and not of what its giver has.
 - A transfer applies from the start of its day, and has no end. A loan ends with a return, which may
   be recorded in advance.
@@ -32,7 +38,17 @@
 - An owner still sees a share that's lent, as owned. The administrator sees it as administered, for
   the days of the loan.
 - An administrator can't sell or lend on a share that it has on loan.
-- Songs, parties and accounts can't be deleted.
+- A deal's `terms` are given back as they were first sent, with `part` as a fraction. A repeat has the
+  same terms if it means the same, however it writes the part, the territories or the order of songs.
+- A song that a deal lists twice counts once. An empty list covers no song, so it gets `nothing_held`,
+  and a null one gets 400.
+- A deal's bad terms get their 400 before `deal_differs`. Within one song, `inexact_share` comes before
+  `too_many_transfers`, and that before `overdrawn`.
+- A preview of an id that's in use is answered as a repeat would be. A voiding has no preview, and
+  asking for one gets 400.
+- A deal's `changes` are always what it first recorded. It's only `voided` by its own route, and not
+  by having all of its transfers voided by hand. A revision that's made by hand names no deal.
+- Songs, parties, deals and accounts can't be deleted.
 - A new password has to be one that joining would accept, or it gets 400. A wrong old one gets 403,
   and after five of those an account has one try every 30 s. Neither refusal changes anything. An
   account that changes its password keeps its role and its parties.
