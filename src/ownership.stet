@@ -1,6 +1,7 @@
 // Who holds a song, given its chain of transfers. Every song begins wholly unclaimed, and each
 // transfer moves a share from one holder to another, in a region, from a day onward.
 import ./days { Day }
+import ./ledger { Ledger }
 import ./shares { Share, whole }
 import ./territories { Region, Territory }
 
@@ -142,6 +143,8 @@ pub fn find_overdraft(chain: [Transfer]) -> Overdraft? {
     is_overdraft(chain, found.at, found.territory, found.available)
   }
 
+  // A deal checks thousands of chains, so it's only a refusal that takes the territories in turn.
+  if is_funded_everywhere(chain) { return none }
   for position in 0..territories.count {
     invariant every territory: Territory {
       if territory.position < position {
@@ -153,6 +156,30 @@ pub fn find_overdraft(chain: [Transfer]) -> Overdraft? {
   }
 
   none
+}
+
+fn is_funded_everywhere(chain: [Transfer]) -> Bool {
+  proved require is_in_order(chain)
+  claim if result { is_sound(chain) }
+
+  var ledger = Ledger()
+  for at, transfer in chain {
+    invariant every territory: Territory {
+      every earlier in 0..at { is_funded(chain, earlier, territory) }
+    }
+
+    invariant every holder: Holder, territory: Territory, day: Int {
+      if at == 0 or chain[at - 1].day <= day {
+        ledger.units(holder, territory)
+          == held(chain[..at], other => other == holder, territory, day)
+      }
+    }
+
+    if not ledger.can_fund(transfer) { return false }
+    ledger.apply(transfer)
+  }
+
+  true
 }
 
 fn find_overdraft_in(chain: [Transfer], territory: Territory) -> Overdraft? {

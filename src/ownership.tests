@@ -44,3 +44,20 @@ test "a share that's lent can't be sold as if it were free" {
 
   expect find_overdraft(chain)?.at == 2
 }
+
+test "a refusal names the first territory that's overdrawn, however much follows" {
+  sale = move(ann, bo, "1/1", 1, only_in("US"))
+  chain = List.filled(100, sale) + [move(ann, bo, "1/1", 2, only_in("FR"))]
+  expect find_overdraft(chain) == Overdraft { at: 100, territory: country("FR"), available: 0 }
+}
+
+test "the quick check passes a chain that's only just sound, and no more" {
+  chain = [
+    move(:unclaimed, ann, "1/2", 0, :except([country("ZW")])),
+    move(ann, bo, "1/2", 0, only_in("AD")),
+    move(ann, bo, "1/2", 0, :except([country("AD"), country("ZW")])),
+  ]
+
+  expect is_funded_everywhere(chain)
+  expect not is_funded_everywhere(chain + [move(ann, bo, "0.0001%", 0, only_in(each("AD", "ZW")))])
+}

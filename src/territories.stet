@@ -49,3 +49,15 @@ pub fn Region.covers(self, territory: Territory) -> Bool {
     :except(listed) => not listed.has(territory)
   }
 }
+
+// Whether it covers each territory, by position. That's quicker than asking about them in turn.
+pub fn Region.coverage(self) -> [Bool; count] {
+  claim every territory: Territory { result[territory.position] == @covers(territory) }
+
+  var covered = [self is not :only(_); count]
+  if self is :only(listed) | :except(listed) {
+    for territory in listed { covered[territory.position] = self is :only(_) }
+  }
+
+  covered
+}
