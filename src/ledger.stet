@@ -1,5 +1,6 @@
 // What each holder has of a song in all the territories at once, so that one pass over a chain does
 // for them all.
+import ./days { Day }
 import ./ownership { Holder, Transfer }
 import ./shares { whole }
 import ./territories { Territory }
@@ -7,7 +8,7 @@ import ./territories { Territory }
 // A number of units for each territory, by its position.
 pub type Balances = [Int; territories.count]
 
-pub type Ledger { balances: Map<Holder, Balances> }
+pub type Ledger { pub readonly balances: Map<Holder, Balances> }
 
 pub spec fn Ledger.units(self, holder: Holder, territory: Territory) -> Int {
   balances = @balances.get(holder) else return 0
@@ -22,6 +23,26 @@ pub fn Ledger.new() -> Ledger {
   var balances = Map<Holder, Balances>()
   balances[:unclaimed] = [whole; territories.count]
   Ledger { balances }
+}
+
+// As it stands after all of that day's transfers.
+pub fn Ledger.on(chain: [Transfer], day: Day) -> Ledger {
+  claim every holder: Holder, territory: Territory {
+    result.units(holder, territory)
+      == ownership.held(chain, other => other == holder, territory, day)
+  }
+
+  var ledger = Ledger()
+  for at, transfer in chain {
+    invariant every holder: Holder, territory: Territory {
+      ledger.units(holder, territory)
+        == ownership.held(chain[..at], other => other == holder, territory, day)
+    }
+
+    if transfer.day <= day { ledger.apply(transfer) }
+  }
+
+  ledger
 }
 
 // Whether the giver has enough in each of the transfer's territories.

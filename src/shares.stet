@@ -21,6 +21,16 @@ pub fn fraction(units: Int) -> Text {
   "{units / divisor}/{whole / divisor}"
 }
 
+// This part of so many units, or none if that can't be kept exactly.
+pub fn Share.part_of(self, units: Units) -> Share? {
+  claim (result is none) == (@units * units % whole != 0)
+  claim if result is some(share) { share.units * whole == @units * units }
+
+  scaled = i128(@units) * units
+  if scaled % whole != 0 { return none }
+  Share { units: Int(scaled / whole) }
+}
+
 pub Share is FromText {
   misfit = `must be a share such as "1/3" or "12.5%", at most the whole, that can be kept exactly`
 

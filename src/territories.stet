@@ -2,8 +2,8 @@
 import json { Json }
 
 // The codes of ISO 3166-1, and XK for Kosovo. Others are refused, since a sale in "UK" would
-// silently leave the lines for "GB" with the seller. A territory is saved as its code, so new ones
-// can go anywhere in the list.
+// silently leave the lines for "GB" with the seller. A territory is saved as its code, so a new one
+// can go in its alphabetical place, which `Region.of` relies on.
 const code_list = """
   AD AE AF AG AI AL AM AO AQ AR AS AT AU AW AX AZ BA BB BD BE BF BG BH BI BJ
   BL BM BN BO BQ BR BS BT BV BW BY BZ CA CC CD CF CG CH CI CK CL CM CN CO CR
@@ -60,4 +60,27 @@ pub fn Region.coverage(self) -> [Bool; count] {
   }
 
   covered
+}
+
+// The shortest way to write the territories that are covered, with the codes in order.
+pub fn Region.of(covered: [Bool; count]) -> Region {
+  require covered.has(true)
+  claim every territory: Territory { result.covers(territory) == covered[territory.position] }
+
+  size = covered.count(is_covered => is_covered)
+  if size == count { return :world }
+  if 2 * size <= count { :only(marked(covered, true)) } else { :except(marked(covered, false)) }
+}
+
+fn marked(marks: [Bool; count], wanted: Bool) -> List<Territory> {
+  claim every territory: Territory {
+    result.has(territory) == (marks[territory.position] == wanted)
+  }
+
+  var found = List<Territory>()
+  for position, mark in marks {
+    if mark == wanted { found.push(Territory { position }) }
+  }
+
+  found
 }

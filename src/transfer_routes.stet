@@ -7,7 +7,7 @@ import server/verbs { Verbs }
 import ./deals { Deal }
 import ./exposure_routes { ExposureReply }
 import ./history { Refusal, Revision }
-import ./ids { Id }
+import ./ids { Id, Note }
 import ./ownership
 import ./pages { Page }
 import ./shares
@@ -24,7 +24,6 @@ pub fn add_routes(edit router: http.Router<Text>) {
   })
 }
 
-type Note = Text where it.size <= 500
 type Numbers = List<Int> where it.size <= history.max_in_force
 data Change is Json { record: List<Deal> = [], void: Numbers = [], note: Note = "" }
 data Revised is Json { revision: Int, numbers: List<Int>, exposures: Page<ExposureReply> }
