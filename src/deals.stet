@@ -1,4 +1,5 @@
-// Transfers as accountants write them: claims, sales, loans and returns.
+// Transfers as accountants write them: claims, sales, loans and returns. A `Deal` here is one
+// transfer in one song. For those that cover many songs, see catalog_deals.stet.
 import error
 import json { Json }
 import time

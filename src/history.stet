@@ -16,7 +16,8 @@ pub const max_recorded = 4_000
 // Transfers and revisions are both numbered from 1.
 pub data Entry { number: Int, transfer: Transfer, recorded_in: Int, voided_in: Int? = none }
 
-pub data Revision { by: Text, at: Moment, note: Text }
+// `deal` is the catalog deal that made it, by being recorded or voided.
+pub data Revision { by: Text, at: Moment, note: Text, deal: Text? = none }
 
 // The entries' order decides which of two transfers on the same day happened first.
 pub type History {

@@ -13,6 +13,7 @@ import server/saved_state_disk
 import ./access
 import ./accounts
 import ./catalog_routes
+import ./deal_routes
 import ./exposure_routes
 import ./grant_routes
 import ./line_routes
@@ -25,6 +26,7 @@ fn add_routes(edit router: http.Router<Text>) {
   accounts.add_routes(edit router)
   catalog_routes.add_routes(edit router)
   transfer_routes.add_routes(edit router)
+  deal_routes.add_routes(edit router)
   line_routes.add_routes(edit router)
   grant_routes.add_routes(edit router)
   statement_routes.add_routes(edit router)
@@ -45,7 +47,7 @@ fn main() {
   http_config = http.Config {
     max_body: 65_536,
     staff_role: access.accountant_role,
-    logged_params: ["song", "party", "member"],
+    logged_params: ["song", "party", "member", "deal"],
   }
 
   // Check the settings first, since opening the data may upgrade it, and that can't be undone.

@@ -5,6 +5,7 @@ import tasks
 import server/access_test { Customer }
 import server/request_search
 import server/scenarios { Reply, TestClient, anonymous, as_user, kill, set_disk_fault, start, wait }
+import ./deals { Deal }
 import ./model { Catalog, Delegate, Earnings, Model, Move, Piece, Reader, Scope, Seen, Shortage }
 
 fn with_server(scenario: fn()) {
@@ -966,6 +967,14 @@ fn set_up_customer(name: Str) -> Customer {
 
   _ = revise(admin, [], loan, song)
   _ = revise(admin, [4, 5], loan[1..], song)
+  _ = admin.put("/deals/{name}-sale", terms("sale {party} {buyer} 1/2 2026-01-20"))
+  listed = ",\"songs\":[\"{song}\"],\"note\":\"{name} note\""
+  _ = admin.put(
+    "/deals/{name}-loan",
+    terms("loan {party} {agency} 1/2 2026-03-01", only_us, listed),
+  )
+  elsewhere = `{"except":["US"]}`
+  _ = admin.put("/deals/{name}-return", terms("return {agency} {party} 1/2 2026-04-01", elsewhere))
 
   clerk = sign_up("{name}-clerk")
   _ = admin.put("/accountants/{clerk.id}", "")
@@ -973,7 +982,7 @@ fn set_up_customer(name: Str) -> Customer {
     people: [owner.client, delegate.client],
     staff: [admin, clerk.client],
     staff_only: [
-      "/accountants/*", "/songs/*", "/lines/*", "/parties", "/parties/:party",
+      "/accountants/*", "/deals/*", "/songs/*", "/lines/*", "/parties", "/parties/:party",
       "/parties/:party/owners/*",
     ],
     refused: [
@@ -1037,5 +1046,212 @@ test "a co-owner's pages are the same after any number of sales of the other sha
     expect revise(clerk, [], sales).status() == 201
     after = statement(ann, "ann", query: "?limit=200")
     expect after.int_at("items.size") == 200 and after.body == before.body
+  })
+}
+
+// The books that the tests of catalog deals start from. Returns an accountant.
+fn open_catalog() -> TestClient {
+  clerk = log_in("admin")
+  for party in ["ann", "bob", "pub", "fund"] { _ = clerk.put("/parties/{party}", `{"name":"x"}`) }
+  for song in ["c", "b", "a"] {
+    _ = clerk.put("/songs/{song}", `{"title":"x"}`)
+    lines = ["gb GB", "us US"].map(start => line("{song}-{start} 2026-01-01 2026-01-31 310", song))
+    expect load(clerk, lines).status() == 200
+  }
+
+  sale = deal("sale ann bob 1/4 2024-01-01", only_us)
+  loan = deal("loan ann pub 1/3 2024-01-01", `{"only":["GB"]}`)
+  expect revise(clerk, [], [deal("claim - ann 1/2 2020-01-01"), sale], "a").status() == 201
+  expect revise(clerk, [], [deal("claim - ann 2/3 2020-01-01"), loan], "b").status() == 201
+  expect revise(clerk, [], [deal("claim - bob 1/1 2020-01-01")], "c").status() == 201
+  clerk
+}
+
+const only_us = `{"only":["US"]}`
+const the_sale = "sale ann fund 1/1 2026-01-16"
+
+// Takes words such as those of `the_sale`. `more` has any other fields, each after a comma.
+fn terms(words: Str, territories: Str = `"world"`, more: Str = "") -> Text {
+  [kind, from, to, part, effective] = words.words().list() else panic("terms have five words")
+  "\{\"kind\":\"{kind}\",\"from\":\"{from}\",\"to\":\"{to}\",\"part\":\"{part}\","
+    + "\"territories\":{territories},\"effective\":\"{effective}\"{more}}"
+}
+
+// Each new transfer's song, revision, number, share, territories and any administrator.
+fn changes_in(reply: Reply) -> List<Text> {
+  var found = List<Text>()
+  for change in json.parse(reply.body).at("changes").items() {
+    start = "{change.at("song").text()} {change.at("revision").int()}"
+    for item in change.at("transfers").items() {
+      moved = item.at("transfer").decode<Deal>()
+      found.push(
+        "{start} {item.at("number").int()} {moved.share} {json.encode(moved.territories)}"
+          + (moved.administrator.map(party => " {party}") else "")
+      )
+    }
+  }
+
+  found
+}
+
+// The latest revisions of the songs a, b and c.
+fn revisions(clerk: TestClient) -> List<Int> {
+  ["a", "b", "c"].map(song => clerk.get("/songs/{song}/history").int_at("revisions.size"))
+}
+
+// The amounts that a party's owner sees as owned, in order of line.
+fn amounts(owner: Person, party: Str) -> Text {
+  page = statement(owner, party)
+  List.filled_by(page.int_at("items.size"), at => page.json_at("items.{at}.owned.amount")).join(" ")
+}
+
+// A 409's code, and any song that it names.
+fn conflict_in(reply: Reply) -> Text {
+  expect reply.status() == 409
+  body = json.parse(reply.body)
+  body.at("error").text() + (body.at("song").opt_text().map(song => " {song}") else "")
+}
+
+test "a deal sells all that the seller holds, in every song" with scenarios {
+  with_server(() => {
+    clerk = open_catalog()
+    (ann, fund, agent) = (owner_of(clerk, "ann"), owner_of(clerk, "fund"), owner_of(clerk, "pub"))
+    expect clerk.get("/deals/d1").status() == 404
+
+    sale = clerk.put("/deals/d1", terms(the_sale))
+    expect sale.status() == 201 and clerk.get("/deals/d1").body == sale.body
+    expect sale.body.starts_with("\{\"id\":\"d1\",\"terms\":{terms(the_sale)},\"voided\":false,")
+    expect changes_in(sale) == [
+      `a 2 3 1/2 {"except":["US"]}`,
+      `a 2 4 1/4 {"only":["US"]}`,
+      `b 2 3 2/3 {"except":["GB"]}`,
+      `b 2 4 1/3 {"only":["GB"]}`,
+      `b 2 5 1/3 {"only":["GB"]} pub`,
+    ]
+
+    expect revisions(clerk) == [2, 2, 1]
+    for at, song in ["a", "b"] {
+      history = clerk.get("/songs/{song}/history")
+      expect history.text_at("revisions.1.deal") == "d1"
+      expect not history.json_at("revisions.0").contains("deal")
+      expect history.json_at("transfers.2.transfer")
+        == sale.json_at("changes.{at}.transfers.0.transfer")
+    }
+
+    expect amounts(ann, "ann") == "75.000000 37.500000 100.000000 100.000000"
+    expect amounts(fund, "fund") == "80.000000 40.000000 106.666666 106.666666"
+    administered = statement(agent, "pub")
+    expect each_item(administered, "line") == "b-gb"
+    expect administered.json_at("items.0.administered.amount") == "103.333333"
+  })
+}
+
+test "a deal that's sent again records nothing, and nothing is rounded" with scenarios {
+  with_server(() => {
+    clerk = open_catalog()
+    half = terms("sale ann fund 50% 2026-01-16", only_us)
+    first = clerk.put("/deals/d1", half)
+    expect changes_in(first) == ["a 2 3 1/8 {only_us}", "b 2 3 1/3 {only_us}"]
+    kill()
+    start([])
+
+    again = clerk.put("/deals/d1", half)
+    expect again.status() == 200 and again.body == first.body
+    for (song, share) in [("a", "1/8"), ("b", "1/3")] {
+      holders = clerk.get("/songs/{song}/holders?territory=US&day=2026-01-16")
+      expect holders.json_at("holders.0") == "\{\"owner\":\"ann\",\"share\":\"{share}\"}"
+    }
+
+    quarter = clerk.put("/deals/d1", terms("sale ann fund 25% 2026-01-16", only_us))
+    expect conflict_in(quarter) == "deal_differs"
+    sliver = clerk.put("/deals/d2", terms("sale ann fund 1/1024 2026-01-16", only_us))
+    expect conflict_in(sliver) == "inexact_share a" and revisions(clerk) == [2, 2, 1]
+  })
+}
+
+test "a repeat may be written another way, but has to mean the same" with scenarios {
+  with_server(() => {
+    clerk = open_catalog()
+    (region, more) = (`{"only":["US","GB"]}`, `,"songs":["b","a","b"],"note":"Page 4"`)
+    first = clerk.put("/deals/d1", terms(the_sale, region, more))
+    expect first.json_at("terms") == terms(the_sale, region, more)
+    expect each_item(first, "song", "changes") == "a b"
+    expect clerk.get("/songs/b/history").text_at("revisions.1.note") == "Page 4"
+
+    same = terms("sale ann fund 100% 2026-01-16", `{"only":["GB","US"]}`, more.replace(`"b",`, ""))
+    expect clerk.put("/deals/d1", same).body == first.body
+    for other in [
+      terms("loan ann fund 1/1 2026-01-16", region, more),
+      terms("sale bob fund 1/1 2026-01-16", region, more),
+      terms("sale ann bob 1/1 2026-01-16", region, more),
+      terms("sale ann fund 1/1 2026-01-17", region, more),
+      terms(the_sale, only_us, more),
+      terms(the_sale, region, `,"songs":["a"],"note":"Page 4"`),
+      terms(the_sale, region, `,"note":"Page 4"`),
+      terms(the_sale, region, `,"songs":["a","b"]`),
+    ] {
+      expect conflict_in(clerk.put("/deals/d1", other)) == "deal_differs"
+    }
+  })
+}
+
+test "a deal that one song refuses changes no song" with scenarios {
+  with_server(() => {
+    clerk = open_catalog()
+    _ = revise(clerk, [], [deal("sale ann bob 1/2 2026-06-01", only_us)], "b")
+    refused = clerk.put("/deals/d1", terms(the_sale))
+    expect conflict_in(refused) == "overdrawn b" and refused.text_at("transfer.to") == "bob"
+    expect refused.text_at("territory") == "US" and refused.text_at("held") == "0/1"
+
+    for (songs, fault) in [
+      (`["a","c"]`, "nothing_held c"),
+      (`["c","b"]`, "overdrawn b"),
+      (`[]`, "nothing_held"),
+    ] {
+      expect conflict_in(clerk.put("/deals/d1", terms(the_sale, more: ",\"songs\":{songs}")))
+        == fault
+    }
+
+    expect revisions(clerk) == [1, 2, 1] and clerk.get("/deals/d1").status() == 404
+    expect clerk.put("/deals/d1", terms(the_sale, more: `,"songs":["a"]`)).status() == 201
+    expect conflict_in(clerk.put("/deals/d2", terms("sale pub fund 1/1 2026-01-16")))
+      == "nothing_held"
+    expect revisions(clerk) == [2, 2, 1]
+  })
+}
+
+test "a deal can't take a song past its limit of transfers" with scenarios {
+  with_server(() => {
+    clerk = open_catalog()
+    claims = List.filled(1_996, deal("claim - bob 0.01% 2020-01-01"))
+    expect revise(clerk, [], claims, "b").status() == 201
+    refused = clerk.put("/deals/d1", terms(the_sale))
+    expect conflict_in(refused) == "too_many_transfers b" and revisions(clerk) == [1, 2, 1]
+    expect refused.text_at("message") == "a song can have 2000 transfers in force"
+  })
+}
+
+test "a deal with bad terms gets 400" with scenarios {
+  with_server(() => {
+    clerk = open_catalog()
+    for bad in [
+      terms("claim ann fund 1/1 2026-01-16"),
+      terms("sale ann ann 1/1 2026-01-16"),
+      terms("sale nobody fund 1/1 2026-01-16"),
+      terms("sale ann nobody 1/1 2026-01-16"),
+      terms("sale ann fund 3/2 2026-01-16"),
+      terms("sale ann fund 0% 2026-01-16"),
+      terms(the_sale, `{"only":[]}`),
+      terms(the_sale, more: `,"songs":["a","unregistered"]`),
+      terms(the_sale, more: `,"songs":null`),
+      terms(the_sale, more: `,"song":"a"`),
+      terms(the_sale, more: `,"administrator":"pub"`),
+      terms(the_sale, more: ",\"note\":\"{"x".repeat(501)}\""),
+    ] {
+      expect clerk.put("/deals/d1", bad).status() == 400
+    }
+
+    expect clerk.put("/deals/-d1", terms(the_sale)).status() == 404
+    expect revisions(clerk) == [1, 1, 1]
   })
 }

@@ -4,6 +4,7 @@ import error
 import server/saved_state { Tx }
 import server/store
 import ./access
+import ./catalog_deals { CatalogDeal }
 import ./grants { Grant, Scope }
 import ./history { History }
 import ./ids { Name }
@@ -57,6 +58,7 @@ pub GrantIndexes is store.Indexes<(Text, Text), Grant> {
 pub type State {
   pub songs: store.Table<Text, Song, store.InMemory, SongIndexes> = store.Table(),
   pub parties: store.Table<Text, Party> = store.Table(),
+  pub deals: store.Table<Text, CatalogDeal> = store.Table(),
 
   // By song and id.
   pub lines: store.Table<(Text, Text), Line, store.InMemory, LineIndexes> = store.Table(),
@@ -125,7 +127,7 @@ pub State is saved_state.Stored {
   // Each `proved require` also shows that no route can break its rule.
   fn rules(before: State, after: State, edit tx: Tx) {
     // A new table won't compile until it's listed here.
-    State { songs, parties, lines, grants, showings } = after
+    State { songs, parties, deals, lines, grants, showings } = after
     is_accountant = tx.role >= access.accountant_role
 
     songs_are_kept = songs.all_changes(before.songs, (id, _, _) => is_accountant and songs.has(id))
@@ -144,6 +146,11 @@ pub State is saved_state.Stored {
     keeps_parties =
       tx.keeps_rule("only accountants change parties, and none is removed", parties_are_kept)
     proved require keeps_parties
+
+    deals_are_fixed =
+      deals.all_changes(before.deals, (_, old_deal, _) => is_accountant and old_deal is none)
+    keeps_deals = tx.keeps_rule("only accountants add deals, and none is changed", deals_are_fixed)
+    proved require keeps_deals
 
     lines_are_fixed = lines.all_changes(before.lines, ((song, _), old_line, _) => {
       is_accountant and old_line is none and songs.has(song)

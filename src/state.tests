@@ -1,11 +1,13 @@
 // These tests break each rule in `State.rules` on purpose. The routes never do, so nothing else
 // would notice if a rule were weakened or removed.
+import ./catalog_deals { Change }
 import ./days { Period }
 import ./grants { Role }
 import ./history { Revision }
 import ./ownership { Transfer }
 import ./portions { View }
 import ./samples { country, share_of }
+import ./terms { Terms }
 
 // Returns whether the rules let a member with this role make the edit to `sample_state()`.
 fn is_allowed(member: Str, role: Int, make_edit: fn(edit State)) -> Bool {
@@ -62,10 +64,24 @@ fn record_showing(edit state: State, member: Str, at: Moment = Moment.epoch()) {
   state.showings.put(showing_key(member), Showing { view, member_name: member, role: :owner, at })
 }
 
+fn sample_deal(part: Str = "1/2") -> CatalogDeal {
+  terms = Terms {
+    kind: :sale,
+    from: "label",
+    to: "fund",
+    part: share_of(part),
+    territories: :world,
+    effective: days.date_of(0),
+  }
+
+  CatalogDeal { terms, changes: [Change { song: "song", revision: 1 }] }
+}
+
 fn sample_state() -> State {
   var state = State {}
   state.songs.insert("song", Song { title: "Song", history: with_claim(History()) })
   state.parties.insert("label", Party { name: "Label" })
+  state.deals.insert("deal", sample_deal())
   state.lines.insert(("song", "line"), sample_line())
   for owner in ["ann", "bo"] { grant(edit state, owner, :owner, "clerk") }
   grant(edit state, "max", :manager, "ann")
@@ -90,6 +106,13 @@ test "a song's history is only added to" {
     state => edit_song(edit state, song => song.history = with_claim(song.history))
   )
   expect not accountant_may(state => edit_song(edit state, song => song.history = History()))
+}
+
+test "only accountants add deals, and none is changed" {
+  expect accountant_may(state => state.deals.insert("new", sample_deal()))
+  expect not member_may("ann", state => state.deals.insert("new", sample_deal()))
+  expect not accountant_may(state => state.deals.put("deal", sample_deal("1/3")))
+  expect not accountant_may(state => state.deals.remove("deal"))
 }
 
 test "only accountants add a song's lines, and none is changed" {

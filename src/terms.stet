@@ -26,6 +26,19 @@ pub data Terms {
 // A null that was meant as a list mustn't sell a whole catalog.
 pub Terms is Json { null_is_none = false }
 
+// In order, and each once.
+pub fn Terms.listed_songs(self) -> List<Text>? {
+  Set.of((try @songs).map(song => Text(song))).keys().sorted()
+}
+
+// Whether they differ only in how they're written.
+pub fn Terms.means_the_same_as(self, other: Terms) -> Bool {
+  Terms { ..self, territories: other.territories, songs: other.songs, note: other.note } == other
+    and @territories.coverage() == other.territories.coverage()
+    and @listed_songs() == other.listed_songs()
+    and (@note else "") == (other.note else "")
+}
+
 pub data InexactShare {}
 
 // Where the deal moves a holder's share to, or none if it takes nothing from that holder.

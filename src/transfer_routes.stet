@@ -59,12 +59,14 @@ fn revise(caller: Staff<Text>, request: Request, song: Id, change: Change) -> Re
 data Overdrawn is Json {
   error: Text,
   message: Text,
+  song: Text?,
   transfer: Deal,
   territory: Territory,
   held: Text,
 }
 
-fn refuse(refusal: Refusal) -> Response {
+// The reply to an overdraft names the `song`, if there's one.
+pub fn refuse(refusal: Refusal, song: Text? = none) -> Response {
   match refusal {
     :no_change => fail error.bad_request("there's nothing to record or to void")
     :not_in_force(number) =>
@@ -80,6 +82,7 @@ fn refuse(refusal: Refusal) -> Response {
     :overdrawn(transfer, territory, available) => http.json(409, json.encode(Overdrawn {
       error: "overdrawn",
       message: "this transfer would move more than its giver held",
+      song,
       transfer: deals.from_transfer(transfer),
       territory,
       held: shares.fraction(available),
@@ -89,7 +92,7 @@ fn refuse(refusal: Refusal) -> Response {
 
 data HistoryReply is Json { transfers: List<EntryReply>, revisions: List<RevisionReply> }
 data EntryReply { number: Int, transfer: Deal, recorded_in: Int, voided_in: Int? }
-data RevisionReply { revision: Int, by: Text, at: Moment, note: Text }
+data RevisionReply { revision: Int, by: Text, at: Moment, note: Text, deal: Text? }
 
 fn show_history(_: Staff<Text>, request: Request, song: Id) -> HistoryReply {
   database.read(request, state => {
@@ -102,8 +105,8 @@ fn show_history(_: Staff<Text>, request: Request, song: Id) -> HistoryReply {
     })
 
     revisions = List.filled_by(kept.revision(), index => {
-      Revision { by, at, note } = kept.revisions[index]
-      RevisionReply { revision: index + 1, by, at, note }
+      Revision { by, at, note, deal } = kept.revisions[index]
+      RevisionReply { revision: index + 1, by, at, note, deal }
     })
 
     HistoryReply { transfers, revisions }

@@ -1,0 +1,91 @@
+// The routes by which accountants record deals that cover many songs.
+import error
+import json { Json }
+import server/http { Request, Response, Staff }
+import server/verbs { Verbs }
+import ./catalog_deals { Change, Refusal }
+import ./deals { Deal }
+import ./ids { Id }
+import ./state { database, State }
+import ./terms { Terms }
+import ./transfer_routes
+
+pub fn add_routes(edit router: http.Router<Text>) {
+  router.with(http.Options { max_body: 4 << 20, cpu: 10s }, group => {
+    group.write("PUT /deals/:deal", put_deal)
+    group.read("GET /deals/:deal", show_deal)
+  })
+}
+
+data DealReply is Json { id: Text, terms: Terms, voided: Bool, changes: List<ChangeReply> }
+data ChangeReply { song: Text, revision: Int, transfers: List<TransferReply> }
+data TransferReply { number: Int, transfer: Deal }
+
+fn put_deal(caller: Staff<Text>, request: Request, deal: Id, terms: Terms) -> Response {
+  database.write(request, caller, (state, tx) => {
+    is_new = record_once(edit state, deal, terms, tx.user_id, tx.now) catch Refusal(refusal) {
+      return refuse(refusal)
+    }
+
+    http.json_of(if is_new { 201 } else { 200 }, to_reply(state, deal))
+  })
+}
+
+// Returns false if the same deal is already there.
+fn record_once(edit state: State, id: Str, terms: Terms, by: Str, at: Moment) -> Bool {
+  check_names(state, terms)
+  if state.deals.get(id) is some(recorded) {
+    if recorded.terms.means_the_same_as(terms) { return false }
+    fail error.conflict("a deal with other terms has that id", code: "deal_differs")
+  }
+
+  catalog_deals.record(edit state, id, terms, by, at)
+  true
+}
+
+fn check_names(state: State, terms: Terms) {
+  unknown_party = error.bad_request("names a party that isn't registered", code: "unknown_party")
+  if not state.parties.has(terms.from) { fail error.with_field(unknown_party, "from") }
+  if not state.parties.has(terms.to) { fail error.with_field(unknown_party, "to") }
+
+  if terms.songs?.find_where(song => not state.songs.has(song)) is some(at) {
+    unknown_song = error.bad_request("names a song that isn't registered", code: "unknown_song")
+    fail error.with_field(unknown_song, "songs[{at}]")
+  }
+}
+
+fn show_deal(_: Staff<Text>, request: Request, deal: Id) -> DealReply {
+  database.read(request, state => to_reply(state, deal))
+}
+
+// Fails with 404 if there's no such deal.
+fn to_reply(state: State, id: Str) -> DealReply {
+  deal = error.found(state.deals.get(id))
+  changes = deal.changes.map((Change { song, revision }) => {
+    added = state.history_of(song).entries.filter(entry => entry.recorded_in == revision)
+    transfers = added.sorted_by(entry => entry.number).map(entry => {
+      TransferReply { number: entry.number, transfer: deals.from_transfer(entry.transfer) }
+    })
+
+    ChangeReply { song, revision, transfers }
+  })
+
+  DealReply { id, terms: deal.terms, voided: false, changes }
+}
+
+fn refuse(refusal: Refusal) -> Response {
+  match refusal {
+    :revision_refused(song, reason) => transfer_routes.refuse(reason, song) catch e {
+      conflict(e.code, e.public_message(), song)
+    }
+    :inexact_share(song) =>
+      conflict("inexact_share", "a share that would move can't be kept exactly", song)
+    :nothing_held(song) => conflict("nothing_held", "the giver holds nothing that would move", song)
+  }
+}
+
+data Conflict is Json { error: Text, message: Text, song: Text? }
+
+fn conflict(code: Str, message: Str, song: Text?) -> Response {
+  http.json(409, json.encode(Conflict { error: code, message, song }))
+}
