@@ -6,11 +6,13 @@ import server/verbs { Verbs }
 import ./catalog_deals { Change, Refusal }
 import ./deals { Deal }
 import ./ids { Id }
+import ./pages { Page, Wanted }
 import ./state { database, State }
 import ./terms { Terms }
 import ./transfer_routes
 
 pub fn add_routes(edit router: http.Router<Text>) {
+  router.read("GET /deals", list_deals)
   router.with(http.Options { max_body: 4 << 20, cpu: 10s }, group => {
     group.write("PUT /deals/:deal", put_deal)
     group.read("GET /deals/:deal", show_deal)
@@ -21,13 +23,30 @@ data DealReply is Json { id: Text, terms: Terms, voided: Bool, changes: List<Cha
 data ChangeReply { song: Text, revision: Int, transfers: List<TransferReply> }
 data TransferReply { number: Int, transfer: Deal }
 
-fn put_deal(caller: Staff<Text>, request: Request, deal: Id, terms: Terms) -> Response {
+data Mode is http.Query { preview: Bool = false }
+
+fn put_deal(caller: Staff<Text>, request: Request, deal: Id, mode: Mode, terms: Terms) -> Response {
+  if mode.preview { return preview_deal(request, deal, terms, caller.id) }
   database.write(request, caller, (state, tx) => {
     is_new = record_once(edit state, deal, terms, tx.user_id, tx.now) catch Refusal(refusal) {
       return refuse(refusal)
     }
 
     http.json_of(if is_new { 201 } else { 200 }, to_reply(state, deal))
+  })
+}
+
+fn preview_deal(request: Request, id: Str, terms: Terms, by: Str) -> Response {
+  now = Clock.now()
+  database.read(request, state => {
+    var trial = copy state
+
+    // allow(lost-edit): the deal is recorded in a copy, so that nothing is saved.
+    _ = record_once(edit trial, id, terms, by, now) catch Refusal(refusal) {
+      return refuse(refusal)
+    }
+
+    http.json_of(200, to_reply(trial, id))
   })
 }
 
@@ -52,6 +71,16 @@ fn check_names(state: State, terms: Terms) {
     unknown_song = error.bad_request("names a song that isn't registered", code: "unknown_song")
     fail error.with_field(unknown_song, "songs[{at}]")
   }
+}
+
+data Summary is Json { id: Text, terms: Terms, voided: Bool }
+
+fn list_deals(_: Staff<Text>, request: Request, wanted: Wanted) -> Page<Summary> {
+  database.read(request, state => {
+    pages.of(state.deals.all().page(wanted.from, wanted.limit, (id, deal) => {
+      Summary { id, terms: deal.terms, voided: false }
+    }))
+  })
 }
 
 fn show_deal(_: Staff<Text>, request: Request, deal: Id) -> DealReply {

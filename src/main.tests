@@ -1116,10 +1116,13 @@ test "a deal sells all that the seller holds, in every song" with scenarios {
   with_server(() => {
     clerk = open_catalog()
     (ann, fund, agent) = (owner_of(clerk, "ann"), owner_of(clerk, "fund"), owner_of(clerk, "pub"))
-    expect clerk.get("/deals/d1").status() == 404
+    preview = clerk.put("/deals/d1?preview=true", terms(the_sale))
+    expect preview.status() == 200 and clerk.get("/deals/d1").status() == 404
+    expect revisions(clerk) == [1, 1, 1]
 
     sale = clerk.put("/deals/d1", terms(the_sale))
-    expect sale.status() == 201 and clerk.get("/deals/d1").body == sale.body
+    expect sale.status() == 201 and sale.body == preview.body
+    expect clerk.get("/deals/d1").body == sale.body
     expect sale.body.starts_with("\{\"id\":\"d1\",\"terms\":{terms(the_sale)},\"voided\":false,")
     expect changes_in(sale) == [
       `a 2 3 1/2 {"except":["US"]}`,
@@ -1202,6 +1205,8 @@ test "a deal that one song refuses changes no song" with scenarios {
     refused = clerk.put("/deals/d1", terms(the_sale))
     expect conflict_in(refused) == "overdrawn b" and refused.text_at("transfer.to") == "bob"
     expect refused.text_at("territory") == "US" and refused.text_at("held") == "0/1"
+    preview = clerk.put("/deals/d1?preview=true", terms(the_sale))
+    expect preview.status() == 409 and preview.body == refused.body
 
     for (songs, fault) in [
       (`["a","c"]`, "nothing_held c"),
@@ -1212,7 +1217,7 @@ test "a deal that one song refuses changes no song" with scenarios {
         == fault
     }
 
-    expect revisions(clerk) == [1, 2, 1] and clerk.get("/deals/d1").status() == 404
+    expect revisions(clerk) == [1, 2, 1] and clerk.get("/deals").json_at("items") == "[]"
     expect clerk.put("/deals/d1", terms(the_sale, more: `,"songs":["a"]`)).status() == 201
     expect conflict_in(clerk.put("/deals/d2", terms("sale pub fund 1/1 2026-01-16")))
       == "nothing_held"
@@ -1249,9 +1254,40 @@ test "a deal with bad terms gets 400" with scenarios {
       terms(the_sale, more: ",\"note\":\"{"x".repeat(501)}\""),
     ] {
       expect clerk.put("/deals/d1", bad).status() == 400
+      expect clerk.put("/deals/d1?preview=true", bad).status() == 400
     }
 
     expect clerk.put("/deals/-d1", terms(the_sale)).status() == 404
     expect revisions(clerk) == [1, 1, 1]
+  })
+}
+
+test "a preview saves nothing, even if it's garbled, repeats a deal or has its key" with scenarios {
+  with_server(() => {
+    clerk = open_catalog().with_header("idempotency-key", "sale")
+    for query in ["preview", "preview=", "preview=maybe"] {
+      expect clerk.put("/deals/d1?{query}", terms(the_sale)).status() == 400
+    }
+
+    preview = clerk.put("/deals/d1?preview=true", terms(the_sale))
+    expect clerk.put("/deals/d1?preview=false", terms(the_sale)).status() == 201
+    again = clerk.put("/deals/d1?preview=true", terms(the_sale))
+    expect again.status() == 200 and again.body == preview.body
+    expect conflict_in(clerk.put("/deals/d1?preview=true", terms(the_sale, only_us)))
+      == "deal_differs"
+    expect revisions(clerk) == [2, 2, 1]
+  })
+}
+
+test "deals are listed by id, in pages, without their changes" with scenarios {
+  with_server(() => {
+    clerk = open_catalog()
+    half = terms("sale ann fund 1/2 2026-01-16")
+    for id in ["d3", "d1", "d2"] { expect clerk.put("/deals/{id}", half).status() == 201 }
+
+    first = clerk.get("/deals?limit=2")
+    expect each_item(first, "id") == "d1 d2"
+    expect clerk.get("/deals?limit=2&from={first.text_at("next")}").body
+      == "\{\"items\":[\{\"id\":\"d3\",\"terms\":{half},\"voided\":false}],\"next\":null}"
   })
 }
