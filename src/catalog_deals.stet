@@ -1,19 +1,23 @@
 // Deals that cover many songs. Each song's new history is worked out before any is saved, so a deal
 // changes all of its songs or none.
-import ./history { History, Revision }
+import ./history { History, Revision, max_in_force }
 import ./state { Song, State }
 import ./terms { Terms }
 
 // A revision that a deal made.
-pub data Change { song: Text, revision: Int }
+pub data Change { song: Text, revision: Int } where revision >= 1
 
-// The changes are in order of song.
-pub data CatalogDeal { terms: Terms, changes: List<Change> }
+// `changes` are the revisions that recorded it, and `voidings` those that voided it. Each list is
+// in order of song.
+pub data CatalogDeal { terms: Terms, changes: List<Change>, voidings: List<Change> = [] }
+
+pub fn CatalogDeal.is_voided(self) -> Bool { not @voidings.is_empty() }
 
 pub type Refusal =
   | revision_refused(song: Text, reason: history.Refusal)
   | inexact_share(song: Text)
   | nothing_held(song: Text?)
+  | not_in_force
 
 // A song's history as a deal would leave it.
 data Draft { song: Text, history: History }
@@ -50,6 +54,35 @@ fn after_deal(song: Str, history: History, terms: Terms, revision: Revision) -> 
   if transfers.is_empty() { return none }
   history.revised([], transfers, revision) catch reason {
     fail Refusal.revision_refused(song, reason)
+  }
+}
+
+// Voids those of the deal's transfers that are still in force. The deal has to be a recorded one.
+pub fn void(edit state: State, id: Str, note: Str, by: Str, at: Moment) {
+  deal = state.deals.get(id) else panic("it's a recorded deal")
+  if deal.is_voided() { fail Refusal.not_in_force }
+  revision = Revision { by, at, note, deal: id }
+  var drafts = List<Draft>()
+  for change in deal.changes {
+    if after_voiding(change, history_of(state, change.song), revision) is some(history) {
+      drafts.push(Draft { song: change.song, history })
+    }
+  }
+
+  if drafts.is_empty() { fail Refusal.not_in_force }
+  voidings = save(edit state, drafts)
+  state.deals.put(id, CatalogDeal { ..deal, voidings })
+}
+
+// Returns none if all of the change's transfers have been voided by hand.
+fn after_voiding(change: Change, history: History, revision: Revision) -> History? {
+  numbers = history.entries
+    .filter(entry => entry.recorded_in == change.revision and entry.voided_in is none)
+    .map(entry => entry.number)
+  if numbers.is_empty() { return none }
+  if numbers.size > max_in_force { panic("no song has that many in force") }
+  history.revised(numbers, [], revision) catch reason {
+    fail Refusal.revision_refused(change.song, reason)
   }
 }
 

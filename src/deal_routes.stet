@@ -1,11 +1,11 @@
-// The routes by which accountants record deals that cover many songs.
+// The routes by which accountants record and void deals that cover many songs.
 import error
 import json { Json }
 import server/http { Request, Response, Staff }
 import server/verbs { Verbs }
 import ./catalog_deals { Change, Refusal }
 import ./deals { Deal }
-import ./ids { Id }
+import ./ids { Id, Note }
 import ./pages { Page, Wanted }
 import ./state { database, State }
 import ./terms { Terms }
@@ -15,6 +15,7 @@ pub fn add_routes(edit router: http.Router<Text>) {
   router.read("GET /deals", list_deals)
   router.with(http.Options { max_body: 4 << 20, cpu: 10s }, group => {
     group.write("PUT /deals/:deal", put_deal)
+    group.write("POST /deals/:deal/void", void_deal)
     group.read("GET /deals/:deal", show_deal)
   })
 }
@@ -73,12 +74,35 @@ fn check_names(state: State, terms: Terms) {
   }
 }
 
+data Voiding is Json { note: Note = "" }
+
+fn void_deal(
+  caller: Staff<Text>,
+  request: Request,
+  deal: Id,
+  mode: Mode,
+  body: http.Body,
+  voiding: http.Later<Voiding>,
+) -> Response {
+  // Ignoring this would void a deal that the caller meant to keep.
+  error.check(not mode.preview, "a voiding can't be previewed")
+  note = if body.bytes.is_empty() { "" } else { voiding.read().note }
+  database.write(request, caller, (state, tx) => {
+    if not state.deals.has(deal) { fail error.not_found() }
+    catalog_deals.void(edit state, deal, note, tx.user_id, tx.now) catch refusal {
+      return refuse(refusal)
+    }
+
+    http.json_of(200, to_reply(state, deal))
+  })
+}
+
 data Summary is Json { id: Text, terms: Terms, voided: Bool }
 
 fn list_deals(_: Staff<Text>, request: Request, wanted: Wanted) -> Page<Summary> {
   database.read(request, state => {
     pages.of(state.deals.all().page(wanted.from, wanted.limit, (id, deal) => {
-      Summary { id, terms: deal.terms, voided: false }
+      Summary { id, terms: deal.terms, voided: deal.is_voided() }
     }))
   })
 }
@@ -99,7 +123,7 @@ fn to_reply(state: State, id: Str) -> DealReply {
     ChangeReply { song, revision, transfers }
   })
 
-  DealReply { id, terms: deal.terms, voided: false, changes }
+  DealReply { id, terms: deal.terms, voided: deal.is_voided(), changes }
 }
 
 fn refuse(refusal: Refusal) -> Response {
@@ -110,6 +134,7 @@ fn refuse(refusal: Refusal) -> Response {
     :inexact_share(song) =>
       conflict("inexact_share", "a share that would move can't be kept exactly", song)
     :nothing_held(song) => conflict("nothing_held", "the giver holds nothing that would move", song)
+    :not_in_force => conflict("not_in_force", "none of the deal's transfers is in force", none)
   }
 }
 

@@ -975,6 +975,7 @@ fn set_up_customer(name: Str) -> Customer {
   )
   elsewhere = `{"except":["US"]}`
   _ = admin.put("/deals/{name}-return", terms("return {agency} {party} 1/2 2026-04-01", elsewhere))
+  _ = admin.post("/deals/{name}-return/void", json.object().put("note", "{name} note").finish())
 
   clerk = sign_up("{name}-clerk")
   _ = admin.put("/accountants/{clerk.id}", "")
@@ -1289,5 +1290,93 @@ test "deals are listed by id, in pages, without their changes" with scenarios {
     expect each_item(first, "id") == "d1 d2"
     expect clerk.get("/deals?limit=2&from={first.text_at("next")}").body
       == "\{\"items\":[\{\"id\":\"d3\",\"terms\":{half},\"voided\":false}],\"next\":null}"
+  })
+}
+
+fn void_deal(clerk: TestClient, id: Str, body: Str = `{}`) -> Reply {
+  clerk.post("/deals/{id}/void", body)
+}
+
+test "voiding a deal gives every share back, once" with scenarios {
+  with_server(() => {
+    clerk = open_catalog()
+    (ann, fund) = (owner_of(clerk, "ann"), owner_of(clerk, "fund"))
+    expect void_deal(clerk, "d1").status() == 404
+    sale = clerk.put("/deals/d1", terms(the_sale))
+    expect clerk.post("/deals/d1/void?preview=true", `{}`).status() == 400
+    expect void_deal(clerk, "d1", `{"songs":["a"]}`).status() == 400
+
+    (body, note) = each(("", ""), (`{}`, ""), (`{"note":"Unsigned"}`, "Unsigned"))
+    voided = void_deal(clerk, "d1", body)
+    expect voided.status() == 200
+    expect voided.body == sale.body.replace(`"voided":false`, `"voided":true`)
+    expect clerk.get("/deals").json_at("items.0.voided") == "true"
+    for song in ["a", "b"] {
+      history = clerk.get("/songs/{song}/history")
+      expect history.text_at("revisions.2.deal") == "d1"
+      expect history.text_at("revisions.2.note") == note
+    }
+
+    expect amounts(ann, "ann") == "155.000000 77.500000 206.666666 206.666666"
+    expect amounts(fund, "fund") == ""
+
+    expect conflict_in(void_deal(clerk, "d1")) == "not_in_force"
+    again = clerk.put("/deals/d1", terms(the_sale))
+    expect again.status() == 200 and again.body == voided.body and revisions(clerk) == [3, 3, 1]
+  })
+}
+
+test "a catalog is lent, sold with its loans and returned" with scenarios {
+  with_server(() => {
+    clerk = open_catalog()
+    loan = clerk.put("/deals/loan", terms("loan ann pub 1/1 2026-01-01"))
+    expect changes_in(loan)[2..] == [`b 2 3 2/3 {"except":["GB"]}`, `b 2 4 1/3 {"only":["GB"]}`]
+    handback = clerk.put("/deals/return", terms("return pub ann 1/1 2027-01-01"))
+    expect changes_in(handback)[2..] == [`b 3 5 2/3 "world"`]
+    expect conflict_in(clerk.put("/deals/d1", terms(the_sale))) == "overdrawn a"
+
+    expect void_deal(clerk, "return").status() == 200
+    sale = clerk.put("/deals/d1", terms(the_sale))
+    expect sale.status() == 201 and changes_in(sale)[2..] == [`b 5 6 2/3 "world" pub`]
+
+    expect clerk.put("/deals/d2", terms("return pub fund 1/1 2027-01-01")).status() == 201
+    expect clerk.get("/songs/b/holders?territory=GB&day=2026-12-31").json_at("holders")
+      == `[{"owner":"fund","administrator":"pub","share":"2/3"}]`
+    expect clerk.get("/songs/b/holders?territory=GB&day=2027-01-01").json_at("holders")
+      == `[{"owner":"fund","share":"2/3"}]`
+  })
+}
+
+test "a voiding is refused whole, and leaves what was replaced by hand" with scenarios {
+  with_server(() => {
+    clerk = open_catalog()
+    sale = clerk.put("/deals/d1", terms(the_sale))
+    _ = revise(clerk, [], [deal("sale fund bob 1/4 2026-02-01", only_us)], "b")
+    expect conflict_in(void_deal(clerk, "d1")) == "overdrawn b" and revisions(clerk) == [2, 3, 1]
+    expect clerk.get("/deals/d1").body == sale.body
+
+    expect revise(clerk, [6], [], "b").status() == 201
+    expect revise(clerk, [3, 4], [deal("sale ann fund 1/4 2026-01-16")], "a").status() == 201
+    expect void_deal(clerk, "d1").json_at("changes") == sale.json_at("changes")
+    expect revisions(clerk) == [3, 5, 1]
+
+    fund = owner_of(clerk, "fund")
+    expect amounts(fund, "fund") == "40.000000 40.000000"
+    expect each_item(statement(fund, "fund"), "line") == "a-gb a-us"
+  })
+}
+
+test "a voiding takes just what's left of a deal" with scenarios {
+  with_server(() => {
+    clerk = open_catalog()
+    for song in ["a", "b"] {
+      _ = clerk.put("/deals/{song}", terms(the_sale, more: ",\"songs\":[\"{song}\"]"))
+      expect revise(clerk, [3, 4], [], song).status() == 201
+    }
+
+    expect conflict_in(void_deal(clerk, "a")) == "not_in_force"
+    expect void_deal(clerk, "b").status() == 200
+    expect clerk.get("/songs/b/history").int_at("transfers.4.voided_in") == 4
+    expect clerk.get("/deals/a").json_at("voided") == "false" and revisions(clerk) == [3, 4, 1]
   })
 }

@@ -147,9 +147,15 @@ pub State is saved_state.Stored {
       tx.keeps_rule("only accountants change parties, and none is removed", parties_are_kept)
     proved require keeps_parties
 
-    deals_are_fixed =
-      deals.all_changes(before.deals, (_, old_deal, _) => is_accountant and old_deal is none)
-    keeps_deals = tx.keeps_rule("only accountants add deals, and none is changed", deals_are_fixed)
+    deals_are_kept = deals.all_changes(before.deals, (_, old_deal, deal) => {
+      is_accountant
+        and (old_deal is none or old_deal == deal.map(kept => CatalogDeal { ..kept, voidings: [] }))
+    })
+
+    keeps_deals = tx.keeps_rule(
+      "only accountants add a deal, and it's only changed by being voided, once",
+      deals_are_kept,
+    )
     proved require keeps_deals
 
     lines_are_fixed = lines.all_changes(before.lines, ((song, _), old_line, _) => {

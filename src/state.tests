@@ -77,11 +77,16 @@ fn sample_deal(part: Str = "1/2") -> CatalogDeal {
   CatalogDeal { terms, changes: [Change { song: "song", revision: 1 }] }
 }
 
+fn voided_deal(revision: Int) -> CatalogDeal {
+  CatalogDeal { ..sample_deal(), voidings: [Change { song: "song", revision }] }
+}
+
 fn sample_state() -> State {
   var state = State {}
   state.songs.insert("song", Song { title: "Song", history: with_claim(History()) })
   state.parties.insert("label", Party { name: "Label" })
   state.deals.insert("deal", sample_deal())
+  state.deals.insert("voided", voided_deal(2))
   state.lines.insert(("song", "line"), sample_line())
   for owner in ["ann", "bo"] { grant(edit state, owner, :owner, "clerk") }
   grant(edit state, "max", :manager, "ann")
@@ -108,11 +113,15 @@ test "a song's history is only added to" {
   expect not accountant_may(state => edit_song(edit state, song => song.history = History()))
 }
 
-test "only accountants add deals, and none is changed" {
+test "only accountants add a deal, and it's only changed by being voided, once" {
   expect accountant_may(state => state.deals.insert("new", sample_deal()))
   expect not member_may("ann", state => state.deals.insert("new", sample_deal()))
   expect not accountant_may(state => state.deals.put("deal", sample_deal("1/3")))
   expect not accountant_may(state => state.deals.remove("deal"))
+
+  expect accountant_may(state => state.deals.put("deal", voided_deal(2)))
+  expect not member_may("ann", state => state.deals.put("deal", voided_deal(2)))
+  expect not accountant_may(state => state.deals.put("voided", each(sample_deal(), voided_deal(3))))
 }
 
 test "only accountants add a song's lines, and none is changed" {
