@@ -6,6 +6,7 @@ import ./terms { Terms }
 
 // A revision that a deal made.
 pub data Change { song: Text, revision: Int } where revision >= 1
+pub Change is Ordered
 
 // `changes` are the revisions that recorded it, and `voidings` those that voided it. Each list is
 // in order of song.

@@ -1,11 +1,14 @@
-// The route by which accountants list the lines that were shown to the wrong people.
+// The routes by which accountants list the lines that were shown to the wrong people.
 import error
+import format
 import json { Json }
 import time
 import server/http { Request, Staff }
 import server/verbs { Verbs }
+import ./catalog_deals { Change }
 import ./days { Day }
-import ./exposures { Exposure, Listed }
+import ./deal_exposures { Cursor }
+import ./exposures { Exposure, Listed, RevisionNumber }
 import ./grants { Role }
 import ./ids { Id }
 import ./pages { Page, Wanted }
@@ -18,6 +21,7 @@ import ./territories { Territory }
 pub fn add_routes(edit router: http.Router<Text>) {
   router.with(http.Options { cpu: 2s }, group => {
     group.read("GET /songs/:song/exposures", list_exposures)
+    group.read("GET /deals/:deal/exposures", list_deal_exposures)
   })
 }
 
@@ -67,8 +71,35 @@ pub fn first_page(state: State, song: Str, revision: Int) -> Page<ExposureReply>
   to_reply(exposures.list(state, song, revision, none, Wanted {}.limit, change_budget))
 }
 
+data DealExposureReply is Json { song: Text, revision: Int, exposure: format.Flat<ExposureReply> }
+
+fn list_deal_exposures(
+  _: Staff<Text>,
+  request: Request,
+  deal: Id,
+  wanted: Wanted,
+) -> Page<DealExposureReply> {
+  database.read(request, state => {
+    (recorded, start) = (error.found(state.deals.get(deal)), read_deal_cursor(wanted.from))
+    page = deal_exposures.list(state, recorded, start, wanted.limit, read_budget)
+    items = page.items.map(item => DealExposureReply {
+      song: item.change.song,
+      revision: item.change.revision,
+      exposure: format.Flat(exposure_reply(item.exposure)),
+    })
+
+    Page { items, next: page.next.map(cursor => write_deal_cursor(cursor)) }
+  })
+}
+
 fn to_reply(page: Listed) -> Page<ExposureReply> {
-  items = page.items.map((Exposure { key, showing, line, held }) => ExposureReply {
+  items = page.items.map(exposure => exposure_reply(exposure))
+  Page { items, next: page.last.map(key => write_cursor(key)) }
+}
+
+fn exposure_reply(exposure: Exposure) -> ExposureReply {
+  Exposure { key, showing, line, held } = exposure
+  ExposureReply {
     line: key.line,
     territory: line.territory,
     first_day: days.date_of(line.period.first),
@@ -82,9 +113,7 @@ fn to_reply(page: Listed) -> Page<ExposureReply> {
     shown_in_revision: key.revision,
     shown: view_reply(showing.view),
     held: view_reply(held),
-  })
-
-  Page { items, next: page.last.map(key => write_cursor(key)) }
+  }
 }
 
 // No id has a tilde.
@@ -102,6 +131,17 @@ fn read_cursor(text: Str) -> ShowingKey? {
     member,
     revision: try revision.to_int(),
   }
+}
+
+fn write_deal_cursor(cursor: Cursor) -> Text {
+  "{cursor.change.song}~{cursor.change.revision}~{cursor.after.map(key => write_cursor(key)) else ""}"
+}
+
+fn read_deal_cursor(text: Str) -> Cursor? {
+  (song, rest) = text.cut('~')
+  (number, key) = (try rest).cut('~')
+  revision = try RevisionNumber.of(try number.to_int())
+  Cursor { change: Change { song, revision }, after: read_cursor(try key) }
 }
 
 fn view_reply(view: View?) -> ViewReply {

@@ -14,14 +14,19 @@ import ./statements { Showing, ShowingKey }
 // `held` is what the party should have been shown.
 pub data Exposure { key: ShowingKey, showing: Showing, line: Line, held: View? }
 
-// `last` is the last showing that was looked at, if there are more.
-pub data Listed { items: List<Exposure>, last: ShowingKey? }
+// `last` is the last showing that was looked at, if there are more. `cost` is the work that the
+// page took, in the units of its budget.
+pub data Listed { items: List<Exposure>, last: ShowingKey?, cost: Int }
 
 pub type RevisionNumber = Int where it >= 1
 
 // What reading a showing from the disk takes from the budget, and what each of its spans adds.
 const row_cost = 50
 const span_cost = 5
+
+// What starting on a song costs, and what each of its transfers and revisions adds.
+const song_cost = 500
+const history_cost = 50
 
 // With no revision, whether the showing has more, on some day, than its party now holds. With one,
 // whether it came before that revision, which left some day overstated by more than it was.
@@ -86,12 +91,14 @@ pub fn list(
   }
 
   history = state.history_of(song)
+  start_cost = song_cost + history_cost * (history.entries.size + history.revision())
 
   // A revision leaves alone the lines that end before all that it changed.
   var start = after
   if revision is some(number) {
     proof earlier_lines_are_safe(state, song, history, number)
-    first_day = history.first_day_changed(number) else return Listed { items: [], last: none }
+    first_day = history.first_day_changed(number)
+      else return Listed { items: [], last: none, cost: start_cost }
     floor = ShowingKey { last_day: first_day, line: "", party: "", member: "", revision: -1 }
     if is_after(floor, after) { start = floor }
   }
@@ -119,7 +126,7 @@ pub fn list(
     }
 
     if last is not none and (items.size >= limit or spent >= budget) {
-      return Listed { items, last }
+      return Listed { items, last, cost: start_cost + spent }
     }
 
     key = row.key().1
@@ -130,7 +137,7 @@ pub fn list(
     last = key
   }
 
-  Listed { items, last: none }
+  Listed { items, last: none, cost: start_cost + spent }
 }
 
 fn is_after(key: ShowingKey, cursor: ShowingKey?) -> Bool { key > (cursor else return true) }

@@ -1380,3 +1380,63 @@ test "a voiding takes just what's left of a deal" with scenarios {
     expect clerk.get("/deals/a").json_at("voided") == "false" and revisions(clerk) == [3, 4, 1]
   })
 }
+
+// Each exposure's song, revision, party and line, from all the pages.
+fn deal_exposures(clerk: TestClient, id: Str, limit: Int) -> List<Text> {
+  path = "/deals/{id}/exposures?limit={limit}"
+  var found = List<Text>()
+  for page in all_pages(clerk.get(path).body, cursor => clerk.get("{path}&from={cursor}")) {
+    body = json.parse(page)
+    expect body.at("items").items().count() <= limit
+    for item in body.at("items").items() {
+      start = "{item.at("song").text()} {item.at("revision").int()}"
+      found.push("{start} {item.at("party").text()} {item.at("line").text()}")
+    }
+  }
+
+  found
+}
+
+test "a deal lists what it exposed, and what its voiding did" with scenarios {
+  with_server(() => {
+    clerk = open_catalog()
+    (ann, fund) = (owner_of(clerk, "ann"), owner_of(clerk, "fund"))
+    expect clerk.get("/deals/d1/exposures").status() == 404
+    _ = statement(ann, "ann")
+    _ = clerk.put("/deals/d1", terms(the_sale))
+    expect deal_exposures(clerk, "d1", 100)
+      == ["a 2 ann a-gb", "a 2 ann a-us", "b 2 ann b-gb", "b 2 ann b-us"]
+    expect clerk.get("/deals/d1/exposures").json_at("items.0")
+      == `{"song":"a","revision":2,` + clerk.get("/songs/a/exposures").json_at("items.0")[1..]
+
+    _ = statement(fund, "fund")
+    _ = void_deal(clerk, "d1")
+
+    // What another revision exposes isn't the deal's.
+    _ = revise(clerk, [], [deal("sale ann bob 1/8 2026-01-01")], "a")
+    expect deal_exposures(clerk, "d1", each(1, 100)) == [
+      "a 2 ann a-gb", "a 2 ann a-us", "a 3 fund a-gb", "a 3 fund a-us",
+      "b 2 ann b-gb", "b 2 ann b-us", "b 3 fund b-gb", "b 3 fund b-us",
+    ]
+  })
+}
+
+test "only accountants use deals" with scenarios {
+  with_server(() => {
+    clerk = open_catalog()
+    _ = clerk.put("/deals/d1", terms("sale ann fund 1/2 2026-01-16"))
+    for (client, status) in [(owner_of(clerk, "ann").client, 403), (anonymous(), 401)] {
+      for path in ["/deals/d2", "/deals/d2?preview=true"] {
+        expect client.put(path, terms(the_sale)).status() == status
+      }
+
+      for path in ["/deals", "/deals/d1", "/deals/d1/exposures"] {
+        expect client.get(path).status() == status
+      }
+
+      expect void_deal(client, "d1").status() == status
+    }
+
+    expect revisions(clerk) == [2, 2, 1]
+  })
+}
