@@ -4,6 +4,10 @@ import ./history { History, Revision, max_in_force }
 import ./state { Song, State }
 import ./terms { Terms }
 
+// The most that a deal's songs may come to, by `saved_size`. Each is written again whole, and the
+// store saves up to 64 MiB in one change, which also has to hold the deal itself.
+pub const max_size = 50_000_000
+
 // A revision that a deal made.
 pub data Change { song: Text, revision: Int } where revision >= 1
 pub Change is Ordered
@@ -19,16 +23,26 @@ pub type Refusal =
   | inexact_share(song: Text)
   | nothing_held(song: Text?)
   | not_in_force
+  | too_large
 
 // A song's history as a deal would leave it.
 data Draft { song: Text, history: History }
 
 // The id has to be new, and any songs that the terms list have to be registered.
-pub fn record(edit state: State, id: Str, terms: Terms, by: Str, at: Moment) {
+pub fn record(
+  edit state: State,
+  id: Str,
+  terms: Terms,
+  by: Str,
+  at: Moment,
+  limit: Int = max_size,
+) {
   revision = Revision { by, at, note: terms.note else "", deal: id }
-  var drafts = List<Draft>()
+  var drafts = List<Draft>(), size = 0
   for song in songs_to_try(state, terms) {
     if after_deal(song, history_of(state, song), terms, revision) is some(history) {
+      size += saved_size(history)
+      if size > limit { fail Refusal.too_large }
       drafts.push(Draft { song, history })
     } else if terms.songs is not none {
       fail Refusal.nothing_held(song)
@@ -59,13 +73,16 @@ fn after_deal(song: Str, history: History, terms: Terms, revision: Revision) -> 
 }
 
 // Voids those of the deal's transfers that are still in force. The deal has to be a recorded one.
-pub fn void(edit state: State, id: Str, note: Str, by: Str, at: Moment) {
+pub fn void(edit state: State, id: Str, note: Str, by: Str, at: Moment, limit: Int = max_size) {
   deal = state.deals.get(id) else panic("it's a recorded deal")
   if deal.is_voided() { fail Refusal.not_in_force }
   revision = Revision { by, at, note, deal: id }
-  var drafts = List<Draft>()
+  var drafts = List<Draft>(), size = 0
   for change in deal.changes {
-    if after_voiding(change, history_of(state, change.song), revision) is some(history) {
+    before = history_of(state, change.song)
+    if after_voiding(change, before, revision) is some(history) {
+      size += saved_size(before)
+      if size > limit { fail Refusal.too_large }
       drafts.push(Draft { song: change.song, history })
     }
   }
@@ -85,6 +102,14 @@ fn after_voiding(change: Change, history: History, revision: Revision) -> Histor
   history.revised(numbers, [], revision) catch reason {
     fail Refusal.revision_refused(change.song, reason)
   }
+}
+
+// The most bytes that a song with this history can take to save, with the longest title and ids. It
+// allows for one more revision, so a deal that only just fitted can still be voided.
+fn saved_size(history: History) -> Int {
+  1_500
+    + history.entries.sum(entry => 300 + 3 * entry.transfer.region.listed_count())
+    + history.revisions.sum(revision => 150 + revision.note.size)
 }
 
 fn save(edit state: State, take drafts: List<Draft>) -> List<Change> {

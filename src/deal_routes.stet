@@ -13,7 +13,9 @@ import ./transfer_routes
 
 pub fn add_routes(edit router: http.Router<Text>) {
   router.read("GET /deals", list_deals)
-  router.with(http.Options { max_body: 4 << 20, cpu: 10s }, group => {
+
+  // There's room for the largest deal, so that it's the fixed limit that refuses a larger one.
+  router.with(http.Options { max_body: 4 << 20, cpu: 10s, memory: 1 << 30 }, group => {
     group.write("PUT /deals/:deal", put_deal)
     group.write("POST /deals/:deal/void", void_deal)
     group.read("GET /deals/:deal", show_deal)
@@ -135,6 +137,7 @@ fn refuse(refusal: Refusal) -> Response {
       conflict("inexact_share", "a share that would move can't be kept exactly", song)
     :nothing_held(song) => conflict("nothing_held", "the giver holds nothing that would move", song)
     :not_in_force => conflict("not_in_force", "none of the deal's transfers is in force", none)
+    :too_large => conflict("deal_too_large", "its songs are too much to save at once", none)
   }
 }
 

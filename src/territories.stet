@@ -50,6 +50,10 @@ pub fn Region.covers(self, territory: Territory) -> Bool {
   }
 }
 
+pub fn Region.listed_count(self) -> Int {
+  if self is :only(listed) | :except(listed) { listed.size } else { 0 }
+}
+
 // Whether it covers each territory, by position. That's quicker than asking about them in turn.
 pub fn Region.coverage(self) -> [Bool; count] {
   claim every territory: Territory { result[territory.position] == @covers(territory) }

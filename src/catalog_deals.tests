@@ -1,0 +1,61 @@
+import ./days
+import ./ownership { Transfer }
+import ./samples { only_in, share_of }
+
+const now = Moment.epoch()
+
+fn claim_of(party: Str) -> Transfer {
+  Transfer { from: :unclaimed, to: :owner(party), share: share_of("1/4"), region: :world, day: 0 }
+}
+
+fn add_transfer(edit state: State, song: Str, transfer: Transfer) {
+  before = state.songs.get(song)?.history else History()
+  history = before.revised([], [transfer], Revision { by: "", at: now, note: "" })
+  state.songs.put(song, Song { title: song, history })
+}
+
+// Ann has a share of a and b. She had one of c, and sold it.
+fn sample_state() -> State {
+  var state = State {}
+  for song in ["a", "b", "c"] { add_transfer(edit state, song, claim_of("ann")) }
+  add_transfer(edit state, "c", Transfer { ..claim_of("bo"), from: :owner("ann") })
+  state
+}
+
+fn sale() -> Terms {
+  Terms {
+    kind: :sale,
+    from: "ann",
+    to: "fund",
+    part: share_of("1/1"),
+    territories: only_in("US"),
+    effective: days.date_of(5),
+    note: "Note",
+  }
+}
+
+// By README.md: two songs, each left with two transfers, one listed territory and two revisions.
+const size_of_sale = 2 * (1_500 + 2 * 300 + 3 + 2 * 150 + "Note".size)
+
+test "a deal that only just fits is recorded, and can be voided with the longest note" {
+  var state = sample_state()
+  expect record(edit state, "d", sale(), "", now, size_of_sale - 1) fails :too_large
+  expect history_of(state, "a").revision() == 1
+
+  record(edit state, "d", sale(), "", now, size_of_sale)
+  void(edit state, "d", "x".repeat(500), "", now, size_of_sale)
+  expect ["a", "b", "c"].map(song => history_of(state, song).revision()) == [3, 3, 2]
+}
+
+test "a deal whose songs have grown too large can be voided once some are done by hand" {
+  var state = sample_state()
+  record(edit state, "d", sale(), "", now, size_of_sale)
+  add_transfer(edit state, "b", claim_of("bo"))
+  expect void(edit state, "d", "", "", now, size_of_sale) fails :too_large
+  expect history_of(state, "a").revision() == 2
+
+  history = history_of(state, "b").revised([2], [], Revision { by: "", at: now, note: "" })
+  state.songs.put("b", Song { title: "b", history })
+  void(edit state, "d", "", "", now, size_of_sale)
+  expect history_of(state, "a").revision() == 3
+}
