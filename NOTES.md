@@ -44,6 +44,7 @@
   and a null one gets 400.
 - A deal's bad terms get their 400 before `deal_differs`. Within one song, `inexact_share` comes before
   `too_many_transfers`, and that before `overdrawn`.
+- Recording a deal ignores an `idempotency-key`, since its id does that job.
 - A preview of an id that's in use is answered as a repeat would be. A voiding has no preview, and
   asking for one gets 400.
 - A deal's `changes` are always what it first recorded. It's only `voided` by its own route, and not

@@ -2,6 +2,7 @@
 import error
 import json { Json }
 import server/http { Request, Response, Staff }
+import server/rules
 import server/verbs { Verbs }
 import ./catalog_deals { Change, Refusal }
 import ./deals { Deal }
@@ -30,7 +31,9 @@ data Mode is http.Query { preview: Bool = false }
 
 fn put_deal(caller: Staff<Text>, request: Request, deal: Id, mode: Mode, terms: Terms) -> Response {
   if mode.preview { return preview_deal(request, deal, terms, caller.id) }
-  database.write(request, caller, (state, tx) => {
+
+  // The id makes a repeat safe. By a key, it would get a stale reply, or a 409 if that was large.
+  database.write(request, rules.staff(caller).ignore_idempotency_key(), (state, tx) => {
     is_new = record_once(edit state, deal, terms, tx.user_id, tx.now) catch Refusal(refusal) {
       return refuse(refusal)
     }

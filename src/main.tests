@@ -1440,3 +1440,14 @@ test "only accountants use deals" with scenarios {
     expect revisions(clerk) == [2, 2, 1]
   })
 }
+
+test "a repeat gets the deal as it stands, even with the first request's key" with scenarios {
+  with_server(() => {
+    clerk = open_catalog()
+    retrying = clerk.with_header("idempotency-key", "sale")
+    expect retrying.put("/deals/d1", terms(the_sale)).status() == 201
+    voided = void_deal(clerk, "d1")
+    again = retrying.put("/deals/d1", terms(the_sale))
+    expect again.status() == 200 and again.body == voided.body
+  })
+}
