@@ -6,7 +6,9 @@ import server/access_test { Customer }
 import server/request_search
 import server/scenarios { Reply, TestClient, anonymous, as_user, kill, set_disk_fault, start, wait }
 import ./deals { Deal }
-import ./model { Catalog, Delegate, Earnings, Model, Move, Piece, Reader, Scope, Seen, Shortage }
+import ./model {
+  Catalog, Contract, Delegate, Earnings, Model, Move, Piece, Reader, Scope, Seen, Shortage,
+}
 
 fn with_server(scenario: fn()) {
   scenarios.run(main, settings: ["ADMIN_NAME=admin", "ADMIN_PASSWORD=admin password"], scenario)
@@ -661,6 +663,13 @@ test "on a full disk, a line is only shown if it's already on record" with scena
   })
 }
 
+const regions: List<(Text, List<Text>)> = [
+  (`"world"`, ["US", "FR", "JP"]),
+  (`{"only":["US"]}`, ["US"]),
+  (`{"only":["US","FR"]}`, ["US", "FR"]),
+  (`{"except":["US"]}`, ["FR", "JP"]),
+]
+
 // A deal that's often possible, since its giver has a piece somewhere on its day, and its JSON.
 fn draw_deal(edit rng: random.Rng, books: Model) -> (Move, Text) {
   (day, pieces) = (1 + rng.below(model.last_day), 1 + rng.below(4))
@@ -678,13 +687,6 @@ fn draw_deal(edit rng: random.Rng, books: Model) -> (Move, Text) {
   } else {
     ("sale {from.owner} {other}", Piece { owner: other })
   }
-
-  regions: List<(Text, List<Text>)> = [
-    (`"world"`, ["US", "FR", "JP"]),
-    (`{"only":["US"]}`, ["US"]),
-    (`{"only":["US","FR"]}`, ["US", "FR"]),
-    (`{"except":["US"]}`, ["FR", "JP"]),
-  ]
 
   (region, countries) = regions[rng.below(regions.size)]
   var text = deal("{words} {pieces}/12 2026-01-0{day}", region)
@@ -1449,5 +1451,172 @@ test "a repeat gets the deal as it stands, even with the first request's key" wi
     voided = void_deal(clerk, "d1")
     again = retrying.put("/deals/d1", terms(the_sale))
     expect again.status() == 200 and again.body == voided.body
+  })
+}
+
+// A song that a deal changed, with the numbers of the transfers that it recorded there.
+data Changed { song: Text, numbers: List<Int> }
+
+// The way that the service has to write some of the model's countries.
+fn region_of(countries: [Text]) -> Text {
+  if countries.size == model.countries.size { return `"world"` }
+  if not countries.has("JP") {
+    return json.object().put("only", countries.sorted()).finish()
+  }
+
+  json.object()
+    .put("except", model.countries.filter(code => not countries.has(code)).sorted())
+    .finish()
+}
+
+// Draws a deal and sends it. Returns its changes, or none if it's refused.
+fn Trial.expect_deal(edit self, edit rng: random.Rng, id: Str) -> List<Changed>? {
+  (giver, (region, countries)) = (rng.below(3), regions[rng.below(regions.size)])
+  contract = Contract {
+    kind: ["sale", "loan", "return"][rng.below(3)],
+    from: model.parties[giver],
+    to: model.parties[(giver + 1 + rng.below(2)) % 3],
+    divisor: 1 + rng.below(2),
+    countries,
+    day: 1 + rng.below(model.last_day),
+  }
+
+  is_listed = rng.below(4) == 0
+  var songs = copy @catalog.songs, changes = List<Changed>(), fault: Text? = none
+  var expected = List<Text>()
+  for song, edit books in songs {
+    // The service's pieces are finer than the model's, so this deal isn't sent.
+    moves = try books.moves_for(contract)
+    if moves.is_empty() {
+      if is_listed { fault = fault else "nothing_held {song}" }
+      continue
+    }
+
+    numbers = List.filled_by(moves.size, at => books.recorded + 1 + at)
+    revision = @clerk.get("/songs/{song}/history").int_at("revisions.size") + 1
+    for at, move in moves {
+      (divisor, agent) = (move.pieces.gcd(12), move.from.administrator)
+      expected.push(
+        "{song} {revision} {numbers[at]} {move.pieces / divisor}/{12 / divisor} "
+          + region_of(move.countries)
+          + if contract.kind == "sale" and agent != "" { " {agent}" } else { "" }
+      )
+    }
+
+    books = books.revised([], moves)
+    if not books.is_possible() { fault = fault else "overdrawn {song}" }
+    changes.push(Changed { song, numbers })
+  }
+
+  Contract { kind, from, to, divisor, day, .. } = contract
+  more = if is_listed { `,"songs":["green","blue"]` } else { "" }
+  body = terms("{kind} {from} {to} 1/{divisor} 2026-01-0{day}", region, more)
+  preview = @clerk.put("/deals/{id}?preview=true", body)
+  reply = @clerk.put("/deals/{id}", body)
+  expect reply.body == preview.body
+  if fault is not none or changes.is_empty() {
+    expect conflict_in(reply) == (fault else "nothing_held")
+    return none
+  }
+
+  expect changes_in(reply) == expected
+  @catalog.songs = songs
+  changes
+}
+
+fn Trial.expect_voiding(edit self, id: Str, changes: [Changed]) {
+  reply = void_deal(@clerk, id)
+  var songs = copy @catalog.songs, has_voided = false
+  for change in changes {
+    edit books = songs.get(change.song) else panic("it's in the catalog")
+    voided = change.numbers.filter(number => books.moves.any(move => move.0 == number))
+    if voided.is_empty() { continue }
+    books = books.revised(voided, [])
+    has_voided = true
+    if not books.is_possible() {
+      expect conflict_in(reply) == "overdrawn {change.song}"
+      return
+    }
+  }
+
+  if has_voided {
+    expect reply.status() == 200
+  } else {
+    expect conflict_in(reply) == "not_in_force"
+  }
+
+  @catalog.songs = songs
+}
+
+test "deals, voidings and corrections by hand agree with the model" (seed: u64) with scenarios {
+  set_time_limit(5m)
+  with_server(() => {
+    var rng = random.new(seed), trial = start_trial(), recorded = List<(Text, List<Changed>)>()
+    for step in 0..40 {
+      song = model.songs[rng.below(2)]
+      edit books = trial.catalog.songs.get(song) else panic("it's in the catalog")
+      expect_revision(edit rng, edit books, trial.clerk, song)
+      _ = trial.expect_statement(draw_reader(edit rng), (Scope {}, `{}`), 50)
+
+      if trial.expect_deal(edit rng, "d{step}") is some(changes) {
+        recorded.push(("d{step}", changes))
+      }
+
+      if rng.below(3) == 0 and rng.choice(recorded) is some((id, changes)) {
+        trial.expect_voiding(id, changes)
+      }
+    }
+
+    for song, books in trial.catalog.songs { trial.expect_books(song, books) }
+  })
+}
+
+test "deals that are sent at once each take their part of what's left, once" with scenarios {
+  with_server(() => {
+    clerk = open_catalog()
+    half = terms("sale ann fund 1/2 2026-01-01")
+    ids = ["d1", "d1", "d2"]
+    statuses = simulate(only: [], () => tasks.map_index(3, at => {
+      clerk.put("/deals/{ids[at]}", half).status()
+    }))
+
+    expect statuses.sorted() == [200, 201, 201] and revisions(clerk) == [3, 3, 1]
+    expect amounts(owner_of(clerk, "ann"), "ann") == "38.750000 19.375000 51.666666 51.666666"
+  })
+}
+
+test "of two voidings and a resale at once, just one gets the shares" with scenarios {
+  with_server(() => {
+    clerk = open_catalog()
+    _ = clerk.put("/deals/d1", terms(the_sale))
+    statuses = simulate(only: [], () => tasks.map_index(3, at => {
+      if at > 0 { return void_deal(clerk, "d1").status() }
+      clerk.put("/deals/d2", terms("sale fund bob 1/1 2026-02-01")).status()
+    }))
+
+    expect statuses == [201, 409, 409]
+      or (statuses[0] == 409 and statuses[1..].sorted() == [200, 409])
+    expect revisions(clerk) == [3, 3, 1]
+  })
+}
+
+test "whatever fails, a deal or its voiding changes all of its songs or none" with scenarios {
+  with_server(() => {
+    clerk = open_catalog()
+    (sale, voiding) =
+      simulate(() => (clerk.put("/deals/d1", terms(the_sale)), void_deal(clerk, "d1")))
+
+    saved = clerk.get("/deals/d1")
+    made = if saved.status() == 404 {
+      0
+    } else if saved.json_at("voided") == "false" {
+      1
+    } else {
+      2
+    }
+
+    expect revisions(clerk) == [1 + made, 1 + made, 1]
+    if sale.end is :status(201) { expect made >= 1 }
+    if voiding.end is :status(200) { expect made == 2 }
   })
 }

@@ -85,6 +85,54 @@ fn Model.placed(self, voided: [Int], added: [Move], replaced: fn(Int) -> Int?) -
   Model { ..self, moves, recorded: @recorded + added.size }
 }
 
+// A catalog deal, which moves one piece in every `divisor`.
+pub data Contract {
+  kind: Text,
+  from: Text,
+  to: Text,
+  divisor: Int,
+  countries: List<Text>,
+  day: Int,
+}
+
+fn Contract.receiver(self, piece: Piece) -> Piece? {
+  if @kind == "sale" and piece.owner == @from {
+    Piece {
+      owner: @to,
+      administrator: if piece.administrator == @to { "" } else { piece.administrator },
+    }
+  } else if @kind == "loan" and piece == Piece { owner: @from } {
+    Piece { owner: @from, administrator: @to }
+  } else if @kind == "return" and piece == Piece { owner: @to, administrator: @from } {
+    Piece { owner: @to }
+  } else {
+    none
+  }
+}
+
+// The moves that the contract makes in this song, or none if it would have to cut a piece.
+pub fn Model.moves_for(self, contract: Contract) -> List<Move>? {
+  var moves = List<Move>()
+  for administrator in [""] + parties {
+    for owner in parties {
+      from = Piece { owner, administrator }
+      to = contract.receiver(from) else continue
+      for held in reverse 1..=12 {
+        named = contract.countries.filter(country => {
+          @pieces(country, contract.day).count(piece => piece == from) == held
+        })
+
+        if named.is_empty() { continue }
+        if held % contract.divisor != 0 { return none }
+        pieces = held / contract.divisor
+        moves.push(Move { from, to, pieces, countries: named, day: contract.day })
+      }
+    }
+  }
+
+  moves
+}
+
 pub fn Model.portion(self, party: Str, line: Earnings) -> Seen {
   List.filled_by(line.last - line.first + 1, at => {
     pieces = @pieces(line.country, line.first + at)
