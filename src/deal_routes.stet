@@ -4,6 +4,7 @@ import json { Json }
 import server/http { Request, Response, Staff }
 import server/rules
 import server/verbs { Verbs }
+import ./access
 import ./catalog_deals { Change, Refusal }
 import ./deals { Deal }
 import ./ids { Id, Note }
@@ -34,6 +35,7 @@ fn put_deal(caller: Staff<Text>, request: Request, deal: Id, mode: Mode, terms: 
 
   // The id makes a repeat safe. By a key, it would get a stale reply, or a 409 if that was large.
   database.write(request, rules.staff(caller).ignore_idempotency_key(), (state, tx) => {
+    if tx.role < access.accountant_role { fail error.forbidden() }
     is_new = record_once(edit state, deal, terms, tx.user_id, tx.now) catch Refusal(refusal) {
       return refuse(refusal)
     }

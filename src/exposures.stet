@@ -140,7 +140,7 @@ pub fn list(
   Listed { items, last: none, cost: start_cost + spent }
 }
 
-fn is_after(key: ShowingKey, cursor: ShowingKey?) -> Bool { key > (cursor else return true) }
+pub fn is_after(key: ShowingKey, cursor: ShowingKey?) -> Bool { key > (cursor else return true) }
 
 inline fn showings_after(
   state: State,

@@ -88,7 +88,7 @@ pub spec fn in_force(entries: [Entry]) -> [Transfer] {
   entries.filter(entry => entry.voided_in is none).map(entry => entry.transfer)
 }
 
-spec fn in_force_except(entries: [Entry], numbers: [Int]) -> [Transfer] {
+pub spec fn in_force_except(entries: [Entry], numbers: [Int]) -> [Transfer] {
   in_force(entries.filter(entry => not numbers.has(entry.number)))
 }
 
@@ -116,6 +116,10 @@ pub fn History.revised(self, voided: [Int], recorded: [Transfer], revision: Revi
   }
 
   claim if succeeds and @is_numbered() { result.is_numbered() and result.extends(self) }
+  claim if succeeds {
+    result.revisions == @revisions + [revision]
+      and is_permutation(result.chain(), in_force_except(@entries, voided) + recorded)
+  }
 
   // A revision is never refused if one of the placings makes it sound.
   claim succeeds

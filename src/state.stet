@@ -4,7 +4,7 @@ import error
 import server/saved_state { Tx }
 import server/store
 import ./access
-import ./catalog_deals { CatalogDeal }
+import ./catalog_deals { CatalogDeal, Change }
 import ./grants { Grant, Scope }
 import ./history { History }
 import ./ids { Name }
@@ -91,6 +91,15 @@ pub spec fn State.has_sound_histories(self) -> Bool {
   }
 }
 
+// A deal is saved with all of its revisions, and none of them is saved without it.
+spec fn State.has_whole_deals(self) -> Bool {
+  every id: Text, change: Change {
+    (@deals.row(id) is some(deal) and (deal.changes.has(change) or deal.voidings.has(change)))
+      == (@songs.row(change.song) is some(song)
+        and song.history.revisions.get(change.revision - 1)?.deal == id)
+  }
+}
+
 // An owner's access has no limits, and whoever appointed a delegate is still an owner.
 spec fn State.has_sound_grants(self) -> Bool {
   every party: Text, member: Text {
@@ -118,7 +127,7 @@ pub spec fn State.has_sound_showings(self) -> Bool {
   }
 }
 
-pub proof fn new_state_is_valid() { claim State {}.is_valid() }
+pub proof fn new_state_is_valid() { claim State {}.is_valid() and State {}.has_whole_deals() }
 
 pub State is saved_state.Stored {
   keeps_members = true
@@ -190,6 +199,7 @@ pub State is saved_state.Stored {
     // Only the tests that break a rule on purpose skip the proof.
     if not tx.skips_proof {
       proved require if before.is_valid() { after.is_valid() }
+      proved require if before.has_whole_deals() { after.has_whole_deals() }
       proved require if before.is_valid() { history_is_kept }
       proved require if before.is_valid() { grants_are_allowed }
     }

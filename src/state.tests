@@ -1,6 +1,5 @@
 // These tests break each rule in `State.rules` on purpose. The routes never do, so nothing else
 // would notice if a rule were weakened or removed.
-import ./catalog_deals { Change }
 import ./days { Period }
 import ./grants { Role }
 import ./history { Revision }

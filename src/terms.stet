@@ -1,4 +1,6 @@
 // The terms of a catalog deal, and the ordinary transfers that they come to in one song.
+part proofs/terms
+
 import arrays
 import json { Json }
 import time
@@ -26,8 +28,18 @@ pub data Terms {
 // A null that was meant as a list mustn't sell a whole catalog.
 pub Terms is Json { null_is_none = false }
 
+pub spec fn Terms.covers_song(self, song: Str) -> Bool {
+  songs = @songs else return true
+  any listed in songs { listed == song }
+}
+
 // In order, and each once.
 pub fn Terms.listed_songs(self) -> List<Text>? {
+  claim (result is none) == (@songs is none)
+  claim if result is some(listed) {
+    every song: Text { listed.has(song) == @covers_song(song) }
+  }
+
   Set.of((try @songs).map(song => Text(song))).keys().sorted()
 }
 
@@ -106,6 +118,14 @@ pub spec fn Terms.is_carried_out(self, chain: [Transfer], transfers: [Transfer])
     and every giver: Holder, territory: Territory {
       taken(transfers, giver, territory) * whole == @part.units * @base(chain, giver, territory)
     }
+}
+
+// The later chain is the earlier one, with just such transfers added.
+pub spec fn Terms.took_effect(self, before: [Transfer], after: [Transfer]) -> Bool {
+  opaque
+  any transfers: List<Transfer> {
+    @is_carried_out(before, transfers) and is_permutation(after, before + transfers)
+  }
 }
 
 // What the deal moves in a song that has this chain: the free share first, and then the lent ones
