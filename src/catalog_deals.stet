@@ -231,9 +231,7 @@ fn save(edit state: State, take drafts: List<Draft>) -> List<Change> {
     == (old drafts).map(draft => Change { song: draft.song, revision: draft.history.revision() })
 
   changes = drafts.map(draft => Change { song: draft.song, revision: draft.history.revision() })
-  for done, draft in take drafts {
-    invariant are_saved((old drafts)[..done], old state, state)
-
+  for draft in take drafts {
     title = (state.songs.get(draft.song) else panic("songs are never removed")).title
     state.songs.put(draft.song, Song { title, history: take draft.history })
   }

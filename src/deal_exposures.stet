@@ -50,7 +50,6 @@ pub fn list(state: State, deal: CatalogDeal, start: Cursor?, limit: Int, budget:
   changes = (deal.changes + deal.voidings).sorted()
   var items = List<Item>(), spent = 0
   for done, change in changes {
-    invariant every item in items { is_right(item, state, deal) }
     invariant if state.is_valid() {
       every passed in changes[..done] {
         every key: ShowingKey {

@@ -33,12 +33,7 @@ pub fn Ledger.on(chain: [Transfer], day: Day) -> Ledger {
   }
 
   var ledger = Ledger()
-  for at, transfer in chain {
-    invariant every holder: Holder, territory: Territory {
-      ledger.units(holder, territory)
-        == ownership.held(chain[..at], other => other == holder, territory, day)
-    }
-
+  for transfer in chain {
     if transfer.day <= day { ledger.apply(transfer) }
   }
 

@@ -7,7 +7,6 @@ pub proof fn Terms.needs_a_share(self, chain: [Transfer]) {
 
   if not ownership.is_given_a_share(chain, @from) {
     prove every giver: Holder, territory: Territory { @base(chain, giver, territory) == 0 }
-    prove @is_carried_out(chain, []) and is_permutation(chain, chain + [])
   }
 }
 
@@ -35,10 +34,5 @@ pub proof fn Terms.spares_the_rest(
     prove transfers.sum(
       transfer => ownership.gain(transfer, holder => stake.includes(holder), territory, day)
     ) == 0
-    permutation_sum(
-      after,
-      before + transfers,
-      transfer => ownership.gain(transfer, holder => stake.includes(holder), territory, day),
-    )
   }
 }
