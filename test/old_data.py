@@ -16,7 +16,7 @@ def main():
     subprocess.run(["tar", "-xzf", archive], check=True)
 
     # The first start moves the showings, and the second finds them on disk.
-    for _ in range(2):
+    for deal in "first", "second":
         server = start()
         try:
             clerk = log_in_admin()
@@ -29,6 +29,14 @@ def main():
             [cal] = call(clerk, "GET", "/parties/bob/people")["items"]
             appointed = call(clerk, "GET", f"/accountants/{cal['member']}/appointments")["items"]
             assert [(item["party"], item["name"]) for item in appointed] == [("ann", "ann"), ("bob", "cal")]
+
+            # Its revisions are from before deals, and a deal can be added to them.
+            terms = {"kind": "sale", "from": "ann", "to": "bob", "part": "1/2", "territories": "world",
+                     "effective": "2026-03-01"}
+            call(clerk, "PUT", f"/deals/{deal}", terms)
+            call(clerk, "POST", f"/deals/{deal}/void")
+            named = [made.get("deal") for made in call(clerk, "GET", "/songs/blue/history")["revisions"]]
+            assert named[:3] == [None] * 3 and named[revision:] == [deal] * 2
         finally:
             server.kill()
             server.wait()
