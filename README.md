@@ -54,9 +54,13 @@ the `id` that it gets on joining. Anyone may join, and sees nothing until they'r
 | `PUT /songs/:song`, `GET /songs` | accountants | Registers a song with its `title`, or lists them |
 | `PUT /parties/:party`, `GET /parties` | accountants | The same for parties, with a `name` |
 | `POST /songs/:song/transfers` | accountants | Makes a revision, from `record`, `void` and a `note` |
-| `GET /songs/:song/history` | accountants | Every transfer and revision |
+| `GET /songs/:song/history` | accountants | Every transfer and revision. A revision that a deal or its voiding made names the `deal` |
 | `GET /songs/:song/holders?territory=&day=` | accountants | The known and unclaimed shares |
 | `GET /songs/:song/exposures` | accountants | The lines that were wrongly shown, as things stand. With `?revision=`, those that one revision exposed |
+| `PUT /deals/:deal` | accountants | Records a deal that covers many songs. With `?preview=true`, it saves nothing |
+| `POST /deals/:deal/void` | accountants | Voids the deal's transfers that are still in force, with an optional `note` |
+| `GET /deals/:deal`, `GET /deals` | accountants | A deal, or a list of them without their `changes` |
+| `GET /deals/:deal/exposures` | accountants | What the deal and its voiding exposed, each item with its `song` and `revision` |
 | `POST /lines`, `GET /songs/:song/lines` | accountants | Loads a batch, or lists a song's lines. A line that's already there is skipped |
 | `GET /lines/:line` | accountants | A line, with every party's portion |
 | `PUT /parties/:party/owners/:member` | accountants | Lets an account act as the party's owner. Naming their own gets 403 `own_account` |
@@ -79,6 +83,32 @@ more than they held, the reply is 409 `overdrawn`, with the transfer and territo
 | `loan` | the owner | the administrator |
 | `return` | the administrator | the owner |
 
+**A deal** moves a `part` of all that its giver holds, in every song or in those that `songs` lists:
+
+```sh
+api $clerk PUT /deals/d1 '{"kind":"sale","from":"ann","to":"label","part":"50%",
+  "territories":"world","effective":"2026-02-01","note":"Contract 17"}'
+```
+
+That's a part of what's held on the `effective` day, after the transfers already recorded for that
+day. A `sale` takes it from the seller's free share and from each lent one, whose loan goes with it. A
+`loan` takes it from the free share, and a `return` from what `from` has on loan from `to`.
+
+Each song in which something moves gets one revision of ordinary transfers, which later paperwork
+never resizes, and which can be corrected like any others. Territories with the same share and
+administrator make one transfer. The reply is 201, with the deal's `id`, `terms`, `voided` and
+`changes`, which lists each `song`, its `revision` and its new `transfers`. Sending it again gets 200
+and records nothing, even if it was voided. A deal or a voiding that's refused changes nothing:
+
+| 409 | Why |
+|-|-|
+| `overdrawn`, `too_many_transfers` | As for a revision. These and the next two name the first `song` at fault |
+| `inexact_share` | A share that would move can't be kept exactly. Nothing is rounded |
+| `nothing_held` | Nothing would move in a listed song. With no `song`, nothing would move at all |
+| `deal_differs` | A deal with other terms has that id |
+| `not_in_force` | The deal has no transfers left to void |
+| `deal_too_large` | Its songs are over the limit below |
+
 **A scope** may have `songs`, `territories`, `first_day` and `last_day`. `{}` is everything.
 
 **Lists** return `items` and `next`, and take `?limit=` (up to 200) and `?from=` with the last `next`.
@@ -88,6 +118,12 @@ reply are the first page of `/songs/:song/exposures?revision=N`.
 **Limits.** A song has up to 2,000 transfers in force, and 4,000 counting the voided ones. A party has
 up to 1,000 people, and a batch 10,000 lines in 4 MB. A line covers up to 3,660 days, and its amount
 is within ±100 billion, to six places.
+
+**A deal's limit** is a size of 50,000,000 for the songs that it changes, as it would leave them. Each
+song counts 1,500, each of its transfers 300 (voided or not), each territory that those list 3, and
+each revision 150 plus the bytes of its note. That's about 8,000 songs that end up with 14 transfers.
+Split a larger deal by `songs`. A voiding has the same limit, on the songs as it finds them, so it only
+gets `deal_too_large` if they've grown since. Void the deal by hand in some of them, and try again.
 
 ## Memory and disk
 
@@ -103,6 +139,11 @@ times that, since the files are rewritten as they grow. Reading 240,000 new line
 The showings' caches and buffers grow to about a third of the memory limit (`STET_MEMORY`) and stay
 there, however much is shown. Writes are refused at three quarters, so set the limit to three times
 what the rest takes. An ordinary start reads no showings.
+
+**A deal** in 2,000 songs of 10 transfers takes about 0.15 s to record or to void, and works in 256 MB.
+Other writes wait for it. One at the limit takes under a second, and needs a memory limit of about
+1 GB. With too little, it gets 507 (or its preview 500), and nothing is saved. A version from before
+deals can't open data that this one has written, so copy the folder first if you may go back.
 
 **When the disk is full,** a page of a statement that has anything new to record gets 507, and shows
 nothing. So do transfers, batches and other writes that add data. Pages that the reader has already
@@ -121,9 +162,10 @@ The proofs are about calls that return, and take the store's word for what its t
 - In every saved history, nobody transfers more than they held. So no share is ever negative or over
   the whole.
 - An owner's access has no limits, and whoever appointed a delegate is still an owner.
-- Only accountants change songs, parties and lines. Histories, lines and the records of what was
-  shown are only added to. Only accountants appoint owners, and only owners appoint delegates.
-  Nobody makes their own account an owner.
+- A deal is saved with all of the revisions that it lists, and no other revision names it.
+- Only accountants change songs, parties, deals and lines. Histories, lines and the records of what
+  was shown are only added to, and a deal only changes by being voided, once. Only accountants appoint
+  owners, and only owners appoint delegates. Nobody makes their own account an owner.
 
 That last group is also checked on every change, which isn't saved if it breaks one. The others are
 proved from an empty store onward, and aren't checked when data is loaded.
@@ -141,6 +183,15 @@ proved from an empty store onward, and aren't checked when data is loaded.
   amount is the line's times their average, rounded toward zero, and is never more than the line.
 - A line's owned portions and its unclaimed one add up to it, short by under a millionth each.
 
+**Proved of deals:**
+- In every song and territory that it covers, a recorded deal moves exactly its part of what the giver
+  held on its day, to the other party. It moves nothing else, and leaves other songs alone.
+- What anyone else owns or administers stays the same on every day, and so does the unclaimed share.
+- A voiding takes the deal's transfers out of force, by their numbers, in each of its songs. It leaves
+  all others, and other songs.
+- A deal or a voiding that's refused changes nothing. That a crash saves all of one or none is the
+  store's promise, and is only tested.
+
 **Proved of statements:**
 - A viewer is given only the party's own portions of the lines in their scope. A delegate is
   admitted only before they expire, and is given nothing that the owner who appointed them wouldn't
@@ -157,9 +208,12 @@ proved from an empty store onward, and aren't checked when data is loaded.
   listed only if that revision made such a day worse.
 - No such showing is skipped between where a page starts and where the next one does. That the store
   starts a page at the right row is checked on every call.
+- Both hold of a deal's list too, for the revisions that it and its voiding made.
 
 **Only tested,** mostly against a plain model, and with races, crashes and disk faults:
 - Turning a request into transfers, and the order of transfers on the same day.
+- When a deal or a voiding is refused, and for which song. Also how its transfers are grouped, ordered
+  and written, its previews and repeats, and its speed and size.
 - Which territories are in a region, which lines are in a scope, and which holdings count as a
   party's own or administered ones. The proofs take those as given.
 - Writing and reading cursors, that paging comes to an end, and that no exposure is listed twice.
@@ -170,5 +224,5 @@ proved from an empty store onward, and aren't checked when data is loaded.
 - The list of an accountant's appointments, and changing a password.
 - That only accountants can read the books, and that the other routes keep parties apart.
 
-The gate doesn't run the scripts in slow/, which make four million showings in 256 MB, and correct one
-song 2,000 times. Each says how to run it.
+The gate doesn't run the scripts in slow/, which make four million showings in 256 MB, correct one
+song 2,000 times, and record and void deals that are at the limit. Each says how to run it.
