@@ -1,7 +1,6 @@
 // The terms of a catalog deal, and the ordinary transfers that they come to in one song.
 part proofs/terms
 
-import arrays
 import json { Json }
 import time
 import ./ids { Id, Note }
@@ -194,9 +193,10 @@ fn Terms.transfers_between(self, from: Holder, to: Holder, held: Balances) -> Li
   }
 
   covered = @territories.coverage()
-  var left: Balances = arrays.filled_by(at => if covered[at] { held[at] } else { 0 })
+  var left = List.filled_by(territories.count, at => if covered[at] { held[at] } else { 0 })
   var transfers = List<Transfer>()
   while left.max() is some(largest) and largest > 0 {
+    invariant left.size == territories.count
     invariant every transfer in transfers {
       transfer.from == from and transfer.to == to and transfer.day == @effective.day_number()
     }
@@ -214,9 +214,9 @@ fn Terms.transfers_between(self, from: Holder, to: Holder, held: Balances) -> Li
     spec somewhere = Territory { position: left.find(largest) else 0 }
     prove @territories.covers(somewhere) and held[somewhere.position] == largest
     share = @part.part_of(largest) else fail InexactShare {}
-    region = Region.of(arrays.map(left, units => units == largest))
+    region = Region.of(left.map(units => units == largest))
     transfers.push(Transfer { from, to, share, region, day: @effective.day_number() })
-    left = arrays.map(left, units => if units == largest { 0 } else { units })
+    left = left.map(units => if units == largest { 0 } else { units })
   }
 
   transfers

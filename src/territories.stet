@@ -67,8 +67,8 @@ pub fn Region.coverage(self) -> [Bool; count] {
 }
 
 // The shortest way to write the territories that are covered, with the codes in order.
-pub fn Region.of(covered: [Bool; count]) -> Region {
-  require covered.has(true)
+pub fn Region.of(covered: [Bool]) -> Region {
+  require covered.size == count and covered.has(true)
   claim every territory: Territory { result.covers(territory) == covered[territory.position] }
 
   size = covered.count(is_covered => is_covered)
@@ -76,7 +76,8 @@ pub fn Region.of(covered: [Bool; count]) -> Region {
   if 2 * size <= count { :only(marked(covered, true)) } else { :except(marked(covered, false)) }
 }
 
-fn marked(marks: [Bool; count], wanted: Bool) -> List<Territory> {
+fn marked(marks: [Bool], wanted: Bool) -> List<Territory> {
+  require marks.size == count
   claim every territory: Territory {
     result.has(territory) == (marks[territory.position] == wanted)
   }
