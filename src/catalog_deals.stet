@@ -2,6 +2,7 @@
 // changes all of its songs or none.
 part proofs/catalog_deals
 
+import error
 import ./history { History, Revision, max_in_force }
 import ./ownership
 import ./state { Song, State }
@@ -81,7 +82,7 @@ pub fn record(
       (any draft in drafts { draft.song == tried }) or is_unmoved(state, tried, terms)
     }
 
-    if after_deal(song, history_of(state, song), terms, revision) is some(history) {
+    if after_deal(song, state.history_of(song), terms, revision) is some(history) {
       size += saved_size(history)
       if size > limit { fail Refusal.too_large }
       drafts.push(Draft { song, history })
@@ -107,10 +108,6 @@ fn songs_to_try(state: State, terms: Terms) -> List<Text> {
   terms.listed_songs() else state.songs.all_with_key(it => it.party, terms.from).keys()
 }
 
-fn history_of(state: State, song: Str) -> History {
-  (state.songs.get(song) else panic("a deal's songs are registered")).history
-}
-
 // Returns none if nothing would move.
 fn after_deal(song: Str, history: History, terms: Terms, revision: Revision) -> History? {
   claim if succeeds and result is some(after) and revision.deal is some(id) {
@@ -128,7 +125,8 @@ fn after_deal(song: Str, history: History, terms: Terms, revision: Revision) -> 
   }
 }
 
-// Voids those of the deal's transfers that are still in force. The deal has to be a recorded one.
+// Voids those of the deal's transfers that are still in force. Fails with 404 if there's no such
+// deal.
 pub fn void(edit state: State, id: Str, note: Str, by: Str, at: Moment, limit: Int = max_size) {
   claim if fails { identical(state, old state) }
   claim identical(state, State { ..old state, songs: state.songs, deals: state.deals })
@@ -158,7 +156,7 @@ pub fn void(edit state: State, id: Str, note: Str, by: Str, at: Moment, limit: I
     }
   }
 
-  deal = state.deals.get(id) else panic("it's a recorded deal")
+  deal = error.found(state.deals.get(id))
   if deal.is_voided() { fail Refusal.not_in_force }
   revision = Revision { by, at, note, deal: id }
   var drafts = List<Draft>(), size = 0
@@ -176,7 +174,7 @@ pub fn void(edit state: State, id: Str, note: Str, by: Str, at: Moment, limit: I
         or (state.songs.row(tried.song) is some(row) and is_undone(tried, row.history, row.history))
     }
 
-    before = history_of(state, change.song)
+    before = state.history_of(change.song)
     if after_voiding(change, before, revision) is some(history) {
       size += saved_size(before)
       if size > limit { fail Refusal.too_large }

@@ -39,23 +39,23 @@ const size_of_sale = 2 * (1_500 + 2 * 300 + 3 + 2 * 150 + "Note".size)
 
 test "a deal that only just fits is recorded, and can be voided with the longest note" {
   var state = sample_state()
-  expect record(edit state, "d", sale(), "", now, size_of_sale - 1) fails :too_large
-  expect history_of(state, "a").revision() == 1
+  expect record(edit state, "d", sale(), "", now, size_of_sale - 1) fails Refusal.too_large
+  expect state.history_of("a").revision() == 1
 
   record(edit state, "d", sale(), "", now, size_of_sale)
   void(edit state, "d", "x".repeat(500), "", now, size_of_sale)
-  expect ["a", "b", "c"].map(song => history_of(state, song).revision()) == [3, 3, 2]
+  expect ["a", "b", "c"].map(song => state.history_of(song).revision()) == [3, 3, 2]
 }
 
 test "a deal whose songs have grown too large can be voided once some are done by hand" {
   var state = sample_state()
   record(edit state, "d", sale(), "", now, size_of_sale)
   add_transfer(edit state, "b", claim_of("bo"))
-  expect void(edit state, "d", "", "", now, size_of_sale) fails :too_large
-  expect history_of(state, "a").revision() == 2
+  expect void(edit state, "d", "", "", now, size_of_sale) fails Refusal.too_large
+  expect state.history_of("a").revision() == 2
 
-  history = history_of(state, "b").revised([2], [], Revision { by: "", at: now, note: "" })
+  history = state.history_of("b").revised([2], [], Revision { by: "", at: now, note: "" })
   state.songs.put("b", Song { title: "b", history })
   void(edit state, "d", "", "", now, size_of_sale)
-  expect history_of(state, "a").revision() == 3
+  expect state.history_of("a").revision() == 3
 }

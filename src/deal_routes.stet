@@ -95,8 +95,7 @@ fn void_deal(
   error.check(not mode.preview, "a voiding can't be previewed")
   note = if body.bytes.is_empty() { "" } else { voiding.read().note }
   database.write(request, caller, (state, tx) => {
-    if not state.deals.has(deal) { fail error.not_found() }
-    catalog_deals.void(edit state, deal, note, tx.user_id, tx.now) catch refusal {
+    catalog_deals.void(edit state, deal, note, tx.user_id, tx.now) catch Refusal(refusal) {
       return refuse(refusal)
     }
 
