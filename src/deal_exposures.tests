@@ -12,7 +12,7 @@ const now = Moment.epoch()
 const songs: List<Text> = ["a", "b", "c", "d"]
 
 fn show_all(edit state: State, party: Str) {
-  state.grants.insert((party, party), Grant { role: :owner, member_name: party, by: "" })
+  state.grants.put((party, party), Grant { role: :owner, member_name: party, by: "" })
   viewer = access.viewer_for(state, party, party, now)
   _ = statements.show(edit state, viewer, state.lines.all().keys(), now)
 }
