@@ -1,8 +1,11 @@
 # Notes
 
 ## Open questions
-- Are a deal's `note` and `songs` among the terms that a repeat has to match? They're taken to be, so
-  a repeat with another note gets `deal_differs`, and no note is silently dropped.
+- Does a line count as shown when it's only added into someone's totals? It's taken to, for rule 6,
+  since a filter can narrow the totals to that one line. So asking for totals records each line, as
+  reading the statement does, and a later correction can list lines that were only seen in a sum.
+- Are the totals' amounts JSON strings or numbers? The ticket's cases have strings, but it also says
+  "like the statement's amounts", which are numbers. They're strings, with the statement's digits.
 
 ## What must always hold
 1. The known and unclaimed shares of a song add up to exactly the whole, in every territory and on
@@ -17,6 +20,8 @@
 9. No accountant, the admin included, can make their own account an owner.
 10. A deal moves exactly its part of what the giver held, and nobody else's share.
 11. A deal, or its voiding, changes all of its songs or none, even through a crash.
+12. My totals are exactly what I'd get by adding up every page of my statement, with the same filter.
+13. Amounts in different currencies are never added together, nor are owned and administered ones.
 
 ## Other rules
 - Ids of songs, parties, lines and deals have 1 to 64 letters, digits, dots, dashes and underscores,
@@ -40,6 +45,7 @@
 - An administrator can't sell or lend on a share that it has on loan.
 - A deal's `terms` are given back as they were first sent, with `part` as a fraction. A repeat has the
   same terms if it means the same, however it writes the part, the territories or the order of songs.
+  Its `note` and `songs` are among the terms that have to match.
 - A song that a deal lists twice counts once. An empty list covers no song, so it gets `nothing_held`,
   and a null one gets 400.
 - A deal's bad terms get their 400 before `deal_differs`. Within one song, `inexact_share` comes before
@@ -78,6 +84,10 @@
 - Reading has no quota, and no record of a showing is ever dropped.
 - A line counts as shown once the statement that has it is saved, even if the reply is then lost. If
   that can't be saved, the line isn't shown.
+- Totals read the statement a page at a time. A transfer, a batch or a change of scope that lands
+  meanwhile only counts for the pages after it, as it would for someone who was paging.
+- Totals that are cut short, as by a full disk or the end of the caller's access, give no sums at
+  all. The pages that they had saved by then still count as shown, like a reply that was lost.
 - A line is listed if its viewer's party held some of it, but less than was shown.
 - A line isn't listed just because the wrong account was made its party's owner, since the party did
   hold it.
