@@ -54,11 +54,19 @@ fn show_statement(
   }
 
   (song, line) = wanted.from.cut('~')
-  after: LineKey = (song, line else "")
+  query = Query { filter, after: (song, line else ""), limit: wanted.limit }
+  ShownPage { items, next } = show_page(caller, request, party, query)
+  Page { items: items.map(item => to_reply(item)), next: next.map(key => "{key.0}~{key.1}") }
+}
+
+// The following page, if there is one, starts after `next`.
+data ShownPage { items: List<Item>, next: LineKey? }
+
+fn show_page(caller: SignedIn<Text>, request: Request, party: Id, query: Query) -> ShownPage {
   now = Clock.now()
   found = database.read(request, state => {
     viewer = access.viewer_for(state, party, caller.id, now)
-    search.find(state, viewer, Query { filter, after, limit: wanted.limit })
+    search.find(state, viewer, query)
   })
 
   // Access and ownership may have changed since, so both are looked up again. This isn't a
@@ -70,9 +78,8 @@ fn show_statement(
 
   // The cursor is the key of the last line that was shown, and not of one that was only found. If a
   // transfer has just taken them all away, the next page starts where this one did.
-  last = items.last().map(item => item.key()) else after
-  next = if found.has_more { some("{last.0}~{last.1}") } else { none }
-  Page { items: items.map(item => to_reply(item)), next }
+  last = items.last().map(item => item.key()) else query.after
+  ShownPage { items, next: if found.has_more { some(last) } else { none } }
 }
 
 fn to_reply(item: Item) -> ItemReply {
