@@ -186,11 +186,11 @@ test "when one share is sold to three buyers at once, only one gets it" with sce
 }
 
 // Takes words such as "jan US 2026-01-01 2026-01-31 310".
-fn line(words: Str, song: Str = "blue") -> Text {
+fn line(words: Str, song: Str = "blue", currency: Str = "USD") -> Text {
   [id, territory, first, last, amount] = words.words().list() else panic("a line has five words")
   """
     \{"id":"{id}","song":"{song}","territory":"{territory}","first_day":"{first}",
-    "last_day":"{last}","amount":{amount},"currency":"USD"}
+    "last_day":"{last}","amount":{amount},"currency":"{currency}"}
     """
 }
 
@@ -957,6 +957,7 @@ fn set_up_customer(name: Str) -> Customer {
   _ = owner.client.put("/parties/{party}/delegates/{delegate.id}", manager)
   _ = owner.client.put("/parties/{party}/delegates/{spare.id}", auditor_for(48h, scope))
   for person in [owner, spare] { _ = statement(person, party) }
+  _ = totals(owner, party)
   _ = revise(admin, [], [deal("sale {party} {buyer} 1/10000 2026-01-10")], song)
 
   var lent_sale = deal("sale {party} {buyer} 1/10000 2026-02-02")
@@ -1618,5 +1619,129 @@ test "whatever fails, a deal or its voiding changes all of its songs or none" wi
     expect revisions(clerk) == [1 + made, 1 + made, 1]
     if sale.end is :status(201) { expect made >= 1 }
     if voiding.end is :status(200) { expect made == 2 }
+  })
+}
+
+// The books that the tests of totals start from. Returns an accountant.
+fn open_quarter() -> TestClient {
+  clerk = log_in("admin")
+  for party in ["ann", "bob", "pub"] { _ = clerk.put("/parties/{party}", `{"name":"x"}`) }
+  for song in ["a", "b", "c"] { _ = clerk.put("/songs/{song}", `{"title":"x"}`) }
+
+  loan = deal("loan ann pub 1/3 2026-01-16", only_gb)
+  expect revise(clerk, [], [deal("claim - ann 1/3 2020-01-01"), loan], "a").status() == 201
+  claims = [deal("claim - ann 1/2 2020-01-01"), deal("claim - pub 1/4 2020-01-01")]
+  expect revise(clerk, [], claims, "b").status() == 201
+  expect revise(clerk, [], [deal("claim - bob 1/1 2020-01-01")], "c").status() == 201
+
+  lines = [
+    line("a1 US {in_january} 100", "a"),
+    line("a2 US {in_february} 100", "a"),
+    line("a3 US {in_february} 100", "a"),
+    line("a4 GB {in_january} 93", "a", "GBP"),
+    line("b1 US {in_january} 40", "b"),
+    line("b2 DE {in_january} 8", "b", "EUR"),
+    line("b3 DE {in_january} -8", "b", "EUR"),
+    line("b4 GB {in_february} -10", "b", "GBP"),
+    line("c1 JP {in_january} 500", "c", "JPY"),
+  ]
+
+  expect load(clerk, lines).status() == 200
+  clerk
+}
+
+const only_gb = `{"only":["GB"]}`
+const in_january = "2026-01-01 2026-01-31"
+const in_february = "2026-02-01 2026-02-28"
+
+fn totals(person: Person, party: Str, filter: Str = `{}`) -> Reply {
+  person.client.post("/parties/{party}/totals", filter)
+}
+
+// Each entry's currency, lines, owned amount and administered amount.
+fn entries(reply: Reply) -> List<Text> {
+  json.parse(reply.body).at("totals").items().map(entry => {
+    amounts = ["owned", "administered"].map(kind => entry.at(kind).text())
+    "{entry.at("currency").text()} {entry.at("lines").int()} {amounts.join(" ")}"
+  })
+}
+
+test "an owner's totals are the same each time, and after a restart" with scenarios {
+  with_server(() => {
+    ann = owner_of(open_quarter(), "ann")
+    expected =
+      `{"totals":[{"currency":"EUR","lines":2,"owned":"0.000000","administered":"0.000000"},`
+        + `{"currency":"GBP","lines":2,"owned":"26.000000","administered":"0.000000"},`
+        + `{"currency":"USD","lines":4,"owned":"119.999999","administered":"0.000000"}]}`
+    first = totals(ann, "ann")
+    expect first.status() == 200 and first.body == expected
+    expect totals(ann, "ann").body == expected
+
+    kill()
+    start([])
+    expect totals(ann, "ann").body == expected
+  })
+}
+
+test "totals keep owned and administered amounts apart, and count a line once" with scenarios {
+  with_server(() => {
+    clerk = open_quarter()
+    agent = owner_of(clerk, "pub")
+    expect entries(totals(agent, "pub"))
+      == ["EUR 2 0.000000 0.000000", "GBP 2 -2.500000 16.000000", "USD 1 10.000000 0.000000"]
+
+    // Pub now both owns and administers some of a4.
+    _ = revise(clerk, [], [deal("claim - pub 1/3 2020-01-01", only_gb)], "a")
+    expect entries(totals(agent, "pub"))[1] == "GBP 2 28.500000 16.000000"
+  })
+}
+
+test "totals follow the filter, and a delegate's scope" with scenarios {
+  with_server(() => {
+    (ann, max) = (owner_of(open_quarter(), "ann"), sign_up("max"))
+    expect entries(totals(ann, "ann", `{"first_day":"2026-02-01"}`))
+      == ["GBP 1 -5.000000 0.000000", "USD 2 66.666666 0.000000"]
+    expect totals(ann, "ann", `{"songs":["c"]}`).body == `{"totals":[]}`
+
+    (path, in_gb) = ("/parties/ann/delegates/{max.id}", "\{\"territories\":{only_gb}}")
+    expect ann.client.put(path, manager).status() == 204
+    expect entries(totals(max, "ann", in_gb)) == ["GBP 2 26.000000 0.000000"]
+
+    expect ann.client.put(path, auditor_for(2h, `{"songs":["a"]}`)).status() == 204
+    repeating = Person { ..max, client: max.client.with_header("idempotency-key", "k") }
+    expect entries(totals(repeating, "ann", in_gb)) == ["GBP 1 31.000000 0.000000"]
+    if each(true, false) { wait(2h) } else { _ = ann.client.delete("/parties/ann/people/{max.id}") }
+    expect totals(repeating, "ann", in_gb).status() == 404
+  })
+}
+
+test "totals are refused as the statement is" with scenarios {
+  with_server(() => {
+    clerk = open_quarter()
+    (ann, bob) = (owner_of(clerk, "ann"), owner_of(clerk, "bob"))
+    unknown_territory = `{"territories":{"only":["XX"]}}`
+    for (person, party, filter, status) in [
+      (bob, "ann", `{}`, 404),
+      (accountant(clerk, "cal"), "ann", `{}`, 404),
+      (ann, "nobody", `{}`, 404),
+      (Person { id: "", client: anonymous() }, "ann", `{}`, 401),
+      (ann, "ann", unknown_territory, 400),
+      (bob, "ann", unknown_territory, 400),
+      (ann, "ann", `{"songs":null}`, 400),
+      (ann, "ann", `{"song":"a"}`, 400),
+    ] {
+      refused = totals(person, party, filter)
+      expect refused.status() == status and refused.body == statement(person, party, filter).body
+    }
+  })
+}
+
+test "totals are exact when they're larger than any amount can be" with scenarios {
+  with_server(() => {
+    clerk = open_quarter()
+    largest = List.filled_by(100, at => line("x{at} JP {in_february} 100000000000", "c", "JPY"))
+    expect load(clerk, largest).status() == 200
+    expect entries(totals(owner_of(clerk, "bob"), "bob"))
+      == ["JPY 101 10000000000500.000000 0.000000"]
   })
 }

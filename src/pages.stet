@@ -3,7 +3,9 @@ import json { Json }
 import server/http
 import server/store
 
-pub type PageSize = Int where 1 <= it <= 200
+pub const max_size = 200
+
+pub type PageSize = Int where 1 <= it <= max_size
 
 // `from` is the previous page's `next`.
 pub data Wanted { from: Text = "", limit: PageSize = 100 }

@@ -1,4 +1,4 @@
-// The one route by which owners and their delegates see lines.
+// The routes by which owners and their delegates see lines, one by one or added up.
 import json { Json }
 import time
 import server/http { Request, SignedIn }
@@ -15,11 +15,18 @@ import ./search { Query }
 import ./state { database, State }
 import ./statements { Item, LineKey }
 import ./territories { Territory }
+import ./totals { Total, Totals }
 
-// It's a POST because it saves a record of what it shows.
+// They're POSTs because they save a record of what they show.
 pub fn add_routes(edit router: http.Router<Text>) {
   router.with(http.Options { cpu: 2s }, group => {
     group.write("POST /parties/:party/statement", show_statement)
+  })
+
+  // A statement may have any number of pages. With a `time_limit`, `cpu` is for each step and not
+  // for all of them. Once the client has gone, no more lines are recorded as shown.
+  router.with(http.Options { cpu: 2s, time_limit: forever, cancel_on_disconnect: true }, group => {
+    group.write("POST /parties/:party/totals", show_totals)
   })
 }
 
@@ -57,6 +64,28 @@ fn show_statement(
   query = Query { filter, after: (song, line else ""), limit: wanted.limit }
   ShownPage { items, next } = show_page(caller, request, party, query)
   Page { items: items.map(item => to_reply(item)), next: next.map(key => "{key.0}~{key.1}") }
+}
+
+// The amounts are strings, since many JSON readers would round a number that long.
+data TotalReply { currency: Text, lines: Int, owned: Text, administered: Text }
+data TotalsReply is Json { totals: List<TotalReply> }
+
+// A filter can narrow the totals to one line, so each line in them is recorded as shown. That's
+// done a page at a time, so that other writers never wait long, and memory holds just one page.
+fn show_totals(caller: SignedIn<Text>, request: Request, party: Id, filter: Scope) -> TotalsReply {
+  var so_far = Totals(), query = Query { filter, after: ("", ""), limit: pages.max_size }
+  loop {
+    page = show_page(caller, request, party, query)
+    for item in page.items { so_far.add(item) }
+    query.after = page.next else break
+  }
+
+  TotalsReply { totals: so_far.list().map(total => to_total_reply(total)) }
+}
+
+fn to_total_reply(total: Total) -> TotalReply {
+  Total { currency, lines, owned, administered } = total
+  TotalReply { currency, lines, owned: "{owned}", administered: "{administered}" }
 }
 
 // The following page, if there is one, starts after `next`.
