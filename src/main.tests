@@ -822,9 +822,8 @@ fn start_trial() -> Trial {
       for (first, last) in [(1, 2), (1, 6), (3, 3), (4, 6)] {
         id = "{country}{first}{last}-{song}"
         trial.catalog.lines.push(Earnings { id, song, country, first, last })
-        batch.push(
-          line("{id} {country} 2026-01-0{first} 2026-01-0{last} {12 * (last - first + 1)}", song)
-        )
+        words = "{id} {country} 2026-01-0{first} 2026-01-0{last} {12 * (last - first + 1)}"
+        batch.push(line(words, song, model.currency_of(country)))
       }
     }
   }
@@ -890,6 +889,18 @@ fn Trial.expect_statement(
   (expected, pages)
 }
 
+fn Trial.expect_totals(edit self, reader: Reader, filter: (Scope, Text)) {
+  reply = totals(@person(reader.member), reader.party, filter.1)
+  expected = @catalog.totals(reader, filter.0, Clock.now()) else {
+    expect reply.status() == 404
+    return
+  }
+
+  expect entries(reply) == expected.map(((currency, lines, owned, administered)) => {
+    "{currency} {lines} {owned}.000000 {administered}.000000"
+  })
+}
+
 fn Trial.expect_books(self, song: Str, books: Model) {
   path = "/songs/{song}/exposures?"
   expect exposure_list(@clerk, path, @clerk.get("{path}limit=3").body) == books.exposures()
@@ -913,6 +924,7 @@ test "the server agrees with a plain model" (seed: u64) with scenarios {
     var rng = random.new(seed), trial = start_trial()
     for _ in 0..45 {
       trial.change_access(edit rng)
+      trial.expect_totals(draw_reader(edit rng), draw_scope(edit rng))
       (reader, filter, limit) = (draw_reader(edit rng), draw_scope(edit rng), 2 + rng.below(8))
       (was_held, was_sent) = trial.expect_statement(reader, filter, limit)
 
@@ -1743,5 +1755,111 @@ test "totals are exact when they're larger than any amount can be" with scenario
     expect load(clerk, largest).status() == 200
     expect entries(totals(owner_of(clerk, "bob"), "bob"))
       == ["JPY 101 10000000000500.000000 0.000000"]
+  })
+}
+
+test "a backdated sale lists the lines that were in someone's totals, and no other" with scenarios {
+  with_server(() => {
+    clerk = open_quarter()
+    ann = owner_of(clerk, "ann")
+    for _ in 0..2 { _ = totals(ann, "ann", `{"last_day":"2026-01-31"}`) }
+    kill()
+    start([])
+
+    sale = revise(clerk, [], [deal("sale ann bob 1/3 2026-01-01", only_us)], "a")
+    expect each_item(sale, "line", "exposures.items") == "a1"
+    expect sale.json_at("exposures.items.0.shown.owned.amount") == "33.333333"
+    expect entries(totals(ann, "ann"))[2] == "USD 1 20.000000 0.000000"
+  })
+}
+
+// Ann owns all of the song, whose lines each earned 1 USD in February.
+fn books_with_many_lines(count: Int) -> TestClient {
+  clerk = open_books()
+  expect record(clerk, "claim - ann 1/1 2025-01-01").status() == 201
+  expect load(clerk, List.filled_by(count, at => line("x{at} US {in_february} 1"))).status() == 200
+  clerk
+}
+
+fn exposure_count(clerk: TestClient) -> Int {
+  path = "/songs/blue/exposures?limit=200"
+  all_pages(clerk.get(path).body, cursor => clerk.get("{path}&from={cursor}"))
+    .sum(page => json.parse(page).at("items").items().count())
+}
+
+test "totals count and record each line once, wherever the pages end" with scenarios {
+  with_server(() => {
+    count = each(199, 200, 201, 401)
+    clerk = books_with_many_lines(count)
+    expect entries(totals(owner_of(clerk, "ann"), "ann")) == ["USD {count} {count}.000000 0.000000"]
+    _ = record(clerk, "sale ann bo 1/2 2026-02-01")
+    expect exposure_count(clerk) == count
+  })
+}
+
+test "during a backdated sale, just the lines that totals count are listed" with scenarios {
+  set_time_limit(120s)
+  with_server(() => {
+    clerk = books_with_many_lines(201)
+    (ann, max) = (owner_of(clerk, "ann"), sign_up("max"))
+    _ = ann.client.put("/parties/ann/delegates/{max.id}", manager)
+    replies = simulate(only: [], () => tasks.map_index(3, at => {
+      if at == 2 { return record(clerk, "sale ann bo 1/1 2026-02-01") }
+      totals(if at == 0 { ann } else { max }, "ann")
+    }))
+
+    var counted = 0
+    for reply in replies[..2] {
+      if entries(reply).is_empty() { continue }
+      lines = reply.int_at("totals.0.lines")
+      expect entries(reply) == ["USD {lines} {lines}.000000 0.000000"]
+      counted += lines
+    }
+
+    expect replies[2].status() == 201 and exposure_count(clerk) == counted
+  })
+}
+
+test "a delegate who is removed during their totals gets all of them or none" with scenarios {
+  set_time_limit(120s)
+  with_server(() => {
+    (ann, max) = (owner_of(books_with_many_lines(201), "ann"), sign_up("max"))
+    _ = ann.client.put("/parties/ann/delegates/{max.id}", manager)
+    replies = simulate(only: [], () => tasks.map_index(2, at => {
+      if at == 0 { totals(max, "ann") } else { ann.client.delete("/parties/ann/people/{max.id}") }
+    }))
+
+    expect replies[1].status() == 204
+    expect replies[0].status() == 404 or entries(replies[0]) == ["USD 201 201.000000 0.000000"]
+  })
+}
+
+test "whatever fails, totals that were given are whole and on record" with scenarios {
+  set_time_limit(120s)
+  with_server(() => {
+    clerk = books_with_many_lines(201)
+    ann = owner_of(clerk, "ann")
+    reply = simulate(() => totals(ann, "ann"))
+    expect record(clerk, "sale ann bo 1/2 2026-02-01").status() == 201
+    if reply.end is :status(200) {
+      expect entries(reply) == ["USD 201 201.000000 0.000000"] and exposure_count(clerk) == 201
+    }
+  })
+}
+
+test "on a full disk, totals are only given if all of their lines are on record" with scenarios {
+  with_server(() => {
+    ann = owner_of(books_with_many_lines(201), "ann")
+    _ = statement(ann, "ann", query: "?limit=200")
+    set_disk_fault(:full)
+    expect totals(ann, "ann").status() == 507
+
+    set_disk_fault(:ok)
+    wait(1m)
+    expect entries(totals(ann, "ann")) == ["USD 201 201.000000 0.000000"]
+
+    // Asking again writes nothing, so it never meets this fault.
+    set_disk_fault(:full, optional: true)
+    expect entries(totals(ann, "ann")) == ["USD 201 201.000000 0.000000"]
   })
 }

@@ -22,6 +22,10 @@ pub data Move { from: Piece, to: Piece, pieces: Int, countries: List<Text>, day:
 
 pub data Earnings { id: Text, song: Text, country: Text, first: Int, last: Int }
 
+pub fn currency_of(country: Str) -> Text {
+  if country == "FR" { "EUR" } else { "USD" }
+}
+
 // The pieces that a party owned and administered on each of a line's days.
 pub type Seen = List<(Int, Int)>
 
@@ -225,4 +229,25 @@ pub fn Catalog.statement(
   }
 
   shown
+}
+
+// Each currency on the statement, with its number of lines, and the pieces that were owned and
+// administered on all of their days. Those lines count as shown.
+pub fn Catalog.totals(
+  edit self,
+  reader: Reader,
+  filter: Scope,
+  now: Moment,
+) -> List<(Text, Int, Int, Int)>? {
+  shown = try @statement(reader, filter, now)
+  var totals = List<(Text, Int, Int, Int)>()
+  for currency in ["EUR", "USD"] {
+    ids = @lines.filter(line => currency_of(line.country) == currency).map(line => line.id)
+    items = shown.filter(((id, _)) => ids.has(id))
+    if items.is_empty() { continue }
+    days = items.flat_map(((_, seen)) => seen)
+    totals.push((currency, items.size, days.sum(day => day.0), days.sum(day => day.1)))
+  }
+
+  totals
 }
