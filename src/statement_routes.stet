@@ -23,9 +23,10 @@ pub fn add_routes(edit router: http.Router<Text>) {
     group.write("POST /parties/:party/statement", show_statement)
   })
 
-  // A statement may have any number of pages. With a `time_limit`, `cpu` is for each step and not
-  // for all of them. Once the client has gone, no more lines are recorded as shown.
-  router.with(http.Options { cpu: 2s, time_limit: forever, cancel_on_disconnect: true }, group => {
+  // A statement may have any number of pages, so these limits are as high as they go. The request
+  // may use 40 times `cpu` in all, and other requests run between its pages. Once its client has
+  // gone, no more lines are recorded as shown.
+  router.with(http.Options { cpu: 60s, time_limit: 24h, cancel_on_disconnect: true }, group => {
     group.write("POST /parties/:party/totals", show_totals)
   })
 }
