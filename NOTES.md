@@ -86,6 +86,7 @@
   that can't be saved, the line isn't shown.
 - Totals read the statement a page at a time. A transfer, a batch or a change of scope that lands
   meanwhile only counts for the pages after it, as it would for someone who was paging.
+- Four of a party's requests for totals run at once, and any more wait their turn.
 - Totals that are cut short, as by a full disk or the end of the caller's access, give no sums at
   all. The pages that they had saved by then still count as shown, like a reply that was lost.
 - A line is listed if its viewer's party held some of it, but less than was shown.

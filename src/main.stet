@@ -10,6 +10,7 @@ import server/http
 import server/members
 import server/saved_state
 import server/saved_state_disk
+import server/slots
 import ./access
 import ./accounts
 import ./catalog_routes
@@ -52,7 +53,7 @@ fn main() {
 
   // Check the settings first, since opening the data may upgrade it, and that can't be undone.
   http_config.validate(host)
-  with saved_state.Store = saved_state_disk.open(database) {
+  with slots.Slots = slots.SlotTable(), saved_state.Store = saved_state_disk.open(database) {
     members.add_admin_from_env("ADMIN_NAME", "ADMIN_PASSWORD", database, role: access.admin_role)
     cores.each(config.core_count(port), _ => {
       http.serve(

@@ -1,9 +1,11 @@
 // The routes by which owners and their delegates see lines, one by one or added up.
+import error
 import json { Json }
 import time
 import server/http { Request, SignedIn }
 import server/rules
 import server/saved_state
+import server/slots
 import server/verbs { Verbs }
 import ./access
 import ./days
@@ -71,17 +73,28 @@ fn show_statement(
 data TotalReply { currency: Text, lines: Int, owned: Text, administered: Text }
 data TotalsReply is Json { totals: List<TotalReply> }
 
+// Each request for totals holds memory while it runs, so the rest of a party's wait their turn.
+const totals_at_once = 4
+
+fn show_totals(caller: SignedIn<Text>, request: Request, party: Id, filter: Scope) -> TotalsReply {
+  // Only the party's own people may join its queue.
+  _ = access.viewer_for(database.state(), party, caller.id, Clock.now())
+  found = slots.run_when_free("totals of {party}", () => totals_at_once, forever, () => {
+    add_up_pages(caller, request, party, filter)
+  }) else fail error.new(503, code: "unavailable")
+
+  TotalsReply { totals: found.map(total => to_total_reply(total)) }
+}
+
 // A filter can narrow the totals to one line, so each line in them is recorded as shown. That's
 // done a page at a time, so that other writers never wait long, and memory holds just one page.
-fn show_totals(caller: SignedIn<Text>, request: Request, party: Id, filter: Scope) -> TotalsReply {
+fn add_up_pages(caller: SignedIn<Text>, request: Request, party: Id, filter: Scope) -> List<Total> {
   var so_far = Totals(), query = Query { filter, after: ("", ""), limit: pages.max_size }
   loop {
     page = show_page(caller, request, party, query)
     for item in page.items { so_far.add(item) }
-    query.after = page.next else break
+    query.after = page.next else return so_far.list()
   }
-
-  TotalsReply { totals: so_far.list().map(total => to_total_reply(total)) }
 }
 
 fn to_total_reply(total: Total) -> TotalReply {

@@ -7,7 +7,7 @@ from concurrent.futures import ThreadPoolExecutor
 
 from books import (add_manager, add_owner, add_song, join, list_exposures, load, log_in_admin,
                    read_statement, revise, sale)
-from largest import MAX_DAYS, day, start
+from largest import MAX_DAYS, call, day, start
 
 MEMORY = "64M"
 
@@ -51,6 +51,19 @@ def long_portions(clerk, ann, song):
     return read_at_once(ann, managers(12))
 
 
+def many_totals(clerk, ann, song):
+    """So many are asked for at once that a page for each wouldn't fit."""
+    call(clerk, "PUT", f"/songs/{song}", {"title": "\U0001F3B5" * 125})
+    lines, names = ids("line", 5_000), managers(45)
+    load(clerk, song, lines)
+    readers = [add_manager(ann, "ann", name) for name in names] * 4
+    with ThreadPoolExecutor(len(readers)) as pool:
+        for reply in pool.map(lambda reader: call(reader["token"], "POST", "/parties/ann/totals", {}),
+                              readers):
+            assert [total["owned"] for total in reply["totals"]] == ["1550000.000000"]
+    return [(line, name) for name in names for line in lines]
+
+
 def check_others_can_work(clerk, bob, when):
     load(clerk, "green", ids(when, 1_000))
     assert set(ids(when, 1_000)) <= set(read_statement(bob, "bob"))
@@ -81,5 +94,5 @@ def check(read):
 
 
 if __name__ == "__main__":
-    for read in many_readers, many_corrections, long_portions:
+    for read in many_readers, many_corrections, long_portions, many_totals:
         check(read)
