@@ -77,6 +77,14 @@ data TotalsReply is Json { totals: List<TotalReply> }
 const totals_at_once = 4
 
 fn show_totals(caller: SignedIn<Text>, request: Request, party: Id, filter: Scope) -> TotalsReply {
+  claim if succeeds {
+    any add_up_pages(_, _, asked_of, asked) returned found {
+      asked_of == party
+        and asked == filter
+        and result.totals == found.map(total => to_total_reply(total))
+    }
+  }
+
   // Only the party's own people may join its queue.
   _ = access.viewer_for(database.state(), party, caller.id, Clock.now())
   found = slots.run_when_free("totals of {party}", () => totals_at_once, forever, () => {
@@ -89,13 +97,38 @@ fn show_totals(caller: SignedIn<Text>, request: Request, party: Id, filter: Scop
 // A filter can narrow the totals to one line, so each line in them is recorded as shown. That's
 // done a page at a time, so that other writers never wait long, and memory holds just one page.
 fn add_up_pages(caller: SignedIn<Text>, request: Request, party: Id, filter: Scope) -> List<Total> {
+  // It reads this statement from its start, and each page from where the last one ended.
+  claim before show_page(_, _, asked_of, asked) {
+    asked_of == party
+      and asked.filter == filter
+      and ((show_page never called and asked.after == ("", ""))
+        or (last show_page returned page and page.next == asked.after))
+  }
+
+  // It goes on to the end, and adds up just what those pages showed.
+  claim if succeeds {
+    last show_page returned page
+      and page.next is none
+      and totals.are_totals_of(result, items_shown())
+  }
+
   var so_far = Totals(), query = Query { filter, after: ("", ""), limit: pages.max_size }
   loop {
+    invariant so_far.added == items_shown()
+
+    spec earlier = so_far.added
     page = show_page(caller, request, party, query)
-    for item in page.items { so_far.add(item) }
+    for done, item in page.items {
+      invariant so_far.added == earlier + page.items[..done]
+
+      so_far.add(item)
+    }
+
     query.after = page.next else return so_far.list()
   }
 }
+
+spec fn items_shown() -> [Item] { show_page.calls.flat_map(call => call.result?.items else []) }
 
 fn to_total_reply(total: Total) -> TotalReply {
   Total { currency, lines, owned, administered } = total
@@ -106,6 +139,16 @@ fn to_total_reply(total: Total) -> TotalReply {
 data ShownPage { items: List<Item>, next: LineKey? }
 
 fn show_page(caller: SignedIn<Text>, request: Request, party: Id, query: Query) -> ShownPage {
+  // The page has just the items that `show` put on record for this party, in a change that was
+  // saved.
+  claim if succeeds {
+    any saved_state.Database<State>.change<List<Item>>(_, _) returned items {
+      result.items == items and any statements.show(_, viewer, _, _) returned shown {
+        shown == items and viewer.party == party
+      }
+    }
+  }
+
   now = Clock.now()
   found = database.read(request, state => {
     viewer = access.viewer_for(state, party, caller.id, now)
