@@ -69,6 +69,7 @@ the `id` that it gets on joining. Anyone may join, and sees nothing until they'r
 | `DELETE /parties/:party/people/:member` | the same, or that member | Ends it. An owner can't remove another owner |
 | `GET /me/parties` | members | The parties that the caller can see |
 | `POST /parties/:party/statement` | its owners and delegates | The party's portions, filtered by the scope in the body. It's a POST because it records what it shows |
+| `POST /parties/:party/totals` | the same | What that statement comes to in each currency, all at once |
 
 **Transfers.** `record` lists new ones, and `void` lists the numbers of wrong ones. They're applied
 together or not at all. Each has a `kind`, a `share` (`"1/3"` or `"12.5%"`), an `effective` date, and
@@ -109,6 +110,17 @@ and records nothing, even if it was voided. A deal or a voiding that's refused c
 | `not_in_force` | The deal has no transfers left to void |
 | `deal_too_large` | Its songs are over the limit below |
 
+**Totals** take the statement's filter, and refuse what it refuses. Before the sale above, Ann gets:
+
+```json
+{"totals":[{"currency":"USD","lines":1,"owned":"206.666666","administered":"0.000000"}]}
+```
+
+There's an entry for each currency on the statement, in order of code, even if it comes to zero.
+`lines` counts its items, and `owned` and `administered` add up their amounts, as already rounded.
+The sums are exact at any size, and are strings, so that no JSON reader rounds them. Each line in
+them is recorded as shown, just as if its page had been read, so a later correction can list it.
+
 **A scope** may have `songs`, `territories`, `first_day` and `last_day`. `{}` is everything.
 
 **Lists** return `items` and `next`, and take `?limit=` (up to 200) and `?from=` with the last `next`.
@@ -140,15 +152,20 @@ The showings' caches and buffers grow to about a third of the memory limit (`STE
 there, however much is shown. Writes are refused at three quarters, so set the limit to three times
 what the rest takes. An ordinary start reads no showings.
 
+**Totals** of 240,000 lines take 1 to 2 s, which is about half as long as reading the pages. Other
+requests go on meanwhile. The slowest lines, with 2,000 changes of share in each, take 2 ms apiece,
+and the server stops a request after 40 minutes of CPU time.
+
 **A deal** in 2,000 songs of 10 transfers takes about 0.15 s to record or to void, and works in 256 MB.
 Other writes wait for it. One at the limit takes under a second, and needs a memory limit of about
 1 GB. With too little, it gets 507 (or its preview 500), and nothing is saved. A version from before
 deals can't open data that this one has written, so copy the folder first if you may go back.
 
 **When the disk is full,** a page of a statement that has anything new to record gets 507, and shows
-nothing. So do transfers, batches and other writes that add data. Pages that the reader has already
-seen still work, and so do the accountants' lists. No record is dropped, and it all works again once
-there's room, with no restart. Up to 350 MB of the disk is held in reserve.
+nothing. So do totals that include such a page, and transfers, batches and other writes that add data.
+Pages that the reader has already seen still work, and so do the accountants' lists. No record is
+dropped, and it all works again once there's room, with no restart. Up to 350 MB of the disk is held
+in reserve.
 
 **Data from a version that kept showings in memory** is moved to disk at the first start, which
 takes about 3 s for each million. That one start needs the memory limit that the data was written
@@ -203,6 +220,12 @@ proved from an empty store onward, and aren't checked when data is loaded.
 - Every item in a statement's reply is on record, in a change that was saved, and nothing else is
   put on record with it.
 
+**Proved of totals:**
+- They're made by the statement's own code, which reads the pages for that party and filter from the
+  first to the last, each from where the one before ended. All of those items are put on record.
+- There's one entry for each currency on those pages, in order. It counts just that currency's items,
+  and has the exact sum of their owned amounts, and apart from it, of their administered ones.
+
 **Proved of exposures:**
 - A showing is listed only if it had more, on some day, than its party held. For one revision, it's
   listed only if that revision made such a day worse.
@@ -217,6 +240,8 @@ proved from an empty store onward, and aren't checked when data is loaded.
 - Which territories are in a region, which lines are in a scope, and which holdings count as a
   party's own or administered ones. The proofs take those as given.
 - Writing and reading cursors, that paging comes to an end, and that no exposure is listed twice.
+- That a page's cursor, which totals follow too, skips and repeats no line. Also how a sum is written
+  out, and how quickly totals come.
 - That the routes pass the right caller, party and history to the proved code, and write out its
   answers, such as a share's fraction.
 - That reading doesn't use up memory, what happens on a full disk, and that older data opens.
@@ -225,4 +250,5 @@ proved from an empty store onward, and aren't checked when data is loaded.
 - That only accountants can read the books, and that the other routes keep parties apart.
 
 The gate doesn't run the scripts in slow/, which make four million showings in 256 MB, correct one
-song 2,000 times, and record and void deals that are at the limit. Each says how to run it.
+song 2,000 times, record and void deals that are at the limit, and add up 60,000 of the slowest lines.
+Each says how to run it.
