@@ -175,6 +175,11 @@ under. The older version can't open the folder afterward, so copy it first if yo
 
 The proofs are about calls that return, and take the store's word for what its tables do.
 
+The rules on the saved data cover whole routes. The other proofs cover the code that works out an
+answer, and little of the route around it. So it's only tested that a route hands that code the right
+caller, party, time, history, filter and cursor, that it records nothing more, and that it writes each
+part of the answer in the right field.
+
 **Proved of the saved data,** for every route and any that's added:
 - In every saved history, nobody transfers more than they held. So no share is ever negative or over
   the whole.
@@ -182,18 +187,20 @@ The proofs are about calls that return, and take the store's word for what its t
 - A deal is saved with all of the revisions that it lists, and no other revision names it.
 - Only accountants change songs, parties, deals and lines. Histories, lines and the records of what
   was shown are only added to, and a deal only changes by being voided, once. Only accountants appoint
-  owners, and only owners appoint delegates. Nobody makes their own account an owner.
+  owners, and only owners appoint delegates. No account makes itself an owner, though nothing stops
+  an accountant from joining again and appointing that second account.
 
-That last group is also checked on every change, which isn't saved if it breaks one. The others are
-proved from an empty store onward, and aren't checked when data is loaded.
+The rules in that last item are also checked on every change, which isn't saved if it breaks one. The
+others are proved from an empty store onward, and aren't checked when data is loaded.
 
 **Proved of shares and portions:**
 - A song's known and unclaimed shares add up to exactly the whole in every territory on every day.
-- A revision records and voids just the transfers that it's given. If it changes something, voids
-  only what's in force, and either records nothing or leaves the song within both limits, it's
-  accepted exactly when nobody then transfers more than they held, in one of the orders that are
-  tried for a day's transfers (NOTES.md has them). A refusal's reason is true of the first order,
-  down to which limit was passed, or the transfer, the territory and the share held.
+- A revision records and voids just the transfers that it's given.
+- A revision is refused only if it's empty, voids what isn't in force, records past a song's limits,
+  or has someone transfer more than they held in each order that's tried for a day's transfers
+  (NOTES.md has them).
+- A refusal's reason is true. For an overdraft, so are its transfer, territory and share held, in the
+  first of those orders.
 - A revision leaves alone the days before what it records or voids, and the shares of parties that
   it doesn't name. A portion depends only on its line's days, so a seller keeps the earlier periods.
 - A portion has just the days on which its party held a share, each once and with that share. Its
@@ -202,7 +209,8 @@ proved from an empty store onward, and aren't checked when data is loaded.
 
 **Proved of deals:**
 - In every song and territory that it covers, a recorded deal moves exactly its part of what the giver
-  held on its day, to the other party. It moves nothing else, and leaves other songs alone.
+  held on its day, to the other party. It moves nothing else, and leaves other songs alone. That a
+  seller isn't left administering what it sold, and so still seeing its lines, is only tested.
 - What anyone else owns or administers stays the same on every day, and so does the unclaimed share.
 - A voiding takes the deal's transfers out of force, by their numbers, in each of its songs. It leaves
   all others, and other songs.
@@ -217,14 +225,15 @@ proved from an empty store onward, and aren't checked when data is loaded.
   full. A transfer that lands while it's being made can shorten it.
 - A page's items, and whether there are more, don't depend on anyone else's shares or on any line
   that the viewer can't see. How long the reply takes does depend on them, and isn't hidden.
-- Every item in a statement's reply is on record, in a change that was saved, and nothing else is
-  put on record with it.
+- Every item in a statement's reply is on record, in a change that was saved. Showing a page records
+  nothing but its items.
 
 **Proved of totals:**
-- They're made by the statement's own code, which reads the pages for that party and filter from the
-  first to the last, each from where the one before ended. All of those items are put on record.
+- They add up just the items on the pages that they read, and all of those items are put on record.
+- They ask for the first page and then each next one, until a page says that it's the last. That those
+  pages are the whole statement for the filter, with no line skipped or repeated, is only tested.
 - There's one entry for each currency on those pages, in order. It counts just that currency's items,
-  and has the exact sum of their owned amounts, and apart from it, of their administered ones.
+  and has two exact sums: one of their owned amounts, and one of their administered amounts.
 
 **Proved of exposures:**
 - A showing is listed only if it had more, on some day, than its party held. For one revision, it's
@@ -239,14 +248,13 @@ proved from an empty store onward, and aren't checked when data is loaded.
   and written, its previews and repeats, and its speed and size.
 - Which territories are in a region, which lines are in a scope, and which holdings count as a
   party's own or administered ones. The proofs take those as given.
-- Writing and reading cursors, that paging comes to an end, and that no exposure is listed twice.
-- That a page's cursor, which totals follow too, skips and repeats no line. Also how a sum is written
-  out, and how quickly totals come.
-- That the routes pass the right caller, party and history to the proved code, and write out its
-  answers, such as a share's fraction.
-- That reading doesn't use up memory, what happens on a full disk, and that older data opens.
-- That a statement passes quickly over the lines that aren't the viewer's.
-- The list of an accountant's appointments, and changing a password.
+- That following a list's `next` skips and repeats nothing, and comes to an end.
+- How shares and sums are written out.
+- That the records of what was shown don't use up memory. Hundreds of requests at once with long
+  filters can, and other parties' requests then fail (see REVIEWS.md).
+- What happens on a full disk, and that older data opens.
+- That totals come quickly, and that a statement passes quickly over lines that aren't the viewer's.
+- That only the admin appoints accountants, the list of their appointments, and changing a password.
 - That only accountants can read the books, and that the other routes keep parties apart.
 
 The gate doesn't run the scripts in slow/, which make four million showings in 256 MB, correct one
