@@ -61,3 +61,47 @@ Each of these was seen, and may be as intended.
   each data file of a small store cut short.
 
 A full disk wasn't tried.
+
+## 2027-01-09, a second look
+
+No new bug was found. The code is the same as in the review above, whose bug wasn't tried again.
+
+### For the owner to decide
+
+Each of these was seen, and may be as intended.
+- **An admin can never be dismissed.** Starting with a new `ADMIN_NAME` adds a second admin, but that
+  one gets 403 `outranked` from `DELETE /accountants/:member` for the first. So an admin who has left,
+  or whoever took over their account, can still log in and change the books.
+- **One owner can fill the disk by reading.** With 240,000 lines, Ann appointed 40 managers, had each ask
+  for totals once, and removed them. That added 470 MB in under two minutes, and it's never dropped.
+  Anyone can join, and reading has no quota. On a full disk, pages with anything new to record get 507.
+- **Late paperwork can leave a share with someone who sold everything.** Ann has 1/2 of a song, and a
+  deal sells 100% of her catalog from 2026-02-01. Her claim to another 1/4, from 2020, is then recorded.
+  She's shown 25 of March's 100 USD as her own. README.md says that a deal is never resized, but the
+  revision's reply doesn't mention the deal, and sending the deal again gets 200 and moves nothing.
+- **A line that was loaded under the wrong song is never listed.** Bob read one of 500 USD. It was then
+  offset, as NOTES.md says to do, and loaded under the right song. The wrong song has no exposures, and
+  Bob's statement keeps both the line and its offset.
+- **Two ordinary deals are refused whole, for one song.** Selling half of a catalog gets `overdrawn` if
+  a song is wholly on loan and its return was recorded in advance. Selling 33.33% gets `inexact_share`
+  if the seller has 33.33% of a song.
+- **When lines fill the memory, logins stop too.** README.md says only that writes are refused. In 256 MB,
+  2.9 million lines were accepted. An owner's login and a change of password then got 503, even after a
+  restart. Removing a delegate still worked, but narrowing one's scope got 507, as it does on a full disk.
+
+### What else was tried
+
+- A full disk, simulated by failing the server's writes past a quota, both suddenly and gradually, with
+  a restart while it was full. Pages that had been seen, logins and removals still worked, the rest came
+  back with room, and exactly the 166,000 lines that the managers had been sent were then listed.
+- Eight readers racing 148 deals and 136 voidings, through eight kills. Of 8,593 different views that
+  were sent, just the 4,357 that a separate model found overstated were listed, each once.
+- A store of 200,000 showings with its data files removed, cut short or changed by one bit, with parts
+  from an older copy, through a link, and replaced while in use. Each gave the whole list or an error.
+- 89 kills at different system calls of a first start, with and without the older version's data.
+- 3,000 requests for totals that were abandoned. The party's next ones still ran, and were right.
+- One keyed revision sent six times at once, and again after a kill. It was recorded once.
+- Lines and transfers in the years 0, 1950 and 9999, other spellings of a member's id and of `preview`,
+  bodies that aren't JSON or repeat a name, and an admin dismissing themselves.
+- Removing an owner with 590 delegates who have the longest scopes, an overdraft at the end of nearly
+  2,000 transfers, and deals of 20,000 songs and of 60,000 transfers. Each took under half a second.
