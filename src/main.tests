@@ -1863,3 +1863,57 @@ test "on a full disk, totals are only given if all of their lines are on record"
     expect entries(totals(ann, "ann")) == ["USD 201 201.000000 0.000000"]
   })
 }
+
+// Ann has half of the song a, whose line w runs from March into April. Carl has all of the song b.
+fn open_year() -> TestClient {
+  clerk = log_in("admin")
+  for party in ["ann", "bob", "carl"] { _ = clerk.put("/parties/{party}", `{"name":"x"}`) }
+  for song in ["a", "b"] { _ = clerk.put("/songs/{song}", `{"title":"x"}`) }
+
+  expect revise(clerk, [], [deal("claim - ann 1/2 2020-01-01")], "a").status() == 201
+  expect revise(clerk, [], [deal("claim - carl 1/1 2020-01-01")], "b").status() == 201
+  lines = [
+    line("j US {in_january} 40", "a"),
+    line("m US 2026-03-01 2026-03-31 100", "a"),
+    line("w US 2026-03-30 2026-04-05 70", "a"),
+  ]
+
+  expect load(clerk, lines).status() == 200
+  clerk
+}
+
+// A filter or a scope, from one day of 2026 to another.
+fn dates(first: Str, last: Str) -> Text {
+  json.object().put("first_day", "2026-{first}").put("last_day", "2026-{last}").finish()
+}
+
+test "a line that runs into the next quarter counts in that one, whole" with scenarios {
+  with_server(() => {
+    ann = owner_of(open_year(), "ann")
+    expect entries(totals(ann, "ann", dates("01-01", "12-31"))) == ["USD 3 105.000000 0.000000"]
+    expect entries(totals(ann, "ann", dates("01-01", "03-31"))) == ["USD 2 70.000000 0.000000"]
+    expect entries(totals(ann, "ann", dates("04-01", "06-30"))) == ["USD 1 35.000000 0.000000"]
+
+    second = statement(ann, "ann", dates("04-01", "06-30"))
+    expect each_item(second, "line") == "w"
+      and second.json_at("items.0.owned.amount") == "35.000000"
+    expect each_item(second, "first_day") == "2026-03-30"
+    expect each_item(second, "last_day") == "2026-04-05"
+    expect each_item(statement(ann, "ann", dates("03-30", "04-04")), "line") == "m"
+  })
+}
+
+test "a delegate's scope takes only the lines that lie wholly within it, whatever the filter"
+    with scenarios {
+  with_server(() => {
+    (ann, max) = (owner_of(open_year(), "ann"), sign_up("max"))
+    (path, second_quarter) = ("/parties/ann/delegates/{max.id}", dates("04-01", "06-30"))
+    expect ann.client.put(path, manager.replace(`{}`, second_quarter)).status() == 204
+    for filter in [`{}`, second_quarter] {
+      expect totals(max, "ann", filter).body == `{"totals":[]}`
+    }
+
+    expect ann.client.put(path, manager.replace(`{}`, dates("03-01", "06-30"))).status() == 204
+    expect entries(totals(max, "ann", second_quarter)) == ["USD 1 35.000000 0.000000"]
+  })
+}
