@@ -5,10 +5,12 @@ import tasks
 import server/access_test { Customer }
 import server/request_search
 import server/scenarios { Reply, TestClient, anonymous, as_user, kill, set_disk_fault, start, wait }
+import ./days
 import ./deals { Deal }
 import ./model {
   Catalog, Contract, Delegate, Earnings, Model, Move, Piece, Reader, Scope, Seen, Shortage,
 }
+import ./samples
 
 fn with_server(scenario: fn()) {
   scenarios.run(main, settings: ["ADMIN_NAME=admin", "ADMIN_PASSWORD=admin password"], scenario)
@@ -1915,5 +1917,48 @@ test "a delegate's scope takes only the lines that lie wholly within it, whateve
 
     expect ann.client.put(path, manager.replace(`{}`, dates("03-01", "06-30"))).status() == 204
     expect entries(totals(max, "ann", second_quarter)) == ["USD 1 35.000000 0.000000"]
+  })
+}
+
+// Days are counted from 1 January 2026.
+fn date_at(day: Int) -> Text { "{days.date_of(samples.day_of("2026-01-01") + day)}" }
+
+// The number of lines and the owned amount, in millionths, from one day to another.
+fn period_totals(person: Person, first: Int, last: Int) -> (Int, Int) {
+  filter = json.object().put("first_day", date_at(first)).put("last_day", date_at(last))
+  reply = totals(person, "ann", filter.finish())
+  if entries(reply).is_empty() { return (0, 0) }
+  owned = reply.text_at("totals.0.owned").replace(".", "").to_int() else panic("not an amount")
+  (reply.int_at("totals.0.lines"), owned)
+}
+
+test "however a year is divided, its periods' totals add up to its own" (seed: u64) with scenarios {
+  set_time_limit(120s)
+  with_server(() => {
+    var rng = random.new(seed)
+    clerk = open_year()
+    lines = List.filled_by(30, at => {
+      first = rng.below(425) - 30
+      last = first + rng.below([1, 40, 400][at % 3])
+      line("x{at} US {date_at(first)} {date_at(last)} {rng.below(1_000) - 100}", "a")
+    })
+
+    expect load(clerk, lines).status() == 200
+    expect revise(clerk, [], [deal("sale ann bob 1/3 {date_at(rng.below(365))}")], "a").status()
+      == 201
+    (ann, max) = (owner_of(clerk, "ann"), sign_up("max"))
+    _ = ann.client.put(
+      "/parties/ann/delegates/{max.id}",
+      manager.replace(`{}`, dates("02-10", "11-20")),
+    )
+
+    starts =
+      Set.of([0, 365] + List.filled_by(1 + rng.below(12), _ => rng.below(365))).keys().sorted()
+    for person in [ann, max] {
+      periods =
+        List.filled_by(starts.size - 1, at => period_totals(person, starts[at], starts[at + 1] - 1))
+      expect (periods.sum(period => period.0), periods.sum(period => period.1))
+        == period_totals(person, 0, 364)
+    }
   })
 }

@@ -1,5 +1,6 @@
 // Finds the lines for a page of a statement. That may pass over many others, so it's apart from
 // `statements.show`, which holds up other writers.
+import time
 import ./access { Viewer }
 import ./grants { Scope, SongSet }
 import ./ownership { Transfer }
@@ -35,6 +36,27 @@ pub spec fn is_wanted(state: State, viewer: Viewer, query: Query, key: LineKey) 
     and is_visible(state, viewer, key)
     and state.lines.row(key) is some(line)
     and query.filter.has(key.0, line)
+}
+
+// If a filter's period is cut in two, each of its lines is in just one part, and neither has any
+// other. More cuts give any way to divide a year.
+pub proof fn periods_divide_the_lines(
+  state: State,
+  viewer: Viewer,
+  query: Query,
+  end: time.Date,
+  start: time.Date,
+  key: LineKey,
+) {
+  require start.day_number() == end.day_number() + 1
+  require if query.filter.first_day is some(first) { first.day_number() <= end.day_number() }
+  require if query.filter.last_day is some(last) { start.day_number() <= last.day_number() }
+
+  spec earlier = Query { ..query, filter: Scope { ..query.filter, last_day: end } }
+  spec later = Query { ..query, filter: Scope { ..query.filter, first_day: start } }
+  claim is_wanted(state, viewer, query, key)
+    == (is_wanted(state, viewer, earlier, key) or is_wanted(state, viewer, later, key))
+  claim not (is_wanted(state, viewer, earlier, key) and is_wanted(state, viewer, later, key))
 }
 
 pub spec fn has_view(state: State, viewer: Viewer, key: LineKey, view: View) -> Bool {
