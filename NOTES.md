@@ -1,11 +1,7 @@
 # Notes
 
 ## Open questions
-- Does a line count as shown when it's only added into someone's totals? It's taken to, for rule 6,
-  since a filter can narrow the totals to that one line. So asking for totals records each line, as
-  reading the statement does, and a later correction can list lines that were only seen in a sum.
-- Are the totals' amounts JSON strings or numbers? The ticket's cases have strings, but it also says
-  "like the statement's amounts", which are numbers. They're strings, with the statement's digits.
+None.
 
 ## What must always hold
 1. The known and unclaimed shares of a song add up to exactly the whole, in every territory and on
@@ -22,6 +18,7 @@
 11. A deal, or its voiding, changes all of its songs or none, even through a crash.
 12. My totals are exactly what I'd get by adding up every page of my statement, with the same filter.
 13. Amounts in different currencies are never added together, nor are owned and administered ones.
+14. However I divide a year into periods, their totals add up to the year's.
 
 ## Other rules
 - Ids of songs, parties, lines and deals have 1 to 64 letters, digits, dots, dashes and underscores,
@@ -69,7 +66,6 @@
   by under a millionth each. Currencies are never converted.
 - Accountants say who a party's owners are, and can remove anyone. Owners appoint its managers and
   auditors.
-- A delegate whose scope has dates sees only the lines that lie wholly within them.
 - A delegate whose time has run out sees nothing, but stays on the party's list of people, and
   counts toward its limit, until they're removed.
 - Delegates can't appoint others. When an owner's account loses a party, so do the delegates that it

@@ -68,7 +68,7 @@ the `id` that it gets on joining. Anyone may join, and sees nothing until they'r
 | `GET /parties/:party/people` | its owners, accountants | Who has been given access, and until when |
 | `DELETE /parties/:party/people/:member` | the same, or that member | Ends it. An owner can't remove another owner |
 | `GET /me/parties` | members | The parties that the caller can see |
-| `POST /parties/:party/statement` | its owners and delegates | The party's portions, filtered by the scope in the body. It's a POST because it records what it shows |
+| `POST /parties/:party/statement` | its owners and delegates | The party's portions, narrowed by the filter in the body. It's a POST because it records what it shows |
 | `POST /parties/:party/totals` | the same | What that statement comes to in each currency, all at once |
 
 **Transfers.** `record` lists new ones, and `void` lists the numbers of wrong ones. They're applied
@@ -121,7 +121,11 @@ There's an entry for each currency on the statement, in order of code, even if i
 The sums are exact at any size, and are strings, so that no JSON reader rounds them. Each line in
 them is recorded as shown, just as if its page had been read, so a later correction can list it.
 
-**A scope** may have `songs`, `territories`, `first_day` and `last_day`. `{}` is everything.
+**A scope** may have `songs`, `territories`, `first_day` and `last_day`. `{}` is everything. A
+delegate sees only the lines that lie wholly within their scope's dates, whatever the filter.
+
+**A filter** has the same fields, but its dates take each line whose last day is within them, whole. So
+a line from 30 March to 5 April is in the second quarter, and the quarters add up to the year.
 
 **Lists** return `items` and `next`, and take `?limit=` (up to 200) and `?from=` with the last `next`.
 A page may be short, or even empty, so go on until `next` is null. The `exposures` in a revision's
@@ -223,6 +227,8 @@ others are proved from an empty store onward, and aren't checked when data is lo
   be.
 - A page has the viewer's next lines in order, with none left out, and ends early only when it's
   full. A transfer that lands while it's being made can shorten it.
+- If a filter's period is cut in two, each of its lines is in just one part, and neither has any other.
+  That the parts' totals then add up to the whole's is only tested.
 - A page's items, and whether there are more, don't depend on anyone else's shares or on any line
   that the viewer can't see. How long the reply takes does depend on them, and isn't hidden.
 - Every item in a statement's reply is on record, in a change that was saved. Showing a page records
@@ -246,8 +252,8 @@ others are proved from an empty store onward, and aren't checked when data is lo
 - Turning a request into transfers, and the order of transfers on the same day.
 - When a deal or a voiding is refused, and for which song. Also how its transfers are grouped, ordered
   and written, its previews and repeats, and its speed and size.
-- Which territories are in a region, which lines are in a scope, and which holdings count as a
-  party's own or administered ones. The proofs take those as given.
+- Which territories are in a region, which lines are in a scope or a filter, and which holdings count
+  as a party's own or administered ones. The proofs take those as given.
 - That following a list's `next` skips and repeats nothing, and comes to an end.
 - How shares and sums are written out.
 - That the records of what was shown don't use up memory. Hundreds of requests at once with long

@@ -18,7 +18,7 @@ pub data Grant {
   expires: Moment? = none,
 } where role is not :auditor or expires is not none
 
-// A set of lines. Each field that's given narrows it.
+// The lines that a delegate may see. Each field that's given narrows it.
 pub data Scope {
   songs: List<Id>? = none,
   territories: Region = :world,
@@ -28,12 +28,13 @@ pub data Scope {
 
 pub Scope is Json { null_is_none = false }
 
-pub fn Scope.has_song(self, song: Str) -> Bool {
-  songs = @songs else return true
-  songs.any(listed => listed == song)
+// With no list, every song is.
+pub fn is_among(song: Str, songs: List<Id>?) -> Bool {
+  listed = songs else return true
+  listed.any(id => id == song)
 }
 
-pub fn Scope.has(self, song: Str, line: Line) -> Bool { @has_line(line) and @has_song(song) }
+pub fn Scope.has(self, song: Str, line: Line) -> Bool { @has_line(line) and is_among(song, @songs) }
 
 // A line has to be wholly within the days, since its amount would tell of the others too.
 pub fn Scope.has_line(self, line: Line) -> Bool {
@@ -42,13 +43,13 @@ pub fn Scope.has_line(self, line: Line) -> Bool {
   @territories.covers(line.territory)
 }
 
-// A scope's songs, for asking about many without going through its list each time.
+// A scope's or a filter's songs, for asking about many without going through its list each time.
 pub type SongSet { listed: Set<Text>? }
 
-pub fn SongSet.new(scope: Scope) -> SongSet {
-  claim every song: Text { result.has(song) == scope.has_song(song) }
+pub fn SongSet.new(songs: List<Id>?) -> SongSet {
+  claim every song: Text { result.has(song) == is_among(song, songs) }
 
-  SongSet { listed: scope.songs.map(songs => Set.of(songs.map(song => Text(song)))) }
+  SongSet { listed: songs.map(listed => Set.of(listed.map(song => Text(song)))) }
 }
 
 pub fn SongSet.has(self, song: Str) -> Bool { @listed?.has(song) else true }

@@ -192,12 +192,13 @@ pub data Scope {
   last: Int = last_day,
 }
 
-fn Scope.has(self, line: Earnings) -> Bool {
-  @songs.has(line.song)
-    and @countries.has(line.country)
-    and @first <= line.first
-    and line.last <= @last
+// What it takes as a filter.
+fn Scope.has_end_of(self, line: Earnings) -> Bool {
+  @songs.has(line.song) and @countries.has(line.country) and @first <= line.last <= @last
 }
+
+// What it takes as a delegate's scope.
+fn Scope.has_all_of(self, line: Earnings) -> Bool { @has_end_of(line) and @first <= line.first }
 
 pub data Delegate { scope: Scope, expires: Moment? }
 
@@ -223,7 +224,7 @@ pub fn Catalog.statement(
 
   var shown = List<(Text, Seen)>()
   for line in @lines.sorted_by(line => (line.song[..], line.id[..])) {
-    if not scope.has(line) or not filter.has(line) { continue }
+    if not scope.has_all_of(line) or not filter.has_end_of(line) { continue }
     edit song = @songs.get(line.song) else panic("each line has a song")
     if song.show(reader, line) is some(seen) { shown.push((line.id, seen)) }
   }

@@ -2,14 +2,15 @@
 // `statements.show`, which holds up other writers.
 import time
 import ./access { Viewer }
-import ./grants { Scope, SongSet }
+import ./filters { Filter }
+import ./grants { SongSet }
 import ./ownership { Transfer }
 import ./portions { View }
 import ./state { State }
 import ./statements { LineKey, is_visible }
 import ./tenures { Tenure }
 
-pub data Query { filter: Scope, after: LineKey, limit: Int }
+pub data Query { filter: Filter, after: LineKey, limit: Int }
 
 // Only proofs have the `views`, so nothing can show one without recording it.
 pub data Found {
@@ -52,8 +53,8 @@ pub proof fn periods_divide_the_lines(
   require if query.filter.first_day is some(first) { first.day_number() <= end.day_number() }
   require if query.filter.last_day is some(last) { start.day_number() <= last.day_number() }
 
-  spec earlier = Query { ..query, filter: Scope { ..query.filter, last_day: end } }
-  spec later = Query { ..query, filter: Scope { ..query.filter, first_day: start } }
+  spec earlier = Query { ..query, filter: Filter { ..query.filter, last_day: end } }
+  spec later = Query { ..query, filter: Filter { ..query.filter, first_day: start } }
   claim is_wanted(state, viewer, query, key)
     == (is_wanted(state, viewer, earlier, key) or is_wanted(state, viewer, later, key))
   claim not (is_wanted(state, viewer, earlier, key) and is_wanted(state, viewer, later, key))
@@ -113,7 +114,7 @@ pub fn find(state: State, viewer: Viewer, query: Query) -> Found {
     visible_needs_a_share(state, viewer, key)
   }
 
-  (asked_for, allowed) = (SongSet(query.filter), SongSet(viewer.grant.scope))
+  (asked_for, allowed) = (SongSet(query.filter.songs), SongSet(viewer.grant.scope.songs))
   var found = Found {}, spent = 0
   for row in songs {
     invariant is_start(found, state, viewer, query) and not found.has_more
@@ -169,7 +170,7 @@ fn Found.add_song(
   proved require state.songs.row(song) is some(row)
     and ownership.agree_for(chain, row.history.chain(), viewer.party)
   proved require ownership.is_in_order(chain)
-  proved require query.filter.has_song(song)
+  proved require grants.is_among(song, query.filter.songs)
   proved require is_start(self, state, viewer, query) and not @has_more
   proved require spent == @views.sum(view => view.cost())
   proved require every listed in @keys { listed.0 < song }

@@ -9,7 +9,7 @@ import server/slots
 import server/verbs { Verbs }
 import ./access
 import ./days
-import ./grants { Scope }
+import ./filters { Filter }
 import ./ids { Id }
 import ./pages { Page, Wanted }
 import ./replies { PortionReply }
@@ -50,7 +50,7 @@ fn show_statement(
   request: Request,
   party: Id,
   wanted: Wanted,
-  filter: Scope,
+  filter: Filter,
 ) -> Page<ItemReply> {
   // The reply has just the items that `show` put on record for this party, in a change that was
   // saved.
@@ -76,7 +76,7 @@ data TotalsReply is Json { totals: List<TotalReply> }
 // Each request for totals holds memory while it runs, so the rest of a party's wait their turn.
 const totals_at_once = 4
 
-fn show_totals(caller: SignedIn<Text>, request: Request, party: Id, filter: Scope) -> TotalsReply {
+fn show_totals(caller: SignedIn<Text>, request: Request, party: Id, filter: Filter) -> TotalsReply {
   claim if succeeds {
     any add_up_pages(_, _, asked_of, asked) returned found {
       asked_of == party
@@ -96,7 +96,12 @@ fn show_totals(caller: SignedIn<Text>, request: Request, party: Id, filter: Scop
 
 // A filter can narrow the totals to one line, so each line in them is recorded as shown. That's
 // done a page at a time, so that other writers never wait long, and memory holds just one page.
-fn add_up_pages(caller: SignedIn<Text>, request: Request, party: Id, filter: Scope) -> List<Total> {
+fn add_up_pages(
+  caller: SignedIn<Text>,
+  request: Request,
+  party: Id,
+  filter: Filter,
+) -> List<Total> {
   // It reads this statement from its start, and each page from where the last one ended.
   claim before show_page(_, _, asked_of, asked) {
     asked_of == party
