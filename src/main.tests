@@ -1962,3 +1962,33 @@ test "however a year is divided, its periods' totals add up to its own" (seed: u
     }
   })
 }
+
+// Starts the server again, with this name for its admin, and logs that account in.
+fn restart_as(name: Str) -> Person {
+  start(["ADMIN_NAME={name}", "ADMIN_PASSWORD={name} password"])
+  enter("/login", name)
+}
+
+// The status, with the code of any refusal.
+fn outcome(reply: Reply) -> Text {
+  if reply.status() < 400 {
+    "{reply.status()}"
+  } else {
+    "{reply.status()} {reply.text_at("error")}"
+  }
+}
+
+test "a new admin dismisses the first, for good" with scenarios {
+  with_server(() => {
+    admin = enter("/login", "admin")
+    boss = restart_as("boss")
+    for person in [admin, boss] {
+      expect outcome(person.client.delete("/accountants/{boss.id}")) == "403 outranked"
+    }
+
+    expect outcome(boss.client.delete("/accountants/{admin.id}")) == "204"
+    for client in [admin.client, log_in("admin"), restart_as("admin").client] {
+      expect client.put("/songs/x", `{"title":"x"}`).status() == 403
+    }
+  })
+}

@@ -1,11 +1,24 @@
 """What the scripts about reading share."""
-from largest import MAX_LINES, call
+from largest import MAX_LINES, Refused, call
 
 JANUARY = {"first_day": "2026-01-01", "last_day": "2026-01-31"}
 
 
-def log_in_admin():
-    return call(None, "POST", "/login", {"name": "admin", "password": "a long password"})["token"]
+def status_of(*request):
+    """Returns "ok", or the status of a refusal."""
+    try:
+        call(*request)
+        return "ok"
+    except Refused as refusal:
+        return refusal.status
+
+
+def log_in(name, password):
+    return call(None, "POST", "/login", {"name": name, "password": password})
+
+
+def log_in_admin(name="admin"):
+    return log_in(name, "a long password")["token"]
 
 
 def join(name):

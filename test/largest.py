@@ -14,11 +14,17 @@ FIRST_DAY = datetime.date(2016, 1, 1)
 SONG, SELLER, BUYER = (letter * 64 for letter in "sab")
 
 
-def start():
-    settings = dict(os.environ, ADMIN_NAME="admin", ADMIN_PASSWORD="a long password")
+def start(admin="admin"):
+    settings = dict(os.environ, ADMIN_NAME=admin, ADMIN_PASSWORD="a long password")
     server = subprocess.Popen([os.environ["PROGRAM"]], env=settings, stdout=subprocess.PIPE)
     assert server.stdout.readline(), "the server didn't start"
     return server
+
+
+class Refused(AssertionError):
+    def __init__(self, request, status, body):
+        super().__init__(f"{request}: {status} {body}")
+        self.status = status
 
 
 def call(token, method, path, body=None, label=None):
@@ -32,7 +38,7 @@ def call(token, method, path, body=None, label=None):
         with urllib.request.urlopen(request) as response:
             text = response.read()
     except urllib.error.HTTPError as refusal:
-        raise AssertionError(f"{method} {path}: {refusal.code} {refusal.read()}") from None
+        raise Refused(f"{method} {path}", refusal.code, refusal.read()) from None
     if label:
         print(f"{label}: {time.monotonic() - began:.2f} s, {len(text):,} bytes")
     return json.loads(text, parse_float=Decimal) if text else None

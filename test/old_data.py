@@ -7,8 +7,21 @@ and was later dismissed. `ann` claimed the song `blue`, and Ann and her manager 
 import os
 import subprocess
 
-from books import list_exposures, log_in_admin, revise, sale
+from books import list_exposures, log_in, log_in_admin, revise, sale, status_of
 from largest import call, start
+
+
+def check_admin_can_be_dismissed():
+    for name in "boss", "admin":
+        server = start(name)
+        try:
+            admin = log_in("admin", "a long password")
+            if name == "boss":
+                call(log_in_admin("boss"), "DELETE", f"/accountants/{admin['id']}")
+            assert status_of(admin["token"], "PUT", "/songs/x", {"title": "x"}) == 403
+        finally:
+            server.kill()
+            server.wait()
 
 
 def main():
@@ -40,6 +53,8 @@ def main():
         finally:
             server.kill()
             server.wait()
+
+    check_admin_can_be_dismissed()
 
 
 if __name__ == "__main__":
