@@ -1992,3 +1992,58 @@ test "a new admin dismisses the first, for good" with scenarios {
     }
   })
 }
+
+// What an account may do. An admin has their place in the order that admins were added.
+type Standing = member | accountant | admin(place: Int)
+
+// What the actor gets for appointing or dismissing the target.
+fn outcome_between(actor: Standing, target: Standing) -> Str {
+  :admin(place) = actor else return "403 forbidden"
+  if target is :admin(other) and other >= place { "403 outranked" } else { "204" }
+}
+
+test "through any restarts, an admin is above just those who were added earlier" (seed: u64)
+    with scenarios {
+  set_time_limit(120s)
+  with_server(() => {
+    var rng = random.new(seed)
+    var people: List<(Text, Person, Standing)> = [
+      ("admin", enter("/login", "admin"), :admin(0)),
+      ("cal", sign_up("cal"), :member),
+    ]
+    for step in 0..24 {
+      (actor, target) = (rng.below(people.size), rng.below(people.size))
+      if step % 6 == 0 {
+        people.push(("admin{step}", restart_as("admin{step}"), :admin(people.size)))
+      } else if step % 6 == 3 {
+        _ = restart_as(people[actor].0)
+      } else {
+        (method, standing) = if rng.below(2) == 0 {
+          ("PUT", Standing.accountant)
+        } else {
+          ("DELETE", Standing.member)
+        }
+
+        reply = people[actor].1.client.call(method, "/accountants/{people[target].1.id}", "")
+        expect outcome(reply) == outcome_between(people[actor].2, people[target].2)
+        if reply.status() == 204 { people[target].2 = standing }
+      }
+
+      for (_, person, standing) in people {
+        expect person.client.get("/songs").status() == if standing is :member { 403 } else { 200 }
+      }
+    }
+  })
+}
+
+test "of two admins who dismiss each other at once, the later one stays" with scenarios {
+  with_server(() => {
+    admins = [enter("/login", "admin"), restart_as("boss")]
+    statuses = simulate(only: [], () => tasks.map_index(2, at => {
+      admins[at].client.delete("/accountants/{admins[1 - at].id}").status()
+    }))
+
+    expect statuses == [403, 204]
+    expect admins.map(admin => admin.client.get("/songs").status()) == [403, 200]
+  })
+}
