@@ -19,6 +19,7 @@ None.
 12. My totals are exactly what I'd get by adding up every page of my statement, with the same filter.
 13. Amounts in different currencies are never added together, nor are owned and administered ones.
 14. However I divide a year into periods, their totals add up to the year's.
+15. An admin can dismiss any admin who was added earlier, and no other. A restart never undoes that.
 
 ## Other rules
 - Ids of songs, parties, lines and deals have 1 to 64 letters, digits, dots, dashes and underscores,
@@ -56,6 +57,8 @@ None.
 - A new password has to be one that joining would accept, or it gets 400. A wrong old one gets 403,
   and after five of those an account has one try every 30 s. Neither refusal changes anything. An
   account that changes its password keeps its role and its parties.
+- The `role` in a login's reply is 0, or 1 for an accountant, or 2 or more for an admin. No route makes
+  an admin, so one who was dismissed can only come back as a plain accountant.
 - `ADMIN_PASSWORD` is only the admin's first password. A restart doesn't bring it back.
 - A line is never edited or removed. A wrong one is offset by another with a negative amount.
 - A line whose period straddles a transfer is split by the day, as if it were earned evenly.

@@ -38,6 +38,14 @@ api $clerk POST /songs/blue/transfers '{"record":[{"kind":"sale","from":"ann","t
   "share":"2/3","territories":{"only":["US"]},"effective":"2026-01-16"}]}'
 ```
 
+**To replace an admin,** restart with a new `ADMIN_NAME` and `ADMIN_PASSWORD`. The name can't be one
+that any account has, or nobody is added. Log in as the new admin, and send `DELETE
+/accountants/:member` to dismiss the old one, or `PUT` to make them a plain accountant. Their id is
+the `by` of any revision that they made, and is in the log with their logins and changes. An admin can
+do that to any who was added earlier, and gets 403 `outranked` for a later one or for themselves.
+Restarting under a dismissed admin's name gives nothing back. Admins who were added before this rule
+rank equally, below any new one.
+
 ## Routes
 
 A *party* is a person or a company that holds shares. A *member* is an account, named in paths by
@@ -49,7 +57,7 @@ the `id` that it gets on joining. Anyone may join, and sees nothing until they'r
 | `POST /logout` | members | Ends the session |
 | `POST /me/password` | members | Takes `old_password` and `new_password`, ends all of the account's sessions, and returns a new `token` |
 | `GET /healthz` | anyone | Says that the server is up |
-| `PUT`, `DELETE /accountants/:member` | admin | Appoints or dismisses an accountant |
+| `PUT`, `DELETE /accountants/:member` | admin | Appoints or dismisses an accountant, who may be an earlier admin |
 | `GET /accountants/:member/appointments` | accountants | The owners whom that account appointed, each with its `party`, `member` and `name` |
 | `PUT /songs/:song`, `GET /songs` | accountants | Registers a song with its `title`, or lists them |
 | `PUT /parties/:party`, `GET /parties` | accountants | The same for parties, with a `name` |
@@ -260,7 +268,8 @@ others are proved from an empty store onward, and aren't checked when data is lo
   filters can, and other parties' requests then fail (see REVIEWS.md).
 - What happens on a full disk, and that older data opens.
 - That totals come quickly, and that a statement passes quickly over lines that aren't the viewer's.
-- That only the admin appoints accountants, the list of their appointments, and changing a password.
+- That only admins appoint accountants, which admins can dismiss which, the list of an accountant's
+  appointments, and changing a password.
 - That only accountants can read the books, and that the other routes keep parties apart.
 
 The gate doesn't run the scripts in slow/, which make four million showings in 256 MB, correct one

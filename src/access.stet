@@ -8,9 +8,9 @@ import ./ownership { Transfer }
 import ./portions { View, is_view }
 import ./state { State }
 
-// The roles of accounts. Everyone else has role 0.
+// The roles of accounts. Each later admin has a higher one, and everyone else has role 0.
 pub const accountant_role = 1
-pub const admin_role = 2
+pub const first_admin_role = 2
 
 pub fn is_owner(state: State, party: Str, member: Str) -> Bool {
   state.grants.get((party, member)) is some(grant) and grant.role is :owner

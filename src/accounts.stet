@@ -7,6 +7,7 @@ import server/http { Anyone, NoLimit, Request, Response, SignedIn, Staff }
 import server/members
 import server/verbs { Verbs }
 import ./access
+import ./pages
 import ./state { database }
 
 pub fn add_routes(edit router: http.Router<Text>) {
@@ -20,6 +21,23 @@ pub fn add_routes(edit router: http.Router<Text>) {
     group.write("POST /login", log_in)
     group.write("POST /me/password", change_password)
   })
+}
+
+// Adds the admin that the settings name, unless that name has been used. An account can only change
+// lower roles, so this one's is above all the others. Nobody can lower the highest, so no admin's
+// role is ever given twice.
+pub fn add_admin() {
+  members.add_admin_from_env("ADMIN_NAME", "ADMIN_PASSWORD", database, role: next_admin_role())
+}
+
+// Anyone may join, so the accounts are read a page at a time.
+fn next_admin_role() -> Int {
+  var role = access.first_admin_role, after = ""
+  loop {
+    page = database.members().list(after, pages.max_size)
+    for member in page.items { role = max(role, member.role + 1) }
+    after = page.next else return role
+  }
 }
 
 // server/members limits the rate of these two itself.
@@ -59,7 +77,7 @@ fn dismiss_accountant(caller: Staff<Text>, request: Request, member: Str) -> Res
 
 fn set_role(caller: Staff<Text>, request: Request, member: Str, role: Int) -> Response {
   database.write(request, caller, (_, tx) => {
-    if tx.role < access.admin_role { fail error.forbidden("only an admin can do that") }
+    if tx.role < access.first_admin_role { fail error.forbidden("only an admin can do that") }
     members.set_role(edit tx, member, role, members.as_staff(caller), database)
     http.empty(204)
   })

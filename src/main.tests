@@ -10,6 +10,7 @@ import ./deals { Deal }
 import ./model {
   Catalog, Contract, Delegate, Earnings, Model, Move, Piece, Reader, Scope, Seen, Shortage,
 }
+import ./pages
 import ./samples
 
 fn with_server(scenario: fn()) {
@@ -2033,6 +2034,14 @@ test "through any restarts, an admin is above just those who were added earlier"
         expect person.client.get("/songs").status() == if standing is :member { 403 } else { 200 }
       }
     }
+  })
+}
+
+test "a new admin is above one who came after many other accounts" with scenarios {
+  with_server(() => {
+    for at in 0..pages.max_size { _ = sign_up("member{at}") }
+    second = restart_as("second")
+    expect restart_as("third").client.delete("/accountants/{second.id}").status() == 204
   })
 }
 

@@ -147,7 +147,7 @@ test "accountants appoint owners, and owners appoint delegates" {
 }
 
 test "nobody makes their own account an owner" {
-  role = each(access.accountant_role, access.admin_role)
+  role = each(access.accountant_role, access.first_admin_role)
   member = each("clerk", "ann", "max")
   expect not is_allowed(member, role, state => grant(edit state, member, :owner, member))
   expect is_allowed("other", role, state => grant(edit state, member, :owner, "other"))
