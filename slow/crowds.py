@@ -1,0 +1,150 @@
+#!/usr/bin/env python3
+"""Hundreds of Ann's requests at once, on a server that has 256 MB. Everyone else has to be served
+meanwhile. It takes a few minutes, and needs 1,100 open files:
+
+    stet build && PROGRAM=tmp/main slow/crowds.py
+"""
+import asyncio
+import collections
+import itertools
+import json
+import os
+import resource
+import sys
+import tempfile
+import time
+from concurrent.futures import ProcessPoolExecutor
+
+sys.path.insert(0, os.path.join(os.path.dirname(os.path.abspath(__file__)), "..", "test"))
+from books import add_manager, add_owner, add_song, load, log_in, log_in_admin, revise
+from largest import MAX_LINES, call, start
+
+SECONDS = 25
+SONGS = [f"song-{at:04}" for at in range(2_000)]
+LONG_FILTER = {"songs": SONGS + [f"{at:x}" for at in range(6_400)]}
+TOTALS = {"totals": [{"currency": "USD", "lines": 60_000, "owned": "6199999.980000",
+                      "administered": "0.000000"}]}
+batches = itertools.count()
+
+
+def request(token, method, path, body):
+    data = b"" if body is None else json.dumps(body, separators=(",", ":")).encode()
+    return (f"{method} {path} HTTP/1.1\r\nhost: 127.0.0.1\r\nauthorization: Bearer {token}\r\n"
+            f"content-length: {len(data)}\r\n\r\n").encode() + data
+
+
+async def exchange(connection, sent):
+    """Returns the status and the body."""
+    reader, writer = connection
+    writer.write(sent)
+    head = (await reader.readuntil(b"\r\n\r\n")).lower()
+    size = int(head.split(b"content-length:")[1].split()[0])
+    return int(head.split()[1]), await reader.readexactly(size)
+
+
+def connect():
+    return asyncio.open_connection("127.0.0.1", int(os.environ["PORT"]))
+
+
+def send_at_once(requests):
+    """Returns each status and body."""
+    async def send_all():
+        connections = [await connect() for _ in requests]
+        return await asyncio.gather(*map(exchange, connections, requests))
+
+    return asyncio.run(send_all())
+
+
+def keep_sending(requests):
+    """Sends each on a connection of its own, and again 50 ms after its reply. Counts the statuses."""
+    statuses, end = collections.Counter(), time.monotonic() + SECONDS
+
+    async def repeat(sent):
+        connection = await connect()
+        while time.monotonic() < end:
+            statuses[(await exchange(connection, sent))[0]] += 1
+            await asyncio.sleep(0.05)
+
+    async def repeat_all():
+        await asyncio.gather(*map(repeat, requests))
+
+    asyncio.run(repeat_all())
+    return statuses
+
+
+def spread(people, count, *asked):
+    requests = [request(person["token"], *asked) for person in people]
+    return [requests[at % len(people)] for at in range(count)]
+
+
+def serve_others(clerk, crowd):
+    """Bob and an accountant work until the crowd is done. Returns the longest that a round took."""
+    longest = 0
+    while not crowd.done():
+        began = time.monotonic()
+        bob = log_in("bob", "another password")["token"]
+        for _ in range(5):
+            assert len(call(bob, "POST", "/parties/bob/statement", {})["items"]) == 100
+            assert call(bob, "POST", "/parties/bob/totals", {})["totals"][0]["lines"] == 1_000
+        for batch in itertools.islice(batches, 3):
+            load(clerk, "spare", [f"{batch}-{at}" for at in range(10 if batch % 10 else MAX_LINES)])
+        longest = max(longest, time.monotonic() - began)
+        time.sleep(max(0, began + 1 - time.monotonic()))
+    return longest
+
+
+def check_crowd(pool, clerk, label, requests, allowed):
+    crowd = pool.submit(keep_sending, requests)
+    longest = serve_others(clerk, crowd)
+    print(f"{label}: {dict(crowd.result())}, and a round of the others' took up to {longest:.1f} s")
+    assert set(crowd.result()) == allowed
+
+
+def check_burst(pool, people):
+    burst = pool.submit(send_at_once, spread(people, 1_000, "POST", "/parties/ann/totals", {}))
+    while not burst.done():
+        began = time.monotonic()
+        log_in("bob", "another password")
+        assert time.monotonic() - began < 5
+        time.sleep(0.5)
+    assert {status for status, _ in burst.result()} == {200, 429}
+
+    replies = send_at_once(spread(people, 32, "POST", "/parties/ann/totals", {}))
+    assert all((status, json.loads(body)) == (200, TOTALS) for status, body in replies)
+
+
+def load_books(clerk):
+    for song in SONGS:
+        call(clerk, "PUT", f"/songs/{song}", {"title": song})
+        revise(clerk, song, [{"kind": "claim", "to": "ann", "share": "1/3", "effective": "2020-01-01"}])
+        load(clerk, song, [f"{song}-{at}" for at in range(30)])
+    add_song(clerk, "green", "bob")
+    load(clerk, "green", [f"green-{at}" for at in range(1_000)])
+    call(clerk, "PUT", "/songs/spare", {"title": "spare"})
+
+
+def main(pool):
+    server = start()
+    try:
+        clerk = log_in_admin()
+        ann, _ = add_owner(clerk, "ann"), add_owner(clerk, "bob")
+        people = [ann] + [add_manager(ann, "ann", f"manager-{at}") for at in range(100)]
+        load_books(clerk)
+
+        for count, route in itertools.product([21, 101], ["totals", "statement?limit=200"]):
+            requests = spread(people[:count], 700, "POST", f"/parties/ann/{route}", LONG_FILTER)
+            check_crowd(pool, clerk, f"{count} accounts on {route}", requests, {200, 429})
+        check_burst(pool, people[:21])
+    finally:
+        server.kill()
+        server.wait()
+
+
+if __name__ == "__main__":
+    _, most_files = resource.getrlimit(resource.RLIMIT_NOFILE)
+    resource.setrlimit(resource.RLIMIT_NOFILE, (most_files, most_files))
+    port = os.environ.setdefault("PORT", "8080")
+    with tempfile.TemporaryDirectory() as folder, ProcessPoolExecutor(1) as pool:
+        os.environ.update(URL=f"http://127.0.0.1:{port}", DATA=folder, STET_MEMORY="256M")
+        main(pool)
+    print("passed")
