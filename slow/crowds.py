@@ -1,6 +1,6 @@
 #!/usr/bin/env python3
 """Hundreds of Ann's requests at once, on a server that has 256 MB. Everyone else has to be served
-meanwhile. It takes a few minutes, and needs 1,100 open files:
+meanwhile. It takes six minutes, and needs 1,100 open files:
 
     stet build && PROGRAM=tmp/main slow/crowds.py
 """
@@ -10,14 +10,15 @@ import itertools
 import json
 import os
 import resource
+import socket
 import sys
 import tempfile
 import time
 from concurrent.futures import ProcessPoolExecutor
 
 sys.path.insert(0, os.path.join(os.path.dirname(os.path.abspath(__file__)), "..", "test"))
-from books import add_manager, add_owner, add_song, load, log_in, log_in_admin, revise
-from largest import MAX_LINES, call, start
+from books import add_manager, add_owner, add_song, load, log_in, log_in_admin, revise, sale
+from largest import MAX_DAYS, MAX_LINES, call, day, start
 
 SECONDS = 25
 SONGS = [f"song-{at:04}" for at in range(2_000)]
@@ -62,14 +63,30 @@ def keep_sending(requests):
     async def repeat(sent):
         connection = await connect()
         while time.monotonic() < end:
-            statuses[(await exchange(connection, sent))[0]] += 1
+            try:
+                statuses[(await exchange(connection, sent))[0]] += 1
+            except (ConnectionError, asyncio.IncompleteReadError):
+                statuses["closed"] += 1
+                connection = await connect()
             await asyncio.sleep(0.05)
 
     async def repeat_all():
         await asyncio.gather(*map(repeat, requests))
 
     asyncio.run(repeat_all())
-    return statuses
+    return dict(statuses)
+
+
+def never_read(requests):
+    """Sends each many times over on a connection of its own, and leaves the replies unread."""
+    connections = [socket.socket() for _ in requests]
+    for connection, sent in zip(connections, requests):
+        connection.setsockopt(socket.SOL_SOCKET, socket.SO_RCVBUF, 2_048)
+        connection.connect(("127.0.0.1", int(os.environ["PORT"])))
+        connection.sendall(sent * 30)
+        time.sleep(SECONDS / len(requests))
+    for connection in connections:
+        connection.close()
 
 
 def spread(people, count, *asked):
@@ -93,14 +110,47 @@ def serve_others(clerk, crowd):
     return longest
 
 
-def check_crowd(pool, clerk, label, requests, allowed):
-    crowd = pool.submit(keep_sending, requests)
+def run_crowd(pool, clerk, behavior, people, method, path, body):
+    """Returns what `behavior` does."""
+    crowd = pool.submit(behavior, spread(people, 700, method, path, body))
     longest = serve_others(clerk, crowd)
-    print(f"{label}: {dict(crowd.result())}, and a round of the others' took up to {longest:.1f} s")
-    assert set(crowd.result()) == allowed
+    print(f"{len(people)} accounts on {path}: {crowd.result()}. A round took up to {longest:.1f} s")
+    return crowd.result()
 
 
-def check_burst(pool, people):
+def check_long_filters(pool, clerk, people):
+    for count, route in itertools.product([21, 101], ["totals", "statement?limit=200"]):
+        asked = "POST", f"/parties/ann/{route}", LONG_FILTER
+        statuses = run_crowd(pool, clerk, keep_sending, people[:count], *asked)
+
+        # Once memory is over half full, a busy server also sheds some of the crowd's own requests.
+        assert set(statuses) - {503, "closed"} == {200, 429}
+
+
+def check_long_pages(pool, clerk, people):
+    """Then the same people ask for Bob's totals, as strangers."""
+    call(clerk, "PUT", "/parties/fund", {"name": "fund"})
+    add_song(clerk, "z", "ann")
+    revise(clerk, "z", [{**sale("0.01%", day(at)), "to": "fund"} for at in range(1_998)])
+    load(clerk, "z", [f"z-{at}" for at in range(100)],
+         {"first_day": day(0), "last_day": day(MAX_DAYS - 1)})
+    for behavior in keep_sending, never_read:
+        run_crowd(pool, clerk, behavior, people, "POST", "/parties/ann/statement?from=z", {})
+    run_crowd(pool, clerk, keep_sending, people, "POST", "/parties/bob/totals", LONG_FILTER)
+
+
+def check_long_scopes(pool, clerk, people):
+    ann, managers = people[0], people[1:21]
+    for manager in managers:
+        call(ann["token"], "PUT", f"/parties/ann/delegates/{manager['id']}",
+             {"role": "manager", "scope": LONG_FILTER})
+    run_crowd(pool, clerk, keep_sending, managers, "POST", "/parties/ann/statement", LONG_FILTER)
+    run_crowd(pool, clerk, keep_sending, managers, "GET", "/me/parties", None)
+    run_crowd(pool, clerk, keep_sending, [ann], "GET", "/parties/ann/people?limit=200", None)
+
+
+def check_burst(pool, _clerk, people):
+    people = people[:21]
     burst = pool.submit(send_at_once, spread(people, 1_000, "POST", "/parties/ann/totals", {}))
     while not burst.done():
         began = time.monotonic()
@@ -123,18 +173,14 @@ def load_books(clerk):
     call(clerk, "PUT", "/songs/spare", {"title": "spare"})
 
 
-def main(pool):
+def main(pool, check):
     server = start()
     try:
         clerk = log_in_admin()
         ann, _ = add_owner(clerk, "ann"), add_owner(clerk, "bob")
         people = [ann] + [add_manager(ann, "ann", f"manager-{at}") for at in range(100)]
         load_books(clerk)
-
-        for count, route in itertools.product([21, 101], ["totals", "statement?limit=200"]):
-            requests = spread(people[:count], 700, "POST", f"/parties/ann/{route}", LONG_FILTER)
-            check_crowd(pool, clerk, f"{count} accounts on {route}", requests, {200, 429})
-        check_burst(pool, people[:21])
+        check(pool, clerk, people)
     finally:
         server.kill()
         server.wait()
@@ -144,7 +190,8 @@ if __name__ == "__main__":
     _, most_files = resource.getrlimit(resource.RLIMIT_NOFILE)
     resource.setrlimit(resource.RLIMIT_NOFILE, (most_files, most_files))
     port = os.environ.setdefault("PORT", "8080")
-    with tempfile.TemporaryDirectory() as folder, ProcessPoolExecutor(1) as pool:
-        os.environ.update(URL=f"http://127.0.0.1:{port}", DATA=folder, STET_MEMORY="256M")
-        main(pool)
+    for check in check_burst, check_long_filters, check_long_pages, check_long_scopes:
+        with tempfile.TemporaryDirectory() as folder, ProcessPoolExecutor(1) as pool:
+            os.environ.update(URL=f"http://127.0.0.1:{port}", DATA=folder, STET_MEMORY="256M")
+            main(pool, check)
     print("passed")

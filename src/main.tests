@@ -4,7 +4,9 @@ import random
 import tasks
 import server/access_test { Customer }
 import server/request_search
-import server/scenarios { Reply, TestClient, anonymous, as_user, kill, set_disk_fault, start, wait }
+import server/scenarios {
+  Call, Reply, TestClient, anonymous, as_user, kill, set_disk_fault, start, wait,
+}
 import ./days
 import ./deals { Deal }
 import ./model {
@@ -2054,5 +2056,118 @@ test "of two admins who dismiss each other at once, the later one stays" with sc
 
     expect statuses == [403, 204]
     expect admins.map(admin => admin.client.get("/songs").status()) == [403, 200]
+  })
+}
+
+// How many requests for a party's statement and totals may be open at once, by README.md.
+const allowance = 40
+
+// Ann owns all of the song, which has a line named for each of these first days of the year.
+fn books_with_daily_lines(count: Int) -> TestClient {
+  clerk = open_books()
+  expect record(clerk, "claim - ann 1/1 2025-01-01").status() == 201
+  lines = List.filled_by(count, day => line("{day} US {date_at(day)} {date_at(day)} 1"))
+  expect load(clerk, lines).status() == 200
+  clerk
+}
+
+fn just_day(day: Int) -> Text {
+  json.object().put("first_day", date_at(day)).put("last_day", date_at(day)).finish()
+}
+
+fn manager_of(owner: Person, name: Str) -> Person {
+  person = sign_up(name)
+  expect owner.client.put("/parties/ann/delegates/{person.id}", manager).status() == 204
+  person
+}
+
+// Each request that records a line stays open until all have been sent.
+fn send_at_once(calls: [Call]) -> List<Int> {
+  set_disk_fault(:slow(2s))
+  statuses = tasks.map_index(calls.size, at => calls[at].send().status())
+  set_disk_fault(:ok)
+  statuses
+}
+
+test "a crowd of any kind gets just its party's allowance, and everyone else is served" (seed: u64)
+    with scenarios {
+  set_time_limit(120s)
+  with_server(() => {
+    var rng = random.new(seed)
+    size = allowance + 1 + rng.below(20)
+    clerk = books_with_daily_lines(size)
+    (ann, bo) = (owner_of(clerk, "ann"), owner_of(clerk, "bo"))
+    people = [ann] + List.filled_by(rng.below(4), at => manager_of(ann, "max{at}"))
+
+    (removed, expired) = (manager_of(ann, "removed"), sign_up("expired"))
+    _ = ann.client.delete("/parties/ann/people/{removed.id}")
+    _ = ann.client.put("/parties/ann/delegates/{expired.id}", auditor_for(1m))
+    wait(1m)
+
+    // The strangers come first, and their requests are slow to arrive.
+    paths = ["ann/statement", "ann/totals", "%61nn/statement?limit=1", "ann/%74otals"]
+    strangers = [bo.client, removed.client, expired.client, clerk]
+    var calls = List.filled_by(size, _ => {
+      stranger = strangers[rng.below(4)].with_slow_body(1s)
+      stranger.new_request("POST", "/parties/{paths[rng.below(4)]}", `{}`)
+    })
+
+    for day in 0..size {
+      client = people[rng.below(people.size)].client
+      calls.push(client.new_request("POST", "/parties/{paths[rng.below(4)]}", just_day(day)))
+    }
+
+    for route in ["statement", "totals"] {
+      calls.push(bo.client.new_request("POST", "/parties/bo/{route}", `{}`))
+    }
+
+    for _ in 0..size {
+      calls.push(clerk.new_request("PUT", "/parties/cy", `{"name":"Cy"}`))
+    }
+
+    calls.push(ann.client.new_request("GET", "/parties/ann/people", ""))
+
+    statuses = send_at_once(calls)
+    own = statuses[size..2 * size]
+    expect statuses[..size].all(status => status == 404)
+    expect own.sorted() == List.filled(allowance, 200) + List.filled(size - allowance, 429)
+    expect statuses[2 * size..].all(status => status == 200)
+
+    // A request that was refused recorded nothing, and the allowance is free again.
+    sale = record(clerk, "sale ann bo 1/2 2026-01-01")
+    served = List.filled_by(size, day => day).filter(day => own[day] == 200)
+    expect each_item(sale, "line", "exposures.items") == served.map(day => "{day}").join(" ")
+    expect send_at_once(calls[size..size + allowance]) == List.filled(allowance, 200)
+  })
+}
+
+test "a crowd that's given access while its requests arrive gets no more" with scenarios {
+  with_server(() => {
+    size = allowance + 5
+    (ann, max) = (owner_of(books_with_daily_lines(size), "ann"), sign_up("max"))
+    slow = max.client.with_slow_body(10s)
+    route = each("statement", "totals")
+    var calls =
+      List.filled_by(size, day => slow.new_request("POST", "/parties/ann/{route}", just_day(day)))
+    calls.push(ann.client.new_request("PUT", "/parties/ann/delegates/{max.id}", manager))
+    expect send_at_once(calls).sorted() == List.filled(allowance, 200) + [204] + List.filled(5, 429)
+  })
+}
+
+test "a manager who was removed can't keep the allowance by sending slowly" with scenarios {
+  with_server(() => {
+    ann = owner_of(books_with_lines(), "ann")
+    max = manager_of(ann, "max")
+    slow = max.client.with_slow_body(5m).with_timeout(10m)
+    _ = tasks.map_index(allowance + 1, at => {
+      if at < allowance { return slow.post("/parties/ann/totals", just_day(at)) }
+      wait(1s)
+      expect statement(ann, "ann").status() == 429
+      expect ann.client.delete("/parties/ann/people/{max.id}").status() == 204
+      wait(1m)
+      reply = statement(ann, "ann")
+      expect reply.status() == 200
+      reply
+    })
   })
 }
