@@ -12,7 +12,8 @@ None.
 5. My manager or auditor never sees more than I do, and sees nothing once their access has ended.
 6. Every line that was shown to someone who turns out not to have held it is listed, and no other.
 7. Only accountants change who owns what or load lines, and what they recorded is never erased.
-8. No amount of reading by one party's people uses up the memory that everyone else needs.
+8. No amount of reading by one party's people uses up the memory that everyone else needs, and they
+   can't shut anyone else out by all reading at once.
 9. No accountant, the admin included, can make their own account an owner.
 10. A deal moves exactly its part of what the giver held, and nobody else's share.
 11. A deal, or its voiding, changes all of its songs or none, even through a crash.
@@ -80,12 +81,15 @@ None.
   counts for whoever did it last. Delegates aren't listed, and an unknown account gets 404.
 - Where a statement's page ends depends only on what's shown on it, and its cursor only names a
   line that was shown.
-- Reading has no quota, and no record of a showing is ever dropped.
+- Reading has no quota over time, and no record of a showing is ever dropped.
 - A line counts as shown once the statement that has it is saved, even if the reply is then lost. If
   that can't be saved, the line isn't shown.
 - Totals read the statement a page at a time. A transfer, a batch or a change of scope that lands
   meanwhile only counts for the pages after it, as it would for someone who was paging.
-- Four of a party's requests for totals run at once, and any more wait their turn.
+- Four of a party's requests for totals run at once, and any more wait their turn. Those that wait
+  count toward its allowance.
+- One of a party's people can use up its whole allowance, and so hold up the others until they're
+  removed. The requests that they had open by then still count until they end.
 - Totals that are cut short, as by a full disk or the end of the caller's access, give no sums at
   all. The pages that they had saved by then still count as shown, like a reply that was lost.
 - A line is listed if its viewer's party held some of it, but less than was shown.

@@ -143,6 +143,11 @@ reply are the first page of `/songs/:song/exposures?revision=N`.
 up to 1,000 people, and a batch 10,000 lines in 4 MB. A line covers up to 3,660 days, and its amount
 is within ±100 billion, to six places.
 
+**A party's allowance** is 40 requests open at once, for its statement and its totals together, among
+all of its people. Any more get 429 `too_many` and record nothing, so send them again later. Strangers'
+requests don't count. A request is open from its headers until its reply has gone, and gets 408 if its
+filter takes over 60 s to arrive. Under a flood, some of the party's own requests may get 503 instead.
+
 **A deal's limit** is a size of 50,000,000 for the songs that it changes, as it would leave them. Each
 song counts 1,500, each of its transfers 300 (voided or not), each territory that those list 3, and
 each revision 150 plus the bytes of its note. That's about 8,000 songs that end up with 14 transfers.
@@ -264,8 +269,8 @@ others are proved from an empty store onward, and aren't checked when data is lo
   as a party's own or administered ones. The proofs take those as given.
 - That following a list's `next` skips and repeats nothing, and comes to an end.
 - How shares and sums are written out.
-- That the records of what was shown don't use up memory. Hundreds of requests at once with long
-  filters can, and other parties' requests then fail (see REVIEWS.md).
+- That the records of what was shown don't use up memory, and that one party's crowd gets just its
+  allowance, while everyone else is served.
 - What happens on a full disk, and that older data opens.
 - That totals come quickly, and that a statement passes quickly over lines that aren't the viewer's.
 - That only admins appoint accountants, which admins can dismiss which, the list of an accountant's
@@ -273,5 +278,5 @@ others are proved from an empty store onward, and aren't checked when data is lo
 - That only accountants can read the books, and that the other routes keep parties apart.
 
 The gate doesn't run the scripts in slow/, which make four million showings in 256 MB, correct one
-song 2,000 times, record and void deals that are at the limit, and add up 60,000 of the slowest lines.
-Each says how to run it.
+song 2,000 times, record and void deals that are at the limit, add up 60,000 of the slowest lines, and
+keep 700 of one party's requests going in 256 MB. Each says how to run it.

@@ -13,6 +13,7 @@ import server/saved_state_disk
 import server/slots
 import ./access
 import ./accounts
+import ./allowances
 import ./catalog_routes
 import ./deal_routes
 import ./exposure_routes
@@ -36,7 +37,8 @@ fn add_routes(edit router: http.Router<Text>) {
 }
 
 fn sign_in(request: http.SignInRequest) -> auth.SignIn<Text> {
-  members.identify_caller(request, database.members())
+  signed_in = members.identify_caller(request, database.members())
+  allowances.assign_tenant(signed_in, request.without_body().path)
 }
 
 // HOSTS lists the names that the server answers to, and DATA is the folder for its data.
@@ -47,6 +49,9 @@ fn main() {
 
   http_config = http.Config {
     max_body: 65_536,
+    calls_per_tenant: allowances.max_open,
+    // Refusals aren't slowed down, since one that's waiting holds a place that a login needs.
+    max_refusals_per_second: 1_000_000,
     staff_role: access.accountant_role,
     logged_params: ["song", "party", "member", "deal"],
   }

@@ -8,6 +8,7 @@ import server/saved_state
 import server/slots
 import server/verbs { Verbs }
 import ./access
+import ./allowances
 import ./days
 import ./filters { Filter }
 import ./ids { Id }
@@ -19,18 +20,20 @@ import ./statements { Item, LineKey }
 import ./territories { Territory }
 import ./totals { Total, Totals }
 
+// Without this, someone could keep their party's allowance after being removed, by sending slowly.
+const body_timeout = 60s
+
 // They're POSTs because they save a record of what they show.
 pub fn add_routes(edit router: http.Router<Text>) {
-  router.with(http.Options { cpu: 2s }, group => {
+  router.with(http.Options { cpu: 2s, body_timeout }, group => {
     group.write("POST /parties/:party/statement", show_statement)
   })
 
   // A statement may have any number of pages, so these limits are as high as they go. The request
   // may use 40 times `cpu` in all, and other requests run between its pages. Once its client has
   // gone, no more lines are recorded as shown.
-  router.with(http.Options { cpu: 60s, time_limit: 24h, cancel_on_disconnect: true }, group => {
-    group.write("POST /parties/:party/totals", show_totals)
-  })
+  options = http.Options { cpu: 60s, time_limit: 24h, cancel_on_disconnect: true, body_timeout }
+  router.with(options, group => group.write("POST /parties/:party/totals", show_totals))
 }
 
 data ItemReply is Json {
@@ -65,7 +68,8 @@ fn show_statement(
 
   (song, line) = wanted.from.cut('~')
   query = Query { filter, after: (song, line else ""), limit: wanted.limit }
-  ShownPage { items, next } = show_page(caller, request, party, query)
+  ShownPage { items, next } =
+    allowances.run(caller, party, () => show_page(caller, request, party, query))
   Page { items: items.map(item => to_reply(item)), next: next.map(key => "{key.0}~{key.1}") }
 }
 
@@ -85,11 +89,11 @@ fn show_totals(caller: SignedIn<Text>, request: Request, party: Id, filter: Filt
     }
   }
 
-  // Only the party's own people may join its queue.
-  _ = access.viewer_for(database.state(), party, caller.id, Clock.now())
-  found = slots.run_when_free("totals of {party}", () => totals_at_once, forever, () => {
-    add_up_pages(caller, request, party, filter)
-  }) else fail error.new(503, code: "unavailable")
+  found = allowances.run(caller, party, () => {
+    slots.run_when_free("totals of {party}", () => totals_at_once, forever, () => {
+      add_up_pages(caller, request, party, filter)
+    }) else fail error.new(503, code: "unavailable")
+  })
 
   TotalsReply { totals: found.map(total => to_total_reply(total)) }
 }

@@ -3,11 +3,12 @@
 would fit in it, in each way that showings can pile up. Everyone else can then still work, before a
 restart and after it, and every showing is still on record."""
 import os
+import time
 from concurrent.futures import ThreadPoolExecutor
 
 from books import (add_manager, add_owner, add_song, join, list_exposures, load, log_in_admin,
                    read_statement, revise, sale)
-from largest import MAX_DAYS, call, day, start
+from largest import MAX_DAYS, Refused, call, day, start
 
 MEMORY = "64M"
 
@@ -51,6 +52,16 @@ def long_portions(clerk, ann, song):
     return read_at_once(ann, managers(12))
 
 
+def totals_when_allowed(reader):
+    while True:
+        try:
+            return call(reader["token"], "POST", "/parties/ann/totals", {})
+        except Refused as refusal:
+            if refusal.status != 429:
+                raise
+            time.sleep(0.2)
+
+
 def many_totals(clerk, ann, song):
     """So many are asked for at once that a page for each wouldn't fit."""
     call(clerk, "PUT", f"/songs/{song}", {"title": "\U0001F3B5" * 125})
@@ -58,8 +69,7 @@ def many_totals(clerk, ann, song):
     load(clerk, song, lines)
     readers = [add_manager(ann, "ann", name) for name in names] * 4
     with ThreadPoolExecutor(len(readers)) as pool:
-        for reply in pool.map(lambda reader: call(reader["token"], "POST", "/parties/ann/totals", {}),
-                              readers):
+        for reply in pool.map(totals_when_allowed, readers):
             assert [total["owned"] for total in reply["totals"]] == ["1550000.000000"]
     return [(line, name) for name in names for line in lines]
 
