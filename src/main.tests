@@ -2171,3 +2171,45 @@ test "a manager who was removed can't keep the allowance by sending slowly" with
     })
   })
 }
+
+// Deal d in the tests that start from `open_year`.
+const all_of_anns = "sale ann bob 100% 2026-02-01"
+
+// The field that a 400 names.
+fn bad_field(reply: Reply) -> Text {
+  expect reply.status() == 400
+  reply.text_at("field")
+}
+
+test "a misspelt or misplaced preview is refused, and changes nothing" with scenarios {
+  with_server(() => {
+    clerk = open_year()
+    for (query, name) in [
+      ("preveiw=true", "preveiw"),
+      ("Preview=true", "Preview"),
+      ("preview=true&x=1", "x"),
+    ] {
+      expect bad_field(clerk.put("/deals/d?{query}", terms(all_of_anns))) == name
+      expect clerk.get("/deals/d").status() == 404
+    }
+
+    before = clerk.get("/songs/a/history").body
+    change = "\{\"record\":[{deal("claim - ann 1/4 2020-01-01")}]}"
+    expect bad_field(clerk.post("/songs/a/transfers?preview=true", change)) == "preview"
+    expect clerk.get("/songs/a/history").body == before
+
+    ann = owner_of(clerk, "ann")
+    expect bad_field(ann.client.post("/parties/ann/totals?first_day=2026-02-01", `{}`))
+      == "first_day"
+
+    expect clerk.put("/deals/d", terms(all_of_anns)).status() == 201
+    expect clerk.get("/deals/d/exposures").int_at("items.size") == 0
+    for name in ["preveiw", "preview"] {
+      expect bad_field(clerk.post("/deals/d/void?{name}=true", `{}`)) == name
+    }
+
+    expect clerk.get("/deals/d").json_at("voided") == "false"
+    expect clerk.get("/songs?limit=1").status() == 200
+    expect anonymous().get("/healthz?x=1").status() == 200
+  })
+}
