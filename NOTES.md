@@ -21,6 +21,7 @@ None.
 13. Amounts in different currencies are never added together, nor are owned and administered ones.
 14. However I divide a year into periods, their totals add up to the year's.
 15. An admin can dismiss any admin who was added earlier, and no other. A restart never undoes that.
+16. A request with a query name that isn't understood changes nothing.
 
 ## Other rules
 - Ids of songs, parties, lines and deals have 1 to 64 letters, digits, dots, dashes and underscores,
@@ -51,7 +52,9 @@ None.
   `too_many_transfers`, and that before `overdrawn`.
 - Recording a deal ignores an `idempotency-key`, since its id does that job.
 - A preview of an id that's in use is answered as a repeat would be. A voiding has no preview, and
-  asking for one gets 400.
+  asking for one gets 400, though it takes `preview=false`.
+- An unknown query name gets its 400 after a 401, a 429 or the 403 for not being an accountant, and
+  before any refusal of the body or of an id. The first such name is the `field`.
 - A deal's `changes` are always what it first recorded. It's only `voided` by its own route, and not
   by having all of its transfers voided by hand. A revision that's made by hand names no deal.
 - Songs, parties, deals and accounts can't be deleted.

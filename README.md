@@ -139,6 +139,9 @@ a line from 30 March to 5 April is in the second quarter, and the quarters add u
 A page may be short, or even empty, so go on until `next` is null. The `exposures` in a revision's
 reply are the first page of `/songs/:song/exposures?revision=N`.
 
+**Queries.** A query name that a route doesn't take gets 400, with that name as its `field`, and nothing
+is saved or recorded as shown. Case matters. Only `/healthz` ignores its query.
+
 **Limits.** A song has up to 2,000 transfers in force, and 4,000 counting the voided ones. A party has
 up to 1,000 people, and a batch 10,000 lines in 4 MB. A line covers up to 3,660 days, and its amount
 is within ±100 billion, to six places.
@@ -275,6 +278,7 @@ others are proved from an empty store onward, and aren't checked when data is lo
 - That totals come quickly, and that a statement passes quickly over lines that aren't the viewer's.
 - That only admins appoint accountants, which admins can dismiss which, the list of an accountant's
   appointments, and changing a password.
+- That every route refuses the query names that it doesn't take.
 - That only accountants can read the books, and that the other routes keep parties apart.
 
 The gate doesn't run the scripts in slow/, which make four million showings in 256 MB, correct one

@@ -92,7 +92,10 @@ fn void_deal(
   voiding: http.Later<Voiding>,
 ) -> Response {
   // Ignoring this would void a deal that the caller meant to keep.
-  error.check(not mode.preview, "a voiding can't be previewed")
+  if mode.preview {
+    fail error.with_field(error.bad_request("isn't possible for a voiding"), "preview")
+  }
+
   note = if body.bytes.is_empty() { "" } else { voiding.read().note }
   database.write(request, caller, (state, tx) => {
     catalog_deals.void(edit state, deal, note, tx.user_id, tx.now) catch Refusal(refusal) {

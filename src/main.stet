@@ -20,6 +20,7 @@ import ./exposure_routes
 import ./grant_routes
 import ./line_routes
 import ./privacy
+import ./query_names
 import ./state { database }
 import ./statement_routes
 import ./transfer_routes
@@ -69,6 +70,7 @@ fn main() {
         http.coded_errors,
         add_routes,
         store: database.upkeep(),
+        order: query_names.Checked {},
       )
     })
   }
