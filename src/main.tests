@@ -2344,3 +2344,46 @@ test "a caller who may not use a route is told that first, whatever the query" w
     expect log_in("admin").get("/nowhere?x=1").status() == 404
   })
 }
+
+// The ids in a reply's `deals_to_check`, as in "d e".
+fn to_check(reply: Reply, status: Int = 201) -> Text {
+  expect reply.status() == status
+  json.decode<List<Text>>(reply.json_at("deals_to_check")).join(" ")
+}
+
+test "late paperwork names the deal that it may have made wrong" with scenarios {
+  with_server(() => {
+    clerk = open_year()
+    expect to_check(clerk.put("/deals/d", terms(all_of_anns))) == ""
+    expect to_check(revise(clerk, [], [deal("claim - ann 1/4 2020-01-01")], "a")) == "d"
+    march = statement(owner_of(clerk, "ann"), "ann", dates("03-01", "03-31"))
+    expect each_item(march, "line") == "m" and march.json_at("items.0.owned.amount") == "25.000000"
+
+    expect to_check(revise(clerk, [3], [], "a")) == "d"
+    expect to_check(revise(clerk, [], [deal("claim - ann 1/4 2026-02-02")], "a")) == ""
+    expect to_check(revise(clerk, [], [deal("claim - carl 1/4 2020-01-01")], "a")) == ""
+    expect to_check(revise(clerk, [], [deal("sale carl ann 1/2 2025-01-01")], "b")) == "d"
+  })
+}
+
+test "a new deal, its preview and a voiding name the other deals to check" with scenarios {
+  with_server(() => {
+    clerk = open_year()
+    _ = clerk.put("/deals/d", terms(all_of_anns, only_gb))
+    half = "sale carl ann 50% 2025-01-01"
+    expect to_check(clerk.put("/deals/e?preview=true", terms(half, only_us)), 200) == ""
+    expect to_check(clerk.put("/deals/e?preview=true", terms(half)), 200) == "d"
+    expect to_check(clerk.put("/deals/e", terms(half))) == "d"
+
+    read = clerk.get("/deals/e")
+    expect not read.contains("deals_to_check")
+    for path in ["/deals/e", "/deals/e?preview=true"] {
+      again = clerk.put(path, terms(half))
+      expect again.status() == 200 and again.body == read.body
+    }
+
+    expect to_check(void_deal(clerk, "e"), 200) == "d"
+    expect to_check(void_deal(clerk, "d"), 200) == ""
+    expect to_check(revise(clerk, [], [deal("claim - ann 1/4 2020-01-01")], "a")) == ""
+  })
+}
