@@ -704,7 +704,13 @@ fn draw_deal(edit rng: random.Rng, books: Model) -> (Move, Text) {
 
 // Voids up to two transfers and records up to three, in one revision. Each deal may rest on the
 // last.
-fn expect_revision(edit rng: random.Rng, edit books: Model, clerk: TestClient, song: Str) {
+fn expect_revision(
+  edit rng: random.Rng,
+  edit books: Model,
+  in_force: Map<Text, Contract>,
+  clerk: TestClient,
+  song: Str,
+) {
   var voided = List<Int>(), moves = List<Move>(), deals = List<Text>()
   if books.moves.size > 0 and rng.below(3) == 0 {
     for _ in 0..1 + rng.below(2) { voided.push(books.moves[rng.below(books.moves.size)].0) }
@@ -723,6 +729,8 @@ fn expect_revision(edit rng: random.Rng, edit books: Model, clerk: TestClient, s
 
   expect reply.json_at("numbers")
     == json.encode(List.filled_by(moves.size, at => books.recorded + 1 + at))
+  touched = (books.numbered(voided) + moves).map(move => (Text(song), move))
+  expect to_check(reply) == model.deals_to_check(in_force, touched)
   path = "/songs/{song}/exposures?revision={reply.int_at("revision")}&"
   expect exposure_list(clerk, path, reply.json_at("exposures")) == revised.exposures(since: books)
   books = revised
@@ -935,7 +943,7 @@ test "the server agrees with a plain model" (seed: u64) with scenarios {
 
       song = model.songs[min(rng.below(3), 1)]
       edit books = trial.catalog.songs.get(song) else panic("it's in the catalog")
-      expect_revision(edit rng, edit books, trial.clerk, song)
+      expect_revision(edit rng, edit books, trial.catalog.deals, trial.clerk, song)
 
       // A reader whose own portions are as they were is sent the very same bytes.
       (held, sent) = trial.expect_statement(reader, filter, limit)
@@ -1490,23 +1498,27 @@ fn region_of(countries: [Text]) -> Text {
 // Draws a deal and sends it. Returns its changes, or none if it's refused.
 fn Trial.expect_deal(edit self, edit rng: random.Rng, id: Str) -> List<Changed>? {
   (giver, (region, countries)) = (rng.below(3), regions[rng.below(regions.size)])
+  lists: List<List<Text>> = [["green", "blue"], ["green", "blue"], ["green"], ["blue"]]
+  listed = lists.get(rng.below(8))
   contract = Contract {
     kind: ["sale", "loan", "return"][rng.below(3)],
     from: model.parties[giver],
     to: model.parties[(giver + 1 + rng.below(2)) % 3],
     divisor: 1 + rng.below(2),
+    songs: listed else model.songs,
     countries,
     day: 1 + rng.below(model.last_day),
   }
 
-  is_listed = rng.below(4) == 0
   var songs = copy @catalog.songs, changes = List<Changed>(), fault: Text? = none
-  var expected = List<Text>()
+  var expected = List<Text>(), touched = List<(Text, Move)>()
   for song, edit books in songs {
+    if not contract.songs.has(song) { continue }
+
     // The service's pieces are finer than the model's, so this deal isn't sent.
     moves = try books.moves_for(contract)
     if moves.is_empty() {
-      if is_listed { fault = fault else "nothing_held {song}" }
+      if listed is not none { fault = fault else "nothing_held {song}" }
       continue
     }
 
@@ -1521,13 +1533,14 @@ fn Trial.expect_deal(edit self, edit rng: random.Rng, id: Str) -> List<Changed>?
       )
     }
 
+    touched += moves.map(move => (song, move))
     books = books.revised([], moves)
     if not books.is_possible() { fault = fault else "overdrawn {song}" }
     changes.push(Changed { song, numbers })
   }
 
   Contract { kind, from, to, divisor, day, .. } = contract
-  more = if is_listed { `,"songs":["green","blue"]` } else { "" }
+  more = listed.map(ids => ",\"songs\":{json.encode(ids)}") else ""
   body = terms("{kind} {from} {to} 1/{divisor} 2026-01-0{day}", region, more)
   preview = @clerk.put("/deals/{id}?preview=true", body)
   reply = @clerk.put("/deals/{id}", body)
@@ -1538,29 +1551,32 @@ fn Trial.expect_deal(edit self, edit rng: random.Rng, id: Str) -> List<Changed>?
   }
 
   expect changes_in(reply) == expected
+  expect to_check(reply) == model.deals_to_check(@catalog.deals, touched)
+  @catalog.deals[id] = contract
   @catalog.songs = songs
   changes
 }
 
 fn Trial.expect_voiding(edit self, id: Str, changes: [Changed]) {
   reply = void_deal(@clerk, id)
-  var songs = copy @catalog.songs, has_voided = false
+  var songs = copy @catalog.songs, touched = List<(Text, Move)>()
   for change in changes {
     edit books = songs.get(change.song) else panic("it's in the catalog")
     voided = change.numbers.filter(number => books.moves.any(move => move.0 == number))
     if voided.is_empty() { continue }
+    touched += books.numbered(voided).map(move => (change.song, move))
     books = books.revised(voided, [])
-    has_voided = true
     if not books.is_possible() {
       expect conflict_in(reply) == "overdrawn {change.song}"
       return
     }
   }
 
-  if has_voided {
-    expect reply.status() == 200
-  } else {
+  if touched.is_empty() {
     expect conflict_in(reply) == "not_in_force"
+  } else {
+    _ = @catalog.deals.swap_remove(id)
+    expect to_check(reply, 200) == model.deals_to_check(@catalog.deals, touched)
   }
 
   @catalog.songs = songs
@@ -1573,7 +1589,7 @@ test "deals, voidings and corrections by hand agree with the model" (seed: u64) 
     for step in 0..40 {
       song = model.songs[rng.below(2)]
       edit books = trial.catalog.songs.get(song) else panic("it's in the catalog")
-      expect_revision(edit rng, edit books, trial.clerk, song)
+      expect_revision(edit rng, edit books, trial.catalog.deals, trial.clerk, song)
       _ = trial.expect_statement(draw_reader(edit rng), (Scope {}, `{}`), 50)
 
       if trial.expect_deal(edit rng, "d{step}") is some(changes) {

@@ -95,8 +95,31 @@ pub data Contract {
   from: Text,
   to: Text,
   divisor: Int,
+  songs: List<Text>,
   countries: List<Text>,
   day: Int,
+}
+
+// The ids of the deals that these moves, each in a song, may have made wrong.
+pub fn deals_to_check(deals: Map<Text, Contract>, moves: [(Text, Move)]) -> Text {
+  ids = deals.filter_map((id, contract) => {
+    is_touched = moves.any(((song, move)) => {
+      named = [move.from.owner, move.from.administrator, move.to.owner, move.to.administrator]
+      contract.songs.has(song)
+        and move.countries.any(country => contract.countries.has(country))
+        and move.day <= contract.day
+        and named.has(contract.from)
+    })
+
+    if is_touched { some(id) } else { none }
+  })
+
+  ids.sorted().join(" ")
+}
+
+// The moves in force that have these numbers.
+pub fn Model.numbered(self, numbers: [Int]) -> List<Move> {
+  @moves.filter(((number, _)) => numbers.has(number)).map(((_, move)) => move)
 }
 
 fn Contract.receiver(self, piece: Piece) -> Piece? {
@@ -202,8 +225,10 @@ fn Scope.has_all_of(self, line: Earnings) -> Bool { @has_end_of(line) and @first
 
 pub data Delegate { scope: Scope, expires: Moment? }
 
+// `deals` are those that aren't voided.
 pub data Catalog {
   songs: Map<Text, Model> = Map.of(songs, song => (song, Model {})),
+  deals: Map<Text, Contract> = Map(),
   lines: List<Earnings> = [],
   delegates: Map<Reader, Delegate> = Map(),
 }
