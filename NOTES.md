@@ -51,8 +51,9 @@ None.
 - A deal's bad terms get their 400 before `deal_differs`. Within one song, `inexact_share` comes before
   `too_many_transfers`, and that before `overdrawn`.
 - Recording a deal ignores an `idempotency-key`, since its id does that job.
-- A preview of an id that's in use is answered as a repeat would be. A voiding has no preview, and
-  asking for one gets 400, though it takes `preview=false`.
+- A preview of an id that's in use is answered as a repeat would be, with no `deals_to_check`. A
+  voiding has no preview, and asking for one gets 400, though it takes `preview=false`.
+- Voiding one of a deal's transfers by hand lists that deal among the `deals_to_check`.
 - An unknown query name gets its 400 after a 401, a 429 or the 403 for not being an accountant, and
   before any refusal of the body or of an id. The first such name is the `field`.
 - A deal's `changes` are always what it first recorded. It's only `voided` by its own route, and not

@@ -118,6 +118,17 @@ and records nothing, even if it was voided. A deal or a voiding that's refused c
 | `not_in_force` | The deal has no transfers left to void |
 | `deal_too_large` | Its songs are over the limit below |
 
+**Late paperwork** can make a deal wrong, as when a seller's older claim arrives after she sold
+everything. So the reply to a revision, a new deal, its preview or a voiding has `deals_to_check`. It
+lists, in order of id, every other deal that isn't voided, and for which some transfer that the request
+records or voids:
+- is in a song and a territory that the deal's terms cover, whether or not it moved anything there,
+- is dated on or before the deal's day, and
+- names the deal's `from`, in any role.
+
+It's only a warning, and may list a deal that's still right. It's left out when a deal is read or
+repeated.
+
 **Totals** take the statement's filter, and refuse what it refuses. Before the sale above, Ann gets:
 
 ```json
@@ -236,6 +247,8 @@ others are proved from an empty store onward, and aren't checked when data is lo
   all others, and other songs.
 - A deal or a voiding that's refused changes nothing. That a crash saves all of one or none is the
   store's promise, and is only tested.
+- The deals to check are just those that the rule above gives, each once and in order. Which revisions
+  a route asks about, and which replies have the list, are only tested.
 
 **Proved of statements:**
 - A viewer is given only the party's own portions of the lines in their scope. A delegate is

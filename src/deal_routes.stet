@@ -6,6 +6,7 @@ import server/rules
 import server/verbs { Verbs }
 import ./access
 import ./catalog_deals { Change, Refusal }
+import ./deal_warnings
 import ./deals { Deal }
 import ./ids { Id, Note }
 import ./pages { Page, Wanted }
@@ -24,7 +25,15 @@ pub fn add_routes(edit router: http.Router<Text>) {
   })
 }
 
-data DealReply is Json { id: Text, terms: Terms, voided: Bool, changes: List<ChangeReply> }
+// `deals_to_check` is left out when a deal is only read or repeated.
+data DealReply is Json {
+  id: Text,
+  terms: Terms,
+  voided: Bool,
+  changes: List<ChangeReply>,
+  deals_to_check: List<Text>? = none,
+}
+
 data ChangeReply { song: Text, revision: Int, transfers: List<TransferReply> }
 data TransferReply { number: Int, transfer: Deal }
 
@@ -40,7 +49,11 @@ fn put_deal(caller: Staff<Text>, request: Request, deal: Id, mode: Mode, terms: 
       return refuse(refusal)
     }
 
-    http.json_of(if is_new { 201 } else { 200 }, to_reply(state, deal))
+    if is_new {
+      http.json_of(201, reply_to_change(state, deal))
+    } else {
+      http.json_of(200, to_reply(state, deal))
+    }
   })
 }
 
@@ -50,11 +63,11 @@ fn preview_deal(request: Request, id: Str, terms: Terms, by: Str) -> Response {
     var trial = copy state
 
     // allow(lost-edit): the deal is recorded in a copy, so that nothing is saved.
-    _ = record_once(edit trial, id, terms, by, now) catch Refusal(refusal) {
+    is_new = record_once(edit trial, id, terms, by, now) catch Refusal(refusal) {
       return refuse(refusal)
     }
 
-    http.json_of(200, to_reply(trial, id))
+    http.json_of(200, if is_new { reply_to_change(trial, id) } else { to_reply(trial, id) })
   })
 }
 
@@ -102,7 +115,7 @@ fn void_deal(
       return refuse(refusal)
     }
 
-    http.json_of(200, to_reply(state, deal))
+    http.json_of(200, reply_to_change(state, deal))
   })
 }
 
@@ -133,6 +146,16 @@ fn to_reply(state: State, id: Str) -> DealReply {
   })
 
   DealReply { id, terms: deal.terms, voided: deal.is_voided(), changes }
+}
+
+// For a deal that has just been recorded or voided.
+fn reply_to_change(state: State, id: Str) -> DealReply {
+  deal = error.found(state.deals.get(id))
+  revisions = if deal.is_voided() { deal.voidings } else { deal.changes }
+  DealReply {
+    ..to_reply(state, id),
+    deals_to_check: deal_warnings.deals_to_check(state, revisions, own: id),
+  }
 }
 
 fn refuse(refusal: Refusal) -> Response {

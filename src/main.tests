@@ -1134,6 +1134,11 @@ fn amounts(owner: Person, party: Str) -> Text {
   List.filled_by(page.int_at("items.size"), at => page.json_at("items.{at}.owned.amount")).join(" ")
 }
 
+// What reading the deal gives, from the reply to a change that had no deals to check.
+fn as_read(reply: Reply) -> Text {
+  (reply.body.strip_suffix(`,"deals_to_check":[]}`) else panic("it has no deals to check")) + "}"
+}
+
 // A 409's code, and any song that it names.
 fn conflict_in(reply: Reply) -> Text {
   expect reply.status() == 409
@@ -1151,7 +1156,7 @@ test "a deal sells all that the seller holds, in every song" with scenarios {
 
     sale = clerk.put("/deals/d1", terms(the_sale))
     expect sale.status() == 201 and sale.body == preview.body
-    expect clerk.get("/deals/d1").body == sale.body
+    expect clerk.get("/deals/d1").body == as_read(sale)
     expect sale.body.starts_with("\{\"id\":\"d1\",\"terms\":{terms(the_sale)},\"voided\":false,")
     expect changes_in(sale) == [
       `a 2 3 1/2 {"except":["US"]}`,
@@ -1188,7 +1193,7 @@ test "a deal that's sent again records nothing, and nothing is rounded" with sce
     start([])
 
     again = clerk.put("/deals/d1", half)
-    expect again.status() == 200 and again.body == first.body
+    expect again.status() == 200 and again.body == as_read(first)
     for (song, share) in [("a", "1/8"), ("b", "1/3")] {
       holders = clerk.get("/songs/{song}/holders?territory=US&day=2026-01-16")
       expect holders.json_at("holders.0") == "\{\"owner\":\"ann\",\"share\":\"{share}\"}"
@@ -1211,7 +1216,7 @@ test "a repeat may be written another way, but has to mean the same" with scenar
     expect clerk.get("/songs/b/history").text_at("revisions.1.note") == "Page 4"
 
     same = terms("sale ann fund 100% 2026-01-16", `{"only":["GB","US"]}`, more.replace(`"b",`, ""))
-    expect clerk.put("/deals/d1", same).body == first.body
+    expect clerk.put("/deals/d1", same).body == as_read(first)
     for other in [
       terms("loan ann fund 1/1 2026-01-16", region, more),
       terms("sale bob fund 1/1 2026-01-16", region, more),
@@ -1301,7 +1306,7 @@ test "a preview saves nothing, even if it's garbled, repeats a deal or has its k
     preview = clerk.put("/deals/d1?preview=true", terms(the_sale))
     expect clerk.put("/deals/d1?preview=false", terms(the_sale)).status() == 201
     again = clerk.put("/deals/d1?preview=true", terms(the_sale))
-    expect again.status() == 200 and again.body == preview.body
+    expect again.status() == 200 and again.body == as_read(preview)
     expect conflict_in(clerk.put("/deals/d1?preview=true", terms(the_sale, only_us)))
       == "deal_differs"
     expect revisions(clerk) == [2, 2, 1]
@@ -1350,7 +1355,7 @@ test "voiding a deal gives every share back, once" with scenarios {
 
     expect conflict_in(void_deal(clerk, "d1")) == "not_in_force"
     again = clerk.put("/deals/d1", terms(the_sale))
-    expect again.status() == 200 and again.body == voided.body and revisions(clerk) == [3, 3, 1]
+    expect again.status() == 200 and again.body == as_read(voided) and revisions(clerk) == [3, 3, 1]
   })
 }
 
@@ -1381,7 +1386,7 @@ test "a voiding is refused whole, and leaves what was replaced by hand" with sce
     sale = clerk.put("/deals/d1", terms(the_sale))
     _ = revise(clerk, [], [deal("sale fund bob 1/4 2026-02-01", only_us)], "b")
     expect conflict_in(void_deal(clerk, "d1")) == "overdrawn b" and revisions(clerk) == [2, 3, 1]
-    expect clerk.get("/deals/d1").body == sale.body
+    expect clerk.get("/deals/d1").body == as_read(sale)
 
     expect revise(clerk, [6], [], "b").status() == 201
     expect revise(clerk, [3, 4], [deal("sale ann fund 1/4 2026-01-16")], "a").status() == 201
@@ -1476,7 +1481,7 @@ test "a repeat gets the deal as it stands, even with the first request's key" wi
     expect retrying.put("/deals/d1", terms(the_sale)).status() == 201
     voided = void_deal(clerk, "d1")
     again = retrying.put("/deals/d1", terms(the_sale))
-    expect again.status() == 200 and again.body == voided.body
+    expect again.status() == 200 and again.body == as_read(voided)
   })
 }
 

@@ -20,6 +20,13 @@ fn Holder.parties(self) -> List<Text> {
 
 pub data Transfer { from: Holder, to: Holder, share: Share, region: Region, day: Day }
 
+// Everyone whom it names, in any role. One may come twice.
+pub fn Transfer.parties(self) -> List<Text> {
+  claim every party: Text { result.has(party) == @involves(party) }
+
+  @from.parties() + @to.parties()
+}
+
 // Everyone who owns or administers a share at some point in the chain.
 pub fn parties(chain: [Transfer]) -> List<Text> {
   claim result.all_distinct(party => party)

@@ -39,6 +39,15 @@ pub SongIndexes is store.Indexes<Text, Song> {
   }
 }
 
+pub data DealIndexes { giver: store.Index<Text> }
+
+// A deal is found by its `from`, until it's voided.
+pub DealIndexes is store.Indexes<Text, CatalogDeal> {
+  fn add_keys(edit self, _id: Text, deal: CatalogDeal) {
+    if not deal.is_voided() { @giver.add(deal.terms.from) }
+  }
+}
+
 pub data LineIndexes { id: store.Index<Text> }
 
 pub LineIndexes is store.Indexes<(Text, Text), Line> {
@@ -58,7 +67,7 @@ pub GrantIndexes is store.Indexes<(Text, Text), Grant> {
 pub type State {
   pub songs: store.Table<Text, Song, store.InMemory, SongIndexes> = store.Table(),
   pub parties: store.Table<Text, Party> = store.Table(),
-  pub deals: store.Table<Text, CatalogDeal> = store.Table(),
+  pub deals: store.Table<Text, CatalogDeal, store.InMemory, DealIndexes> = store.Table(),
 
   // By song and id.
   pub lines: store.Table<(Text, Text), Line, store.InMemory, LineIndexes> = store.Table(),

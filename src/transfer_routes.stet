@@ -4,6 +4,8 @@ import json { Json }
 import time
 import server/http { Request, Response, Staff }
 import server/verbs { Verbs }
+import ./catalog_deals
+import ./deal_warnings
 import ./deals { Deal }
 import ./exposure_routes { ExposureReply }
 import ./history { Refusal, Revision }
@@ -26,7 +28,13 @@ pub fn add_routes(edit router: http.Router<Text>) {
 
 type Numbers = List<Int> where it.size <= history.max_in_force
 data Change is Json { record: List<Deal> = [], void: Numbers = [], note: Note = "" }
-data Revised is Json { revision: Int, numbers: List<Int>, exposures: Page<ExposureReply> }
+
+data Revised is Json {
+  revision: Int,
+  numbers: List<Int>,
+  exposures: Page<ExposureReply>,
+  deals_to_check: List<Text>,
+}
 
 fn revise(caller: Staff<Text>, request: Request, song: Id, change: Change) -> Response {
   recorded = change.record.map(deal => deal.to_transfer())
@@ -52,6 +60,9 @@ fn revise(caller: Staff<Text>, request: Request, song: Id, change: Change) -> Re
       revision: latest,
       numbers: added.map(entry => entry.number).sorted(),
       exposures,
+      deals_to_check: deal_warnings.deals_to_check(state, [
+        catalog_deals.Change { song, revision: latest },
+      ]),
     })
   })
 }
