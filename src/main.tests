@@ -2180,16 +2180,19 @@ test "a manager who was removed can't keep the allowance by sending slowly" with
     ann = owner_of(books_with_lines(), "ann")
     max = manager_of(ann, "max")
     slow = max.client.with_slow_body(5m).with_timeout(10m)
-    _ = tasks.map_index(allowance + 1, at => {
-      if at < allowance { return slow.post("/parties/ann/totals", just_day(at)) }
+    statuses = tasks.map_index(allowance + 1, at => {
+      if at < allowance {
+        return slow.post("/parties/ann/totals", just_day(at)).status()
+      }
+
       wait(1s)
-      expect statement(ann, "ann").status() == 429
+      expect outcome(statement(ann, "ann")) == "429 too_many"
       expect ann.client.delete("/parties/ann/people/{max.id}").status() == 204
       wait(1m)
-      reply = statement(ann, "ann")
-      expect reply.status() == 200
-      reply
+      statement(ann, "ann").status()
     })
+
+    expect statuses == List.filled(allowance, 408) + [200]
   })
 }
 
