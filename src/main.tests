@@ -1890,22 +1890,25 @@ test "on a full disk, totals are only given if all of their lines are on record"
   })
 }
 
-// Ann has half of the song a, whose line w runs from March into April. Carl has all of the song b.
-fn open_year() -> TestClient {
+// Ann has half of the song a, which has these lines. Carl has all of the song b.
+fn books_where_ann_has_half(lines: [Text]) -> TestClient {
   clerk = log_in("admin")
   for party in ["ann", "bob", "carl"] { _ = clerk.put("/parties/{party}", `{"name":"x"}`) }
   for song in ["a", "b"] { _ = clerk.put("/songs/{song}", `{"title":"x"}`) }
 
   expect revise(clerk, [], [deal("claim - ann 1/2 2020-01-01")], "a").status() == 201
   expect revise(clerk, [], [deal("claim - carl 1/1 2020-01-01")], "b").status() == 201
-  lines = [
+  expect load(clerk, lines).status() == 200
+  clerk
+}
+
+// Those books, with a line w that runs from March into April.
+fn open_year() -> TestClient {
+  books_where_ann_has_half([
     line("j US {in_january} 40", "a"),
     line("m US 2026-03-01 2026-03-31 100", "a"),
     line("w US 2026-03-30 2026-04-05 70", "a"),
-  ]
-
-  expect load(clerk, lines).status() == 200
-  clerk
+  ])
 }
 
 // A filter or a scope, from one day of 2026 to another.
@@ -2409,5 +2412,186 @@ test "a new deal, its preview and a voiding name the other deals to check" with 
     expect to_check(void_deal(clerk, "e"), 200) == "d"
     expect to_check(void_deal(clerk, "d"), 200) == ""
     expect to_check(revise(clerk, [], [deal("claim - ann 1/4 2020-01-01")], "a")) == ""
+  })
+}
+
+// Ann has half of the song a, whose one line is m. Carl has all of the song b.
+fn open_march() -> TestClient {
+  books_where_ann_has_half([line("m US 2026-03-01 2026-03-31 100", "a")])
+}
+
+// All that accountants can change in those books.
+fn whole_books(clerk: TestClient) -> List<Text> {
+  paths = ["/songs", "/parties", "/deals", "/songs/a/history", "/songs/b/history", "/songs/a/lines"]
+  paths.map(path => clerk.get(path).body)
+}
+
+test "a revision that names an unregistered party says where, and saves nothing" with scenarios {
+  with_server(() => {
+    clerk = open_march()
+    before = whole_books(clerk)
+    var sale = deal("sale ann bob 1/4 2026-02-01")
+    sale.insert(1, `"administrator":"zed",`)
+    refused = revise(clerk, [], [deal("claim - bob 1/4 2020-01-01"), sale], "a")
+    expect refused.status() == 400 and whole_books(clerk) == before
+    expect refused.body
+      == `{"error":"unknown_party","message":"record[1]: names a party that isn't registered",`
+        + `"field":"record[1]"}`
+  })
+}
+
+test "a deal is refused for the first party or song that isn't registered" with scenarios {
+  with_server(() => {
+    clerk = open_march()
+    before = whole_books(clerk)
+    (path, songs) = (each("/deals/d", "/deals/d?preview=true"), `,"songs":["a","z"]`)
+    for (parties, field) in [("zed yan", "from"), ("ann yan", "to")] {
+      refused = clerk.put(path, terms("sale {parties} 1/2 2026-02-01", more: songs))
+      expect outcome(refused) == "400 unknown_party" and bad_field(refused) == field
+    }
+
+    refused = clerk.put(path, terms("sale ann bob 1/2 2026-02-01", more: songs))
+    expect refused.status() == 400 and whole_books(clerk) == before
+    expect refused.body
+      == `{"error":"unknown_song","message":"songs[1]: names a song that isn't registered",`
+        + `"field":"songs[1]"}`
+  })
+}
+
+test "a batch that names an unregistered song says where, and saves nothing" with scenarios {
+  with_server(() => {
+    clerk = open_march()
+    before = whole_books(clerk)
+    refused = load(clerk, [line(january, "a"), line(february, "z")])
+    expect outcome(refused) == "400 unknown_song" and bad_field(refused) == "lines[1]"
+    expect refused.text_at("message") == "lines[1]: names a song that isn't registered"
+    expect whole_books(clerk) == before
+  })
+}
+
+test "an overdraft is described in the same way for a revision and for a deal" with scenarios {
+  with_server(() => {
+    clerk = open_march()
+    start = `{"error":"overdrawn","message":"this transfer would move more than its giver held",`
+    refused = revise(clerk, [], [deal("sale ann bob 3/4 2026-06-01")], "a")
+    expect refused.status() == 409
+    expect refused.body
+      == start
+        + `"transfer":{"kind":"sale","from":"ann","to":"bob","share":"3/4","territories":"world",`
+        + `"effective":"2026-06-01"},"territory":"AD","held":"1/2"}`
+    expect revise(clerk, [], [deal("sale ann bob 1/2 2026-06-01")], "a").status() == 201
+
+    earlier = clerk.put("/deals/d", terms("sale ann carl 1/2 2026-02-01"))
+    expect earlier.status() == 409
+    expect earlier.body
+      == start
+        + `"song":"a",`
+        + `"transfer":{"kind":"sale","from":"ann","to":"bob","share":"1/2","territories":"world",`
+        + `"effective":"2026-06-01"},"territory":"AD","held":"1/4"}`
+  })
+}
+
+test "a revision that's empty, or voids what isn't in force, is told so" with scenarios {
+  with_server(() => {
+    clerk = open_march()
+    unknown = revise(clerk, [9], [], "a")
+    expect unknown.status() == 409
+    expect unknown.body == `{"error":"not_in_force","message":"transfer 9 isn't in force"}`
+
+    empty = clerk.post("/songs/a/transfers", `{}`)
+    expect empty.status() == 400
+    expect empty.body == `{"error":"bad_request","message":"there's nothing to record or to void"}`
+  })
+}
+
+test "deals to check are in order of id, and include one that was undone by hand" with scenarios {
+  with_server(() => {
+    clerk = open_march()
+    half = terms("sale ann bob 1/2 2026-02-01")
+    for (id, share, others) in [("d2", "1/4", ""), ("d10", "1/8", "d2"), ("D3", "1/16", "d10 d2")] {
+      sale = clerk.put("/deals/{id}", half)
+      expect sale.text_at("changes.0.transfers.0.transfer.share") == share
+      expect to_check(sale) == others
+    }
+
+    expect to_check(revise(clerk, [4], [], "a")) == "D3 d10 d2"
+    expect clerk.get("/deals/D3").json_at("voided") == "false"
+    expect conflict_in(void_deal(clerk, "D3")) == "not_in_force"
+    expect outcome(clerk.put("/deals/d2", terms("sale ann zed 1/2 2026-02-01")))
+      == "400 unknown_party"
+
+    voided = clerk.post("/deals/d10/void?preview=false", `{}`)
+    expect to_check(voided, 200) == "D3 d2"
+    expect clerk.get("/deals/d10").json_at("voided") == "true"
+  })
+}
+
+test "a line that's offset stays on the statement, and isn't exposed" with scenarios {
+  with_server(() => {
+    clerk = open_march()
+    ann = owner_of(clerk, "ann")
+    expect entries(totals(ann, "ann")) == ["USD 1 50.000000 0.000000"]
+
+    expect load(clerk, [line("m-back US 2026-03-01 2026-03-31 -100", "a")]).status() == 200
+    expect each_item(statement(ann, "ann"), "line") == "m m-back"
+    expect amounts(ann, "ann") == "50.000000 -50.000000"
+    expect entries(totals(ann, "ann")) == ["USD 2 0.000000 0.000000"]
+    expect clerk.get("/songs/a/exposures").body == `{"items":[],"next":null}`
+  })
+}
+
+test "logging out ends just that session, even after a restart" with scenarios {
+  with_server(() => {
+    sessions = [owner_of(open_march(), "ann"), enter("/login", "ann")]
+    expect sessions[0].client.post("/logout", "").status() == 204
+    expect sessions.map(session => totals(session, "ann").status()) == [401, 200]
+
+    kill()
+    start([])
+    expect sessions.map(session => totals(session, "ann").status()) == [401, 200]
+  })
+}
+
+test "an auditor whose time has run out is among the party's people until they're removed"
+    with scenarios {
+  with_server(() => {
+    clerk = open_march()
+    (ann, bob) = (owner_of(clerk, "ann"), owner_of(clerk, "bob"))
+    expect ann.client.put("/parties/ann/delegates/{bob.id}", auditor_for(1h)).status() == 204
+    during = bob.client.get("/me/parties")
+    expect each_item(during, "party") == "ann bob" and each_item(during, "role") == "auditor owner"
+
+    wait(1h)
+    expect each_item(bob.client.get("/me/parties"), "party") == "bob"
+    expect totals(bob, "ann").status() == 404
+    people = ann.client.get("/parties/ann/people")
+    expect each_item(people, "name") == "ann bob"
+    expect people.text_at("items.1.expires") == during.text_at("items.0.expires")
+
+    expect ann.client.delete("/parties/ann/people/{bob.id}").status() == 204
+    expect each_item(ann.client.get("/parties/ann/people"), "name") == "ann"
+  })
+}
+
+test "a loan's return that's already recorded refuses a deal to sell the share" with scenarios {
+  with_server(() => {
+    clerk = open_march()
+    loan = [deal("loan ann carl 1/2 2025-01-01"), deal("return carl ann 1/2 2028-01-01")]
+    expect revise(clerk, [], loan, "a").status() == 201
+
+    refused = clerk.put("/deals/d", terms("sale ann bob 1/2 2026-02-01"))
+    expect conflict_in(refused) == "overdrawn a" and refused.text_at("held") == "1/4"
+    expect refused.json_at("transfer")
+      == `{"kind":"return","from":"carl","to":"ann","share":"1/2","territories":"world",`
+        + `"effective":"2028-01-01"}`
+  })
+}
+
+test "a filter has to fit in 64 KB" with scenarios {
+  with_server(() => {
+    ann = owner_of(open_march(), "ann")
+    (path, largest) = ("/parties/ann/{each("statement", "totals")}", `{}`.pad_end(65_536))
+    expect outcome(ann.client.post(path, largest)) == "200"
+    expect outcome(ann.client.post(path, largest + " ")) == "413 too_large"
   })
 }
