@@ -18,8 +18,8 @@ SALE = {"kind": "sale", "from": "ann", "to": "cy", "share": "1/4", "territories"
 
 
 def replace(clerk, number, transfers):
-    change = {"void": [number], "record": transfers}
-    return call(clerk, "POST", "/songs/blue/transfers", change)["numbers"]
+    revision = {"void": [number], "record": transfers}
+    return call(clerk, "POST", "/songs/blue/transfers", revision)["numbers"]
 
 
 def main():

@@ -7,7 +7,7 @@ import server/verbs { Verbs }
 import ./access
 import ./catalog_deals { Change, Refusal }
 import ./deal_warnings
-import ./deals { Deal }
+import ./written_transfers { WrittenTransfer }
 import ./ids { Id, Note }
 import ./pages { Page, Wanted }
 import ./state { database, State }
@@ -35,7 +35,7 @@ data DealReply is Json {
 }
 
 data ChangeReply { song: Text, revision: Int, transfers: List<TransferReply> }
-data TransferReply { number: Int, transfer: Deal }
+data TransferReply { number: Int, transfer: WrittenTransfer }
 
 data Mode is http.Query { preview: Bool = false }
 
@@ -139,7 +139,10 @@ fn to_reply(state: State, id: Str) -> DealReply {
   changes = deal.changes.map((Change { song, revision }) => {
     added = state.history_of(song).entries.filter(entry => entry.recorded_in == revision)
     transfers = added.sorted_by(entry => entry.number).map(entry => {
-      TransferReply { number: entry.number, transfer: deals.from_transfer(entry.transfer) }
+      TransferReply {
+        number: entry.number,
+        transfer: written_transfers.from_transfer(entry.transfer),
+      }
     })
 
     ChangeReply { song, revision, transfers }

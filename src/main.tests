@@ -8,7 +8,7 @@ import server/scenarios {
   Call, Reply, TestClient, anonymous, as_user, kill, set_disk_fault, start, wait,
 }
 import ./days
-import ./deals { Deal }
+import ./written_transfers { WrittenTransfer }
 import ./model {
   Catalog, Contract, Delegate, Earnings, Model, Move, Piece, Reader, Scope, Seen, Shortage,
 }
@@ -79,8 +79,8 @@ fn open_books() -> TestClient {
 }
 
 // Takes words such as "sale ann bo 1/2 2026-02-01", with "-" for a claim's giver.
-fn deal(words: Str, territories: Str = `"world"`) -> Text {
-  [kind, from, to, share, effective] = words.words().list() else panic("a deal has five words")
+fn transfer(words: Str, territories: Str = `"world"`) -> Text {
+  [kind, from, to, share, effective] = words.words().list() else panic("a transfer has five words")
   giver = if from == "-" { "null" } else { json.quote(from) }
   """
     \{"kind":"{kind}","from":{giver},"to":"{to}","share":"{share}",
@@ -88,15 +88,15 @@ fn deal(words: Str, territories: Str = `"world"`) -> Text {
     """
 }
 
-fn revise(clerk: TestClient, voided: [Int], deals: [Text], song: Str = "blue") -> Reply {
+fn revise(clerk: TestClient, voided: [Int], transfers: [Text], song: Str = "blue") -> Reply {
   clerk.post(
     "/songs/{song}/transfers",
-    "\{\"void\":{json.encode(voided)},\"record\":[{deals.join(",")}]}",
+    "\{\"void\":{json.encode(voided)},\"record\":[{transfers.join(",")}]}",
   )
 }
 
 fn record(clerk: TestClient, words: Str, territories: Str = `"world"`) -> Reply {
-  revise(clerk, [], [deal(words, territories)])
+  revise(clerk, [], [transfer(words, territories)])
 }
 
 test "a share is claimed, sold in one territory, lent and returned" with scenarios {
@@ -123,7 +123,7 @@ test "a backdated sale that overdraws a later one is refused until that's voided
     _ = record(clerk, "claim - ann 1/1 2026-01-01")
     _ = record(clerk, "sale ann bo 1/2 2026-03-01")
 
-    late = deal("sale ann cy 3/4 2026-02-01", `{"only":["FR"]}`)
+    late = transfer("sale ann cy 3/4 2026-02-01", `{"only":["FR"]}`)
     refused = revise(clerk, [], [late])
     expect refused.status() == 409 and refused.text_at("transfer.to") == "bo"
     expect refused.text_at("territory") == "FR" and refused.text_at("held") == "1/4"
@@ -145,12 +145,12 @@ test "a correction may rest on a transfer of its own day that stays in force" wi
     _ = record(clerk, "claim - cy 1/4 2026-03-01")
 
     // Ann's share was larger, and Bo's administrator was the agency.
-    fixes = [deal("claim - ann 2/3 2026-01-01"), deal("loan bo agency 1/2 2026-02-01")]
+    fixes = [transfer("claim - ann 2/3 2026-01-01"), transfer("loan bo agency 1/2 2026-02-01")]
     expect revise(clerk, [1, 3], fixes).status() == 201
 
     // Cy's share came from a buyer, on the day that the buyer got it.
     _ = record(clerk, "claim - bo 1/12 2026-04-01")
-    expect revise(clerk, [4], [deal("sale bo cy 1/12 2026-04-01")]).status() == 201
+    expect revise(clerk, [4], [transfer("sale bo cy 1/12 2026-04-01")]).status() == 201
   })
 }
 
@@ -164,7 +164,7 @@ test "a transfer that makes no sense is refused" with scenarios {
     expect record(clerk, "claim - ann 1/2 2026-01-01", `{"only":[]}`).status() == 400
     expect revise(clerk, [], []).status() == 400
     expect revise(clerk, [1], []).text_at("error") == "not_in_force"
-    expect revise(clerk, [], [deal("claim - ann 1/2 2026-01-01")], song: "red").status() == 404
+    expect revise(clerk, [], [transfer("claim - ann 1/2 2026-01-01")], song: "red").status() == 404
   })
 }
 
@@ -500,12 +500,14 @@ test "a song with 2,000 transfers can be corrected until it has had 4,000" with 
     _ = load(clerk, [line(january)])
     _ = record(clerk, "claim - ann 1/1 2010-01-01")
     loans = List.filled_by(1_999, at => {
-      deal(if at % 2 == 0 { "loan ann bo 1/2 2011-01-01" } else { "return bo ann 1/2 2011-01-01" })
+      transfer(
+        if at % 2 == 0 { "loan ann bo 1/2 2011-01-01" } else { "return bo ann 1/2 2011-01-01" }
+      )
     })
 
     expect revise(clerk, [], loans).int_at("numbers.1998") == 2_000
 
-    sale = deal("sale ann cy 1/4 2026-01-16")
+    sale = transfer("sale ann cy 1/4 2026-01-16")
     too_many = revise(clerk, [], [sale])
     expect too_many.status() == 409 and too_many.text_at("error") == "too_many_transfers"
     corrected = revise(clerk, [2_000], [sale])
@@ -549,7 +551,12 @@ test "a statement comes in pages across songs, and can be filtered" with scenari
     clerk = books_with_lines()
     ann = owner_of(clerk, "ann")
     _ = clerk.put("/songs/green", `{"title":"Green"}`)
-    _ = revise(clerk, [], [deal("claim - ann 1/2 2025-01-01", `{"only":["FR"]}`)], song: "green")
+    _ = revise(
+      clerk,
+      [],
+      [transfer("claim - ann 1/2 2025-01-01", `{"only":["FR"]}`)],
+      song: "green",
+    )
     others = ["a FR", "b DE", "c FR", "z DE"].map(
       start => line("{start} 2026-01-01 2026-01-31 1", song: "green")
     )
@@ -675,8 +682,8 @@ const regions: List<(Text, List<Text>)> = [
   (`{"except":["US"]}`, ["FR", "JP"]),
 ]
 
-// A deal that's often possible, since its giver has a piece somewhere on its day, and its JSON.
-fn draw_deal(edit rng: random.Rng, books: Model) -> (Move, Text) {
+// A transfer that's often possible, since its giver has a piece somewhere on its day, and its JSON.
+fn draw_transfer(edit rng: random.Rng, books: Model) -> (Move, Text) {
   (day, pieces) = (1 + rng.below(model.last_day), 1 + rng.below(4))
   from = books.pieces(model.countries[rng.below(3)], day)[rng.below(12)]
   others = model.parties.filter(party => party != from.owner)
@@ -694,7 +701,7 @@ fn draw_deal(edit rng: random.Rng, books: Model) -> (Move, Text) {
   }
 
   (region, countries) = regions[rng.below(regions.size)]
-  var text = deal("{words} {pieces}/12 2026-01-0{day}", region)
+  var text = transfer("{words} {pieces}/12 2026-01-0{day}", region)
   if words.starts_with("sale") and from.administrator != "" {
     text.insert(1, "\"administrator\":\"{from.administrator}\",")
   }
@@ -702,7 +709,7 @@ fn draw_deal(edit rng: random.Rng, books: Model) -> (Move, Text) {
   (Move { from, to, pieces, countries, day }, text)
 }
 
-// Voids up to two transfers and records up to three, in one revision. Each deal may rest on the
+// Voids up to two transfers and records up to three, in one revision. Each transfer may rest on the
 // last.
 fn expect_revision(
   edit rng: random.Rng,
@@ -711,19 +718,19 @@ fn expect_revision(
   clerk: TestClient,
   song: Str,
 ) {
-  var voided = List<Int>(), moves = List<Move>(), deals = List<Text>()
+  var voided = List<Int>(), moves = List<Move>(), transfers = List<Text>()
   if books.moves.size > 0 and rng.below(3) == 0 {
     for _ in 0..1 + rng.below(2) { voided.push(books.moves[rng.below(books.moves.size)].0) }
   }
 
   for _ in 0..max(rng.below(4), 1 - voided.size) {
     so_far = books.revised(voided, moves)
-    (move, text) = draw_deal(edit rng, if so_far.is_possible() { so_far } else { books })
+    (move, text) = draw_transfer(edit rng, if so_far.is_possible() { so_far } else { books })
     moves.push(move)
-    deals.push(text)
+    transfers.push(text)
   }
 
-  reply = revise(clerk, voided, deals, song)
+  reply = revise(clerk, voided, transfers, song)
   revised = books.revised(voided, moves)
   if not revised.is_possible() { return expect_overdraft(reply, revised) }
 
@@ -966,7 +973,7 @@ fn set_up_customer(name: Str) -> Customer {
   _ = admin.put("/songs/{song}", json.object().put("title", "{name} title").finish())
 
   // The shares are small so that these requests can be sent again.
-  _ = revise(admin, [], [deal("claim - {party} 1/100 2026-01-01")], song)
+  _ = revise(admin, [], [transfer("claim - {party} 1/100 2026-01-01")], song)
   _ = load(admin, [line("{name}-line US 2026-01-01 2026-01-31 310", song)])
 
   scope = """
@@ -983,14 +990,14 @@ fn set_up_customer(name: Str) -> Customer {
   _ = owner.client.put("/parties/{party}/delegates/{spare.id}", auditor_for(48h, scope))
   for person in [owner, spare] { _ = statement(person, party) }
   _ = totals(owner, party)
-  _ = revise(admin, [], [deal("sale {party} {buyer} 1/10000 2026-01-10")], song)
+  _ = revise(admin, [], [transfer("sale {party} {buyer} 1/10000 2026-01-10")], song)
 
-  var lent_sale = deal("sale {party} {buyer} 1/10000 2026-02-02")
+  var lent_sale = transfer("sale {party} {buyer} 1/10000 2026-02-02")
   lent_sale.insert(1, "\"administrator\":\"{agency}\",")
   loan = [
-    deal("loan {party} {agency} 1/1000 2026-02-01"),
+    transfer("loan {party} {agency} 1/1000 2026-02-01"),
     lent_sale,
-    deal("return {agency} {party} 1/10000 2026-02-03"),
+    transfer("return {agency} {party} 1/10000 2026-02-03"),
   ]
 
   _ = revise(admin, [], loan, song)
@@ -1071,7 +1078,7 @@ test "a co-owner's pages are the same after any number of sales of the other sha
     before = statement(ann, "ann", query: "?limit=200")
     expect before.int_at("items.size") == 200
 
-    sales = List.filled(1_997, deal("sale bo cy 0.01% 2000-06-01"))
+    sales = List.filled(1_997, transfer("sale bo cy 0.01% 2000-06-01"))
     expect revise(clerk, [], sales).status() == 201
     after = statement(ann, "ann", query: "?limit=200")
     expect after.int_at("items.size") == 200 and after.body == before.body
@@ -1088,11 +1095,11 @@ fn open_catalog() -> TestClient {
     expect load(clerk, lines).status() == 200
   }
 
-  sale = deal("sale ann bob 1/4 2024-01-01", only_us)
-  loan = deal("loan ann pub 1/3 2024-01-01", `{"only":["GB"]}`)
-  expect revise(clerk, [], [deal("claim - ann 1/2 2020-01-01"), sale], "a").status() == 201
-  expect revise(clerk, [], [deal("claim - ann 2/3 2020-01-01"), loan], "b").status() == 201
-  expect revise(clerk, [], [deal("claim - bob 1/1 2020-01-01")], "c").status() == 201
+  sale = transfer("sale ann bob 1/4 2024-01-01", only_us)
+  loan = transfer("loan ann pub 1/3 2024-01-01", `{"only":["GB"]}`)
+  expect revise(clerk, [], [transfer("claim - ann 1/2 2020-01-01"), sale], "a").status() == 201
+  expect revise(clerk, [], [transfer("claim - ann 2/3 2020-01-01"), loan], "b").status() == 201
+  expect revise(clerk, [], [transfer("claim - bob 1/1 2020-01-01")], "c").status() == 201
   clerk
 }
 
@@ -1112,7 +1119,7 @@ fn changes_in(reply: Reply) -> List<Text> {
   for change in json.parse(reply.body).at("changes").items() {
     start = "{change.at("song").text()} {change.at("revision").int()}"
     for item in change.at("transfers").items() {
-      moved = item.at("transfer").decode<Deal>()
+      moved = item.at("transfer").decode<WrittenTransfer>()
       found.push(
         "{start} {item.at("number").int()} {moved.share} {json.encode(moved.territories)}"
           + (moved.administrator.map(party => " {party}") else "")
@@ -1235,7 +1242,7 @@ test "a repeat may be written another way, but has to mean the same" with scenar
 test "a deal that one song refuses changes no song" with scenarios {
   with_server(() => {
     clerk = open_catalog()
-    _ = revise(clerk, [], [deal("sale ann bob 1/2 2026-06-01", only_us)], "b")
+    _ = revise(clerk, [], [transfer("sale ann bob 1/2 2026-06-01", only_us)], "b")
     refused = clerk.put("/deals/d1", terms(the_sale))
     expect conflict_in(refused) == "overdrawn b" and refused.text_at("transfer.to") == "bob"
     expect refused.text_at("territory") == "US" and refused.text_at("held") == "0/1"
@@ -1262,7 +1269,7 @@ test "a deal that one song refuses changes no song" with scenarios {
 test "a deal can't take a song past its limit of transfers" with scenarios {
   with_server(() => {
     clerk = open_catalog()
-    claims = List.filled(1_996, deal("claim - bob 0.01% 2020-01-01"))
+    claims = List.filled(1_996, transfer("claim - bob 0.01% 2020-01-01"))
     expect revise(clerk, [], claims, "b").status() == 201
     refused = clerk.put("/deals/d1", terms(the_sale))
     expect conflict_in(refused) == "too_many_transfers b" and revisions(clerk) == [1, 2, 1]
@@ -1384,12 +1391,12 @@ test "a voiding is refused whole, and leaves what was replaced by hand" with sce
   with_server(() => {
     clerk = open_catalog()
     sale = clerk.put("/deals/d1", terms(the_sale))
-    _ = revise(clerk, [], [deal("sale fund bob 1/4 2026-02-01", only_us)], "b")
+    _ = revise(clerk, [], [transfer("sale fund bob 1/4 2026-02-01", only_us)], "b")
     expect conflict_in(void_deal(clerk, "d1")) == "overdrawn b" and revisions(clerk) == [2, 3, 1]
     expect clerk.get("/deals/d1").body == as_read(sale)
 
     expect revise(clerk, [6], [], "b").status() == 201
-    expect revise(clerk, [3, 4], [deal("sale ann fund 1/4 2026-01-16")], "a").status() == 201
+    expect revise(clerk, [3, 4], [transfer("sale ann fund 1/4 2026-01-16")], "a").status() == 201
     expect void_deal(clerk, "d1").json_at("changes") == sale.json_at("changes")
     expect revisions(clerk) == [3, 5, 1]
 
@@ -1446,7 +1453,7 @@ test "a deal lists what it exposed, and what its voiding did" with scenarios {
     _ = void_deal(clerk, "d1")
 
     // What another revision exposes isn't the deal's.
-    _ = revise(clerk, [], [deal("sale ann bob 1/8 2026-01-01")], "a")
+    _ = revise(clerk, [], [transfer("sale ann bob 1/8 2026-01-01")], "a")
     expect deal_exposures(clerk, "d1", each(1, 100)) == [
       "a 2 ann a-gb", "a 2 ann a-us", "a 3 fund a-gb", "a 3 fund a-us",
       "b 2 ann b-gb", "b 2 ann b-us", "b 3 fund b-gb", "b 3 fund b-us",
@@ -1666,11 +1673,11 @@ fn open_quarter() -> TestClient {
   for party in ["ann", "bob", "pub"] { _ = clerk.put("/parties/{party}", `{"name":"x"}`) }
   for song in ["a", "b", "c"] { _ = clerk.put("/songs/{song}", `{"title":"x"}`) }
 
-  loan = deal("loan ann pub 1/3 2026-01-16", only_gb)
-  expect revise(clerk, [], [deal("claim - ann 1/3 2020-01-01"), loan], "a").status() == 201
-  claims = [deal("claim - ann 1/2 2020-01-01"), deal("claim - pub 1/4 2020-01-01")]
+  loan = transfer("loan ann pub 1/3 2026-01-16", only_gb)
+  expect revise(clerk, [], [transfer("claim - ann 1/3 2020-01-01"), loan], "a").status() == 201
+  claims = [transfer("claim - ann 1/2 2020-01-01"), transfer("claim - pub 1/4 2020-01-01")]
   expect revise(clerk, [], claims, "b").status() == 201
-  expect revise(clerk, [], [deal("claim - bob 1/1 2020-01-01")], "c").status() == 201
+  expect revise(clerk, [], [transfer("claim - bob 1/1 2020-01-01")], "c").status() == 201
 
   lines = [
     line("a1 US {in_january} 100", "a"),
@@ -1729,7 +1736,7 @@ test "totals keep owned and administered amounts apart, and count a line once" w
       == ["EUR 2 0.000000 0.000000", "GBP 2 -2.500000 16.000000", "USD 1 10.000000 0.000000"]
 
     // Pub now both owns and administers some of a4.
-    _ = revise(clerk, [], [deal("claim - pub 1/3 2020-01-01", only_gb)], "a")
+    _ = revise(clerk, [], [transfer("claim - pub 1/3 2020-01-01", only_gb)], "a")
     expect entries(totals(agent, "pub"))[1] == "GBP 2 28.500000 16.000000"
   })
 }
@@ -1792,7 +1799,7 @@ test "a backdated sale lists the lines that were in someone's totals, and no oth
     kill()
     start([])
 
-    sale = revise(clerk, [], [deal("sale ann bob 1/3 2026-01-01", only_us)], "a")
+    sale = revise(clerk, [], [transfer("sale ann bob 1/3 2026-01-01", only_us)], "a")
     expect each_item(sale, "line", "exposures.items") == "a1"
     expect sale.json_at("exposures.items.0.shown.owned.amount") == "33.333333"
     expect entries(totals(ann, "ann"))[2] == "USD 1 20.000000 0.000000"
@@ -1896,8 +1903,8 @@ fn books_where_ann_has_half(lines: [Text]) -> TestClient {
   for party in ["ann", "bob", "carl"] { _ = clerk.put("/parties/{party}", `{"name":"x"}`) }
   for song in ["a", "b"] { _ = clerk.put("/songs/{song}", `{"title":"x"}`) }
 
-  expect revise(clerk, [], [deal("claim - ann 1/2 2020-01-01")], "a").status() == 201
-  expect revise(clerk, [], [deal("claim - carl 1/1 2020-01-01")], "b").status() == 201
+  expect revise(clerk, [], [transfer("claim - ann 1/2 2020-01-01")], "a").status() == 201
+  expect revise(clerk, [], [transfer("claim - carl 1/1 2020-01-01")], "b").status() == 201
   expect load(clerk, lines).status() == 200
   clerk
 }
@@ -1971,7 +1978,7 @@ test "however a year is divided, its periods' totals add up to its own" (seed: u
     })
 
     expect load(clerk, lines).status() == 200
-    expect revise(clerk, [], [deal("sale ann bob 1/3 {date_at(rng.below(365))}")], "a").status()
+    expect revise(clerk, [], [transfer("sale ann bob 1/3 {date_at(rng.below(365))}")], "a").status()
       == 201
     (ann, max) = (owner_of(clerk, "ann"), sign_up("max"))
     _ = ann.client.put(
@@ -2221,8 +2228,8 @@ test "a misspelt or misplaced preview is refused, and changes nothing" with scen
     }
 
     before = clerk.get("/songs/a/history").body
-    change = "\{\"record\":[{deal("claim - ann 1/4 2020-01-01")}]}"
-    expect bad_field(clerk.post("/songs/a/transfers?preview=true", change)) == "preview"
+    revision = "\{\"record\":[{transfer("claim - ann 1/4 2020-01-01")}]}"
+    expect bad_field(clerk.post("/songs/a/transfers?preview=true", revision)) == "preview"
     expect clerk.get("/songs/a/history").body == before
 
     ann = owner_of(clerk, "ann")
@@ -2264,7 +2271,7 @@ fn body_for(route: Str) -> Text {
     "POST /me/password" => `{"old_password":"admin password","new_password":"a better one"}`
     "PUT /songs/:song" => `{"title":"New"}`
     "PUT /parties/:party" => `{"name":"New"}`
-    "POST /songs/:song/transfers" => "\{\"record\":[{deal("claim - ann 1/4 2020-01-01")}]}"
+    "POST /songs/:song/transfers" => "\{\"record\":[{transfer("claim - ann 1/4 2020-01-01")}]}"
     "PUT /deals/:deal" => terms(all_of_anns)
     "POST /lines" => "\{\"lines\":[{line(february, "a")}]}"
     "PUT /parties/:party/delegates/:member" => auditor_for(1h)
@@ -2338,7 +2345,7 @@ test "each route takes just its own query names, and any other changes nothing" 
     expect try_login("newcomer", "a long password").status() == 401
 
     // This would expose January's line, if it had been shown.
-    gap = [deal("sale ann carl 1/2 2026-01-01"), deal("sale carl ann 1/2 2026-01-31")]
+    gap = [transfer("sale ann carl 1/2 2026-01-01"), transfer("sale carl ann 1/2 2026-01-31")]
     expect revise(clerk, [], gap, "a").int_at("exposures.items.size") == 0
     for call in understood { expect call.send().status() == 200 }
   })
@@ -2382,14 +2389,14 @@ test "late paperwork names the deal that it may have made wrong" with scenarios 
   with_server(() => {
     clerk = open_year()
     expect to_check(clerk.put("/deals/d", terms(all_of_anns))) == ""
-    expect to_check(revise(clerk, [], [deal("claim - ann 1/4 2020-01-01")], "a")) == "d"
+    expect to_check(revise(clerk, [], [transfer("claim - ann 1/4 2020-01-01")], "a")) == "d"
     march = statement(owner_of(clerk, "ann"), "ann", dates("03-01", "03-31"))
     expect each_item(march, "line") == "m" and march.json_at("items.0.owned.amount") == "25.000000"
 
     expect to_check(revise(clerk, [3], [], "a")) == "d"
-    expect to_check(revise(clerk, [], [deal("claim - ann 1/4 2026-02-02")], "a")) == ""
-    expect to_check(revise(clerk, [], [deal("claim - carl 1/4 2020-01-01")], "a")) == ""
-    expect to_check(revise(clerk, [], [deal("sale carl ann 1/2 2025-01-01")], "b")) == "d"
+    expect to_check(revise(clerk, [], [transfer("claim - ann 1/4 2026-02-02")], "a")) == ""
+    expect to_check(revise(clerk, [], [transfer("claim - carl 1/4 2020-01-01")], "a")) == ""
+    expect to_check(revise(clerk, [], [transfer("sale carl ann 1/2 2025-01-01")], "b")) == "d"
   })
 }
 
@@ -2411,7 +2418,7 @@ test "a new deal, its preview and a voiding name the other deals to check" with 
 
     expect to_check(void_deal(clerk, "e"), 200) == "d"
     expect to_check(void_deal(clerk, "d"), 200) == ""
-    expect to_check(revise(clerk, [], [deal("claim - ann 1/4 2020-01-01")], "a")) == ""
+    expect to_check(revise(clerk, [], [transfer("claim - ann 1/4 2020-01-01")], "a")) == ""
   })
 }
 
@@ -2430,9 +2437,9 @@ test "a revision that names an unregistered party says where, and saves nothing"
   with_server(() => {
     clerk = open_march()
     before = whole_books(clerk)
-    var sale = deal("sale ann bob 1/4 2026-02-01")
+    var sale = transfer("sale ann bob 1/4 2026-02-01")
     sale.insert(1, `"administrator":"zed",`)
-    refused = revise(clerk, [], [deal("claim - bob 1/4 2020-01-01"), sale], "a")
+    refused = revise(clerk, [], [transfer("claim - bob 1/4 2020-01-01"), sale], "a")
     expect refused.status() == 400 and whole_books(clerk) == before
     expect refused.body
       == `{"error":"unknown_party","message":"record[1]: names a party that isn't registered",`
@@ -2473,13 +2480,13 @@ test "an overdraft is described in the same way for a revision and for a deal" w
   with_server(() => {
     clerk = open_march()
     start = `{"error":"overdrawn","message":"this transfer would move more than its giver held",`
-    refused = revise(clerk, [], [deal("sale ann bob 3/4 2026-06-01")], "a")
+    refused = revise(clerk, [], [transfer("sale ann bob 3/4 2026-06-01")], "a")
     expect refused.status() == 409
     expect refused.body
       == start
         + `"transfer":{"kind":"sale","from":"ann","to":"bob","share":"3/4","territories":"world",`
         + `"effective":"2026-06-01"},"territory":"AD","held":"1/2"}`
-    expect revise(clerk, [], [deal("sale ann bob 1/2 2026-06-01")], "a").status() == 201
+    expect revise(clerk, [], [transfer("sale ann bob 1/2 2026-06-01")], "a").status() == 201
 
     earlier = clerk.put("/deals/d", terms("sale ann carl 1/2 2026-02-01"))
     expect earlier.status() == 409
@@ -2576,7 +2583,7 @@ test "an auditor whose time has run out is among the party's people until they'r
 test "a loan's return that's already recorded refuses a deal to sell the share" with scenarios {
   with_server(() => {
     clerk = open_march()
-    loan = [deal("loan ann carl 1/2 2025-01-01"), deal("return carl ann 1/2 2028-01-01")]
+    loan = [transfer("loan ann carl 1/2 2025-01-01"), transfer("return carl ann 1/2 2028-01-01")]
     expect revise(clerk, [], loan, "a").status() == 201
 
     refused = clerk.put("/deals/d", terms("sale ann bob 1/2 2026-02-01"))

@@ -9,7 +9,7 @@ pub const members: List<Text> = ["ann", "bo", "cy", "max"]
 
 pub const songs: List<Text> = ["blue", "green"]
 
-// No deal names JP, so it stands for the rest of the world.
+// No request names JP, so it stands for the rest of the world.
 pub const countries: List<Text> = ["US", "FR", "JP"]
 
 // The days are these first ones of January 2026.

@@ -1,5 +1,5 @@
 import ./days
-import ./deals
+import ./written_transfers
 import ./samples { only_in, share_of }
 
 fn terms_of(
@@ -36,10 +36,12 @@ fn sample_chain() -> List<Transfer> {
 // Each transfer's share, administrator and territories.
 fn moved(terms: Terms, chain: [Transfer] = sample_chain()) -> List<Text> {
   terms.transfers(chain).map(transfer => {
-    deal = deals.from_transfer(transfer)
-    expect deal.kind.name == terms.kind.name and deal.effective == terms.effective
-    expect deal.from == terms.from and deal.to == terms.to and deal.to_transfer() == transfer
-    "{deal.share} {deal.administrator else "-"} {json.encode(deal.territories)}"
+    written = written_transfers.from_transfer(transfer)
+    expect written.kind.name == terms.kind.name and written.effective == terms.effective
+    expect written.from == terms.from
+      and written.to == terms.to
+      and written.to_transfer() == transfer
+    "{written.share} {written.administrator else "-"} {json.encode(written.territories)}"
   })
 }
 

@@ -1,4 +1,4 @@
-// Countries, and the sets of them that a deal covers.
+// Countries, and the sets of them that a transfer or a deal covers.
 import json { Json }
 
 // The codes of ISO 3166-1, and XK for Kosovo. Others are refused, since a sale in "UK" would

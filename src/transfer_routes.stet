@@ -6,7 +6,7 @@ import server/http { Request, Response, Staff }
 import server/verbs { Verbs }
 import ./catalog_deals
 import ./deal_warnings
-import ./deals { Deal }
+import ./written_transfers { WrittenTransfer }
 import ./exposure_routes { ExposureReply }
 import ./history { Refusal, Revision }
 import ./ids { Id, Note }
@@ -27,7 +27,7 @@ pub fn add_routes(edit router: http.Router<Text>) {
 }
 
 type Numbers = List<Int> where it.size <= history.max_in_force
-data Change is Json { record: List<Deal> = [], void: Numbers = [], note: Note = "" }
+data NewRevision is Json { record: List<WrittenTransfer> = [], void: Numbers = [], note: Note = "" }
 
 data Revised is Json {
   revision: Int,
@@ -36,19 +36,19 @@ data Revised is Json {
   deals_to_check: List<Text>,
 }
 
-fn revise(caller: Staff<Text>, request: Request, song: Id, change: Change) -> Response {
-  recorded = change.record.map(deal => deal.to_transfer())
+fn revise(caller: Staff<Text>, request: Request, song: Id, new: NewRevision) -> Response {
+  recorded = new.record.map(written => written.to_transfer())
   database.write(request, caller, (state, tx) => {
     row = error.found(state.songs.get(song))
-    for at, deal in change.record {
-      if not deal.parties().all(party => state.parties.has(party)) {
+    for at, written in new.record {
+      if not written.parties().all(party => state.parties.has(party)) {
         unknown = error.bad_request("names a party that isn't registered", code: "unknown_party")
         fail error.with_field(unknown, "record[{at}]")
       }
     }
 
-    revision = Revision { by: tx.user_id, at: tx.now, note: change.note }
-    updated = row.history.revised(change.void, recorded, revision) catch refusal {
+    revision = Revision { by: tx.user_id, at: tx.now, note: new.note }
+    updated = row.history.revised(new.void, recorded, revision) catch refusal {
       return refuse(refusal)
     }
 
@@ -71,7 +71,7 @@ data Overdrawn is Json {
   error: Text,
   message: Text,
   song: Text?,
-  transfer: Deal,
+  transfer: WrittenTransfer,
   territory: Territory,
   held: Text,
 }
@@ -94,7 +94,7 @@ pub fn refuse(refusal: Refusal, song: Text? = none) -> Response {
       error: "overdrawn",
       message: "this transfer would move more than its giver held",
       song,
-      transfer: deals.from_transfer(transfer),
+      transfer: written_transfers.from_transfer(transfer),
       territory,
       held: shares.fraction(available),
     }))
@@ -102,7 +102,7 @@ pub fn refuse(refusal: Refusal, song: Text? = none) -> Response {
 }
 
 data HistoryReply is Json { transfers: List<EntryReply>, revisions: List<RevisionReply> }
-data EntryReply { number: Int, transfer: Deal, recorded_in: Int, voided_in: Int? }
+data EntryReply { number: Int, transfer: WrittenTransfer, recorded_in: Int, voided_in: Int? }
 data RevisionReply { revision: Int, by: Text, at: Moment, note: Text, deal: Text? }
 
 fn show_history(_: Staff<Text>, request: Request, song: Id) -> HistoryReply {
@@ -110,7 +110,7 @@ fn show_history(_: Staff<Text>, request: Request, song: Id) -> HistoryReply {
     kept = state.history_of(song)
     transfers = kept.entries.sorted_by(entry => entry.transfer.day).map(entry => EntryReply {
       number: entry.number,
-      transfer: deals.from_transfer(entry.transfer),
+      transfer: written_transfers.from_transfer(entry.transfer),
       recorded_in: entry.recorded_in,
       voided_in: entry.voided_in,
     })

@@ -66,11 +66,11 @@ def load_largest(clerk):
         call(clerk, "PUT", f"/parties/{party}", {"name": "n" * 500})
 
     everywhere = {"only": all_territories()}
-    deals = [{"kind": "claim", "to": SELLER, "share": "1/1", "territories": everywhere,
+    chain = [{"kind": "claim", "to": SELLER, "share": "1/1", "territories": everywhere,
               "effective": day(0)}]
-    deals += [sale(offset, everywhere) for offset in range(1, MAX_IN_FORCE)]
-    call(clerk, "POST", f"/songs/{SONG}/transfers", {"record": deals}, "a whole chain")
-    correction = {"void": list(range(1, MAX_IN_FORCE + 1)), "record": deals[:-1]}
+    chain += [sale(offset, everywhere) for offset in range(1, MAX_IN_FORCE)]
+    call(clerk, "POST", f"/songs/{SONG}/transfers", {"record": chain}, "a whole chain")
+    correction = {"void": list(range(1, MAX_IN_FORCE + 1)), "record": chain[:-1]}
     call(clerk, "POST", f"/songs/{SONG}/transfers", correction, "a correction of all of it")
 
     lines = [{"id": f"{number:064}", "song": SONG, "territory": "ZW", "first_day": day(0),

@@ -13,7 +13,7 @@ TERRITORIES = all_territories()
 MAX_RATIO = 10
 
 
-def deal(kind, giver, taker, share, offset, territories="world"):
+def transfer(kind, giver, taker, share, offset, territories="world"):
     return {"kind": kind, "from": giver, "to": taker, "share": share,
             "territories": territories, "effective": day(offset)}
 
@@ -24,16 +24,16 @@ def line(song, name, territory, first, days):
 
 
 def sold(party):
-    return [deal("sale", party, "buyer", "1/1", 100)]
+    return [transfer("sale", party, "buyer", "1/1", 100)]
 
 
 def resold(party):
-    return sold(party) + [deal("sale", "buyer", "other", "1/10", 101 + at, {"only": [territory]})
+    return sold(party) + [transfer("sale", "buyer", "other", "1/10", 101 + at, {"only": [territory]})
                           for territory in TERRITORIES for at in range(7)]
 
 
 def piecemeal(party):
-    return [deal("sale", party, "buyer", "1/7", 100 + at, {"only": [territory]})
+    return [transfer("sale", party, "buyer", "1/7", 100 + at, {"only": [territory]})
             for territory in TERRITORIES for at in range(7)]
 
 
@@ -41,7 +41,7 @@ def borrowed(party):
     """The party has the song on loan for many single days, before the hidden lines and after."""
     days = [*range(200, 1_198, 2), *range(10_000, 10_998, 2)]
     return sold(party) + [move for at in days for move in (
-        deal("loan", "buyer", party, "1/1", at), deal("return", party, "buyer", "1/1", at + 1))]
+        transfer("loan", "buyer", party, "1/1", at), transfer("return", party, "buyer", "1/1", at + 1))]
 
 
 def add_party(clerk, owner, history, days, song_count):
@@ -50,11 +50,11 @@ def add_party(clerk, owner, history, days, song_count):
     call(clerk, "PUT", f"/parties/{party}", {"name": "n"})
     call(clerk, "PUT", f"/parties/{party}/owners/{owner['id']}")
     songs = [f"{party}.{at}" for at in range(song_count)]
-    deals = [deal("claim", None, party, "1/1", 0)] + history(party)
+    chain = [transfer("claim", None, party, "1/1", 0)] + history(party)
     lines = [line(songs[0], "own", "US", 0, 30)]
     for song in songs:
         call(clerk, "PUT", f"/songs/{song}", {"title": "t"})
-        call(clerk, "POST", f"/songs/{song}/transfers", {"record": deals})
+        call(clerk, "POST", f"/songs/{song}/transfers", {"record": chain})
         lines += [line(song, at, TERRITORIES[at % len(TERRITORIES)], 5_000, days)
                   for at in range(LINES // song_count)]
 

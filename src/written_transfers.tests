@@ -1,7 +1,7 @@
 import ./samples { share_of }
 
-fn deal_of(kind: Kind, from: Id?, to: Id, administrator: Id?) -> Deal {
-  Deal {
+fn written_as(kind: Kind, from: Id?, to: Id, administrator: Id?) -> WrittenTransfer {
+  WrittenTransfer {
     kind,
     from,
     to,
@@ -13,7 +13,7 @@ fn deal_of(kind: Kind, from: Id?, to: Id, administrator: Id?) -> Deal {
 }
 
 fn holders_of(kind: Kind, from: Id?, to: Id, administrator: Id?) -> (Holder, Holder)? {
-  deal_of(kind, from, to, administrator).holders() catch _ { return none }
+  written_as(kind, from, to, administrator).holders() catch _ { return none }
 }
 
 test holders_of {
@@ -30,9 +30,9 @@ test holders_of {
   :loan, "ann", "bo", "agency"     => none
 }
 
-test "every deal that's accepted reads back as it was written" {
+test "every transfer that's accepted reads back as it was written" {
   parties: List<Id?> = [none, "ann", "bo", "cy"]
-  deal = deal_of(each(Kind.all), each(parties), "ann", each(parties))
-  transfer = deal.to_transfer() catch _ { return }
-  expect from_transfer(transfer) == deal
+  written = written_as(each(Kind.all), each(parties), "ann", each(parties))
+  transfer = written.to_transfer() catch _ { return }
+  expect from_transfer(transfer) == written
 }

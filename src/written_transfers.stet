@@ -1,5 +1,4 @@
-// Transfers as accountants write them: claims, sales, loans and returns. A `Deal` here is one
-// transfer in one song. For those that cover many songs, see catalog_deals.stet.
+// Transfers as accountants write them: claims, sales, loans and returns.
 import error
 import json { Json }
 import time
@@ -17,7 +16,7 @@ pub Kind is Json {
 }
 
 // A sale names an `administrator` if the share is on loan, and the loan then goes with the share.
-pub data Deal {
+pub data WrittenTransfer {
   kind: Kind,
   from: Id? = none,
   to: Id,
@@ -27,18 +26,18 @@ pub data Deal {
   effective: time.Date,
 }
 
-pub Deal is Json
+pub WrittenTransfer is Json
 
-pub fn Deal.parties(self) -> List<Text> {
+pub fn WrittenTransfer.parties(self) -> List<Text> {
   [@from, some(@to), @administrator].filter_map(party => party)
 }
 
-pub fn Deal.to_transfer(self) -> Transfer {
+pub fn WrittenTransfer.to_transfer(self) -> Transfer {
   (from, to) = @holders()
   Transfer { from, to, share: @share, region: @territories, day: @effective.day_number() }
 }
 
-fn Deal.holders(self) -> (Holder, Holder) {
+fn WrittenTransfer.holders(self) -> (Holder, Holder) {
   error.check(@from != some(@to), "a party can't transfer to itself")
   match (@kind, @from, @administrator) {
     (:first_claim, none, none) => (:unclaimed, :owner(@to))
@@ -58,14 +57,14 @@ fn Deal.holders(self) -> (Holder, Holder) {
   }
 }
 
-// The deal that a recorded transfer came from.
-pub fn from_transfer(transfer: Transfer) -> Deal {
+// A recorded transfer, as it was written.
+pub fn from_transfer(transfer: Transfer) -> WrittenTransfer {
   to = match transfer.to {
     :owner(party) | :lent(party, _) => party
-    :unclaimed => panic("no deal gives a share up")
+    :unclaimed => panic("no transfer gives a share up")
   }
 
-  deal = Deal {
+  written = WrittenTransfer {
     kind: :sale,
     to,
     share: transfer.share,
@@ -74,19 +73,19 @@ pub fn from_transfer(transfer: Transfer) -> Deal {
   }
 
   match (transfer.from, transfer.to) {
-    (:unclaimed, _) => Deal { ..deal, kind: :first_claim }
-    (:owner(owner), :lent(_, administrator)) => Deal {
-      ..deal,
+    (:unclaimed, _) => WrittenTransfer { ..written, kind: :first_claim }
+    (:owner(owner), :lent(_, administrator)) => WrittenTransfer {
+      ..written,
       kind: :loan,
       from: owner,
       to: administrator,
     }
-    (:owner(seller), _) => Deal { ..deal, from: seller }
-    (:lent(owner, administrator), _) if owner == to => Deal {
-      ..deal,
+    (:owner(seller), _) => WrittenTransfer { ..written, from: seller }
+    (:lent(owner, administrator), _) if owner == to => WrittenTransfer {
+      ..written,
       kind: :handback,
       from: administrator,
     }
-    (:lent(seller, administrator), _) => Deal { ..deal, from: seller, administrator }
+    (:lent(seller, administrator), _) => WrittenTransfer { ..written, from: seller, administrator }
   }
 }
