@@ -35,9 +35,9 @@ fn voided_sale(songs_with_lines: [Text]) -> State {
   show_all(edit state, "ann")
   effective = days.date_of(2)
   sale = Terms { kind: :sale, from: "ann", to: "bo", part: all, territories: :world, effective }
-  catalog_deals.record(edit state, "deal", sale, "", now)
+  deals.record(edit state, "deal", sale, "", now)
   show_all(edit state, "bo")
-  catalog_deals.void(edit state, "deal", "", "", now)
+  deals.void(edit state, "deal", "", "", now)
   state
 }
 

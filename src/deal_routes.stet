@@ -5,14 +5,15 @@ import server/http { Request, Response, Staff }
 import server/rules
 import server/verbs { Verbs }
 import ./access
-import ./catalog_deals { Change, Refusal }
 import ./deal_warnings
-import ./written_transfers { WrittenTransfer }
+import ./deals { Refusal }
+import ./history { SongRevision }
 import ./ids { Id, Note }
 import ./pages { Page, Wanted }
 import ./state { database, State }
 import ./terms { Terms }
 import ./transfer_routes
+import ./written_transfers { WrittenTransfer }
 
 pub fn add_routes(edit router: http.Router<Text>) {
   router.read("GET /deals", list_deals)
@@ -50,7 +51,7 @@ fn put_deal(caller: Staff<Text>, request: Request, deal: Id, mode: Mode, terms: 
     }
 
     if is_new {
-      http.json_of(201, reply_to_change(state, deal))
+      http.json_of(201, reply_with_warnings(state, deal))
     } else {
       http.json_of(200, to_reply(state, deal))
     }
@@ -67,7 +68,7 @@ fn preview_deal(request: Request, id: Str, terms: Terms, by: Str) -> Response {
       return refuse(refusal)
     }
 
-    http.json_of(200, if is_new { reply_to_change(trial, id) } else { to_reply(trial, id) })
+    http.json_of(200, if is_new { reply_with_warnings(trial, id) } else { to_reply(trial, id) })
   })
 }
 
@@ -79,7 +80,7 @@ fn record_once(edit state: State, id: Str, terms: Terms, by: Str, at: Moment) ->
     fail error.conflict("a deal with other terms has that id", code: "deal_differs")
   }
 
-  catalog_deals.record(edit state, id, terms, by, at)
+  deals.record(edit state, id, terms, by, at)
   true
 }
 
@@ -111,11 +112,11 @@ fn void_deal(
 
   note = if body.bytes.is_empty() { "" } else { voiding.read().note }
   database.write(request, caller, (state, tx) => {
-    catalog_deals.void(edit state, deal, note, tx.user_id, tx.now) catch Refusal(refusal) {
+    deals.void(edit state, deal, note, tx.user_id, tx.now) catch Refusal(refusal) {
       return refuse(refusal)
     }
 
-    http.json_of(200, reply_to_change(state, deal))
+    http.json_of(200, reply_with_warnings(state, deal))
   })
 }
 
@@ -136,7 +137,7 @@ fn show_deal(_: Staff<Text>, request: Request, deal: Id) -> DealReply {
 // Fails with 404 if there's no such deal.
 fn to_reply(state: State, id: Str) -> DealReply {
   deal = error.found(state.deals.get(id))
-  changes = deal.changes.map((Change { song, revision }) => {
+  changes = deal.changes.map((SongRevision { song, revision }) => {
     added = state.history_of(song).entries.filter(entry => entry.recorded_in == revision)
     transfers = added.sorted_by(entry => entry.number).map(entry => {
       TransferReply {
@@ -152,7 +153,7 @@ fn to_reply(state: State, id: Str) -> DealReply {
 }
 
 // For a deal that has just been recorded or voided.
-fn reply_to_change(state: State, id: Str) -> DealReply {
+fn reply_with_warnings(state: State, id: Str) -> DealReply {
   deal = error.found(state.deals.get(id))
   revisions = if deal.is_voided() { deal.voidings } else { deal.changes }
   DealReply {

@@ -1,15 +1,16 @@
 // Finds the deals that late paperwork may have made wrong. A deal is never resized, so the reply to
 // that paperwork warns of them.
-import ./catalog_deals { Change }
+import ./deals
 import ./footprints { Footprint, Touched }
+import ./history { SongRevision }
 import ./state { State }
 
 // Whether one of these revisions recorded or voided the transfer.
-spec fn is_touched(state: State, changes: [Change], item: Touched) -> Bool {
-  state.songs.row(item.song) is some(row) and any change in changes {
-    change.song == item.song and any entry in row.history.entries {
+spec fn is_touched(state: State, revisions: [SongRevision], item: Touched) -> Bool {
+  state.songs.row(item.song) is some(row) and any made in revisions {
+    made.song == item.song and any entry in row.history.entries {
       entry.transfer == item.transfer
-        and (entry.recorded_in == change.revision or entry.voided_in == change.revision)
+        and (entry.recorded_in == made.revision or entry.voided_in == made.revision)
     }
   }
 }
@@ -22,18 +23,18 @@ spec fn needs_checking(state: State, id: Str, touched: [Touched]) -> Bool {
   }
 }
 
-// `changes` are the revisions that the request has made, and `own` is the deal that made them.
-pub fn deals_to_check(state: State, changes: [Change], own: Text? = none) -> List<Text> {
+// The request has made these `revisions`, and `own` is the deal that made them.
+pub fn deals_to_check(state: State, revisions: [SongRevision], own: Text? = none) -> List<Text> {
   claim every id: Text {
     result.has(id)
       == (own != id and any item: Touched {
-        is_touched(state, changes, item) and needs_checking(state, id, [item])
+        is_touched(state, revisions, item) and needs_checking(state, id, [item])
       })
   }
 
   claim every at in 1..result.size { result[at - 1] < result[at] }
 
-  touched = touched_by(state, changes)
+  touched = touched_by(state, revisions)
   var found = Set<Text>()
   places = places_by_party(touched)
   for party, own_places in places {
@@ -56,10 +57,10 @@ pub fn deals_to_check(state: State, changes: [Change], own: Text? = none) -> Lis
   ids.sorted()
 }
 
-fn touched_by(state: State, changes: [Change]) -> List<Touched> {
-  claim every item: Touched { result.has(item) == is_touched(state, changes, item) }
+fn touched_by(state: State, revisions: [SongRevision]) -> List<Touched> {
+  claim every item: Touched { result.has(item) == is_touched(state, revisions, item) }
 
-  changes.flat_map((Change { song, revision }) => {
+  revisions.flat_map((SongRevision { song, revision }) => {
     state.songs.read(song, row => {
       row.history.entries
         .filter(entry => entry.recorded_in == revision or entry.voided_in == revision)

@@ -51,7 +51,7 @@ test "loans expose the administrator's lines, and never the owner's" {
   expect is_exposed("bo", [sale], [loan]) and not is_exposed("bo", [loan], [sale])
 }
 
-test "only a change that takes away more of what was shown makes it worse" {
+test "only a revision that takes away more of what was shown makes it worse" {
   (sold, sold_more) = (chain_of([move(ann, bo, "1/4", 9)]), chain_of([move(ann, bo, "1/2", 9)]))
   shown = shown_to("ann", [])
   expect is_worsened(shown, sold, sold_more, "ann", month())

@@ -5,11 +5,12 @@ import json { Json }
 import time
 import server/http { Request, Staff }
 import server/verbs { Verbs }
-import ./catalog_deals { Change }
 import ./days { Day }
 import ./deal_exposures { Cursor }
+import ./deals
 import ./exposures { Exposure, Listed, RevisionNumber }
 import ./grants { Role }
+import ./history { SongRevision }
 import ./ids { Id }
 import ./pages { Page, Wanted }
 import ./portions { View }
@@ -66,7 +67,7 @@ fn list_exposures(
   })
 }
 
-// The first page of what a revision exposed, for the reply to the change that makes it.
+// The first page of what a revision exposed, for the reply to the request that makes it.
 pub fn first_page(state: State, song: Str, revision: Int) -> Page<ExposureReply> {
   to_reply(exposures.list(state, song, revision, none, Wanted {}.limit, change_budget))
 }
@@ -141,7 +142,7 @@ fn read_deal_cursor(text: Str) -> Cursor? {
   (song, rest) = text.cut('~')
   (number, key) = (try rest).cut('~')
   revision = try RevisionNumber.of(try number.to_int())
-  Cursor { change: Change { song, revision }, after: read_cursor(try key) }
+  Cursor { change: SongRevision { song, revision }, after: read_cursor(try key) }
 }
 
 fn view_reply(view: View?) -> ViewReply {

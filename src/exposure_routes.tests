@@ -2,7 +2,11 @@ test "a cursor reads back" (last_day: Day, revision: Int) {
   key = ShowingKey { last_day, line: "jan-1.a_b", party: "ann", member: "m06", revision }
   expect read_cursor(write_cursor(key)) == key
 
-  cursor = Cursor { change: Change { song: "a-1.b", revision: 12 }, after: each(none, some(key)) }
+  cursor = Cursor {
+    change: SongRevision { song: "a-1.b", revision: 12 },
+    after: each(none, some(key)),
+  }
+
   expect read_deal_cursor(write_deal_cursor(cursor)) == cursor
 }
 

@@ -1,5 +1,5 @@
-// A song's transfers as the accountants recorded them. Each change is a numbered revision. Nothing
-// is erased, so the chain can be rebuilt as it stood after any of them.
+// A song's transfers as the accountants recorded and voided them, in numbered revisions. Nothing is
+// erased, so the chain can be rebuilt as it stood after any of them.
 part proofs/history
 
 import server/store
@@ -16,8 +16,12 @@ pub const max_recorded = 4_000
 // Transfers and revisions are both numbered from 1.
 pub data Entry { number: Int, transfer: Transfer, recorded_in: Int, voided_in: Int? = none }
 
-// `deal` is the catalog deal that made it, by being recorded or voided.
+// `deal` is the deal that made it, by being recorded or voided.
 pub data Revision { by: Text, at: Moment, note: Text, deal: Text? = none }
+
+// Names one song's revision by its number.
+pub data SongRevision { song: Text, revision: Int } where revision >= 1
+pub SongRevision is Ordered
 
 // The entries' order decides which of two transfers on the same day happened first.
 pub type History {

@@ -8,12 +8,12 @@ import server/scenarios {
   Call, Reply, TestClient, anonymous, as_user, kill, set_disk_fault, start, wait,
 }
 import ./days
-import ./written_transfers { WrittenTransfer }
 import ./model {
   Catalog, Contract, Delegate, Earnings, Model, Move, Piece, Reader, Scope, Seen, Shortage,
 }
 import ./pages
 import ./samples
+import ./written_transfers { WrittenTransfer }
 
 fn with_server(scenario: fn()) {
   scenarios.run(main, settings: ["ADMIN_NAME=admin", "ADMIN_PASSWORD=admin password"], scenario)
@@ -1085,7 +1085,7 @@ test "a co-owner's pages are the same after any number of sales of the other sha
   })
 }
 
-// The books that the tests of catalog deals start from. Returns an accountant.
+// The books that the tests of deals start from. Returns an accountant.
 fn open_catalog() -> TestClient {
   clerk = log_in("admin")
   for party in ["ann", "bob", "pub", "fund"] { _ = clerk.put("/parties/{party}", `{"name":"x"}`) }

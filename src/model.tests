@@ -89,7 +89,7 @@ fn Model.placed(self, voided: [Int], added: [Move], replaced: fn(Int) -> Int?) -
   Model { ..self, moves, recorded: @recorded + added.size }
 }
 
-// A catalog deal, which moves one piece in every `divisor`.
+// A deal, which moves one piece in every `divisor`.
 pub data Contract {
   kind: Text,
   from: Text,

@@ -4,9 +4,9 @@ import error
 import server/saved_state { Tx }
 import server/store
 import ./access
-import ./catalog_deals { CatalogDeal, Change }
+import ./deals { Deal }
 import ./grants { Grant, Scope }
-import ./history { History }
+import ./history { History, SongRevision }
 import ./ids { Name }
 import ./lines { Line }
 import ./ownership
@@ -42,8 +42,8 @@ pub SongIndexes is store.Indexes<Text, Song> {
 pub data DealIndexes { giver: store.Index<Text> }
 
 // A deal is found by its `from`, until it's voided.
-pub DealIndexes is store.Indexes<Text, CatalogDeal> {
-  fn add_keys(edit self, _id: Text, deal: CatalogDeal) {
+pub DealIndexes is store.Indexes<Text, Deal> {
+  fn add_keys(edit self, _id: Text, deal: Deal) {
     if not deal.is_voided() { @giver.add(deal.terms.from) }
   }
 }
@@ -67,7 +67,7 @@ pub GrantIndexes is store.Indexes<(Text, Text), Grant> {
 pub type State {
   pub songs: store.Table<Text, Song, store.InMemory, SongIndexes> = store.Table(),
   pub parties: store.Table<Text, Party> = store.Table(),
-  pub deals: store.Table<Text, CatalogDeal, store.InMemory, DealIndexes> = store.Table(),
+  pub deals: store.Table<Text, Deal, store.InMemory, DealIndexes> = store.Table(),
 
   // By song and id.
   pub lines: store.Table<(Text, Text), Line, store.InMemory, LineIndexes> = store.Table(),
@@ -102,7 +102,7 @@ pub spec fn State.has_sound_histories(self) -> Bool {
 
 // A deal is saved with all of its revisions, and none of them is saved without it.
 spec fn State.has_whole_deals(self) -> Bool {
-  every id: Text, change: Change {
+  every id: Text, change: SongRevision {
     (@deals.row(id) is some(deal) and (deal.changes.has(change) or deal.voidings.has(change)))
       == (@songs.row(change.song) is some(song)
         and song.history.revisions.get(change.revision - 1)?.deal == id)
@@ -167,7 +167,7 @@ pub State is saved_state.Stored {
 
     deals_are_kept = deals.all_changes(before.deals, (_, old_deal, deal) => {
       is_accountant
-        and (old_deal is none or old_deal == deal.map(kept => CatalogDeal { ..kept, voidings: [] }))
+        and (old_deal is none or old_deal == deal.map(kept => Deal { ..kept, voidings: [] }))
     })
 
     keeps_deals = tx.keeps_rule(

@@ -63,7 +63,7 @@ fn record_showing(edit state: State, member: Str, at: Moment = Moment.epoch()) {
   state.showings.put(showing_key(member), Showing { view, member_name: member, role: :owner, at })
 }
 
-fn sample_deal(part: Str = "1/2") -> CatalogDeal {
+fn sample_deal(part: Str = "1/2") -> Deal {
   terms = Terms {
     kind: :sale,
     from: "label",
@@ -73,11 +73,11 @@ fn sample_deal(part: Str = "1/2") -> CatalogDeal {
     effective: days.date_of(0),
   }
 
-  CatalogDeal { terms, changes: [Change { song: "song", revision: 1 }] }
+  Deal { terms, changes: [SongRevision { song: "song", revision: 1 }] }
 }
 
-fn voided_deal(revision: Int) -> CatalogDeal {
-  CatalogDeal { ..sample_deal(), voidings: [Change { song: "song", revision }] }
+fn voided_deal(revision: Int) -> Deal {
+  Deal { ..sample_deal(), voidings: [SongRevision { song: "song", revision }] }
 }
 
 fn sample_state() -> State {

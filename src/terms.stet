@@ -1,4 +1,4 @@
-// The terms of a catalog deal, and the ordinary transfers that they come to in one song.
+// The terms of a deal, and the ordinary transfers that they come to in one song.
 part proofs/terms
 
 import json { Json }

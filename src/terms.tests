@@ -1,6 +1,6 @@
 import ./days
-import ./written_transfers
 import ./samples { only_in, share_of }
+import ./written_transfers
 
 fn terms_of(
   kind: Kind,

@@ -4,17 +4,17 @@ import json { Json }
 import time
 import server/http { Request, Response, Staff }
 import server/verbs { Verbs }
-import ./catalog_deals
 import ./deal_warnings
-import ./written_transfers { WrittenTransfer }
+import ./deals
 import ./exposure_routes { ExposureReply }
-import ./history { Refusal, Revision }
+import ./history { Refusal, Revision, SongRevision }
 import ./ids { Id, Note }
 import ./ownership
 import ./pages { Page }
 import ./shares
 import ./state { database, Song }
 import ./territories { Territory }
+import ./written_transfers { WrittenTransfer }
 
 pub fn add_routes(edit router: http.Router<Text>) {
   router.read("GET /songs/:song/history", show_history)
@@ -61,7 +61,7 @@ fn revise(caller: Staff<Text>, request: Request, song: Id, new: NewRevision) -> 
       numbers: added.map(entry => entry.number).sorted(),
       exposures,
       deals_to_check: deal_warnings.deals_to_check(state, [
-        catalog_deals.Change { song, revision: latest },
+        SongRevision { song, revision: latest },
       ]),
     })
   })

@@ -1,5 +1,5 @@
 // What the proofs about recording and voiding a deal carry from one step to the next.
-part of catalog_deals
+part of deals
 
 // Whether the deal has nothing to move in that song.
 spec fn is_unmoved(state: State, song: Str, terms: Terms) -> Bool {
@@ -39,8 +39,8 @@ spec fn are_saved(drafts: [Draft], before: State, after: State) -> Bool {
 }
 
 // The changes name just the songs that have a new revision, each with that revision.
-spec fn lists_what_changed(changes: [Change], before: State, after: State) -> Bool {
-  every change: Change {
+spec fn lists_what_changed(changes: [SongRevision], before: State, after: State) -> Bool {
+  every change: SongRevision {
     changes.has(change)
       == (before.songs.row(change.song) is some(was)
         and after.songs.row(change.song) is some(row)

@@ -1,9 +1,9 @@
 // Deals that cover many songs. Each song's new history is worked out before any is saved, so a deal
 // changes all of its songs or none.
-part proofs/catalog_deals
+part proofs/deals
 
 import error
-import ./history { History, Revision, max_in_force }
+import ./history { History, Revision, SongRevision, max_in_force }
 import ./ownership
 import ./state { Song, State }
 import ./terms { Terms }
@@ -12,15 +12,11 @@ import ./terms { Terms }
 // store saves up to 64 MiB in one change, which also has to hold the deal itself.
 pub const max_size = 50_000_000
 
-// A revision that a deal made.
-pub data Change { song: Text, revision: Int } where revision >= 1
-pub Change is Ordered
-
 // `changes` are the revisions that recorded it, and `voidings` those that voided it. Each list is
 // in order of song.
-pub data CatalogDeal { terms: Terms, changes: List<Change>, voidings: List<Change> = [] }
+pub data Deal { terms: Terms, changes: List<SongRevision>, voidings: List<SongRevision> = [] }
 
-pub fn CatalogDeal.is_voided(self) -> Bool { not @voidings.is_empty() }
+pub fn Deal.is_voided(self) -> Bool { not @voidings.is_empty() }
 
 pub type Refusal =
   | revision_refused(song: Text, reason: history.Refusal)
@@ -93,7 +89,7 @@ pub fn record(
 
   if drafts.is_empty() { fail Refusal.nothing_held(none) }
   changes = save(edit state, drafts)
-  state.deals.insert(id, CatalogDeal { terms, changes })
+  state.deals.insert(id, Deal { terms, changes })
 }
 
 // In order of id. With no list, those are the songs in which the giver ever had a share.
@@ -135,7 +131,7 @@ pub fn void(edit state: State, id: Str, note: Str, by: Str, at: Moment, limit: I
     (old state).deals.row(id) is some(was)
       and state.deals.row(id) is some(deal)
       and deal.is_voided()
-      and was == CatalogDeal { ..deal, voidings: [] }
+      and was == Deal { ..deal, voidings: [] }
       and lists_what_changed(deal.voidings, old state, state)
   }
 
@@ -184,11 +180,11 @@ pub fn void(edit state: State, id: Str, note: Str, by: Str, at: Moment, limit: I
 
   if drafts.is_empty() { fail Refusal.not_in_force }
   voidings = save(edit state, drafts)
-  state.deals.put(id, CatalogDeal { ..deal, voidings })
+  state.deals.put(id, Deal { ..deal, voidings })
 }
 
 // The later history has the earlier one's transfers in force, less those that the change recorded.
-spec fn is_undone(change: Change, before: History, after: History) -> Bool {
+spec fn is_undone(change: SongRevision, before: History, after: History) -> Bool {
   opaque
   numbers = before.entries
     .filter(entry => entry.recorded_in == change.revision and entry.voided_in is none)
@@ -197,7 +193,7 @@ spec fn is_undone(change: Change, before: History, after: History) -> Bool {
 }
 
 // Returns none if all of the change's transfers have been voided by hand.
-fn after_voiding(change: Change, history: History, revision: Revision) -> History? {
+fn after_voiding(change: SongRevision, history: History, revision: Revision) -> History? {
   claim if succeeds and result is some(after) and revision.deal is some(id) {
     follows(after, history, id)
   }
@@ -222,13 +218,17 @@ fn saved_size(history: History) -> Int {
     + history.revisions.sum(revision => 150 + revision.note.size)
 }
 
-fn save(edit state: State, take drafts: List<Draft>) -> List<Change> {
+fn save(edit state: State, take drafts: List<Draft>) -> List<SongRevision> {
   claim identical(state, State { ..old state, songs: state.songs })
   claim are_saved(old drafts, old state, state)
-  claim result
-    == (old drafts).map(draft => Change { song: draft.song, revision: draft.history.revision() })
+  claim result == (old drafts).map(draft => SongRevision {
+    song: draft.song,
+    revision: draft.history.revision(),
+  })
 
-  changes = drafts.map(draft => Change { song: draft.song, revision: draft.history.revision() })
+  changes =
+    drafts.map(draft => SongRevision { song: draft.song, revision: draft.history.revision() })
+
   for draft in take drafts {
     title = (state.songs.get(draft.song) else panic("songs are never removed")).title
     state.songs.put(draft.song, Song { title, history: take draft.history })
