@@ -67,11 +67,18 @@ test "songs and parties are listed in pages" with scenarios {
   })
 }
 
-// Registers the song "blue" and some parties, and returns an accountant.
-fn open_books() -> TestClient {
+// Registers the songs and the parties, and returns an accountant. The title of "blue" is "Blue".
+fn open_books(
+  songs: [Text] = ["blue"],
+  parties: [Text] = ["ann", "bo", "cy", "agency"],
+) -> TestClient {
   clerk = log_in("admin")
-  expect clerk.put("/songs/blue", `{"title":"Blue"}`).status() == 200
-  for party in ["ann", "bo", "cy", "agency"] {
+  for song in songs {
+    title = json.object().put("title", "{song[..1].upper_ascii()}{song[1..]}")
+    expect clerk.put("/songs/{song}", title.finish()).status() == 200
+  }
+
+  for party in parties {
     expect clerk.put("/parties/{party}", json.object().put("name", party).finish()).status() == 200
   }
 
@@ -86,6 +93,11 @@ fn transfer(words: Str, territories: Str = `"world"`) -> Text {
     \{"kind":"{kind}","from":{giver},"to":"{to}","share":"{share}",
     "effective":"{effective}","territories":{territories}}
     """
+}
+
+// Makes a sale one of a share that's on loan.
+fn on_loan(sale: Str, administrator: Str) -> Text {
+  "\{\"administrator\":\"{administrator}\",{sale[1..]}"
 }
 
 fn revise(clerk: TestClient, voided: [Int], transfers: [Text], song: Str = "blue") -> Reply {
@@ -208,8 +220,7 @@ const february = "feb US 2026-02-01 2026-02-28 280"
 
 test "a line is loaded once, and a batch with a bad line saves nothing" with scenarios {
   with_server(() => {
-    clerk = open_books()
-    expect clerk.put("/songs/green", `{"title":"Green"}`).status() == 200
+    clerk = open_books(["blue", "green"])
     expect load(clerk, [line(january)]).body == `{"added":1,"unchanged":0}`
     expect load(clerk, [line(january)]).body == `{"added":0,"unchanged":1}`
 
@@ -254,8 +265,22 @@ fn owner_of(clerk: TestClient, party: Str) -> Person {
 
 const manager = `{"role":"manager","scope":{}}`
 
+fn manager_for(scope: Str) -> Text { "\{\"role\":\"manager\",\"scope\":{scope}}" }
+
 fn auditor_for(duration: Duration, scope: Str = `{}`) -> Text {
   "\{\"role\":\"auditor\",\"scope\":{scope},\"expires\":\"{Clock.now() + duration}\"}"
+}
+
+// Has one of Ann's owners make someone a delegate, or change how they are one.
+fn appoint(owner: Person, delegate: Person, grant: Str) {
+  expect owner.client.put("/parties/ann/delegates/{delegate.id}", grant).status() == 204
+}
+
+// Signs someone up, and makes them one of Ann's managers.
+fn manager_of(owner: Person, name: Str, scope: Str = `{}`) -> Person {
+  person = sign_up(name)
+  appoint(owner, person, manager_for(scope))
+  person
 }
 
 fn party_count(person: Person) -> Int { person.client.get("/me/parties").int_at("items.size") }
@@ -291,8 +316,8 @@ test "only an owner appoints delegates, and an auditor's access runs out" with s
 test "an owner's delegates go with them, for good" with scenarios {
   with_server(() => {
     clerk = open_books()
-    (ann, max) = (owner_of(clerk, "ann"), sign_up("max"))
-    expect ann.client.put("/parties/ann/delegates/{max.id}", manager).status() == 204
+    ann = owner_of(clerk, "ann")
+    max = manager_of(ann, "max")
     expect max.client.delete("/parties/ann/people/{ann.id}").status() == 403
 
     expect each(clerk, ann.client).delete("/parties/ann/people/{ann.id}").status() == 204
@@ -324,11 +349,11 @@ fn each_item(reply: Reply, field: Str, list: Str = "items") -> Text {
   List.filled_by(reply.int_at("{list}.size"), at => reply.text_at("{list}.{at}.{field}")).join(" ")
 }
 
-// Ann owns all of the song, which has lines for January and February.
-fn books_with_lines() -> TestClient {
+// Ann owns all of the song "blue", which has these lines.
+fn books_with_lines(lines: [Text] = [line(january), line(february)]) -> TestClient {
   clerk = open_books()
   expect record(clerk, "claim - ann 1/1 2025-01-01").status() == 201
-  expect load(clerk, [line(january), line(february)]).status() == 200
+  expect load(clerk, lines).status() == 200
   clerk
 }
 
@@ -378,13 +403,12 @@ test "an accountant's appointments are listed while they last, even after a dism
     with scenarios {
   with_server(() => {
     admin = open_books()
-    (cal, dee, eve, max) =
-      (accountant(admin, "cal"), sign_up("dee"), sign_up("eve"), sign_up("max"))
+    (cal, dee, eve) = (accountant(admin, "cal"), sign_up("dee"), sign_up("eve"))
     for (party, owner) in [("bo", dee), ("ann", dee), ("cy", eve)] {
       expect cal.client.put("/parties/{party}/owners/{owner.id}", "").status() == 204
     }
 
-    expect dee.client.put("/parties/ann/delegates/{max.id}", manager).status() == 204
+    _ = manager_of(dee, "max")
     expect admin.put("/parties/cy/owners/{eve.id}", "").status() == 204
     expect admin.delete("/accountants/{cal.id}").status() == 204
 
@@ -532,12 +556,11 @@ test "a song with 2,000 transfers can be corrected until it has had 4,000" with 
 test "a delegate sees the owner's lines within their scope, until they're removed" with scenarios {
   with_server(() => {
     clerk = books_with_lines()
-    (ann, max) = (owner_of(clerk, "ann"), sign_up("max"))
-    path = "/parties/ann/delegates/{max.id}"
-    _ = ann.client.put(path, manager)
+    ann = owner_of(clerk, "ann")
+    max = manager_of(ann, "max")
     expect statement(max, "ann").body == statement(ann, "ann").body
 
-    _ = ann.client.put(path, auditor_for(2h, `{"last_day":"2026-02-27"}`))
+    appoint(ann, max, auditor_for(2h, `{"last_day":"2026-02-27"}`))
     repeating = Person { ..max, client: max.client.with_header("idempotency-key", "k") }
     expect each_item(statement(repeating, "ann", `{"last_day":"2030-01-01"}`), "line") == "jan"
 
@@ -574,11 +597,8 @@ test "a statement comes in pages across songs, and can be filtered" with scenari
 test "a backdated sale lists the lines that were shown to the seller's people" with scenarios {
   with_server(() => {
     clerk = books_with_lines()
-    (ann, max, idle) = (owner_of(clerk, "ann"), sign_up("max"), sign_up("idle"))
-    for person in [max, idle] {
-      _ = ann.client.put("/parties/ann/delegates/{person.id}", manager)
-    }
-
+    ann = owner_of(clerk, "ann")
+    (max, _) = (manager_of(ann, "max"), manager_of(ann, "idle"))
     for person in [ann, max, ann] { _ = statement(person, "ann") }
     _ = ann.client.delete("/parties/ann/people/{max.id}")
 
@@ -703,7 +723,7 @@ fn draw_transfer(edit rng: random.Rng, books: Model) -> (Move, Text) {
   (region, countries) = regions[rng.below(regions.size)]
   var text = transfer("{words} {pieces}/12 2026-01-0{day}", region)
   if words.starts_with("sale") and from.administrator != "" {
-    text.insert(1, "\"administrator\":\"{from.administrator}\",")
+    text = on_loan(text, from.administrator)
   }
 
   (Move { from, to, pieces, countries, day }, text)
@@ -830,8 +850,7 @@ data Trial { catalog: Catalog = Catalog {}, clerk: TestClient, people: Map<Text,
 fn Trial.person(self, name: Str) -> Person { @people.get(name) else panic("they signed up") }
 
 fn start_trial() -> Trial {
-  clerk = open_books()
-  _ = clerk.put("/songs/green", `{"title":"Green"}`)
+  clerk = open_books(model.songs)
   people = Map.of(
     model.members,
     name => (name, if name == "max" { sign_up(name) } else { owner_of(clerk, name) }),
@@ -868,12 +887,7 @@ fn Trial.change_access(edit self, edit rng: random.Rng) {
   } else {
     (scope, text) = draw_scope(edit rng)
     expires = if rng.below(2) == 0 { some(Clock.now() + 1h) } else { none }
-    body = if expires is none {
-      "\{\"role\":\"manager\",\"scope\":{text}}"
-    } else {
-      auditor_for(1h, text)
-    }
-
+    body = if expires is none { manager_for(text) } else { auditor_for(1h, text) }
     expect owner.put("{path}/delegates/{id}", body).status() == 204
     @catalog.delegates[reader] = Delegate { scope, expires }
   }
@@ -992,11 +1006,9 @@ fn set_up_customer(name: Str) -> Customer {
   _ = totals(owner, party)
   _ = revise(admin, [], [transfer("sale {party} {buyer} 1/10000 2026-01-10")], song)
 
-  var lent_sale = transfer("sale {party} {buyer} 1/10000 2026-02-02")
-  lent_sale.insert(1, "\"administrator\":\"{agency}\",")
   loan = [
     transfer("loan {party} {agency} 1/1000 2026-02-01"),
-    lent_sale,
+    on_loan(transfer("sale {party} {buyer} 1/10000 2026-02-02"), agency),
     transfer("return {agency} {party} 1/10000 2026-02-03"),
   ]
 
@@ -1087,10 +1099,9 @@ test "a co-owner's pages are the same after any number of sales of the other sha
 
 // The books that the tests of deals start from. Returns an accountant.
 fn open_catalog() -> TestClient {
-  clerk = log_in("admin")
-  for party in ["ann", "bob", "pub", "fund"] { _ = clerk.put("/parties/{party}", `{"name":"x"}`) }
-  for song in ["c", "b", "a"] {
-    _ = clerk.put("/songs/{song}", `{"title":"x"}`)
+  songs: List<Text> = ["c", "b", "a"]
+  clerk = open_books(songs, ["ann", "bob", "pub", "fund"])
+  for song in songs {
     lines = ["gb GB", "us US"].map(start => line("{song}-{start} 2026-01-01 2026-01-31 310", song))
     expect load(clerk, lines).status() == 200
   }
@@ -1669,10 +1680,7 @@ test "whatever fails, a deal or its voiding changes all of its songs or none" wi
 
 // The books that the tests of totals start from. Returns an accountant.
 fn open_quarter() -> TestClient {
-  clerk = log_in("admin")
-  for party in ["ann", "bob", "pub"] { _ = clerk.put("/parties/{party}", `{"name":"x"}`) }
-  for song in ["a", "b", "c"] { _ = clerk.put("/songs/{song}", `{"title":"x"}`) }
-
+  clerk = open_books(["a", "b", "c"], ["ann", "bob", "pub"])
   loan = transfer("loan ann pub 1/3 2026-01-16", only_gb)
   expect revise(clerk, [], [transfer("claim - ann 1/3 2020-01-01"), loan], "a").status() == 201
   claims = [transfer("claim - ann 1/2 2020-01-01"), transfer("claim - pub 1/4 2020-01-01")]
@@ -1743,16 +1751,15 @@ test "totals keep owned and administered amounts apart, and count a line once" w
 
 test "totals follow the filter, and a delegate's scope" with scenarios {
   with_server(() => {
-    (ann, max) = (owner_of(open_quarter(), "ann"), sign_up("max"))
+    ann = owner_of(open_quarter(), "ann")
     expect entries(totals(ann, "ann", `{"first_day":"2026-02-01"}`))
       == ["GBP 1 -5.000000 0.000000", "USD 2 66.666666 0.000000"]
     expect totals(ann, "ann", `{"songs":["c"]}`).body == `{"totals":[]}`
 
-    (path, in_gb) = ("/parties/ann/delegates/{max.id}", "\{\"territories\":{only_gb}}")
-    expect ann.client.put(path, manager).status() == 204
+    (max, in_gb) = (manager_of(ann, "max"), "\{\"territories\":{only_gb}}")
     expect entries(totals(max, "ann", in_gb)) == ["GBP 2 26.000000 0.000000"]
 
-    expect ann.client.put(path, auditor_for(2h, `{"songs":["a"]}`)).status() == 204
+    appoint(ann, max, auditor_for(2h, `{"songs":["a"]}`))
     repeating = Person { ..max, client: max.client.with_header("idempotency-key", "k") }
     expect entries(totals(repeating, "ann", in_gb)) == ["GBP 1 31.000000 0.000000"]
     if each(true, false) { wait(2h) } else { _ = ann.client.delete("/parties/ann/people/{max.id}") }
@@ -1806,12 +1813,9 @@ test "a backdated sale lists the lines that were in someone's totals, and no oth
   })
 }
 
-// Ann owns all of the song, whose lines each earned 1 USD in February.
-fn books_with_many_lines(count: Int) -> TestClient {
-  clerk = open_books()
-  expect record(clerk, "claim - ann 1/1 2025-01-01").status() == 201
-  expect load(clerk, List.filled_by(count, at => line("x{at} US {in_february} 1"))).status() == 200
-  clerk
+// Each earned 1 USD in February.
+fn many_lines(count: Int) -> List<Text> {
+  List.filled_by(count, at => line("x{at} US {in_february} 1"))
 }
 
 fn exposure_count(clerk: TestClient) -> Int {
@@ -1823,7 +1827,7 @@ fn exposure_count(clerk: TestClient) -> Int {
 test "totals count and record each line once, wherever the pages end" with scenarios {
   with_server(() => {
     count = each(199, 200, 201, 401)
-    clerk = books_with_many_lines(count)
+    clerk = books_with_lines(many_lines(count))
     expect entries(totals(owner_of(clerk, "ann"), "ann")) == ["USD {count} {count}.000000 0.000000"]
     _ = record(clerk, "sale ann bo 1/2 2026-02-01")
     expect exposure_count(clerk) == count
@@ -1833,9 +1837,9 @@ test "totals count and record each line once, wherever the pages end" with scena
 test "during a backdated sale, just the lines that totals count are listed" with scenarios {
   set_time_limit(120s)
   with_server(() => {
-    clerk = books_with_many_lines(201)
-    (ann, max) = (owner_of(clerk, "ann"), sign_up("max"))
-    _ = ann.client.put("/parties/ann/delegates/{max.id}", manager)
+    clerk = books_with_lines(many_lines(201))
+    ann = owner_of(clerk, "ann")
+    max = manager_of(ann, "max")
     replies = simulate(only: [], () => tasks.map_index(3, at => {
       if at == 2 { return record(clerk, "sale ann bo 1/1 2026-02-01") }
       totals(if at == 0 { ann } else { max }, "ann")
@@ -1856,8 +1860,8 @@ test "during a backdated sale, just the lines that totals count are listed" with
 test "a delegate who is removed during their totals gets all of them or none" with scenarios {
   set_time_limit(120s)
   with_server(() => {
-    (ann, max) = (owner_of(books_with_many_lines(201), "ann"), sign_up("max"))
-    _ = ann.client.put("/parties/ann/delegates/{max.id}", manager)
+    ann = owner_of(books_with_lines(many_lines(201)), "ann")
+    max = manager_of(ann, "max")
     replies = simulate(only: [], () => tasks.map_index(2, at => {
       if at == 0 { totals(max, "ann") } else { ann.client.delete("/parties/ann/people/{max.id}") }
     }))
@@ -1870,7 +1874,7 @@ test "a delegate who is removed during their totals gets all of them or none" wi
 test "whatever fails, totals that were given are whole and on record" with scenarios {
   set_time_limit(120s)
   with_server(() => {
-    clerk = books_with_many_lines(201)
+    clerk = books_with_lines(many_lines(201))
     ann = owner_of(clerk, "ann")
     reply = simulate(() => totals(ann, "ann"))
     expect record(clerk, "sale ann bo 1/2 2026-02-01").status() == 201
@@ -1882,7 +1886,7 @@ test "whatever fails, totals that were given are whole and on record" with scena
 
 test "on a full disk, totals are only given if all of their lines are on record" with scenarios {
   with_server(() => {
-    ann = owner_of(books_with_many_lines(201), "ann")
+    ann = owner_of(books_with_lines(many_lines(201)), "ann")
     _ = statement(ann, "ann", query: "?limit=200")
     set_disk_fault(:full)
     expect totals(ann, "ann").status() == 507
@@ -1897,25 +1901,22 @@ test "on a full disk, totals are only given if all of their lines are on record"
   })
 }
 
-// Ann has half of the song a, which has these lines. Carl has all of the song b.
-fn books_where_ann_has_half(lines: [Text]) -> TestClient {
-  clerk = log_in("admin")
-  for party in ["ann", "bob", "carl"] { _ = clerk.put("/parties/{party}", `{"name":"x"}`) }
-  for song in ["a", "b"] { _ = clerk.put("/songs/{song}", `{"title":"x"}`) }
+const march = "m US 2026-03-01 2026-03-31 100"
 
+// The line w runs from March into April.
+const year_lines: List<Text> = [
+  "j US 2026-01-01 2026-01-31 40",
+  march,
+  "w US 2026-03-30 2026-04-05 70",
+]
+
+// Ann has half of the song a, whose lines have these words. Carl has all of the song b.
+fn open_year(lines: [Text] = year_lines) -> TestClient {
+  clerk = open_books(["a", "b"], ["ann", "bob", "carl"])
   expect revise(clerk, [], [transfer("claim - ann 1/2 2020-01-01")], "a").status() == 201
   expect revise(clerk, [], [transfer("claim - carl 1/1 2020-01-01")], "b").status() == 201
-  expect load(clerk, lines).status() == 200
+  expect load(clerk, lines.map(words => line(words, "a"))).status() == 200
   clerk
-}
-
-// Those books, with a line w that runs from March into April.
-fn open_year() -> TestClient {
-  books_where_ann_has_half([
-    line("j US {in_january} 40", "a"),
-    line("m US 2026-03-01 2026-03-31 100", "a"),
-    line("w US 2026-03-30 2026-04-05 70", "a"),
-  ])
 }
 
 // A filter or a scope, from one day of 2026 to another.
@@ -1942,14 +1943,13 @@ test "a line that runs into the next quarter counts in that one, whole" with sce
 test "a delegate's scope takes only the lines that lie wholly within it, whatever the filter"
     with scenarios {
   with_server(() => {
-    (ann, max) = (owner_of(open_year(), "ann"), sign_up("max"))
-    (path, second_quarter) = ("/parties/ann/delegates/{max.id}", dates("04-01", "06-30"))
-    expect ann.client.put(path, manager.replace(`{}`, second_quarter)).status() == 204
+    (ann, second_quarter) = (owner_of(open_year(), "ann"), dates("04-01", "06-30"))
+    max = manager_of(ann, "max", second_quarter)
     for filter in [`{}`, second_quarter] {
       expect totals(max, "ann", filter).body == `{"totals":[]}`
     }
 
-    expect ann.client.put(path, manager.replace(`{}`, dates("03-01", "06-30"))).status() == 204
+    appoint(ann, max, manager_for(dates("03-01", "06-30")))
     expect entries(totals(max, "ann", second_quarter)) == ["USD 1 35.000000 0.000000"]
   })
 }
@@ -1980,11 +1980,8 @@ test "however a year is divided, its periods' totals add up to its own" (seed: u
     expect load(clerk, lines).status() == 200
     expect revise(clerk, [], [transfer("sale ann bob 1/3 {date_at(rng.below(365))}")], "a").status()
       == 201
-    (ann, max) = (owner_of(clerk, "ann"), sign_up("max"))
-    _ = ann.client.put(
-      "/parties/ann/delegates/{max.id}",
-      manager.replace(`{}`, dates("02-10", "11-20")),
-    )
+    ann = owner_of(clerk, "ann")
+    max = manager_of(ann, "max", dates("02-10", "11-20"))
 
     starts =
       Set.of([0, 365] + List.filled_by(1 + rng.below(12), _ => rng.below(365))).keys().sorted()
@@ -2093,23 +2090,13 @@ test "of two admins who dismiss each other at once, the later one stays" with sc
 // How many requests for a party's statement and totals may be open at once, by README.md.
 const allowance = 40
 
-// Ann owns all of the song, which has a line named for each of these first days of the year.
-fn books_with_daily_lines(count: Int) -> TestClient {
-  clerk = open_books()
-  expect record(clerk, "claim - ann 1/1 2025-01-01").status() == 201
-  lines = List.filled_by(count, day => line("{day} US {date_at(day)} {date_at(day)} 1"))
-  expect load(clerk, lines).status() == 200
-  clerk
+// A line for each of the year's first days, which is named for its day.
+fn daily_lines(count: Int) -> List<Text> {
+  List.filled_by(count, day => line("{day} US {date_at(day)} {date_at(day)} 1"))
 }
 
 fn just_day(day: Int) -> Text {
   json.object().put("first_day", date_at(day)).put("last_day", date_at(day)).finish()
-}
-
-fn manager_of(owner: Person, name: Str) -> Person {
-  person = sign_up(name)
-  expect owner.client.put("/parties/ann/delegates/{person.id}", manager).status() == 204
-  person
 }
 
 // Each request that records a line stays open until all have been sent.
@@ -2126,13 +2113,13 @@ test "a crowd of any kind gets just its party's allowance, and everyone else is 
   with_server(() => {
     var rng = random.new(seed)
     size = allowance + 1 + rng.below(20)
-    clerk = books_with_daily_lines(size)
+    clerk = books_with_lines(daily_lines(size))
     (ann, bo) = (owner_of(clerk, "ann"), owner_of(clerk, "bo"))
     people = [ann] + List.filled_by(rng.below(4), at => manager_of(ann, "max{at}"))
 
     (removed, expired) = (manager_of(ann, "removed"), sign_up("expired"))
     _ = ann.client.delete("/parties/ann/people/{removed.id}")
-    _ = ann.client.put("/parties/ann/delegates/{expired.id}", auditor_for(1m))
+    appoint(ann, expired, auditor_for(1m))
     wait(1m)
 
     // The strangers come first, and their requests are slow to arrive.
@@ -2175,7 +2162,7 @@ test "a crowd of any kind gets just its party's allowance, and everyone else is 
 test "a crowd that's given access while its requests arrive gets no more" with scenarios {
   with_server(() => {
     size = allowance + 5
-    (ann, max) = (owner_of(books_with_daily_lines(size), "ann"), sign_up("max"))
+    (ann, max) = (owner_of(books_with_lines(daily_lines(size)), "ann"), sign_up("max"))
     slow = max.client.with_slow_body(10s)
     route = each("statement", "totals")
     var calls =
@@ -2309,7 +2296,7 @@ test "each route takes just its own query names, and any other changes nothing" 
     (clerk, admin) = (open_year(), enter("/login", "admin"))
     max = accountant(clerk, "max")
     expect max.client.put("/parties/ann/owners/{admin.id}", "").status() == 204
-    expect clerk.put("/parties/ann/delegates/{max.id}", manager).status() == 204
+    appoint(admin, max, manager)
     expect clerk.put("/deals/d", terms(all_of_anns)).status() == 201
 
     lists = [
@@ -2390,8 +2377,8 @@ test "late paperwork names the deal that it may have made wrong" with scenarios 
     clerk = open_year()
     expect to_check(clerk.put("/deals/d", terms(all_of_anns))) == ""
     expect to_check(revise(clerk, [], [transfer("claim - ann 1/4 2020-01-01")], "a")) == "d"
-    march = statement(owner_of(clerk, "ann"), "ann", dates("03-01", "03-31"))
-    expect each_item(march, "line") == "m" and march.json_at("items.0.owned.amount") == "25.000000"
+    page = statement(owner_of(clerk, "ann"), "ann", dates("03-01", "03-31"))
+    expect each_item(page, "line") == "m" and page.json_at("items.0.owned.amount") == "25.000000"
 
     expect to_check(revise(clerk, [3], [], "a")) == "d"
     expect to_check(revise(clerk, [], [transfer("claim - ann 1/4 2026-02-02")], "a")) == ""
@@ -2422,11 +2409,6 @@ test "a new deal, its preview and a voiding name the other deals to check" with 
   })
 }
 
-// Ann has half of the song a, whose one line is m. Carl has all of the song b.
-fn open_march() -> TestClient {
-  books_where_ann_has_half([line("m US 2026-03-01 2026-03-31 100", "a")])
-}
-
 // All that accountants can change in those books.
 fn whole_books(clerk: TestClient) -> List<Text> {
   paths = ["/songs", "/parties", "/deals", "/songs/a/history", "/songs/b/history", "/songs/a/lines"]
@@ -2435,10 +2417,9 @@ fn whole_books(clerk: TestClient) -> List<Text> {
 
 test "a revision that names an unregistered party says where, and saves nothing" with scenarios {
   with_server(() => {
-    clerk = open_march()
+    clerk = open_year([march])
     before = whole_books(clerk)
-    var sale = transfer("sale ann bob 1/4 2026-02-01")
-    sale.insert(1, `"administrator":"zed",`)
+    sale = on_loan(transfer("sale ann bob 1/4 2026-02-01"), "zed")
     refused = revise(clerk, [], [transfer("claim - bob 1/4 2020-01-01"), sale], "a")
     expect refused.status() == 400 and whole_books(clerk) == before
     expect refused.body
@@ -2449,7 +2430,7 @@ test "a revision that names an unregistered party says where, and saves nothing"
 
 test "a deal is refused for the first party or song that isn't registered" with scenarios {
   with_server(() => {
-    clerk = open_march()
+    clerk = open_year([march])
     before = whole_books(clerk)
     (path, songs) = (each("/deals/d", "/deals/d?preview=true"), `,"songs":["a","z"]`)
     for (parties, field) in [("zed yan", "from"), ("ann yan", "to")] {
@@ -2467,7 +2448,7 @@ test "a deal is refused for the first party or song that isn't registered" with 
 
 test "a batch that names an unregistered song says where, and saves nothing" with scenarios {
   with_server(() => {
-    clerk = open_march()
+    clerk = open_year([march])
     before = whole_books(clerk)
     refused = load(clerk, [line(january, "a"), line(february, "z")])
     expect outcome(refused) == "400 unknown_song" and bad_field(refused) == "lines[1]"
@@ -2478,7 +2459,7 @@ test "a batch that names an unregistered song says where, and saves nothing" wit
 
 test "an overdraft is described in the same way for a revision and for a deal" with scenarios {
   with_server(() => {
-    clerk = open_march()
+    clerk = open_year([march])
     start = `{"error":"overdrawn","message":"this transfer would move more than its giver held",`
     refused = revise(clerk, [], [transfer("sale ann bob 3/4 2026-06-01")], "a")
     expect refused.status() == 409
@@ -2500,7 +2481,7 @@ test "an overdraft is described in the same way for a revision and for a deal" w
 
 test "a revision that's empty, or voids what isn't in force, is told so" with scenarios {
   with_server(() => {
-    clerk = open_march()
+    clerk = open_year([march])
     unknown = revise(clerk, [9], [], "a")
     expect unknown.status() == 409
     expect unknown.body == `{"error":"not_in_force","message":"transfer 9 isn't in force"}`
@@ -2513,7 +2494,7 @@ test "a revision that's empty, or voids what isn't in force, is told so" with sc
 
 test "deals to check are in order of id, and include one that was undone by hand" with scenarios {
   with_server(() => {
-    clerk = open_march()
+    clerk = open_year([march])
     half = terms("sale ann bob 1/2 2026-02-01")
     for (id, share, others) in [("d2", "1/4", ""), ("d10", "1/8", "d2"), ("D3", "1/16", "d10 d2")] {
       sale = clerk.put("/deals/{id}", half)
@@ -2535,7 +2516,7 @@ test "deals to check are in order of id, and include one that was undone by hand
 
 test "a line that's offset stays on the statement, and isn't exposed" with scenarios {
   with_server(() => {
-    clerk = open_march()
+    clerk = open_year([march])
     ann = owner_of(clerk, "ann")
     expect entries(totals(ann, "ann")) == ["USD 1 50.000000 0.000000"]
 
@@ -2549,7 +2530,7 @@ test "a line that's offset stays on the statement, and isn't exposed" with scena
 
 test "logging out ends just that session, even after a restart" with scenarios {
   with_server(() => {
-    sessions = [owner_of(open_march(), "ann"), enter("/login", "ann")]
+    sessions = [owner_of(open_year([march]), "ann"), enter("/login", "ann")]
     expect sessions[0].client.post("/logout", "").status() == 204
     expect sessions.map(session => totals(session, "ann").status()) == [401, 200]
 
@@ -2562,9 +2543,9 @@ test "logging out ends just that session, even after a restart" with scenarios {
 test "an auditor whose time has run out is among the party's people until they're removed"
     with scenarios {
   with_server(() => {
-    clerk = open_march()
+    clerk = open_year([march])
     (ann, bob) = (owner_of(clerk, "ann"), owner_of(clerk, "bob"))
-    expect ann.client.put("/parties/ann/delegates/{bob.id}", auditor_for(1h)).status() == 204
+    appoint(ann, bob, auditor_for(1h))
     during = bob.client.get("/me/parties")
     expect each_item(during, "party") == "ann bob" and each_item(during, "role") == "auditor owner"
 
@@ -2582,7 +2563,7 @@ test "an auditor whose time has run out is among the party's people until they'r
 
 test "a loan's return that's already recorded refuses a deal to sell the share" with scenarios {
   with_server(() => {
-    clerk = open_march()
+    clerk = open_year([march])
     loan = [transfer("loan ann carl 1/2 2025-01-01"), transfer("return carl ann 1/2 2028-01-01")]
     expect revise(clerk, [], loan, "a").status() == 201
 
@@ -2596,7 +2577,7 @@ test "a loan's return that's already recorded refuses a deal to sell the share" 
 
 test "a filter has to fit in 64 KB" with scenarios {
   with_server(() => {
-    ann = owner_of(open_march(), "ann")
+    ann = owner_of(open_year([march]), "ann")
     (path, largest) = ("/parties/ann/{each("statement", "totals")}", `{}`.pad_end(65_536))
     expect outcome(ann.client.post(path, largest)) == "200"
     expect outcome(ann.client.post(path, largest + " ")) == "413 too_large"
