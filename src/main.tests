@@ -7,28 +7,30 @@ import server/request_search
 import server/scenarios {
   Call, Reply, TestClient, anonymous, as_user, kill, set_disk_fault, start, wait,
 }
-import ./days
 import ./model {
   Catalog, Contract, Delegate, Earnings, Model, Move, Piece, Reader, Scope, Seen, Shortage,
 }
+import ./scenes/support/books {
+  all_of_anns, books_with_lines, march, open_books, open_catalog, open_year, revisions, the_sale,
+  whole_books,
+}
+import ./scenes/support/people {
+  Person, accountant, appoint, auditor_for, change_password, enter, log_in, manager, manager_for,
+  manager_of, owner_of, sign_up, try_login,
+}
+import ./scenes/support/replies {
+  all_pages, amounts, as_read, bad_field, changes_in, conflict_in, each_item, entries, outcome,
+  to_check,
+}
+import ./scenes/support/requests {
+  date_at, dates, february, in_february, in_january, january, line, load, on_loan, only_gb, only_us,
+  record, revise, statement, terms, totals, transfer, void_deal,
+}
 import ./pages
-import ./samples
-import ./written_transfers { WrittenTransfer }
 
-fn with_server(scenario: fn()) {
+pub fn with_server(scenario: fn()) {
   scenarios.run(main, settings: ["ADMIN_NAME=admin", "ADMIN_PASSWORD=admin password"], scenario)
 }
-
-data Person { id: Text, client: TestClient }
-
-fn enter(path: Str, name: Str) -> Person {
-  reply = anonymous().post(path, "name={name}&password={name}+password", :form)
-  Person { id: reply.text_at("id"), client: as_user(name).with_login(reply) }
-}
-
-fn sign_up(name: Str) -> Person { enter("/join", name) }
-
-fn log_in(name: Str) -> TestClient { enter("/login", name).client }
 
 test "only accountants register songs" with scenarios {
   with_server(() => {
@@ -65,50 +67,6 @@ test "songs and parties are listed in pages" with scenarios {
     expect first.int_at("items.size") == 2 and first.text_at("items.1.id") == "b"
     expect second.text_at("items.0.id") == "c" and second.json_at("next") == "null"
   })
-}
-
-// Registers the songs and the parties, and returns an accountant. The title of "blue" is "Blue".
-fn open_books(
-  songs: [Text] = ["blue"],
-  parties: [Text] = ["ann", "bo", "cy", "agency"],
-) -> TestClient {
-  clerk = log_in("admin")
-  for song in songs {
-    title = json.object().put("title", "{song[..1].upper_ascii()}{song[1..]}")
-    expect clerk.put("/songs/{song}", title.finish()).status() == 200
-  }
-
-  for party in parties {
-    expect clerk.put("/parties/{party}", json.object().put("name", party).finish()).status() == 200
-  }
-
-  clerk
-}
-
-// Takes words such as "sale ann bo 1/2 2026-02-01", with "-" for a claim's giver.
-fn transfer(words: Str, territories: Str = `"world"`) -> Text {
-  [kind, from, to, share, effective] = words.words().list() else panic("a transfer has five words")
-  giver = if from == "-" { "null" } else { json.quote(from) }
-  """
-    \{"kind":"{kind}","from":{giver},"to":"{to}","share":"{share}",
-    "effective":"{effective}","territories":{territories}}
-    """
-}
-
-// Makes a sale one of a share that's on loan.
-fn on_loan(sale: Str, administrator: Str) -> Text {
-  "\{\"administrator\":\"{administrator}\",{sale[1..]}"
-}
-
-fn revise(clerk: TestClient, voided: [Int], transfers: [Text], song: Str = "blue") -> Reply {
-  clerk.post(
-    "/songs/{song}/transfers",
-    "\{\"void\":{json.encode(voided)},\"record\":[{transfers.join(",")}]}",
-  )
-}
-
-fn record(clerk: TestClient, words: Str, territories: Str = `"world"`) -> Reply {
-  revise(clerk, [], [transfer(words, territories)])
 }
 
 test "a share is claimed, sold in one territory, lent and returned" with scenarios {
@@ -202,22 +160,6 @@ test "when one share is sold to three buyers at once, only one gets it" with sce
   })
 }
 
-// Takes words such as "jan US 2026-01-01 2026-01-31 310".
-fn line(words: Str, song: Str = "blue", currency: Str = "USD") -> Text {
-  [id, territory, first, last, amount] = words.words().list() else panic("a line has five words")
-  """
-    \{"id":"{id}","song":"{song}","territory":"{territory}","first_day":"{first}",
-    "last_day":"{last}","amount":{amount},"currency":"{currency}"}
-    """
-}
-
-fn load(clerk: TestClient, lines: [Text]) -> Reply {
-  clerk.post("/lines", "\{\"lines\":[{lines.join(",")}]}")
-}
-
-const january = "jan US 2026-01-01 2026-01-31 310"
-const february = "feb US 2026-02-01 2026-02-28 280"
-
 test "a line is loaded once, and a batch with a bad line saves nothing" with scenarios {
   with_server(() => {
     clerk = open_books(["blue", "green"])
@@ -254,33 +196,6 @@ test "an accountant sees how a line is split" with scenarios {
     expect split.json_at("unclaimed.amount") == "155.000000"
     expect clerk.get("/lines/feb").status() == 404
   })
-}
-
-// Signs someone up, and makes them the owner of the party that has their name.
-fn owner_of(clerk: TestClient, party: Str) -> Person {
-  person = sign_up(party)
-  expect clerk.put("/parties/{party}/owners/{person.id}", "").status() == 204
-  person
-}
-
-const manager = `{"role":"manager","scope":{}}`
-
-fn manager_for(scope: Str) -> Text { "\{\"role\":\"manager\",\"scope\":{scope}}" }
-
-fn auditor_for(duration: Duration, scope: Str = `{}`) -> Text {
-  "\{\"role\":\"auditor\",\"scope\":{scope},\"expires\":\"{Clock.now() + duration}\"}"
-}
-
-// Has one of Ann's owners make someone a delegate, or change how they are one.
-fn appoint(owner: Person, delegate: Person, grant: Str) {
-  expect owner.client.put("/parties/ann/delegates/{delegate.id}", grant).status() == 204
-}
-
-// Signs someone up, and makes them one of Ann's managers.
-fn manager_of(owner: Person, name: Str, scope: Str = `{}`) -> Person {
-  person = sign_up(name)
-  appoint(owner, person, manager_for(scope))
-  person
 }
 
 fn party_count(person: Person) -> Int { person.client.get("/me/parties").int_at("items.size") }
@@ -340,23 +255,6 @@ test "a delegate who is appointed as their owner is removed has no access" with 
   })
 }
 
-fn statement(person: Person, party: Str, filter: Str = `{}`, query: Str = "") -> Reply {
-  person.client.post("/parties/{party}/statement{query}", filter)
-}
-
-// The given field of each item in a list, as in "feb jan".
-fn each_item(reply: Reply, field: Str, list: Str = "items") -> Text {
-  List.filled_by(reply.int_at("{list}.size"), at => reply.text_at("{list}.{at}.{field}")).join(" ")
-}
-
-// Ann owns all of the song "blue", which has these lines.
-fn books_with_lines(lines: [Text] = [line(january), line(february)]) -> TestClient {
-  clerk = open_books()
-  expect record(clerk, "claim - ann 1/1 2025-01-01").status() == 201
-  expect load(clerk, lines).status() == 200
-  clerk
-}
-
 test "a seller keeps the earlier periods, and a buyer sees only their portion" with scenarios {
   with_server(() => {
     clerk = books_with_lines()
@@ -373,13 +271,6 @@ test "a seller keeps the earlier periods, and a buyer sees only their portion" w
         + `"shares":[{"first_day":"2026-02-01","last_day":"2026-02-28","share":"1/4"}]}}]`
     expect statement(cy, "bo").status() == 404 and statement(cy, "nobody").status() == 404
   })
-}
-
-// Signs someone up, and makes them an accountant.
-fn accountant(admin: TestClient, name: Str) -> Person {
-  person = sign_up(name)
-  expect admin.put("/accountants/{person.id}", "").status() == 204
-  person
 }
 
 test "an accountant can't make their own account an owner" with scenarios {
@@ -447,15 +338,6 @@ test "appointments come in pages, by party and then by member" with scenarios {
       == (owners + owners).join(" ")
     expect second.json_at("next") == "null"
   })
-}
-
-fn change_password(client: TestClient, old_password: Str, new_password: Str) -> Reply {
-  body = json.object().put("old_password", old_password).put("new_password", new_password)
-  client.post("/me/password", body.finish())
-}
-
-fn try_login(name: Str, password: Str) -> Reply {
-  anonymous().post("/login", json.object().put("name", name).put("password", password).finish())
 }
 
 test "a new password ends the account's sessions, and a refused one changes nothing"
@@ -780,16 +662,6 @@ fn expect_overdraft(reply: Reply, refused: Model) {
     and reply.text_at("transfer.effective") == "2026-01-0{move.day}"
 }
 
-// The first page of a list, and all that follow it.
-fn all_pages(first: Str, fetch: fn(Str) -> Reply) -> List<Text> {
-  var pages: List<Text> = [first]
-  while json.parse(pages[pages.size - 1]).at("next").opt_text() is some(cursor) {
-    pages.push(fetch(cursor).body)
-  }
-
-  pages
-}
-
 // `path` ends with ? or &.
 fn exposure_list(clerk: TestClient, path: Str, first: Str) -> List<Text> {
   var found = List<Text>()
@@ -1097,73 +969,6 @@ test "a co-owner's pages are the same after any number of sales of the other sha
   })
 }
 
-// The books that the tests of deals start from. Returns an accountant.
-fn open_catalog() -> TestClient {
-  songs: List<Text> = ["c", "b", "a"]
-  clerk = open_books(songs, ["ann", "bob", "pub", "fund"])
-  for song in songs {
-    lines = ["gb GB", "us US"].map(start => line("{song}-{start} 2026-01-01 2026-01-31 310", song))
-    expect load(clerk, lines).status() == 200
-  }
-
-  sale = transfer("sale ann bob 1/4 2024-01-01", only_us)
-  loan = transfer("loan ann pub 1/3 2024-01-01", `{"only":["GB"]}`)
-  expect revise(clerk, [], [transfer("claim - ann 1/2 2020-01-01"), sale], "a").status() == 201
-  expect revise(clerk, [], [transfer("claim - ann 2/3 2020-01-01"), loan], "b").status() == 201
-  expect revise(clerk, [], [transfer("claim - bob 1/1 2020-01-01")], "c").status() == 201
-  clerk
-}
-
-const only_us = `{"only":["US"]}`
-const the_sale = "sale ann fund 1/1 2026-01-16"
-
-// Takes words such as those of `the_sale`. `more` has any other fields, each after a comma.
-fn terms(words: Str, territories: Str = `"world"`, more: Str = "") -> Text {
-  [kind, from, to, part, effective] = words.words().list() else panic("terms have five words")
-  "\{\"kind\":\"{kind}\",\"from\":\"{from}\",\"to\":\"{to}\",\"part\":\"{part}\","
-    + "\"territories\":{territories},\"effective\":\"{effective}\"{more}}"
-}
-
-// Each new transfer's song, revision, number, share, territories and any administrator.
-fn changes_in(reply: Reply) -> List<Text> {
-  var found = List<Text>()
-  for change in json.parse(reply.body).at("changes").items() {
-    start = "{change.at("song").text()} {change.at("revision").int()}"
-    for item in change.at("transfers").items() {
-      moved = item.at("transfer").decode<WrittenTransfer>()
-      found.push(
-        "{start} {item.at("number").int()} {moved.share} {json.encode(moved.territories)}"
-          + (moved.administrator.map(party => " {party}") else "")
-      )
-    }
-  }
-
-  found
-}
-
-// The latest revisions of the songs a, b and c.
-fn revisions(clerk: TestClient) -> List<Int> {
-  ["a", "b", "c"].map(song => clerk.get("/songs/{song}/history").int_at("revisions.size"))
-}
-
-// The amounts that a party's owner sees as owned, in order of line.
-fn amounts(owner: Person, party: Str) -> Text {
-  page = statement(owner, party)
-  List.filled_by(page.int_at("items.size"), at => page.json_at("items.{at}.owned.amount")).join(" ")
-}
-
-// What reading the deal gives, from the reply to a change that had no deals to check.
-fn as_read(reply: Reply) -> Text {
-  (reply.body.strip_suffix(`,"deals_to_check":[]}`) else panic("it has no deals to check")) + "}"
-}
-
-// A 409's code, and any song that it names.
-fn conflict_in(reply: Reply) -> Text {
-  expect reply.status() == 409
-  body = json.parse(reply.body)
-  body.at("error").text() + (body.at("song").opt_text().map(song => " {song}") else "")
-}
-
 test "a deal sells all that the seller holds, in every song" with scenarios {
   with_server(() => {
     clerk = open_catalog()
@@ -1342,10 +1147,6 @@ test "deals are listed by id, in pages, without their changes" with scenarios {
     expect clerk.get("/deals?limit=2&from={first.text_at("next")}").body
       == "\{\"items\":[\{\"id\":\"d3\",\"terms\":{half},\"voided\":false}],\"next\":null}"
   })
-}
-
-fn void_deal(clerk: TestClient, id: Str, body: Str = `{}`) -> Reply {
-  clerk.post("/deals/{id}/void", body)
 }
 
 test "voiding a deal gives every share back, once" with scenarios {
@@ -1703,22 +1504,6 @@ fn open_quarter() -> TestClient {
   clerk
 }
 
-const only_gb = `{"only":["GB"]}`
-const in_january = "2026-01-01 2026-01-31"
-const in_february = "2026-02-01 2026-02-28"
-
-fn totals(person: Person, party: Str, filter: Str = `{}`) -> Reply {
-  person.client.post("/parties/{party}/totals", filter)
-}
-
-// Each entry's currency, lines, owned amount and administered amount.
-fn entries(reply: Reply) -> List<Text> {
-  json.parse(reply.body).at("totals").items().map(entry => {
-    amounts = ["owned", "administered"].map(kind => entry.at(kind).text())
-    "{entry.at("currency").text()} {entry.at("lines").int()} {amounts.join(" ")}"
-  })
-}
-
 test "an owner's totals are the same each time, and after a restart" with scenarios {
   with_server(() => {
     ann = owner_of(open_quarter(), "ann")
@@ -1901,29 +1686,6 @@ test "on a full disk, totals are only given if all of their lines are on record"
   })
 }
 
-const march = "m US 2026-03-01 2026-03-31 100"
-
-// The line w runs from March into April.
-const year_lines: List<Text> = [
-  "j US 2026-01-01 2026-01-31 40",
-  march,
-  "w US 2026-03-30 2026-04-05 70",
-]
-
-// Ann has half of the song a, whose lines have these words. Carl has all of the song b.
-fn open_year(lines: [Text] = year_lines) -> TestClient {
-  clerk = open_books(["a", "b"], ["ann", "bob", "carl"])
-  expect revise(clerk, [], [transfer("claim - ann 1/2 2020-01-01")], "a").status() == 201
-  expect revise(clerk, [], [transfer("claim - carl 1/1 2020-01-01")], "b").status() == 201
-  expect load(clerk, lines.map(words => line(words, "a"))).status() == 200
-  clerk
-}
-
-// A filter or a scope, from one day of 2026 to another.
-fn dates(first: Str, last: Str) -> Text {
-  json.object().put("first_day", "2026-{first}").put("last_day", "2026-{last}").finish()
-}
-
 test "a line that runs into the next quarter counts in that one, whole" with scenarios {
   with_server(() => {
     ann = owner_of(open_year(), "ann")
@@ -1953,9 +1715,6 @@ test "a delegate's scope takes only the lines that lie wholly within it, whateve
     expect entries(totals(max, "ann", second_quarter)) == ["USD 1 35.000000 0.000000"]
   })
 }
-
-// Days are counted from 1 January 2026.
-fn date_at(day: Int) -> Text { "{days.date_of(samples.day_of("2026-01-01") + day)}" }
 
 // The number of lines and the owned amount, in millionths, from one day to another.
 fn period_totals(person: Person, first: Int, last: Int) -> (Int, Int) {
@@ -1998,15 +1757,6 @@ test "however a year is divided, its periods' totals add up to its own" (seed: u
 fn restart_as(name: Str) -> Person {
   start(["ADMIN_NAME={name}", "ADMIN_PASSWORD={name} password"])
   enter("/login", name)
-}
-
-// The status, with the code of any refusal.
-fn outcome(reply: Reply) -> Text {
-  if reply.status() < 400 {
-    "{reply.status()}"
-  } else {
-    "{reply.status()} {reply.text_at("error")}"
-  }
 }
 
 test "a new admin dismisses the first, for good" with scenarios {
@@ -2193,15 +1943,6 @@ test "a manager who was removed can't keep the allowance by sending slowly" with
   })
 }
 
-// Deal d in the tests that start from `open_year`.
-const all_of_anns = "sale ann bob 100% 2026-02-01"
-
-// The field that a 400 names.
-fn bad_field(reply: Reply) -> Text {
-  expect reply.status() == 400
-  reply.text_at("field")
-}
-
 test "a misspelt or misplaced preview is refused, and changes nothing" with scenarios {
   with_server(() => {
     clerk = open_year()
@@ -2366,12 +2107,6 @@ test "a caller who may not use a route is told that first, whatever the query" w
   })
 }
 
-// The ids in a reply's `deals_to_check`, as in "d e".
-fn to_check(reply: Reply, status: Int = 201) -> Text {
-  expect reply.status() == status
-  json.decode<List<Text>>(reply.json_at("deals_to_check")).join(" ")
-}
-
 test "late paperwork names the deal that it may have made wrong" with scenarios {
   with_server(() => {
     clerk = open_year()
@@ -2407,12 +2142,6 @@ test "a new deal, its preview and a voiding name the other deals to check" with 
     expect to_check(void_deal(clerk, "d"), 200) == ""
     expect to_check(revise(clerk, [], [transfer("claim - ann 1/4 2020-01-01")], "a")) == ""
   })
-}
-
-// All that accountants can change in those books.
-fn whole_books(clerk: TestClient) -> List<Text> {
-  paths = ["/songs", "/parties", "/deals", "/songs/a/history", "/songs/b/history", "/songs/a/lines"]
-  paths.map(path => clerk.get(path).body)
 }
 
 test "a revision that names an unregistered party says where, and saves nothing" with scenarios {
