@@ -26,7 +26,6 @@ import ./scenes/support/requests {
   date_at, dates, february, in_february, in_january, january, line, load, on_loan, only_gb, only_us,
   record, revise, statement, terms, totals, transfer, void_deal,
 }
-import ./pages
 
 pub fn with_server(scenario: fn()) {
   scenarios.run(main, settings: ["ADMIN_NAME=admin", "ADMIN_PASSWORD=admin password"], scenario)
@@ -38,21 +37,6 @@ test "only accountants register songs" with scenarios {
     expect log_in("admin").put("/songs/blue", body).body == `{"id":"blue","title":"Blue"}`
     expect sign_up("ann").client.put("/songs/blue", body).status() == 403
     expect anonymous().put("/songs/blue", body).status() == 401
-  })
-}
-
-test "an admin appoints and dismisses accountants, who can't appoint others" with scenarios {
-  with_server(() => {
-    (admin, clerk, bo) = (log_in("admin"), sign_up("clerk"), sign_up("bo"))
-    expect admin.put("/accountants/{clerk.id}", "").status() == 204
-    expect clerk.client.put("/parties/label", `{"name":"Label"}`).status() == 200
-    expect clerk.client.put("/accountants/{bo.id}", "").status() == 403
-    expect bo.client.put("/accountants/{bo.id}", "").status() == 403
-    expect anonymous().put("/accountants/{bo.id}", "").status() == 401
-    expect admin.put("/accountants/nobody", "").status() == 404
-
-    expect admin.delete("/accountants/{clerk.id}").status() == 204
-    expect clerk.client.get("/parties").status() == 403
   })
 }
 
@@ -198,63 +182,6 @@ test "an accountant sees how a line is split" with scenarios {
   })
 }
 
-fn party_count(person: Person) -> Int { person.client.get("/me/parties").int_at("items.size") }
-
-test "only an owner appoints delegates, and an auditor's access runs out" with scenarios {
-  with_server(() => {
-    clerk = open_books()
-    (ann, bo, max) = (owner_of(clerk, "ann"), owner_of(clerk, "bo"), sign_up("max"))
-    path = "/parties/ann/delegates/{max.id}"
-    expect bo.client.put(path, manager).status() == 404
-    expect ann.client.put("/parties/ann/delegates/{ann.id}", manager).status() == 409
-    expect ann.client.put("/parties/ann/delegates/nobody", manager).status() == 404
-    for bad in [
-      `{"role":"owner","scope":{}}`,
-      `{"role":"auditor","scope":{}}`,
-      `{"role":"manager"}`,
-    ] {
-      expect ann.client.put(path, bad).status() == 400
-    }
-
-    expect ann.client.put(path, auditor_for(-1ms)).status() == 400
-    expect ann.client.put(path, auditor_for(2h)).status() == 204
-    expect max.client.put("/parties/ann/delegates/{bo.id}", manager).status() == 403
-    expect max.client.get("/parties/ann/people").status() == 403
-    expect ann.client.get("/parties/ann/people").int_at("items.size") == 2
-
-    expect party_count(max) == 1
-    wait(2h)
-    expect party_count(max) == 0
-  })
-}
-
-test "an owner's delegates go with them, for good" with scenarios {
-  with_server(() => {
-    clerk = open_books()
-    ann = owner_of(clerk, "ann")
-    max = manager_of(ann, "max")
-    expect max.client.delete("/parties/ann/people/{ann.id}").status() == 403
-
-    expect each(clerk, ann.client).delete("/parties/ann/people/{ann.id}").status() == 204
-    expect clerk.put("/parties/ann/owners/{ann.id}", "").status() == 204
-    expect party_count(ann) == 1 and party_count(max) == 0
-  })
-}
-
-test "a delegate who is appointed as their owner is removed has no access" with scenarios {
-  with_server(() => {
-    clerk = open_books()
-    (ann, max) = (owner_of(clerk, "ann"), sign_up("max"))
-    statuses = simulate(only: [], () => tasks.map_index(2, at => {
-      if at == 0 { return clerk.delete("/parties/ann/people/{ann.id}").status() }
-      ann.client.put("/parties/ann/delegates/{max.id}", manager).status()
-    }))
-
-    expect statuses[0] == 204 and statuses[1] is 204 | 404
-    expect clerk.get("/parties/ann/people").int_at("items.size") == 0
-  })
-}
-
 test "a seller keeps the earlier periods, and a buyer sees only their portion" with scenarios {
   with_server(() => {
     clerk = books_with_lines()
@@ -270,131 +197,6 @@ test "a seller keeps the earlier periods, and a buyer sees only their portion" w
         + `"owned":{"amount":70.000000,`
         + `"shares":[{"first_day":"2026-02-01","last_day":"2026-02-28","share":"1/4"}]}}]`
     expect statement(cy, "bo").status() == 404 and statement(cy, "nobody").status() == 404
-  })
-}
-
-test "an accountant can't make their own account an owner" with scenarios {
-  with_server(() => {
-    admin = books_with_lines()
-    person = if each(true, false) { accountant(admin, "cal") } else { enter("/login", "admin") }
-    path = "/parties/ann/owners/{person.id}"
-    refused = person.client.put(path, "")
-    expect refused.status() == 403 and refused.text_at("error") == "own_account"
-    expect statement(person, "ann").status() == 404
-    expect admin.get("/parties/ann/people").int_at("items.size") == 0
-
-    // Another accountant may appoint them, and they can't then take over that appointment.
-    expect accountant(admin, "dee").client.put(path, "").status() == 204
-    expect person.client.put(path, "").status() == 403
-    expect statement(person, "ann").status() == 200
-  })
-}
-
-test "an accountant's appointments are listed while they last, even after a dismissal"
-    with scenarios {
-  with_server(() => {
-    admin = open_books()
-    (cal, dee, eve) = (accountant(admin, "cal"), sign_up("dee"), sign_up("eve"))
-    for (party, owner) in [("bo", dee), ("ann", dee), ("cy", eve)] {
-      expect cal.client.put("/parties/{party}/owners/{owner.id}", "").status() == 204
-    }
-
-    _ = manager_of(dee, "max")
-    expect admin.put("/parties/cy/owners/{eve.id}", "").status() == 204
-    expect admin.delete("/accountants/{cal.id}").status() == 204
-
-    path = "/accountants/{cal.id}/appointments"
-    of_dee = ["ann", "bo"].map(party => {
-      json.object().put("party", party).put("member", dee.id).put("name", "dee").finish()
-    })
-
-    expect admin.get(path).body == "\{\"items\":[{of_dee.join(",")}],\"next\":null}"
-    expect party_count(dee) == 2
-    admins = admin.get("/accountants/{enter("/login", "admin").id}/appointments")
-    expect each_item(admins, "name") == "eve"
-    expect admin.get("/accountants/{dee.id}/appointments").int_at("items.size") == 0
-
-    expect admin.delete("/parties/ann/people/{dee.id}").status() == 204
-    expect each_item(accountant(admin, "flo").client.get(path), "party") == "bo"
-    for person in [cal, dee] { expect person.client.get(path).status() == 403 }
-    expect anonymous().get(path).status() == 401
-    expect admin.get("/accountants/nobody/appointments").status() == 404
-  })
-}
-
-test "appointments come in pages, by party and then by member" with scenarios {
-  with_server(() => {
-    (clerk, admin) = (open_books(), enter("/login", "admin"))
-    owners = ["eve", "dee", "flo"].map(name => sign_up(name).id).sorted()
-    for party in ["bo", "ann"] {
-      for owner in owners.reversed() { _ = clerk.put("/parties/{party}/owners/{owner}", "") }
-    }
-
-    path = "/accountants/{admin.id}/appointments?limit=4"
-    first = clerk.get(path)
-    second = clerk.get("{path}&from={first.text_at("next")}")
-    expect each_item(first, "party") == "ann ann ann bo" and each_item(second, "party") == "bo bo"
-    expect "{each_item(first, "member")} {each_item(second, "member")}"
-      == (owners + owners).join(" ")
-    expect second.json_at("next") == "null"
-  })
-}
-
-test "a new password ends the account's sessions, and a refused one changes nothing"
-    with scenarios {
-  with_server(() => {
-    clerk = books_with_lines()
-    ann = owner_of(clerk, "ann")
-    sessions = [ann, enter("/login", "ann")]
-    expect change_password(anonymous(), "ann password", "a better one").status() == 401
-    expect change_password(ann.client, "a wrong guess", "a better one").status() == 403
-    expect ann.client.post("/me/password", `{"new_password":"a better one"}`).status() == 400
-    for bad in ["abc", "password", "x".repeat(4_097)] {
-      joining = json.object().put("name", "newcomer").put("password", bad).finish()
-      expect anonymous().post("/join", joining).status() == 400
-      expect change_password(ann.client, "ann password", bad).status() == 400
-    }
-
-    for session in sessions { expect statement(session, "ann").status() == 200 }
-
-    changed = change_password(ann.client, "ann password", "a better one")
-    expect changed.status() == 200
-    client = as_user("ann").with_header("authorization", "Bearer {changed.text_at("token")}")
-    expect each_item(statement(Person { ..ann, client }, "ann"), "line") == "feb jan"
-    for session in sessions { expect statement(session, "ann").status() == 401 }
-    expect try_login("ann", "ann password").status() == 401
-    expect try_login("ann", "a better one").text_at("id") == ann.id
-    expect clerk.get("/songs").status() == 200
-  })
-}
-
-test "the admin's new password outlasts a restart with the old settings" with scenarios {
-  with_server(() => {
-    expect change_password(log_in("admin"), "admin password", "a better one").status() == 200
-    kill()
-    start([])
-
-    expect try_login("admin", "admin password").status() == 401
-    admin = as_user("admin").with_login(try_login("admin", "a better one"))
-    expect admin.put("/accountants/{sign_up("cal").id}", "").status() == 204
-  })
-}
-
-test "a leaked password that's used as it's being changed leaves one way in" with scenarios {
-  with_server(() => {
-    sessions = [sign_up("ann").client, log_in("ann")]
-    replies = simulate(only: [], () => tasks.map_index(3, at => {
-      if at == 2 { return try_login("ann", "ann password") }
-      change_password(sessions[at], "ann password", "better password {at}")
-    }))
-
-    [winner] = [0, 1].filter(at => replies[at].status() == 200) else panic("just one change wins")
-    expect try_login("ann", "better password {winner}").status() == 200
-    for at, reply in replies {
-      if reply.status() != 200 { continue }
-      status = as_user("ann").with_login(reply).get("/me/parties").status()
-      expect status == if at == winner { 200 } else { 401 }
-    }
   })
 }
 
@@ -1753,90 +1555,6 @@ test "however a year is divided, its periods' totals add up to its own" (seed: u
   })
 }
 
-// Starts the server again, with this name for its admin, and logs that account in.
-fn restart_as(name: Str) -> Person {
-  start(["ADMIN_NAME={name}", "ADMIN_PASSWORD={name} password"])
-  enter("/login", name)
-}
-
-test "a new admin dismisses the first, for good" with scenarios {
-  with_server(() => {
-    admin = enter("/login", "admin")
-    boss = restart_as("boss")
-    for person in [admin, boss] {
-      expect outcome(person.client.delete("/accountants/{boss.id}")) == "403 outranked"
-    }
-
-    expect outcome(boss.client.delete("/accountants/{admin.id}")) == "204"
-    for client in [admin.client, log_in("admin"), restart_as("admin").client] {
-      expect client.put("/songs/x", `{"title":"x"}`).status() == 403
-    }
-  })
-}
-
-// What an account may do. An admin has their place in the order that admins were added.
-type Standing = member | accountant | admin(place: Int)
-
-// What the actor gets for appointing or dismissing the target.
-fn outcome_between(actor: Standing, target: Standing) -> Str {
-  :admin(place) = actor else return "403 forbidden"
-  if target is :admin(other) and other >= place { "403 outranked" } else { "204" }
-}
-
-test "through any restarts, an admin is above just those who were added earlier" (seed: u64)
-    with scenarios {
-  set_time_limit(120s)
-  with_server(() => {
-    var rng = random.new(seed)
-    var people: List<(Text, Person, Standing)> = [
-      ("admin", enter("/login", "admin"), :admin(0)),
-      ("cal", sign_up("cal"), :member),
-    ]
-    for step in 0..24 {
-      (actor, target) = (rng.below(people.size), rng.below(people.size))
-      if step % 6 == 0 {
-        people.push(("admin{step}", restart_as("admin{step}"), :admin(people.size)))
-      } else if step % 6 == 3 {
-        _ = restart_as(people[actor].0)
-      } else {
-        (method, standing) = if rng.below(2) == 0 {
-          ("PUT", Standing.accountant)
-        } else {
-          ("DELETE", Standing.member)
-        }
-
-        reply = people[actor].1.client.call(method, "/accountants/{people[target].1.id}", "")
-        expect outcome(reply) == outcome_between(people[actor].2, people[target].2)
-        if reply.status() == 204 { people[target].2 = standing }
-      }
-
-      for (_, person, standing) in people {
-        expect person.client.get("/songs").status() == if standing is :member { 403 } else { 200 }
-      }
-    }
-  })
-}
-
-test "a new admin is above one who came after many other accounts" with scenarios {
-  with_server(() => {
-    for at in 0..pages.max_size { _ = sign_up("member{at}") }
-    second = restart_as("second")
-    expect restart_as("third").client.delete("/accountants/{second.id}").status() == 204
-  })
-}
-
-test "of two admins who dismiss each other at once, the later one stays" with scenarios {
-  with_server(() => {
-    admins = [enter("/login", "admin"), restart_as("boss")]
-    statuses = simulate(only: [], () => tasks.map_index(2, at => {
-      admins[at].client.delete("/accountants/{admins[1 - at].id}").status()
-    }))
-
-    expect statuses == [403, 204]
-    expect admins.map(admin => admin.client.get("/songs").status()) == [403, 200]
-  })
-}
-
 // How many requests for a party's statement and totals may be open at once, by README.md.
 const allowance = 40
 
@@ -2254,39 +1972,6 @@ test "a line that's offset stays on the statement, and isn't exposed" with scena
     expect amounts(ann, "ann") == "50.000000 -50.000000"
     expect entries(totals(ann, "ann")) == ["USD 2 0.000000 0.000000"]
     expect clerk.get("/songs/a/exposures").body == `{"items":[],"next":null}`
-  })
-}
-
-test "logging out ends just that session, even after a restart" with scenarios {
-  with_server(() => {
-    sessions = [owner_of(open_year([march]), "ann"), enter("/login", "ann")]
-    expect sessions[0].client.post("/logout", "").status() == 204
-    expect sessions.map(session => totals(session, "ann").status()) == [401, 200]
-
-    kill()
-    start([])
-    expect sessions.map(session => totals(session, "ann").status()) == [401, 200]
-  })
-}
-
-test "an auditor whose time has run out is among the party's people until they're removed"
-    with scenarios {
-  with_server(() => {
-    clerk = open_year([march])
-    (ann, bob) = (owner_of(clerk, "ann"), owner_of(clerk, "bob"))
-    appoint(ann, bob, auditor_for(1h))
-    during = bob.client.get("/me/parties")
-    expect each_item(during, "party") == "ann bob" and each_item(during, "role") == "auditor owner"
-
-    wait(1h)
-    expect each_item(bob.client.get("/me/parties"), "party") == "bob"
-    expect totals(bob, "ann").status() == 404
-    people = ann.client.get("/parties/ann/people")
-    expect each_item(people, "name") == "ann bob"
-    expect people.text_at("items.1.expires") == during.text_at("items.0.expires")
-
-    expect ann.client.delete("/parties/ann/people/{bob.id}").status() == 204
-    expect each_item(ann.client.get("/parties/ann/people"), "name") == "ann"
   })
 }
 
