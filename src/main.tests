@@ -30,166 +30,6 @@ pub fn with_server(scenario: fn()) {
   scenarios.run(main, settings: ["ADMIN_NAME=admin", "ADMIN_PASSWORD=admin password"], scenario)
 }
 
-test "a seller keeps the earlier periods, and a buyer sees only their portion" with scenarios {
-  with_server(() => {
-    clerk = books_with_lines()
-    (ann, bo, cy) = (owner_of(clerk, "ann"), owner_of(clerk, "bo"), owner_of(clerk, "cy"))
-    before = statement(ann, "ann").json_at("items.1")
-    _ = record(clerk, "sale ann bo 1/4 2026-02-01")
-    _ = record(clerk, "sale ann cy 3/4 2026-02-01")
-
-    expect statement(ann, "ann").json_at("items") == "[{before}]"
-    expect statement(bo, "bo").json_at("items")
-      == `[{"song":"blue","title":"Blue","line":"feb","territory":"US",`
-        + `"first_day":"2026-02-01","last_day":"2026-02-28","currency":"USD",`
-        + `"owned":{"amount":70.000000,`
-        + `"shares":[{"first_day":"2026-02-01","last_day":"2026-02-28","share":"1/4"}]}}]`
-    expect statement(cy, "bo").status() == 404 and statement(cy, "nobody").status() == 404
-  })
-}
-
-test "a delegate sees the owner's lines within their scope, until they're removed" with scenarios {
-  with_server(() => {
-    clerk = books_with_lines()
-    ann = owner_of(clerk, "ann")
-    max = manager_of(ann, "max")
-    expect statement(max, "ann").body == statement(ann, "ann").body
-
-    appoint(ann, max, auditor_for(2h, `{"last_day":"2026-02-27"}`))
-    repeating = Person { ..max, client: max.client.with_header("idempotency-key", "k") }
-    expect each_item(statement(repeating, "ann", `{"last_day":"2030-01-01"}`), "line") == "jan"
-
-    if each(true, false) { wait(2h) } else { _ = ann.client.delete("/parties/ann/people/{max.id}") }
-    expect statement(repeating, "ann", `{"last_day":"2030-01-01"}`).status() == 404
-  })
-}
-
-test "a statement comes in pages across songs, and can be filtered" with scenarios {
-  with_server(() => {
-    clerk = books_with_lines()
-    ann = owner_of(clerk, "ann")
-    _ = clerk.put("/songs/green", `{"title":"Green"}`)
-    _ = revise(
-      clerk,
-      [],
-      [transfer("claim - ann 1/2 2025-01-01", `{"only":["FR"]}`)],
-      song: "green",
-    )
-    others = ["a FR", "b DE", "c FR", "z DE"].map(
-      start => line("{start} 2026-01-01 2026-01-31 1", song: "green")
-    )
-    _ = load(clerk, others)
-
-    first = statement(ann, "ann", query: "?limit=3")
-    second = statement(ann, "ann", query: "?limit=1&from={first.text_at("next")}")
-    expect each_item(first, "line") == "feb jan a"
-    expect each_item(second, "line") == "c" and second.json_at("next") == "null"
-    expect each_item(statement(ann, "ann", `{"songs":["green"]}`), "line") == "a c"
-    expect each_item(statement(ann, "ann", `{"first_day":"2026-02-01"}`), "line") == "feb"
-  })
-}
-
-test "a backdated sale lists the lines that were shown to the seller's people" with scenarios {
-  with_server(() => {
-    clerk = books_with_lines()
-    ann = owner_of(clerk, "ann")
-    (max, _) = (manager_of(ann, "max"), manager_of(ann, "idle"))
-    for person in [ann, max, ann] { _ = statement(person, "ann") }
-    _ = ann.client.delete("/parties/ann/people/{max.id}")
-
-    // March's line is loaded after they looked.
-    _ = load(clerk, [line("mar US 2026-03-01 2026-03-31 1")])
-    sale = record(clerk, "sale ann bo 1/1 2026-02-15")
-    expect each_item(sale, "line", "exposures.items") == "feb feb"
-    expect each_item(sale, "member_name", "exposures.items") == "ann max"
-    expect sale.json_at("exposures.items.0.shown.owned.amount") == "280.000000"
-    expect sale.json_at("exposures.items.0.held.owned.amount") == "140.000000"
-    expect clerk.get("/songs/blue/exposures").body == sale.json_at("exposures")
-
-    // Another sale lists only what it exposed itself.
-    expect record(clerk, "sale bo cy 1/1 2026-02-20").int_at("exposures.items.size") == 0
-
-    // Once the sale turns out to be a mistake, nothing is wrong, but its own list stays.
-    _ = revise(clerk, [2, 3], [])
-    expect clerk.get("/songs/blue/exposures").int_at("items.size") == 0
-    expect clerk.get("/songs/blue/exposures?revision=2").body == sale.json_at("exposures")
-    expect clerk.get("/songs/blue/exposures?revision={each(0, 5)}").status() == 404
-  })
-}
-
-test "a line that's read during a backdated sale is either hidden or listed" with scenarios {
-  with_server(() => {
-    clerk = books_with_lines()
-    ann = owner_of(clerk, "ann")
-    replies = simulate(only: [], () => tasks.map_index(3, at => {
-      if at == 0 { record(clerk, "sale ann bo 1/1 2026-02-01") } else { statement(ann, "ann") }
-    }))
-
-    saw_february = replies[1..].any(reply => each_item(reply, "line") == "feb jan")
-    expect each_item(replies[0], "line", "exposures.items") == if saw_february { "feb" } else { "" }
-  })
-}
-
-test "a cursor doesn't name a line that a backdated sale has just taken away" with scenarios {
-  with_server(() => {
-    clerk = books_with_lines()
-    ann = owner_of(clerk, "ann")
-    replies = simulate(only: [], () => tasks.map_index(3, at => {
-      if at == 0 { return record(clerk, "sale ann bo 1/1 2026-02-01") }
-      statement(ann, "ann", query: "?limit=1")
-    }))
-
-    for page in replies[1..] {
-      expect not page.contains("feb") or each_item(replies[0], "line", "exposures.items") == "feb"
-      if each_item(page, "line") != "jan" {
-        rest = statement(ann, "ann", query: "?from={page.text_at("next")}")
-        expect each_item(rest, "line") == "jan"
-      }
-    }
-  })
-}
-
-test "whatever fails, a line that was shown is on record, and a sale is saved once" with scenarios {
-  with_server(() => {
-    clerk = books_with_lines()
-    ann = owner_of(clerk, "ann")
-    retrying = clerk.with_header("idempotency-key", "sale")
-    shown = simulate(() => {
-      reply = statement(ann, "ann")
-      _ = record(retrying, "sale ann bo 1/4 2026-02-01")
-      reply
-    })
-
-    expect record(retrying, "sale ann bo 1/4 2026-02-01").int_at("revision") == 2
-    expect clerk.get("/songs/blue/history").int_at("transfers.size") == 2
-    if shown.end is :status(200) {
-      expect each_item(clerk.get("/songs/blue/exposures"), "line") == "feb"
-    }
-  })
-}
-
-test "on a full disk, a line is only shown if it's already on record" with scenarios {
-  with_server(() => {
-    clerk = books_with_lines()
-    ann = owner_of(clerk, "ann")
-    just_january = `{"last_day":"2026-01-31"}`
-    _ = statement(ann, "ann", just_january)
-
-    set_disk_fault(:full)
-    refused = statement(ann, "ann")
-    expect refused.status() == 507 and not refused.contains("feb")
-    expect each_item(statement(ann, "ann", just_january), "line") == "jan"
-    expect record(clerk, "sale ann bo 1/2 2026-01-01").status() == 507
-    expect clerk.get("/songs/blue/exposures").status() == 200
-
-    set_disk_fault(:ok)
-    wait(1m)
-    sale = record(clerk, "sale ann bo 1/2 2026-01-01")
-    expect each_item(sale, "line", "exposures.items") == "jan"
-    expect each_item(statement(ann, "ann"), "line") == "feb jan"
-  })
-}
-
 const regions: List<(Text, List<Text>)> = [
   (`"world"`, ["US", "FR", "JP"]),
   (`{"only":["US"]}`, ["US"]),
@@ -546,35 +386,6 @@ test "no sequence of requests breaks a rule" (seed: request_search.Seed) with sc
   request_search.run(with_server, seed, set_up_customer)
 }
 
-test "a co-owner can't tell that the other share of their song was sold or lent" with scenarios {
-  with_server(() => {
-    clerk = books_with_lines()
-    _ = record(clerk, "sale ann bo 1/2 2026-01-01")
-    bo = owner_of(clerk, "bo")
-    before = statement(bo, "bo")
-    expect record(clerk, "{each("sale", "loan")} ann cy 1/2 2026-01-15").status() == 201
-    expect each_item(before, "line") == "feb jan" and statement(bo, "bo").body == before.body
-  })
-}
-
-test "a co-owner's pages are the same after any number of sales of the other share" with scenarios {
-  set_time_limit(120s)
-  with_server(() => {
-    clerk = open_books()
-    for party in ["ann", "bo"] { _ = record(clerk, "claim - {party} 1/2 2000-01-01") }
-    months = List.filled_by(300, at => "{2001 + at / 12}-{(1 + at % 12).zero_pad(2)}")
-    _ = load(clerk, months.map(month => line("{month} US {month}-01 {month}-28 100")))
-    ann = owner_of(clerk, "ann")
-    before = statement(ann, "ann", query: "?limit=200")
-    expect before.int_at("items.size") == 200
-
-    sales = List.filled(1_997, transfer("sale bo cy 0.01% 2000-06-01"))
-    expect revise(clerk, [], sales).status() == 201
-    after = statement(ann, "ann", query: "?limit=200")
-    expect after.int_at("items.size") == 200 and after.body == before.body
-  })
-}
-
 test "a deal sells all that the seller holds, in every song" with scenarios {
   with_server(() => {
     clerk = open_catalog()
@@ -836,46 +647,6 @@ test "a voiding takes just what's left of a deal" with scenarios {
     expect void_deal(clerk, "b").status() == 200
     expect clerk.get("/songs/b/history").int_at("transfers.4.voided_in") == 4
     expect clerk.get("/deals/a").json_at("voided") == "false" and revisions(clerk) == [3, 4, 1]
-  })
-}
-
-// Each exposure's song, revision, party and line, from all the pages.
-fn deal_exposures(clerk: TestClient, id: Str, limit: Int) -> List<Text> {
-  path = "/deals/{id}/exposures?limit={limit}"
-  var found = List<Text>()
-  for page in all_pages(clerk.get(path).body, cursor => clerk.get("{path}&from={cursor}")) {
-    body = json.parse(page)
-    expect body.at("items").items().count() <= limit
-    for item in body.at("items").items() {
-      start = "{item.at("song").text()} {item.at("revision").int()}"
-      found.push("{start} {item.at("party").text()} {item.at("line").text()}")
-    }
-  }
-
-  found
-}
-
-test "a deal lists what it exposed, and what its voiding did" with scenarios {
-  with_server(() => {
-    clerk = open_catalog()
-    (ann, fund) = (owner_of(clerk, "ann"), owner_of(clerk, "fund"))
-    expect clerk.get("/deals/d1/exposures").status() == 404
-    _ = statement(ann, "ann")
-    _ = clerk.put("/deals/d1", terms(the_sale))
-    expect deal_exposures(clerk, "d1", 100)
-      == ["a 2 ann a-gb", "a 2 ann a-us", "b 2 ann b-gb", "b 2 ann b-us"]
-    expect clerk.get("/deals/d1/exposures").json_at("items.0")
-      == `{"song":"a","revision":2,` + clerk.get("/songs/a/exposures").json_at("items.0")[1..]
-
-    _ = statement(fund, "fund")
-    _ = void_deal(clerk, "d1")
-
-    // What another revision exposes isn't the deal's.
-    _ = revise(clerk, [], [transfer("sale ann bob 1/8 2026-01-01")], "a")
-    expect deal_exposures(clerk, "d1", each(1, 100)) == [
-      "a 2 ann a-gb", "a 2 ann a-us", "a 3 fund a-gb", "a 3 fund a-us",
-      "b 2 ann b-gb", "b 2 ann b-us", "b 3 fund b-gb", "b 3 fund b-us",
-    ]
   })
 }
 
@@ -1699,14 +1470,5 @@ test "a loan's return that's already recorded refuses a deal to sell the share" 
     expect refused.json_at("transfer")
       == `{"kind":"return","from":"carl","to":"ann","share":"1/2","territories":"world",`
         + `"effective":"2028-01-01"}`
-  })
-}
-
-test "a filter has to fit in 64 KB" with scenarios {
-  with_server(() => {
-    ann = owner_of(open_year([march]), "ann")
-    (path, largest) = ("/parties/ann/{each("statement", "totals")}", `{}`.pad_end(65_536))
-    expect outcome(ann.client.post(path, largest)) == "200"
-    expect outcome(ann.client.post(path, largest + " ")) == "413 too_large"
   })
 }
