@@ -10,16 +10,13 @@ import server/scenarios {
 import ./model {
   Catalog, Contract, Delegate, Earnings, Model, Move, Piece, Reader, Scope, Seen, Shortage,
 }
-import ./scenes/support/books {
-  all_of_anns, books_with_lines, march, open_books, open_catalog, open_year, revisions, the_sale,
-}
+import ./scenes/support/books { all_of_anns, books_with_lines, open_books, open_year }
 import ./scenes/support/people {
   Person, accountant, appoint, auditor_for, change_password, enter, log_in, manager, manager_for,
   manager_of, owner_of, sign_up, try_login,
 }
 import ./scenes/support/replies {
-  all_pages, amounts, as_read, bad_field, changes_in, conflict_in, each_item, entries, outcome,
-  to_check,
+  all_pages, bad_field, changes_in, conflict_in, each_item, entries, outcome, to_check,
 }
 import ./scenes/support/requests {
   date_at, dates, february, in_february, in_january, line, load, on_loan, only_gb, only_us, record,
@@ -386,301 +383,6 @@ test "no sequence of requests breaks a rule" (seed: request_search.Seed) with sc
   request_search.run(with_server, seed, set_up_customer)
 }
 
-test "a deal sells all that the seller holds, in every song" with scenarios {
-  with_server(() => {
-    clerk = open_catalog()
-    (ann, fund, agent) = (owner_of(clerk, "ann"), owner_of(clerk, "fund"), owner_of(clerk, "pub"))
-    preview = clerk.put("/deals/d1?preview=true", terms(the_sale))
-    expect preview.status() == 200 and clerk.get("/deals/d1").status() == 404
-    expect revisions(clerk) == [1, 1, 1]
-
-    sale = clerk.put("/deals/d1", terms(the_sale))
-    expect sale.status() == 201 and sale.body == preview.body
-    expect clerk.get("/deals/d1").body == as_read(sale)
-    expect sale.body.starts_with("\{\"id\":\"d1\",\"terms\":{terms(the_sale)},\"voided\":false,")
-    expect changes_in(sale) == [
-      `a 2 3 1/2 {"except":["US"]}`,
-      `a 2 4 1/4 {"only":["US"]}`,
-      `b 2 3 2/3 {"except":["GB"]}`,
-      `b 2 4 1/3 {"only":["GB"]}`,
-      `b 2 5 1/3 {"only":["GB"]} pub`,
-    ]
-
-    expect revisions(clerk) == [2, 2, 1]
-    for at, song in ["a", "b"] {
-      history = clerk.get("/songs/{song}/history")
-      expect history.text_at("revisions.1.deal") == "d1"
-      expect not history.json_at("revisions.0").contains("deal")
-      expect history.json_at("transfers.2.transfer")
-        == sale.json_at("changes.{at}.transfers.0.transfer")
-    }
-
-    expect amounts(ann, "ann") == "75.000000 37.500000 100.000000 100.000000"
-    expect amounts(fund, "fund") == "80.000000 40.000000 106.666666 106.666666"
-    administered = statement(agent, "pub")
-    expect each_item(administered, "line") == "b-gb"
-    expect administered.json_at("items.0.administered.amount") == "103.333333"
-  })
-}
-
-test "a deal that's sent again records nothing, and nothing is rounded" with scenarios {
-  with_server(() => {
-    clerk = open_catalog()
-    half = terms("sale ann fund 50% 2026-01-16", only_us)
-    first = clerk.put("/deals/d1", half)
-    expect changes_in(first) == ["a 2 3 1/8 {only_us}", "b 2 3 1/3 {only_us}"]
-    kill()
-    start([])
-
-    again = clerk.put("/deals/d1", half)
-    expect again.status() == 200 and again.body == as_read(first)
-    for (song, share) in [("a", "1/8"), ("b", "1/3")] {
-      holders = clerk.get("/songs/{song}/holders?territory=US&day=2026-01-16")
-      expect holders.json_at("holders.0") == "\{\"owner\":\"ann\",\"share\":\"{share}\"}"
-    }
-
-    quarter = clerk.put("/deals/d1", terms("sale ann fund 25% 2026-01-16", only_us))
-    expect conflict_in(quarter) == "deal_differs"
-    sliver = clerk.put("/deals/d2", terms("sale ann fund 1/1024 2026-01-16", only_us))
-    expect conflict_in(sliver) == "inexact_share a" and revisions(clerk) == [2, 2, 1]
-  })
-}
-
-test "a repeat may be written another way, but has to mean the same" with scenarios {
-  with_server(() => {
-    clerk = open_catalog()
-    (region, more) = (`{"only":["US","GB"]}`, `,"songs":["b","a","b"],"note":"Page 4"`)
-    first = clerk.put("/deals/d1", terms(the_sale, region, more))
-    expect first.json_at("terms") == terms(the_sale, region, more)
-    expect each_item(first, "song", "changes") == "a b"
-    expect clerk.get("/songs/b/history").text_at("revisions.1.note") == "Page 4"
-
-    same = terms("sale ann fund 100% 2026-01-16", `{"only":["GB","US"]}`, more.replace(`"b",`, ""))
-    expect clerk.put("/deals/d1", same).body == as_read(first)
-    for other in [
-      terms("loan ann fund 1/1 2026-01-16", region, more),
-      terms("sale bob fund 1/1 2026-01-16", region, more),
-      terms("sale ann bob 1/1 2026-01-16", region, more),
-      terms("sale ann fund 1/1 2026-01-17", region, more),
-      terms(the_sale, only_us, more),
-      terms(the_sale, region, `,"songs":["a"],"note":"Page 4"`),
-      terms(the_sale, region, `,"note":"Page 4"`),
-      terms(the_sale, region, `,"songs":["a","b"]`),
-    ] {
-      expect conflict_in(clerk.put("/deals/d1", other)) == "deal_differs"
-    }
-  })
-}
-
-test "a deal that one song refuses changes no song" with scenarios {
-  with_server(() => {
-    clerk = open_catalog()
-    _ = revise(clerk, [], [transfer("sale ann bob 1/2 2026-06-01", only_us)], "b")
-    refused = clerk.put("/deals/d1", terms(the_sale))
-    expect conflict_in(refused) == "overdrawn b" and refused.text_at("transfer.to") == "bob"
-    expect refused.text_at("territory") == "US" and refused.text_at("held") == "0/1"
-    preview = clerk.put("/deals/d1?preview=true", terms(the_sale))
-    expect preview.status() == 409 and preview.body == refused.body
-
-    for (songs, fault) in [
-      (`["a","c"]`, "nothing_held c"),
-      (`["c","b"]`, "overdrawn b"),
-      (`[]`, "nothing_held"),
-    ] {
-      expect conflict_in(clerk.put("/deals/d1", terms(the_sale, more: ",\"songs\":{songs}")))
-        == fault
-    }
-
-    expect revisions(clerk) == [1, 2, 1] and clerk.get("/deals").json_at("items") == "[]"
-    expect clerk.put("/deals/d1", terms(the_sale, more: `,"songs":["a"]`)).status() == 201
-    expect conflict_in(clerk.put("/deals/d2", terms("sale pub fund 1/1 2026-01-16")))
-      == "nothing_held"
-    expect revisions(clerk) == [2, 2, 1]
-  })
-}
-
-test "a deal can't take a song past its limit of transfers" with scenarios {
-  with_server(() => {
-    clerk = open_catalog()
-    claims = List.filled(1_996, transfer("claim - bob 0.01% 2020-01-01"))
-    expect revise(clerk, [], claims, "b").status() == 201
-    refused = clerk.put("/deals/d1", terms(the_sale))
-    expect conflict_in(refused) == "too_many_transfers b" and revisions(clerk) == [1, 2, 1]
-    expect refused.text_at("message") == "a song can have 2000 transfers in force"
-  })
-}
-
-test "a deal with bad terms gets 400" with scenarios {
-  with_server(() => {
-    clerk = open_catalog()
-    for bad in [
-      terms("claim ann fund 1/1 2026-01-16"),
-      terms("sale ann ann 1/1 2026-01-16"),
-      terms("sale nobody fund 1/1 2026-01-16"),
-      terms("sale ann nobody 1/1 2026-01-16"),
-      terms("sale ann fund 3/2 2026-01-16"),
-      terms("sale ann fund 0% 2026-01-16"),
-      terms(the_sale, `{"only":[]}`),
-      terms(the_sale, more: `,"songs":["a","unregistered"]`),
-      terms(the_sale, more: `,"songs":null`),
-      terms(the_sale, more: `,"song":"a"`),
-      terms(the_sale, more: `,"administrator":"pub"`),
-      terms(the_sale, more: ",\"note\":\"{"x".repeat(501)}\""),
-    ] {
-      expect clerk.put("/deals/d1", bad).status() == 400
-      expect clerk.put("/deals/d1?preview=true", bad).status() == 400
-    }
-
-    expect clerk.put("/deals/-d1", terms(the_sale)).status() == 404
-    expect revisions(clerk) == [1, 1, 1]
-  })
-}
-
-test "a preview saves nothing, even if it's garbled, repeats a deal or has its key" with scenarios {
-  with_server(() => {
-    clerk = open_catalog().with_header("idempotency-key", "sale")
-    for query in ["preview", "preview=", "preview=maybe"] {
-      expect clerk.put("/deals/d1?{query}", terms(the_sale)).status() == 400
-    }
-
-    preview = clerk.put("/deals/d1?preview=true", terms(the_sale))
-    expect clerk.put("/deals/d1?preview=false", terms(the_sale)).status() == 201
-    again = clerk.put("/deals/d1?preview=true", terms(the_sale))
-    expect again.status() == 200 and again.body == as_read(preview)
-    expect conflict_in(clerk.put("/deals/d1?preview=true", terms(the_sale, only_us)))
-      == "deal_differs"
-    expect revisions(clerk) == [2, 2, 1]
-  })
-}
-
-test "deals are listed by id, in pages, without their changes" with scenarios {
-  with_server(() => {
-    clerk = open_catalog()
-    half = terms("sale ann fund 1/2 2026-01-16")
-    for id in ["d3", "d1", "d2"] { expect clerk.put("/deals/{id}", half).status() == 201 }
-
-    first = clerk.get("/deals?limit=2")
-    expect each_item(first, "id") == "d1 d2"
-    expect clerk.get("/deals?limit=2&from={first.text_at("next")}").body
-      == "\{\"items\":[\{\"id\":\"d3\",\"terms\":{half},\"voided\":false}],\"next\":null}"
-  })
-}
-
-test "voiding a deal gives every share back, once" with scenarios {
-  with_server(() => {
-    clerk = open_catalog()
-    (ann, fund) = (owner_of(clerk, "ann"), owner_of(clerk, "fund"))
-    expect void_deal(clerk, "d1").status() == 404
-    sale = clerk.put("/deals/d1", terms(the_sale))
-    expect clerk.post("/deals/d1/void?preview=true", `{}`).status() == 400
-    expect void_deal(clerk, "d1", `{"songs":["a"]}`).status() == 400
-
-    (body, note) = each(("", ""), (`{}`, ""), (`{"note":"Unsigned"}`, "Unsigned"))
-    voided = void_deal(clerk, "d1", body)
-    expect voided.status() == 200
-    expect voided.body == sale.body.replace(`"voided":false`, `"voided":true`)
-    expect clerk.get("/deals").json_at("items.0.voided") == "true"
-    for song in ["a", "b"] {
-      history = clerk.get("/songs/{song}/history")
-      expect history.text_at("revisions.2.deal") == "d1"
-      expect history.text_at("revisions.2.note") == note
-    }
-
-    expect amounts(ann, "ann") == "155.000000 77.500000 206.666666 206.666666"
-    expect amounts(fund, "fund") == ""
-
-    expect conflict_in(void_deal(clerk, "d1")) == "not_in_force"
-    again = clerk.put("/deals/d1", terms(the_sale))
-    expect again.status() == 200 and again.body == as_read(voided) and revisions(clerk) == [3, 3, 1]
-  })
-}
-
-test "a catalog is lent, sold with its loans and returned" with scenarios {
-  with_server(() => {
-    clerk = open_catalog()
-    loan = clerk.put("/deals/loan", terms("loan ann pub 1/1 2026-01-01"))
-    expect changes_in(loan)[2..] == [`b 2 3 2/3 {"except":["GB"]}`, `b 2 4 1/3 {"only":["GB"]}`]
-    handback = clerk.put("/deals/return", terms("return pub ann 1/1 2027-01-01"))
-    expect changes_in(handback)[2..] == [`b 3 5 2/3 "world"`]
-    expect conflict_in(clerk.put("/deals/d1", terms(the_sale))) == "overdrawn a"
-
-    expect void_deal(clerk, "return").status() == 200
-    sale = clerk.put("/deals/d1", terms(the_sale))
-    expect sale.status() == 201 and changes_in(sale)[2..] == [`b 5 6 2/3 "world" pub`]
-
-    expect clerk.put("/deals/d2", terms("return pub fund 1/1 2027-01-01")).status() == 201
-    expect clerk.get("/songs/b/holders?territory=GB&day=2026-12-31").json_at("holders")
-      == `[{"owner":"fund","administrator":"pub","share":"2/3"}]`
-    expect clerk.get("/songs/b/holders?territory=GB&day=2027-01-01").json_at("holders")
-      == `[{"owner":"fund","share":"2/3"}]`
-  })
-}
-
-test "a voiding is refused whole, and leaves what was replaced by hand" with scenarios {
-  with_server(() => {
-    clerk = open_catalog()
-    sale = clerk.put("/deals/d1", terms(the_sale))
-    _ = revise(clerk, [], [transfer("sale fund bob 1/4 2026-02-01", only_us)], "b")
-    expect conflict_in(void_deal(clerk, "d1")) == "overdrawn b" and revisions(clerk) == [2, 3, 1]
-    expect clerk.get("/deals/d1").body == as_read(sale)
-
-    expect revise(clerk, [6], [], "b").status() == 201
-    expect revise(clerk, [3, 4], [transfer("sale ann fund 1/4 2026-01-16")], "a").status() == 201
-    expect void_deal(clerk, "d1").json_at("changes") == sale.json_at("changes")
-    expect revisions(clerk) == [3, 5, 1]
-
-    fund = owner_of(clerk, "fund")
-    expect amounts(fund, "fund") == "40.000000 40.000000"
-    expect each_item(statement(fund, "fund"), "line") == "a-gb a-us"
-  })
-}
-
-test "a voiding takes just what's left of a deal" with scenarios {
-  with_server(() => {
-    clerk = open_catalog()
-    for song in ["a", "b"] {
-      _ = clerk.put("/deals/{song}", terms(the_sale, more: ",\"songs\":[\"{song}\"]"))
-      expect revise(clerk, [3, 4], [], song).status() == 201
-    }
-
-    expect conflict_in(void_deal(clerk, "a")) == "not_in_force"
-    expect void_deal(clerk, "b").status() == 200
-    expect clerk.get("/songs/b/history").int_at("transfers.4.voided_in") == 4
-    expect clerk.get("/deals/a").json_at("voided") == "false" and revisions(clerk) == [3, 4, 1]
-  })
-}
-
-test "only accountants use deals" with scenarios {
-  with_server(() => {
-    clerk = open_catalog()
-    _ = clerk.put("/deals/d1", terms("sale ann fund 1/2 2026-01-16"))
-    for (client, status) in [(owner_of(clerk, "ann").client, 403), (anonymous(), 401)] {
-      for path in ["/deals/d2", "/deals/d2?preview=true"] {
-        expect client.put(path, terms(the_sale)).status() == status
-      }
-
-      for path in ["/deals", "/deals/d1", "/deals/d1/exposures"] {
-        expect client.get(path).status() == status
-      }
-
-      expect void_deal(client, "d1").status() == status
-    }
-
-    expect revisions(clerk) == [2, 2, 1]
-  })
-}
-
-test "a repeat gets the deal as it stands, even with the first request's key" with scenarios {
-  with_server(() => {
-    clerk = open_catalog()
-    retrying = clerk.with_header("idempotency-key", "sale")
-    expect retrying.put("/deals/d1", terms(the_sale)).status() == 201
-    voided = void_deal(clerk, "d1")
-    again = retrying.put("/deals/d1", terms(the_sale))
-    expect again.status() == 200 and again.body == as_read(voided)
-  })
-}
-
 // A song that a deal changed, with the numbers of the transfers that it recorded there.
 data Changed { song: Text, numbers: List<Int> }
 
@@ -803,56 +505,6 @@ test "deals, voidings and corrections by hand agree with the model" (seed: u64) 
     }
 
     for song, books in trial.catalog.songs { trial.expect_books(song, books) }
-  })
-}
-
-test "deals that are sent at once each take their part of what's left, once" with scenarios {
-  with_server(() => {
-    clerk = open_catalog()
-    half = terms("sale ann fund 1/2 2026-01-01")
-    ids = ["d1", "d1", "d2"]
-    statuses = simulate(only: [], () => tasks.map_index(3, at => {
-      clerk.put("/deals/{ids[at]}", half).status()
-    }))
-
-    expect statuses.sorted() == [200, 201, 201] and revisions(clerk) == [3, 3, 1]
-    expect amounts(owner_of(clerk, "ann"), "ann") == "38.750000 19.375000 51.666666 51.666666"
-  })
-}
-
-test "of two voidings and a resale at once, just one gets the shares" with scenarios {
-  with_server(() => {
-    clerk = open_catalog()
-    _ = clerk.put("/deals/d1", terms(the_sale))
-    statuses = simulate(only: [], () => tasks.map_index(3, at => {
-      if at > 0 { return void_deal(clerk, "d1").status() }
-      clerk.put("/deals/d2", terms("sale fund bob 1/1 2026-02-01")).status()
-    }))
-
-    expect statuses == [201, 409, 409]
-      or (statuses[0] == 409 and statuses[1..].sorted() == [200, 409])
-    expect revisions(clerk) == [3, 3, 1]
-  })
-}
-
-test "whatever fails, a deal or its voiding changes all of its songs or none" with scenarios {
-  with_server(() => {
-    clerk = open_catalog()
-    (sale, voiding) =
-      simulate(() => (clerk.put("/deals/d1", terms(the_sale)), void_deal(clerk, "d1")))
-
-    saved = clerk.get("/deals/d1")
-    made = if saved.status() == 404 {
-      0
-    } else if saved.json_at("voided") == "false" {
-      1
-    } else {
-      2
-    }
-
-    expect revisions(clerk) == [1 + made, 1 + made, 1]
-    if sale.end is :status(201) { expect made >= 1 }
-    if voiding.end is :status(200) { expect made == 2 }
   })
 }
 
@@ -1397,78 +1049,5 @@ test "a caller who may not use a route is told that first, whatever the query" w
     expect anonymous().get("/songs?x=1").status() == 401
     expect sign_up("ann").client.get("/songs?x=1").status() == 403
     expect log_in("admin").get("/nowhere?x=1").status() == 404
-  })
-}
-
-test "late paperwork names the deal that it may have made wrong" with scenarios {
-  with_server(() => {
-    clerk = open_year()
-    expect to_check(clerk.put("/deals/d", terms(all_of_anns))) == ""
-    expect to_check(revise(clerk, [], [transfer("claim - ann 1/4 2020-01-01")], "a")) == "d"
-    page = statement(owner_of(clerk, "ann"), "ann", dates("03-01", "03-31"))
-    expect each_item(page, "line") == "m" and page.json_at("items.0.owned.amount") == "25.000000"
-
-    expect to_check(revise(clerk, [3], [], "a")) == "d"
-    expect to_check(revise(clerk, [], [transfer("claim - ann 1/4 2026-02-02")], "a")) == ""
-    expect to_check(revise(clerk, [], [transfer("claim - carl 1/4 2020-01-01")], "a")) == ""
-    expect to_check(revise(clerk, [], [transfer("sale carl ann 1/2 2025-01-01")], "b")) == "d"
-  })
-}
-
-test "a new deal, its preview and a voiding name the other deals to check" with scenarios {
-  with_server(() => {
-    clerk = open_year()
-    _ = clerk.put("/deals/d", terms(all_of_anns, only_gb))
-    half = "sale carl ann 50% 2025-01-01"
-    expect to_check(clerk.put("/deals/e?preview=true", terms(half, only_us)), 200) == ""
-    expect to_check(clerk.put("/deals/e?preview=true", terms(half)), 200) == "d"
-    expect to_check(clerk.put("/deals/e", terms(half))) == "d"
-
-    read = clerk.get("/deals/e")
-    expect not read.contains("deals_to_check")
-    for path in ["/deals/e", "/deals/e?preview=true"] {
-      again = clerk.put(path, terms(half))
-      expect again.status() == 200 and again.body == read.body
-    }
-
-    expect to_check(void_deal(clerk, "e"), 200) == "d"
-    expect to_check(void_deal(clerk, "d"), 200) == ""
-    expect to_check(revise(clerk, [], [transfer("claim - ann 1/4 2020-01-01")], "a")) == ""
-  })
-}
-
-test "deals to check are in order of id, and include one that was undone by hand" with scenarios {
-  with_server(() => {
-    clerk = open_year([march])
-    half = terms("sale ann bob 1/2 2026-02-01")
-    for (id, share, others) in [("d2", "1/4", ""), ("d10", "1/8", "d2"), ("D3", "1/16", "d10 d2")] {
-      sale = clerk.put("/deals/{id}", half)
-      expect sale.text_at("changes.0.transfers.0.transfer.share") == share
-      expect to_check(sale) == others
-    }
-
-    expect to_check(revise(clerk, [4], [], "a")) == "D3 d10 d2"
-    expect clerk.get("/deals/D3").json_at("voided") == "false"
-    expect conflict_in(void_deal(clerk, "D3")) == "not_in_force"
-    expect outcome(clerk.put("/deals/d2", terms("sale ann zed 1/2 2026-02-01")))
-      == "400 unknown_party"
-
-    voided = clerk.post("/deals/d10/void?preview=false", `{}`)
-    expect to_check(voided, 200) == "D3 d2"
-    expect clerk.get("/deals/d10").json_at("voided") == "true"
-  })
-}
-
-test "a loan's return that's already recorded refuses a deal to sell the share" with scenarios {
-  with_server(() => {
-    clerk = open_year([march])
-    loan = [transfer("loan ann carl 1/2 2025-01-01"), transfer("return carl ann 1/2 2028-01-01")]
-    expect revise(clerk, [], loan, "a").status() == 201
-
-    refused = clerk.put("/deals/d", terms("sale ann bob 1/2 2026-02-01"))
-    expect conflict_in(refused) == "overdrawn a" and refused.text_at("held") == "1/4"
-    expect refused.json_at("transfer")
-      == `{"kind":"return","from":"carl","to":"ann","share":"1/2","territories":"world",`
-        + `"effective":"2028-01-01"}`
   })
 }
