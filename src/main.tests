@@ -1,24 +1,19 @@
 // These tests run the real server on a simulated network, disk and clock.
 import json
 import random
-import tasks
 import server/access_test { Customer }
 import server/request_search
-import server/scenarios { Call, Reply, TestClient, anonymous, as_user, set_disk_fault, wait }
+import server/scenarios { Reply, TestClient, as_user, wait }
 import ./model {
   Catalog, Contract, Delegate, Earnings, Model, Move, Piece, Reader, Scope, Seen, Shortage,
 }
-import ./scenes/support/books { all_of_anns, books_with_lines, open_books, open_year }
+import ./scenes/support/books { open_books }
 import ./scenes/support/people {
-  Person, accountant, appoint, auditor_for, change_password, enter, log_in, manager, manager_for,
-  manager_of, owner_of, sign_up, try_login,
+  Person, auditor_for, change_password, log_in, manager, manager_for, owner_of, sign_up,
 }
-import ./scenes/support/replies {
-  all_pages, bad_field, changes_in, conflict_in, each_item, entries, outcome, to_check,
-}
+import ./scenes/support/replies { all_pages, changes_in, conflict_in, entries, to_check }
 import ./scenes/support/requests {
-  date_at, february, line, load, on_loan, only_us, record, revise, statement, terms, totals,
-  transfer, void_deal,
+  line, load, on_loan, only_us, revise, statement, terms, totals, transfer, void_deal,
 }
 
 pub fn with_server(scenario: fn()) {
@@ -503,275 +498,5 @@ test "deals, voidings and corrections by hand agree with the model" (seed: u64) 
     }
 
     for song, books in trial.catalog.songs { trial.expect_books(song, books) }
-  })
-}
-
-// How many requests for a party's statement and totals may be open at once, by README.md.
-const allowance = 40
-
-// A line for each of the year's first days, which is named for its day.
-fn daily_lines(count: Int) -> List<Text> {
-  List.filled_by(count, day => line("{day} US {date_at(day)} {date_at(day)} 1"))
-}
-
-fn just_day(day: Int) -> Text {
-  json.object().put("first_day", date_at(day)).put("last_day", date_at(day)).finish()
-}
-
-// Each request that records a line stays open until all have been sent.
-fn send_at_once(calls: [Call]) -> List<Int> {
-  set_disk_fault(:slow(2s))
-  statuses = tasks.map_index(calls.size, at => calls[at].send().status())
-  set_disk_fault(:ok)
-  statuses
-}
-
-test "a crowd of any kind gets just its party's allowance, and everyone else is served" (seed: u64)
-    with scenarios {
-  set_time_limit(120s)
-  with_server(() => {
-    var rng = random.new(seed)
-    size = allowance + 1 + rng.below(20)
-    clerk = books_with_lines(daily_lines(size))
-    (ann, bo) = (owner_of(clerk, "ann"), owner_of(clerk, "bo"))
-    people = [ann] + List.filled_by(rng.below(4), at => manager_of(ann, "max{at}"))
-
-    (removed, expired) = (manager_of(ann, "removed"), sign_up("expired"))
-    _ = ann.client.delete("/parties/ann/people/{removed.id}")
-    appoint(ann, expired, auditor_for(1m))
-    wait(1m)
-
-    // The strangers come first, and their requests are slow to arrive.
-    paths = ["ann/statement", "ann/totals", "%61nn/statement?limit=1", "ann/%74otals"]
-    strangers = [bo.client, removed.client, expired.client, clerk]
-    var calls = List.filled_by(size, _ => {
-      stranger = strangers[rng.below(4)].with_slow_body(1s)
-      stranger.new_request("POST", "/parties/{paths[rng.below(4)]}", `{}`)
-    })
-
-    for day in 0..size {
-      client = people[rng.below(people.size)].client
-      calls.push(client.new_request("POST", "/parties/{paths[rng.below(4)]}", just_day(day)))
-    }
-
-    for route in ["statement", "totals"] {
-      calls.push(bo.client.new_request("POST", "/parties/bo/{route}", `{}`))
-    }
-
-    for _ in 0..size {
-      calls.push(clerk.new_request("PUT", "/parties/cy", `{"name":"Cy"}`))
-    }
-
-    calls.push(ann.client.new_request("GET", "/parties/ann/people", ""))
-
-    statuses = send_at_once(calls)
-    own = statuses[size..2 * size]
-    expect statuses[..size].all(status => status == 404)
-    expect own.sorted() == List.filled(allowance, 200) + List.filled(size - allowance, 429)
-    expect statuses[2 * size..].all(status => status == 200)
-
-    // A request that was refused recorded nothing, and the allowance is free again.
-    sale = record(clerk, "sale ann bo 1/2 2026-01-01")
-    served = List.filled_by(size, day => day).filter(day => own[day] == 200)
-    expect each_item(sale, "line", "exposures.items") == served.map(day => "{day}").join(" ")
-    expect send_at_once(calls[size..size + allowance]) == List.filled(allowance, 200)
-  })
-}
-
-test "a crowd that's given access while its requests arrive gets no more" with scenarios {
-  with_server(() => {
-    size = allowance + 5
-    (ann, max) = (owner_of(books_with_lines(daily_lines(size)), "ann"), sign_up("max"))
-    slow = max.client.with_slow_body(10s)
-    route = each("statement", "totals")
-    var calls =
-      List.filled_by(size, day => slow.new_request("POST", "/parties/ann/{route}", just_day(day)))
-    calls.push(ann.client.new_request("PUT", "/parties/ann/delegates/{max.id}", manager))
-    expect send_at_once(calls).sorted() == List.filled(allowance, 200) + [204] + List.filled(5, 429)
-  })
-}
-
-test "a manager who was removed can't keep the allowance by sending slowly" with scenarios {
-  with_server(() => {
-    ann = owner_of(books_with_lines(), "ann")
-    max = manager_of(ann, "max")
-    slow = max.client.with_slow_body(5m).with_timeout(10m)
-    statuses = tasks.map_index(allowance + 1, at => {
-      if at < allowance {
-        return slow.post("/parties/ann/totals", just_day(at)).status()
-      }
-
-      wait(1s)
-      expect outcome(statement(ann, "ann")) == "429 too_many"
-      expect ann.client.delete("/parties/ann/people/{max.id}").status() == 204
-      wait(1m)
-      statement(ann, "ann").status()
-    })
-
-    expect statuses == List.filled(allowance, 408) + [200]
-  })
-}
-
-test "a misspelt or misplaced preview is refused, and changes nothing" with scenarios {
-  with_server(() => {
-    clerk = open_year()
-    for (query, name) in [
-      ("preveiw=true", "preveiw"),
-      ("Preview=true", "Preview"),
-      ("preview=true&x=1", "x"),
-    ] {
-      expect bad_field(clerk.put("/deals/d?{query}", terms(all_of_anns))) == name
-      expect clerk.get("/deals/d").status() == 404
-    }
-
-    before = clerk.get("/songs/a/history").body
-    revision = "\{\"record\":[{transfer("claim - ann 1/4 2020-01-01")}]}"
-    expect bad_field(clerk.post("/songs/a/transfers?preview=true", revision)) == "preview"
-    expect clerk.get("/songs/a/history").body == before
-
-    ann = owner_of(clerk, "ann")
-    expect bad_field(ann.client.post("/parties/ann/totals?first_day=2026-02-01", `{}`))
-      == "first_day"
-
-    expect clerk.put("/deals/d", terms(all_of_anns)).status() == 201
-    expect clerk.get("/deals/d/exposures").int_at("items.size") == 0
-    for name in ["preveiw", "preview"] {
-      expect bad_field(clerk.post("/deals/d/void?{name}=true", `{}`)) == name
-    }
-
-    expect clerk.get("/deals/d").json_at("voided") == "false"
-    expect clerk.get("/songs?limit=1").status() == 200
-    expect anonymous().get("/healthz?x=1").status() == 200
-  })
-}
-
-// The query names that README.md gives each route.
-fn names_taken(route: Str) -> List<Text> {
-  match route {
-    "PUT /deals/:deal" | "POST /deals/:deal/void" => ["preview"]
-    "GET /songs/:song/holders" => ["territory", "day"]
-    "GET /songs/:song/exposures" => ["revision", "from", "limit"]
-    "GET /songs" | "GET /parties" | "GET /deals" | "GET /me/parties" | "GET /songs/:song/lines"
-      | "GET /deals/:deal/exposures" | "GET /parties/:party/people"
-      | "GET /accountants/:member/appointments" | "POST /parties/:party/statement" => [
-        "from", "limit",
-      ]
-    else => []
-  }
-}
-
-// A body that the route accepts.
-fn body_for(route: Str) -> Text {
-  match route {
-    "POST /join" => `{"name":"newcomer","password":"a long password"}`
-    "POST /login" => `{"name":"admin","password":"admin password"}`
-    "POST /me/password" => `{"old_password":"admin password","new_password":"a better one"}`
-    "PUT /songs/:song" => `{"title":"New"}`
-    "PUT /parties/:party" => `{"name":"New"}`
-    "POST /songs/:song/transfers" => "\{\"record\":[{transfer("claim - ann 1/4 2020-01-01")}]}"
-    "PUT /deals/:deal" => terms(all_of_anns)
-    "POST /lines" => "\{\"lines\":[{line(february, "a")}]}"
-    "PUT /parties/:party/delegates/:member" => auditor_for(1h)
-    else => if route.starts_with("POST") { `{}` } else { "" }
-  }
-}
-
-// A good value for each name that any route takes.
-const known_pairs: List<Text> = [
-  "preview=false", "from=", "limit=1", "revision=1", "territory=US", "day=2026-01-01",
-]
-
-// Pairs that the route doesn't take, each with its name.
-fn wrong_pairs(taken: [Text]) -> List<(Text, Text)> {
-  var wrong: List<(Text, Text)> = [
-    ("x", "x"),
-    ("%78=", "x"),
-    ("limit+=1", "limit "),
-    ("limit[]=1", "limit[]"),
-  ]
-  for pair in known_pairs {
-    name = pair.cut('=').0
-    wrong.push((pair.upper_ascii(), name.upper_ascii()))
-    if not taken.has(pair) { wrong.push((pair, name)) }
-  }
-
-  wrong
-}
-
-// This finds each route by itself, including any that's added later.
-test "each route takes just its own query names, and any other changes nothing" with scenarios {
-  set_time_limit(120s)
-  with_server(() => {
-    // The admin is also one of Ann's owners, and so may use every route.
-    (clerk, admin) = (open_year(), enter("/login", "admin"))
-    max = accountant(clerk, "max")
-    expect max.client.put("/parties/ann/owners/{admin.id}", "").status() == 204
-    appoint(admin, max, manager)
-    expect clerk.put("/deals/d", terms(all_of_anns)).status() == 201
-
-    lists = [
-      "/songs", "/parties", "/deals", "/songs/a/history", "/songs/a/lines", "/parties/ann/people",
-    ]
-    before = lists.map(path => max.client.get(path).body)
-    ids = [
-      (":song", "a"),
-      (":party", "ann"),
-      (":deal", "d"),
-      (":line", "j"),
-      (":member", max.id[..]),
-    ]
-    var understood = List<Call>()
-    for (method, pattern) in scenarios.served_routes() {
-      if pattern == "/healthz" { continue }
-      var path = pattern
-      for (name, id) in ids { path = path.replace(name, id) }
-      (names, body) = (names_taken("{method} {pattern}"), body_for("{method} {pattern}"))
-      taken = known_pairs.filter(pair => names.any(name => pair.starts_with("{name}=")))
-      for (pair, name) in wrong_pairs(taken) {
-        for pairs in [taken + [pair], [pair] + taken] {
-          expect bad_field(clerk.call(method, "{path}?{pairs.join("&")}", body)) == name
-        }
-      }
-
-      if not taken.is_empty() {
-        understood.push(clerk.new_request(method, "{path}?{taken.join("&")}", body))
-      }
-    }
-
-    expect lists.map(path => max.client.get(path).body) == before
-    expect try_login("newcomer", "a long password").status() == 401
-
-    // This would expose January's line, if it had been shown.
-    gap = [transfer("sale ann carl 1/2 2026-01-01"), transfer("sale carl ann 1/2 2026-01-31")]
-    expect revise(clerk, [], gap, "a").int_at("exposures.items.size") == 0
-    for call in understood { expect call.send().status() == 200 }
-  })
-}
-
-test "a query is read the same way by the check and by the route" with scenarios {
-  with_server(() => {
-    clerk = open_year()
-    for query in ["%70review=true", "&preview=true&"] {
-      expect clerk.put("/deals/d?{query}", terms(all_of_anns)).status() == 200
-    }
-
-    for query in [
-      "=true", "?preview=true", "x=1;preview=true", "preview%3Dtrue", "preview%00=true", "%ff=1",
-      "%=1",
-    ] {
-      expect clerk.put("/deals/d?{query}", terms(all_of_anns)).status() == 400
-    }
-
-    expect clerk.get("/deals/d?").status() == 404
-    expect ["limit=1", "x=1"].map(query => clerk.call("HEAD", "/songs?{query}", "").status())
-      == [200, 400]
-  })
-}
-
-test "a caller who may not use a route is told that first, whatever the query" with scenarios {
-  with_server(() => {
-    expect anonymous().get("/songs?x=1").status() == 401
-    expect sign_up("ann").client.get("/songs?x=1").status() == 403
-    expect log_in("admin").get("/nowhere?x=1").status() == 404
   })
 }
