@@ -1,10 +1,8 @@
 import ./access
-import ./days { Period }
+import ./days
 import ./grants { Grant }
-import ./history { History, Revision }
-import ./lines { Line }
-import ./ownership { Transfer }
-import ./samples { country, share_of }
+import ./history { History }
+import ./samples { by_hand, claim_of, line_of, share_of }
 import ./state { Song }
 import ./terms { Terms }
 
@@ -20,21 +18,15 @@ fn show_all(edit state: State, party: Str) {
 // Ann sold her songs to Bo, and that was voided. Each has seen the lines for days 1 to 3 of these.
 fn voided_sale(songs_with_lines: [Text]) -> State {
   var state = State {}
-  all = share_of("1/1")
-  claimed = Transfer { from: :unclaimed, to: :owner("ann"), share: all, region: :world, day: 0 }
-  history = History().revised([], [claimed], Revision { by: "", at: now, note: "" })
+  history = History().revised([], [claim_of("ann", "1/1")], by_hand)
   for song in songs { state.songs.insert(song, Song { title: song, history }) }
   for song in songs_with_lines {
-    for day in 1..=3 {
-      period = Period { first: day, last: day }
-      line = Line { territory: country("US"), period, amount: 1, currency: "USD" }
-      state.lines.insert((song, "{song}{day}"), line)
-    }
+    for day in 1..=3 { state.lines.insert((song, "{song}{day}"), line_of(day, day)) }
   }
 
   show_all(edit state, "ann")
-  effective = days.date_of(2)
-  sale = Terms { kind: :sale, from: "ann", to: "bo", part: all, territories: :world, effective }
+  (part, effective) = (share_of("1/1"), days.date_of(2))
+  sale = Terms { kind: :sale, from: "ann", to: "bo", part, territories: :world, effective }
   deals.record(edit state, "deal", sale, "", now)
   show_all(edit state, "bo")
   deals.void(edit state, "deal", "", "", now)

@@ -1,24 +1,20 @@
 import ./days
 import ./ownership { Transfer }
-import ./samples { only_in, share_of }
+import ./samples { ann, bo, by_hand, claim_of, move, only_in, share_of }
 
 const now = Moment.epoch()
 
-fn claim_of(party: Str) -> Transfer {
-  Transfer { from: :unclaimed, to: :owner(party), share: share_of("1/4"), region: :world, day: 0 }
-}
-
 fn add_transfer(edit state: State, song: Str, transfer: Transfer) {
   before = state.songs.get(song)?.history else History()
-  history = before.revised([], [transfer], Revision { by: "", at: now, note: "" })
+  history = before.revised([], [transfer], by_hand)
   state.songs.put(song, Song { title: song, history })
 }
 
 // Ann has a share of a and b. She had one of c, and sold it.
 fn sample_state() -> State {
   var state = State {}
-  for song in ["a", "b", "c"] { add_transfer(edit state, song, claim_of("ann")) }
-  add_transfer(edit state, "c", Transfer { ..claim_of("bo"), from: :owner("ann") })
+  for song in ["a", "b", "c"] { add_transfer(edit state, song, claim_of("ann", "1/4")) }
+  add_transfer(edit state, "c", move(ann, bo, "1/4"))
   state
 }
 
@@ -50,11 +46,11 @@ test "a deal that only just fits is recorded, and can be voided with the longest
 test "a deal whose songs have grown too large can be voided once some are done by hand" {
   var state = sample_state()
   record(edit state, "d", sale(), "", now, size_of_sale)
-  add_transfer(edit state, "b", claim_of("bo"))
+  add_transfer(edit state, "b", claim_of("bo", "1/4"))
   expect void(edit state, "d", "", "", now, size_of_sale) fails Refusal.too_large
   expect state.history_of("a").revision() == 2
 
-  history = state.history_of("b").revised([2], [], Revision { by: "", at: now, note: "" })
+  history = state.history_of("b").revised([2], [], by_hand)
   state.songs.put("b", Song { title: "b", history })
   void(edit state, "d", "", "", now, size_of_sale)
   expect state.history_of("a").revision() == 3

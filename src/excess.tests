@@ -1,29 +1,14 @@
-import ./days { Day }
 import ./ownership { Holder }
-import ./samples { country, only_in, share_of }
-import ./territories { Region }
+import ./samples { ann, bo, line_of, move, only_in }
 
-const ann = Holder.owner("ann")
-const bo = Holder.owner("bo")
 const lent_to_bo = Holder.lent("ann", "bo")
-
-fn move(from: Holder, to: Holder, share: Str, day: Day, region: Region = :world) -> Transfer {
-  Transfer { from, to, share: share_of(share), region, day }
-}
 
 // Ann's claim to the whole song, and then these.
 fn chain_of(transfers: [Transfer]) -> List<Transfer> {
   [move(:unclaimed, ann, "1/1", 0)] + transfers
 }
 
-fn month() -> Line {
-  Line {
-    territory: country("US"),
-    period: Period { first: 1, last: 30 },
-    amount: 30,
-    currency: "USD",
-  }
-}
+fn month() -> Line { line_of(1, 30, amount: 30) }
 
 fn shown_to(party: Str, transfers: [Transfer]) -> View {
   portions.view(chain_of(transfers), party, month()) else panic("they have a portion")

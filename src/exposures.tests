@@ -1,16 +1,14 @@
 import ./access
-import ./days { Day, Period }
+import ./days { Day }
 import ./grants { Grant }
-import ./history { Revision }
-import ./ownership { Holder, Transfer }
-import ./samples { country, share_of }
+import ./ownership { Holder }
+import ./samples { ann, bo, by_hand, line_of, move, only_in }
 import ./state { Song }
 
 fn record_transfer(edit state: State, from: Holder, to: Holder, day: Day) {
-  transfer = Transfer { from, to, share: share_of("1/1"), region: :only([country("US")]), day }
+  transfer = move(from, to, "1/1", day, only_in("US"))
   expect state.songs.update("song", song => {
-    song.history =
-      copy song.history.revised([], [transfer], Revision { by: "", at: Moment.epoch(), note: "" })
+    song.history = copy song.history.revised([], [transfer], by_hand)
   })
 }
 
@@ -18,21 +16,14 @@ fn song_of_ann() -> State {
   var state = State {}
   state.songs.insert("song", Song { title: "Song" })
   state.grants.insert(("ann", "ann"), Grant { role: :owner, member_name: "ann", by: "" })
-  record_transfer(edit state, :unclaimed, :owner("ann"), 0)
+  record_transfer(edit state, :unclaimed, ann, 0)
   state
 }
 
 // Shows Ann a line that starts on each day from 100 to 199.
 fn show_lines(edit state: State, day_count: Int) {
   for day in 100..200 {
-    line = Line {
-      territory: country("US"),
-      period: Period { first: day, last: day + day_count - 1 },
-      amount: 1,
-      currency: "USD",
-    }
-
-    state.lines.insert(("song", "{day}"), line)
+    state.lines.insert(("song", "{day}"), line_of(day, day + day_count - 1))
   }
 
   viewer = access.viewer_for(state, "ann", "ann", Moment.epoch())
@@ -42,7 +33,7 @@ fn show_lines(edit state: State, day_count: Int) {
 test "pages list each exposure once, however small their budget or limit" {
   var state = song_of_ann()
   show_lines(edit state, 1)
-  record_transfer(edit state, :owner("ann"), :owner("bo"), 150)
+  record_transfer(edit state, ann, bo, 150)
 
   revision: RevisionNumber? = each(none, 2)
   (limit, budget) = each((7, 1_000_000), (200, 1))
@@ -62,8 +53,8 @@ test "a page passes over fewer showings if they have many spans" {
   var state = song_of_ann()
   breaks = each(0, 50)
   for at in 0..breaks {
-    record_transfer(edit state, :owner("ann"), :owner("bo"), 200 + 2 * at)
-    record_transfer(edit state, :owner("bo"), :owner("ann"), 201 + 2 * at)
+    record_transfer(edit state, ann, bo, 200 + 2 * at)
+    record_transfer(edit state, bo, ann, 201 + 2 * at)
   }
 
   show_lines(edit state, 300)

@@ -1,12 +1,7 @@
-import ./days { Period }
-import ./samples { country, day_of }
+import ./samples { march_in_france }
 
 // Whether the filter has a line for March 2026 in France.
-fn has_march(filter: Str) -> Bool {
-  period = Period { first: day_of("2026-03-01"), last: day_of("2026-03-31") }
-  line = Line { territory: country("FR"), period, amount: 1, currency: "EUR" }
-  json.decode<Filter>(filter).has_line(line)
-}
+fn has_march(filter: Str) -> Bool { json.decode<Filter>(filter).has_line(march_in_france()) }
 
 test has_march {
   `{}`                                => true

@@ -1,12 +1,7 @@
-import ./days { Period }
-import ./samples { country, day_of }
+import ./samples { march_in_france }
 
 // Whether the scope has a line of the song "blue" for March 2026 in France.
-fn has_march(scope: Str) -> Bool {
-  period = Period { first: day_of("2026-03-01"), last: day_of("2026-03-31") }
-  line = Line { territory: country("FR"), period, amount: 1, currency: "EUR" }
-  json.decode<Scope>(scope).has("blue", line)
-}
+fn has_march(scope: Str) -> Bool { json.decode<Scope>(scope).has("blue", march_in_france()) }
 
 test has_march {
   `{}`                                => true

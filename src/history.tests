@@ -1,17 +1,11 @@
 import random
 import ./ownership { Holder }
-import ./samples { share_of }
+import ./samples { ann, bo, by_hand, move }
 
-const ann = Holder.owner("ann")
-const bo = Holder.owner("bo")
 const cy = Holder.owner("cy")
 
-fn move(from: Holder, to: Holder, share: Str, day: Day) -> Transfer {
-  Transfer { from, to, share: share_of(share), region: :world, day }
-}
-
 fn History.after(self, voided: [Int], recorded: [Transfer]) -> History {
-  @revised(voided, recorded, Revision { by: "clerk", at: Moment.epoch(), note: "" })
+  @revised(voided, recorded, by_hand)
 }
 
 // Ann claims the song on day 10, and sells half of it to Bo on `day`.

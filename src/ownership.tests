@@ -1,11 +1,4 @@
-import ./samples { country, only_in, share_of }
-
-fn move(from: Holder, to: Holder, share: Str, day: Day, region: Region = :world) -> Transfer {
-  Transfer { from, to, share: share_of(share), region, day }
-}
-
-const ann = Holder.owner("ann")
-const bo = Holder.owner("bo")
+import ./samples { ann, bo, country, move, only_in }
 
 fn units(chain: [Transfer], holder: Holder, code: Str, day: Day) -> Int {
   holdings(chain, country(code), day).get(holder) else 0

@@ -1,11 +1,9 @@
 // These tests break each rule in `State.rules` on purpose. The routes never do, so nothing else
 // would notice if a rule were weakened or removed.
-import ./days { Period }
+import ./days
 import ./grants { Role }
-import ./history { Revision }
-import ./ownership { Transfer }
 import ./portions { View }
-import ./samples { country, share_of }
+import ./samples { by_hand, claim_of, line_of, share_of }
 import ./terms { Terms }
 
 // Returns whether the rules let a member with this role make the edit to `sample_state()`.
@@ -24,31 +22,14 @@ fn accountant_may(make_edit: fn(edit State)) -> Bool {
 fn member_may(member: Str, make_edit: fn(edit State)) -> Bool { is_allowed(member, 0, make_edit) }
 
 fn with_claim(history: History) -> History {
-  claimed = Transfer {
-    from: :unclaimed,
-    to: :owner("label"),
-    share: share_of("1/3"),
-    region: :world,
-    day: 0,
-  }
-
-  history.revised([], [claimed], Revision { by: "clerk", at: Moment.epoch(), note: "" }) catch _ {
-    panic("a third is unclaimed")
-  }
+  history.revised([], [claim_of("label", "1/3")], by_hand) catch _ { panic("a third is unclaimed") }
 }
 
 fn edit_song(edit state: State, make_edit: fn(edit Song)) {
   expect state.songs.update("song", song => make_edit(edit song))
 }
 
-fn sample_line() -> Line {
-  Line {
-    territory: country("US"),
-    period: Period { first: 1, last: 30 },
-    amount: 9,
-    currency: "USD",
-  }
-}
+fn sample_line() -> Line { line_of(1, 30, amount: 9) }
 
 fn grant(edit state: State, member: Str, role: Role, by: Str) {
   state.grants.put(("label", member), Grant { role, member_name: member, by })

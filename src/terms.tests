@@ -1,5 +1,5 @@
 import ./days
-import ./samples { only_in, share_of }
+import ./samples { ann, bo, move, only_in, share_of }
 import ./written_transfers
 
 fn terms_of(
@@ -12,24 +12,18 @@ fn terms_of(
   Terms { kind, from, to, part: share_of(part), territories, effective: days.date_of(10) }
 }
 
-fn move(from: Holder, to: Holder, share: Str, region: Region = :world, day: Int = 0) -> Transfer {
-  Transfer { from, to, share: share_of(share), region, day }
-}
-
-const ann = Holder.owner("ann")
-
 // Ann has half of the song, less what she sold in US. She has lent some to two administrators, and
 // administers some of Bo's.
 fn sample_chain() -> List<Transfer> {
   [
     move(:unclaimed, ann, "1/2"),
-    move(:unclaimed, :owner("bo"), "1/4"),
-    move(:owner("bo"), :lent("bo", "ann"), "1/8"),
-    move(:owner("bo"), :lent("bo", "zed"), "1/8"),
+    move(:unclaimed, bo, "1/4"),
+    move(bo, :lent("bo", "ann"), "1/8"),
+    move(bo, :lent("bo", "zed"), "1/8"),
     move(ann, :lent("ann", "zed"), "1/8"),
-    move(ann, :lent("ann", "zed"), "1/8", only_in("GB")),
-    move(ann, :lent("ann", "cy"), "1/8", only_in("FR")),
-    move(ann, :owner("bo"), "3/8", only_in("US")),
+    move(ann, :lent("ann", "zed"), "1/8", region: only_in("GB")),
+    move(ann, :lent("ann", "cy"), "1/8", region: only_in("FR")),
+    move(ann, bo, "3/8", region: only_in("US")),
   ]
 }
 
@@ -72,12 +66,12 @@ test "an administrator has nothing to sell or to lend" {
 }
 
 test "what's held is counted after the day's other transfers, and before any later ones" {
-  chain = [9, 10, 11].map(day => move(:unclaimed, ann, "1/3", day: day))
+  chain = [9, 10, 11].map(day => move(:unclaimed, ann, "1/3", day))
   expect moved(terms_of(:sale, "ann", "fund"), chain) == [`2/3 - "world"`]
 }
 
 test "nothing is rounded, but only what would move has to be exact" {
-  chain = [move(:unclaimed, ann, "1/3"), move(:unclaimed, ann, "1/6", only_in("US"))]
+  chain = [move(:unclaimed, ann, "1/3"), move(:unclaimed, ann, "1/6", region: only_in("US"))]
   expect moved(terms_of(:sale, "ann", "fund", "1/1024"), chain) fails InexactShare {}
   expect moved(terms_of(:sale, "ann", "fund", "1/1024", only_in("GB")), chain)
     == [`1/3072 - {"only":["GB"]}`]
