@@ -11,14 +11,14 @@ import json
 import os
 import resource
 import socket
-import sys
-import tempfile
 import time
 from concurrent.futures import ProcessPoolExecutor
 
-sys.path.insert(0, os.path.join(os.path.dirname(os.path.abspath(__file__)), "..", "test"))
-from books import add_manager, add_owner, add_song, load, log_in, log_in_admin, revise, sale
-from largest import MAX_DAYS, MAX_LINES, call, day, start
+# This has to come first, since it finds the others.
+from standalone import fresh_server
+from support.books import add_manager, add_owner, add_song, load, log_in, log_in_admin, revise, sale
+from support.client import call
+from support.limits import MAX_DAYS, MAX_LINES, day
 
 SECONDS = 25
 SONGS = [f"song-{at:04}" for at in range(2_000)]
@@ -99,7 +99,7 @@ def serve_others(clerk, crowd):
     longest = 0
     while not crowd.done():
         began = time.monotonic()
-        bob = log_in("bob", "another password")["token"]
+        bob = log_in("bob")["token"]
         for _ in range(5):
             assert len(call(bob, "POST", "/parties/bob/statement", {})["items"]) == 100
             assert call(bob, "POST", "/parties/bob/totals", {})["totals"][0]["lines"] == 1_000
@@ -154,7 +154,7 @@ def check_burst(pool, _clerk, people):
     burst = pool.submit(send_at_once, spread(people, 1_000, "POST", "/parties/ann/totals", {}))
     while not burst.done():
         began = time.monotonic()
-        log_in("bob", "another password")
+        log_in("bob")
         assert time.monotonic() - began < 5
         time.sleep(0.5)
     assert {status for status, _ in burst.result()} == {200, 429}
@@ -165,33 +165,25 @@ def check_burst(pool, _clerk, people):
 
 def load_books(clerk):
     for song in SONGS:
-        call(clerk, "PUT", f"/songs/{song}", {"title": song})
-        revise(clerk, song, [{"kind": "claim", "to": "ann", "share": "1/3", "effective": "2020-01-01"}])
+        add_song(clerk, song, "ann", "1/3")
         load(clerk, song, [f"{song}-{at}" for at in range(30)])
     add_song(clerk, "green", "bob")
     load(clerk, "green", [f"green-{at}" for at in range(1_000)])
     call(clerk, "PUT", "/songs/spare", {"title": "spare"})
 
 
-def main(pool, check):
-    server = start()
-    try:
+def main(check):
+    with ProcessPoolExecutor(1) as pool, fresh_server("256M"):
         clerk = log_in_admin()
         ann, _ = add_owner(clerk, "ann"), add_owner(clerk, "bob")
         people = [ann] + [add_manager(ann, "ann", f"manager-{at}") for at in range(100)]
         load_books(clerk)
         check(pool, clerk, people)
-    finally:
-        server.kill()
-        server.wait()
 
 
 if __name__ == "__main__":
     _, most_files = resource.getrlimit(resource.RLIMIT_NOFILE)
     resource.setrlimit(resource.RLIMIT_NOFILE, (most_files, most_files))
-    port = os.environ.setdefault("PORT", "8080")
     for check in check_burst, check_long_filters, check_long_pages, check_long_scopes:
-        with tempfile.TemporaryDirectory() as folder, ProcessPoolExecutor(1) as pool:
-            os.environ.update(URL=f"http://127.0.0.1:{port}", DATA=folder, STET_MEMORY="256M")
-            main(pool, check)
+        main(check)
     print("passed")

@@ -3,13 +3,11 @@
 
     stet build && PROGRAM=tmp/main slow/largest_deals.py
 """
-import os
-import sys
-import tempfile
-
-sys.path.insert(0, os.path.join(os.path.dirname(os.path.abspath(__file__)), "..", "test"))
-from books import all_items, log_in_admin
-from largest import BUYER, SELLER, all_territories, call, start
+# This has to come first, since it finds the others.
+from standalone import fresh_server
+from support.books import log_in_admin
+from support.client import all_items, call, refusal_of
+from support.limits import BUYER, SELLER, all_territories
 
 MAX_SIZE = 50_000_000
 NOTE = "n" * 500
@@ -64,11 +62,7 @@ def try_shape(revisions):
     song_size = 1_500 + sum(150 + len(NOTE) + size_of(transfers) for transfers in revisions + [added])
     songs += [add_song(clerk, 1 + at, revisions) for at in range(MAX_SIZE // song_size)]
 
-    try:
-        outcome = call(clerk, "PUT", f"/deals/{DEAL}", terms)["id"]
-    except AssertionError as refusal:
-        outcome = str(refusal)
-    assert "409" in outcome and "deal_too_large" in outcome, outcome
+    assert refusal_of(clerk, "PUT", f"/deals/{DEAL}", terms) == (409, "deal_too_large")
 
     # The list is saved as it's sent, so repeats make it as long as a request can be.
     terms["songs"] = songs[1:] + songs[-1:] * (62_000 - len(songs))
@@ -81,15 +75,8 @@ def try_shape(revisions):
 
 
 if __name__ == "__main__":
-    port = os.environ.setdefault("PORT", "8080")
     for name, shape in SHAPES.items():
         print(name)
-        with tempfile.TemporaryDirectory() as folder:
-            os.environ.update(URL=f"http://127.0.0.1:{port}", DATA=folder, STET_MEMORY="1G")
-            server = start()
-            try:
-                try_shape(shape)
-            finally:
-                server.kill()
-                server.wait()
+        with fresh_server("1G"):
+            try_shape(shape)
     print("passed")

@@ -4,27 +4,23 @@ takes about two minutes, which is far past a request's usual limits:
 
     stet build && PROGRAM=tmp/main slow/largest_totals.py
 """
-import os
-import sys
-import tempfile
-
-sys.path.insert(0, os.path.join(os.path.dirname(os.path.abspath(__file__)), "..", "test"))
-from books import join, log_in_admin
-from largest import MAX_LINES, SELLER, SONG, call, load_largest, start
+# This has to come first, since it finds the others.
+from standalone import fresh_server
+from support.books import join, load_lines, log_in_admin
+from support.client import call
+from support.limits import MAX_LINES, SELLER, SONG, load_largest
 
 BATCHES = 6
 
 
 def main():
-    server = start()
-    try:
+    with fresh_server("256M"):
         clerk, ann = log_in_admin(), join("ann")
         load_largest(clerk)
         line = call(clerk, "GET", f"/songs/{SONG}/lines?limit=1")["items"][0]
         for batch in range(1, BATCHES):
-            lines = [{**line, "id": f"{batch}{at:063}", "amount": int(line["amount"])}
-                     for at in range(MAX_LINES)]
-            assert call(clerk, "POST", "/lines", {"lines": lines})["added"] == MAX_LINES
+            load_lines(clerk, [{**line, "id": f"{batch}{at:063}", "amount": int(line["amount"])}
+                               for at in range(MAX_LINES)])
 
         call(clerk, "PUT", f"/parties/{SELLER}/owners/{ann['id']}")
         [item] = call(ann["token"], "POST", f"/parties/{SELLER}/statement?limit=1", {})["items"]
@@ -32,14 +28,8 @@ def main():
         count = BATCHES * MAX_LINES
         assert total == {"currency": "USD", "lines": count, "administered": "0.000000",
                          "owned": str(count * item["owned"]["amount"])}
-    finally:
-        server.kill()
-        server.wait()
 
 
 if __name__ == "__main__":
-    port = os.environ.setdefault("PORT", "8080")
-    with tempfile.TemporaryDirectory() as folder:
-        os.environ.update(URL=f"http://127.0.0.1:{port}", DATA=folder, STET_MEMORY="256M")
-        main()
+    main()
     print("passed")

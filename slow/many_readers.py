@@ -3,27 +3,22 @@
 
     stet build && PROGRAM=tmp/main slow/many_readers.py
 """
-import os
-import sys
-import tempfile
-
-sys.path.insert(0, os.path.join(os.path.dirname(os.path.abspath(__file__)), "..", "test"))
-from books import (add_manager, add_owner, add_song, join, list_exposures, load, log_in_admin,
-                   read_statement, revise, sale)
-from largest import start
+# This has to come first, since it finds the others.
+from standalone import fresh_server
+from support.books import (add_manager, add_owner, add_song, join, list_exposures, load, log_in_admin,
+                           month, read_statement, revise, sale)
 
 LINES = 100_000
 MANAGERS = [f"manager-{at:02}" for at in range(40)]
 
 
 def main():
-    server = start()
-    try:
+    with fresh_server("256M") as server:
         clerk = log_in_admin()
         ann, bob = add_owner(clerk, "ann"), add_owner(clerk, "bob")
         add_song(clerk, "blue", "ann")
         load(clerk, "blue", [f"jan-{at}" for at in range(LINES - 1)])
-        load(clerk, "blue", ["feb"], {"first_day": "2026-02-01", "last_day": "2026-02-28"})
+        load(clerk, "blue", ["feb"], month(2))
         add_song(clerk, "green", "bob")
         load(clerk, "green", ["bobs"])
 
@@ -34,20 +29,12 @@ def main():
         load(clerk, "green", [f"more-{at}" for at in range(10_000)])
         join("newcomer")
 
-        server.kill()
-        server.wait()
-        server = start()
+        server.restart()
 
         revision = revise(clerk, "blue", [sale("1/1", "2026-02-01")])
         assert sorted(list_exposures(clerk, "blue", revision)) == [("feb", name) for name in MANAGERS]
-    finally:
-        server.kill()
-        server.wait()
 
 
 if __name__ == "__main__":
-    port = os.environ.setdefault("PORT", "8080")
-    with tempfile.TemporaryDirectory() as folder:
-        os.environ.update(URL=f"http://127.0.0.1:{port}", DATA=folder, STET_MEMORY="256M")
-        main()
+    main()
     print("passed")

@@ -1,12 +1,12 @@
 #!/usr/bin/env python3
 """Sells a catalog of 2,000 songs and voids the sale, against the clock and then through crashes."""
-import calendar
 import http.client
 import threading
 import time
 
-from books import add_owner, all_items, log_in_admin, read_statement, revise
-from largest import MAX_LINES, call, start
+from support.books import add_owner, load_lines, log_in_admin, month, read_statement, revise
+from support.client import all_items, call
+from support.server import Server
 
 SONGS = [f"song-{at:04}" for at in range(2_000)]
 COUNTRIES = ["US", "GB", "FR", "DE", "JP", "BR", "CA", "AU", "IN", "MX"]
@@ -24,13 +24,10 @@ def load_catalog(clerk):
         call(clerk, "PUT", f"/songs/{song}", {"title": song})
         revise(clerk, song, chain)
 
-    lines = [{"id": f"{song}-{month:02}-{country}", "song": song, "territory": country,
-              "first_day": f"2026-{month:02}-01",
-              "last_day": f"2026-{month:02}-{calendar.monthrange(2026, month)[1]}",
-              "amount": 310, "currency": "USD"}
-             for song in SONGS for month in range(1, 13) for country in COUNTRIES]
-    for first in range(0, len(lines), MAX_LINES):
-        call(clerk, "POST", "/lines", {"lines": lines[first:first + MAX_LINES]})
+    lines = [{"id": f"{song}-{number:02}-{country}", "song": song, "territory": country,
+              "amount": 310, "currency": "USD", **month(number)}
+             for song in SONGS for number in range(1, 13) for country in COUNTRIES]
+    load_lines(clerk, lines)
     return lines
 
 
@@ -44,7 +41,7 @@ def timed(clerk, method, path, body):
 
 
 def crash_during(server, delay, *request):
-    """Returns the new server, and whether the request was answered."""
+    """Kills the server and starts it again. Returns whether the request was answered."""
     killer = threading.Timer(delay, server.kill)
     killer.start()
     try:
@@ -52,8 +49,8 @@ def crash_during(server, delay, *request):
     except (OSError, http.client.HTTPException):
         was_answered = False
     killer.join()
-    server.wait()
-    return start(), was_answered
+    server.start()
+    return was_answered
 
 
 def revisions_by(clerk, deal):
@@ -68,8 +65,7 @@ def revisions_by(clerk, deal):
 
 
 def main():
-    server = start()
-    try:
+    with Server() as server:
         clerk = log_in_admin()
         ann, *_ = [add_owner(clerk, party) for party in ["ann", "bob", "pub", "fund"]]
         lines = load_catalog(clerk)
@@ -85,14 +81,11 @@ def main():
         for done, request in enumerate([("PUT", "/deals/d2", SALE), ("POST", "/deals/d2/void", {})]):
             delay, count = seconds / 8, done
             while count == done:
-                server, was_answered = crash_during(server, delay, clerk, *request)
+                was_answered = crash_during(server, delay, clerk, *request)
                 count = revisions_by(clerk, "d2")
                 print(f"killed {delay:.2f} s into {request[1]}: {count - done} revision saved")
                 assert count == done + 1 or (count == done and not was_answered)
                 delay *= 1.5
-    finally:
-        server.kill()
-        server.wait()
 
 
 if __name__ == "__main__":

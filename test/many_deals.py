@@ -2,8 +2,9 @@
 """Times the warnings about deals to check, when a party has a deal in each of 4,000 songs."""
 import time
 
-from books import add_owner, add_song, log_in_admin, sale
-from largest import call, start
+from support.books import add_owner, add_song, log_in_admin, sale
+from support.client import call
+from support.server import Server
 
 SONGS = [f"song-{at:04}" for at in range(4_000)]
 
@@ -21,8 +22,7 @@ def deals_to_check(clerk, method, path, body):
 
 
 def main():
-    server = start()
-    try:
+    with Server() as server:
         clerk = log_in_admin()
         for party in "ann", "bob":
             add_owner(clerk, party)
@@ -31,9 +31,7 @@ def main():
             call(clerk, "PUT", f"/deals/{song}", terms("2026-02-01", songs=[song]))
 
         # The deals are found after a restart too.
-        server.kill()
-        server.wait()
-        server = start()
+        server.restart()
 
         assert deals_to_check(clerk, "PUT", "/deals/later", terms("2026-03-01")) == []
         assert deals_to_check(clerk, "POST", "/deals/later/void", {}) == []
@@ -42,9 +40,6 @@ def main():
 
         late = {"record": [{**sale("0.01%", "2020-01-01"), "territories": "world"}] * 1_998}
         assert deals_to_check(clerk, "POST", f"/songs/{SONGS[7]}/transfers", late) == [SONGS[7]]
-    finally:
-        server.kill()
-        server.wait()
 
 
 if __name__ == "__main__":

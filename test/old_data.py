@@ -7,21 +7,18 @@ and was later dismissed. `ann` claimed the song `blue`, and Ann and her manager 
 import os
 import subprocess
 
-from books import list_exposures, log_in, log_in_admin, revise, sale, status_of
-from largest import call, start
+from support.books import list_exposures, log_in, log_in_admin, revise, sale
+from support.client import call, refusal_of
+from support.server import ADMIN_PASSWORD, Server
 
 
 def check_admin_can_be_dismissed():
     for name in "boss", "admin":
-        server = start(name)
-        try:
-            admin = log_in("admin", "a long password")
+        with Server(name):
+            admin = log_in("admin", ADMIN_PASSWORD)
             if name == "boss":
                 call(log_in_admin("boss"), "DELETE", f"/accountants/{admin['id']}")
-            assert status_of(admin["token"], "PUT", "/songs/x", {"title": "x"}) == 403
-        finally:
-            server.kill()
-            server.wait()
+            assert refusal_of(admin["token"], "PUT", "/songs/x", {"title": "x"}) == (403, "forbidden")
 
 
 def main():
@@ -30,8 +27,7 @@ def main():
 
     # The first start moves the showings, and the second finds them on disk.
     for deal in "first", "second":
-        server = start()
-        try:
+        with Server():
             clerk = log_in_admin()
             assert sorted(list_exposures(clerk, "blue", 2)) == [("feb", "ann"), ("feb", "max")]
 
@@ -50,9 +46,6 @@ def main():
             call(clerk, "POST", f"/deals/{deal}/void")
             named = [made.get("deal") for made in call(clerk, "GET", "/songs/blue/history")["revisions"]]
             assert named[:3] == [None] * 3 and named[revision:] == [deal] * 2
-        finally:
-            server.kill()
-            server.wait()
 
     check_admin_can_be_dismissed()
 

@@ -4,7 +4,10 @@ whatever the song's history, the line's length, the request's filter and the vie
 import itertools
 import time
 
-from largest import MAX_DAYS, MAX_LINES, all_territories, call, day, start
+from support.books import join, load_lines, log_in_admin
+from support.client import call
+from support.limits import MAX_DAYS, all_territories, day
+from support.server import Server
 
 LINES = 200_000
 TERRITORIES = all_territories()
@@ -58,8 +61,7 @@ def add_party(clerk, owner, history, days, song_count):
         lines += [line(song, at, TERRITORIES[at % len(TERRITORIES)], 5_000, days)
                   for at in range(LINES // song_count)]
 
-    for first in range(0, len(lines), MAX_LINES):
-        call(clerk, "POST", "/lines", {"lines": lines[first:first + MAX_LINES]})
+    load_lines(clerk, lines)
     return party, songs
 
 
@@ -71,11 +73,8 @@ def time_statement(viewer, party, wanted):
 
 
 def main():
-    server = start()
-    try:
-        clerk = call(None, "POST", "/login", {"name": "admin", "password": "a long password"})["token"]
-        owner, manager = (call(None, "POST", "/join", {"name": name, "password": "another password"})
-                          for name in ("ann", "max"))
+    with Server():
+        clerk, owner, manager = log_in_admin(), join("ann"), join("max")
         for party in "buyer", "other":
             call(clerk, "PUT", f"/parties/{party}", {"name": "n"})
         catalogs = [add_party(clerk, owner, history, days, 1)
@@ -102,9 +101,6 @@ def main():
                 if taken > MAX_RATIO * plain:
                     slow.append(case)
         assert not slow, f"{len(slow)} statements are slow to pass over lines, such as {slow[0]}"
-    finally:
-        server.kill()
-        server.wait()
 
 
 if __name__ == "__main__":

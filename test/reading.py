@@ -2,13 +2,14 @@
 """Checks that no kind of reading uses up the server's memory. Ann's people are shown more than
 would fit in it, in each way that showings can pile up. Everyone else can then still work, before a
 restart and after it, and every showing is still on record."""
-import os
 import time
 from concurrent.futures import ThreadPoolExecutor
 
-from books import (add_manager, add_owner, add_song, join, list_exposures, load, log_in_admin,
-                   read_statement, revise, sale)
-from largest import MAX_DAYS, Refused, call, day, start
+from support.books import (add_manager, add_owner, add_song, join, list_exposures, load, log_in_admin,
+                           read_statement, revise, sale)
+from support.client import Refused, call
+from support.limits import MAX_DAYS, day
+from support.server import Server
 
 MEMORY = "64M"
 
@@ -81,9 +82,7 @@ def check_others_can_work(clerk, bob, when):
 
 
 def check(read):
-    os.environ.update(STET_MEMORY=MEMORY, DATA=f"data/{read.__name__}")
-    server = start()
-    try:
+    with Server(STET_MEMORY=MEMORY, DATA=f"data/{read.__name__}") as server:
         clerk, song = log_in_admin(), "s" * 64
         ann, bob = add_owner(clerk, "ann"), add_owner(clerk, "bob")
         add_song(clerk, song, "ann")
@@ -91,16 +90,11 @@ def check(read):
         shown = read(clerk, ann, song)
         check_others_can_work(clerk, bob, "before")
 
-        server.kill()
-        server.wait()
-        server = start()
+        server.restart()
         check_others_can_work(clerk, bob, "after")
 
         revision = revise(clerk, song, [sale("1%", day(0))])
         assert shown and sorted(list_exposures(clerk, song, revision)) == sorted(shown)
-    finally:
-        server.kill()
-        server.wait()
 
 
 if __name__ == "__main__":

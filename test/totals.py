@@ -1,11 +1,12 @@
 #!/usr/bin/env python3
 """Asks for the totals of a year of 240,000 lines, and compares them and their time with paging."""
-import calendar
 import time
 from decimal import Decimal
 
-from books import add_manager, add_owner, all_items, list_exposures, log_in_admin, revise, sale
-from largest import MAX_LINES, call, start
+from support.books import (add_manager, add_owner, add_song, list_exposures, load_lines, log_in_admin,
+                           month, revise, sale)
+from support.client import all_items, call
+from support.server import Server
 
 SONGS = [f"song-{at:04}" for at in range(2_000)]
 TOTAL = {"currency": "USD", "lines": 240_000, "owned": "987654.240000", "administered": "0.000000"}
@@ -13,16 +14,11 @@ TOTAL = {"currency": "USD", "lines": 240_000, "owned": "987654.240000", "adminis
 
 def load_year(clerk):
     for song in SONGS:
-        call(clerk, "PUT", f"/songs/{song}", {"title": song})
-        revise(clerk, song, [{"kind": "claim", "to": "ann", "share": "1/3", "effective": "2020-01-01"}])
+        add_song(clerk, song, "ann", "1/3")
 
-    lines = [{"id": f"{song}-{month:02}-{at}", "song": song, "territory": "US",
-              "first_day": f"2026-{month:02}-01",
-              "last_day": f"2026-{month:02}-{calendar.monthrange(2026, month)[1]}",
-              "amount": 12.345678, "currency": "USD"}
-             for song in SONGS for month in range(1, 13) for at in range(10)]
-    for first in range(0, len(lines), MAX_LINES):
-        call(clerk, "POST", "/lines", {"lines": lines[first:first + MAX_LINES]})
+    load_lines(clerk, [{"id": f"{song}-{number:02}-{at}", "song": song, "territory": "US",
+                        "amount": 12.345678, "currency": "USD", **month(number)}
+                       for song in SONGS for number in range(1, 13) for at in range(10)])
 
 
 def time_totals(viewer):
@@ -40,8 +36,7 @@ def time_pages(viewer):
 
 
 def main():
-    server = start()
-    try:
+    with Server() as server:
         clerk = log_in_admin()
         ann, _ = add_owner(clerk, "ann"), add_owner(clerk, "bob")
         manager = add_manager(ann, "ann", "max")
@@ -52,17 +47,12 @@ def main():
             totals, pages = time_totals(ann), time_pages(manager)
             print(f"{when}: {totals:.2f} s for the totals, and {pages:.2f} s for the pages")
             assert totals < 2 * pages
-            server.kill()
-            server.wait()
-            server = start()
+            server.restart()
 
         for song in SONGS[0], SONGS[-1]:
             listed = list_exposures(clerk, song, revise(clerk, song, [sale("1/3", "2026-12-01")]))
             assert sorted(listed) == [(f"{song}-12-{at}", name)
                                       for at in range(10) for name in ("ann", "max")]
-    finally:
-        server.kill()
-        server.wait()
 
 
 if __name__ == "__main__":

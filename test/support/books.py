@@ -1,28 +1,23 @@
-"""What the scripts about reading share."""
-from largest import MAX_LINES, Refused, call
+"""Short ways to set up accounts, songs and lines, and to read them back."""
+import calendar
 
-JANUARY = {"first_day": "2026-01-01", "last_day": "2026-01-31"}
+from .client import all_items, call
+from .limits import MAX_LINES
+from .server import ADMIN_PASSWORD
 
-
-def status_of(*request):
-    """Returns "ok", or the status of a refusal."""
-    try:
-        call(*request)
-        return "ok"
-    except Refused as refusal:
-        return refusal.status
+MEMBER_PASSWORD = "another password"
 
 
-def log_in(name, password):
+def log_in(name, password=MEMBER_PASSWORD):
     return call(None, "POST", "/login", {"name": name, "password": password})
 
 
 def log_in_admin(name="admin"):
-    return log_in(name, "a long password")["token"]
+    return log_in(name, ADMIN_PASSWORD)["token"]
 
 
 def join(name):
-    return call(None, "POST", "/join", {"name": name, "password": "another password"})
+    return call(None, "POST", "/join", {"name": name, "password": MEMBER_PASSWORD})
 
 
 def add_owner(clerk, party):
@@ -45,30 +40,32 @@ def revise(clerk, song, transfers):
     return call(clerk, "POST", f"/songs/{song}/transfers", {"record": record})["revision"]
 
 
-def add_song(clerk, song, party):
+def add_song(clerk, song, party, share="1/1"):
     call(clerk, "PUT", f"/songs/{song}", {"title": song})
-    revise(clerk, song, [{"kind": "claim", "to": party, "share": "1/1", "effective": "2010-01-01"}])
+    revise(clerk, song, [{"kind": "claim", "to": party, "share": share, "effective": "2010-01-01"}])
 
 
 def sale(share, effective):
     return {"kind": "sale", "from": "ann", "to": "bob", "share": share, "effective": effective}
 
 
-def load(clerk, song, ids, period=JANUARY):
-    lines = [{"id": id, "song": song, "territory": "US", "amount": 310, "currency": "USD", **period}
-             for id in ids]
+def month(number):
+    """The period of a line for that month of 2026."""
+    last = calendar.monthrange(2026, number)[1]
+    return {"first_day": f"2026-{number:02}-01", "last_day": f"2026-{number:02}-{last}"}
+
+
+def load_lines(clerk, lines):
+    """Loads new lines, in as many batches as they need."""
     for first in range(0, len(lines), MAX_LINES):
         batch = lines[first:first + MAX_LINES]
         assert call(clerk, "POST", "/lines", {"lines": batch})["added"] == len(batch)
 
 
-def all_items(token, method, path, body=None):
-    """`path` ends with ? or &."""
-    cursor = ""
-    while cursor is not None:
-        page = call(token, method, f"{path}limit=200&from={cursor}", body)
-        yield from page["items"]
-        cursor = page["next"]
+def load(clerk, song, ids, period=month(1)):
+    """Loads a line of 310 USD for each id."""
+    line = {"song": song, "territory": "US", "amount": 310, "currency": "USD", **period}
+    load_lines(clerk, [{"id": id, **line} for id in ids])
 
 
 def read_statement(viewer, party):
