@@ -10,9 +10,9 @@ import ./deals { Refusal }
 import ./history { SongRevision }
 import ./ids { Id, Note }
 import ./pages { Page, Wanted }
+import ./refusals
 import ./state { database, State }
 import ./terms { Terms }
-import ./transfer_routes
 import ./written_transfers { WrittenTransfer }
 
 pub fn add_routes(edit router: http.Router<Text>) {
@@ -47,7 +47,7 @@ fn put_deal(caller: Staff<Text>, request: Request, deal: Id, mode: Mode, terms: 
   database.write(request, rules.staff(caller).ignore_idempotency_key(), (state, tx) => {
     if tx.role < access.accountant_role { fail error.forbidden() }
     is_new = record_once(edit state, deal, terms, tx.user_id, tx.now) catch Refusal(refusal) {
-      return refuse(refusal)
+      return refusals.of_deal(refusal)
     }
 
     if is_new {
@@ -65,7 +65,7 @@ fn preview_deal(request: Request, id: Str, terms: Terms, by: Str) -> Response {
 
     // allow(lost-edit): the deal is recorded in a copy, so that nothing is saved.
     is_new = record_once(edit trial, id, terms, by, now) catch Refusal(refusal) {
-      return refuse(refusal)
+      return refusals.of_deal(refusal)
     }
 
     http.json_of(200, if is_new { reply_with_warnings(trial, id) } else { to_reply(trial, id) })
@@ -85,13 +85,10 @@ fn record_once(edit state: State, id: Str, terms: Terms, by: Str, at: Moment) ->
 }
 
 fn check_names(state: State, terms: Terms) {
-  unknown_party = error.bad_request("names a party that isn't registered", code: "unknown_party")
-  if not state.parties.has(terms.from) { fail error.with_field(unknown_party, "from") }
-  if not state.parties.has(terms.to) { fail error.with_field(unknown_party, "to") }
-
+  if not state.parties.has(terms.from) { fail error.with_field(refusals.unknown_party(), "from") }
+  if not state.parties.has(terms.to) { fail error.with_field(refusals.unknown_party(), "to") }
   if terms.songs?.find_where(song => not state.songs.has(song)) is some(at) {
-    unknown_song = error.bad_request("names a song that isn't registered", code: "unknown_song")
-    fail error.with_field(unknown_song, "songs[{at}]")
+    fail error.with_field(refusals.unknown_song(), "songs[{at}]")
   }
 }
 
@@ -113,7 +110,7 @@ fn void_deal(
   note = if body.bytes.is_empty() { "" } else { voiding.read().note }
   database.write(request, caller, (state, tx) => {
     deals.void(edit state, deal, note, tx.user_id, tx.now) catch Refusal(refusal) {
-      return refuse(refusal)
+      return refusals.of_deal(refusal)
     }
 
     http.json_of(200, reply_with_warnings(state, deal))
@@ -160,23 +157,4 @@ fn reply_with_warnings(state: State, id: Str) -> DealReply {
     ..to_reply(state, id),
     deals_to_check: deal_warnings.deals_to_check(state, revisions, own: id),
   }
-}
-
-fn refuse(refusal: Refusal) -> Response {
-  match refusal {
-    :revision_refused(song, reason) => transfer_routes.refuse(reason, song) catch e {
-      conflict(e.code, e.public_message(), song)
-    }
-    :inexact_share(song) =>
-      conflict("inexact_share", "a share that would move can't be kept exactly", song)
-    :nothing_held(song) => conflict("nothing_held", "the giver holds nothing that would move", song)
-    :not_in_force => conflict("not_in_force", "none of the deal's transfers is in force", none)
-    :too_large => conflict("deal_too_large", "its songs are too much to save at once", none)
-  }
-}
-
-data Conflict is Json { error: Text, message: Text, song: Text? }
-
-fn conflict(code: Str, message: Str, song: Text?) -> Response {
-  http.json(409, json.encode(Conflict { error: code, message, song }))
 }

@@ -8,6 +8,7 @@ import ./days { Period }
 import ./ids { Id }
 import ./lines { Amount, Currency, Line }
 import ./pages { Page, Wanted }
+import ./refusals
 import ./replies { PortionReply }
 import ./splits { Part }
 import ./state { database, State }
@@ -76,11 +77,7 @@ fn load_lines(caller: Staff<Text>, request: Request, new: NewLines) -> Response 
 // Returns false if the same line is already there, so that loading a file twice pays nobody twice.
 fn add_line(edit state: State, given: WholeLine) -> Bool {
   line = given.to_line() else fail error.bad_request("must cover 1 to {lines.max_days} days")
-  error.check(
-    state.songs.has(given.song),
-    "names a song that isn't registered",
-    code: "unknown_song",
-  )
+  if not state.songs.has(given.song) { fail refusals.unknown_song() }
   if state.lines.find(it => it.id, given.id) is some(((song, _), loaded)) {
     if song == given.song and loaded == line { return false }
     fail error.conflict("has the id of a different line", code: "line_differs")

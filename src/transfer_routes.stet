@@ -5,12 +5,12 @@ import time
 import server/http { Request, Response, Staff }
 import server/verbs { Verbs }
 import ./deal_warnings
-import ./deals
 import ./exposure_routes { ExposureReply }
-import ./history { Refusal, Revision, SongRevision }
+import ./history { Revision, SongRevision }
 import ./ids { Id, Note }
 import ./ownership
 import ./pages { Page }
+import ./refusals
 import ./shares
 import ./state { database, Song }
 import ./territories { Territory }
@@ -42,14 +42,13 @@ fn revise(caller: Staff<Text>, request: Request, song: Id, new: NewRevision) -> 
     row = error.found(state.songs.get(song))
     for at, written in new.record {
       if not written.parties().all(party => state.parties.has(party)) {
-        unknown = error.bad_request("names a party that isn't registered", code: "unknown_party")
-        fail error.with_field(unknown, "record[{at}]")
+        fail error.with_field(refusals.unknown_party(), "record[{at}]")
       }
     }
 
     revision = Revision { by: tx.user_id, at: tx.now, note: new.note }
     updated = row.history.revised(new.void, recorded, revision) catch refusal {
-      return refuse(refusal)
+      return refusals.of_revision(refusal)
     }
 
     latest = updated.revision()
@@ -65,40 +64,6 @@ fn revise(caller: Staff<Text>, request: Request, song: Id, new: NewRevision) -> 
       ]),
     })
   })
-}
-
-data Overdrawn is Json {
-  error: Text,
-  message: Text,
-  song: Text?,
-  transfer: WrittenTransfer,
-  territory: Territory,
-  held: Text,
-}
-
-// The reply to an overdraft names the `song`, if there's one.
-pub fn refuse(refusal: Refusal, song: Text? = none) -> Response {
-  match refusal {
-    :no_change => fail error.bad_request("there's nothing to record or to void")
-    :not_in_force(number) =>
-      fail error.conflict("transfer {number} isn't in force", code: "not_in_force")
-    :too_many_in_force => fail error.conflict(
-      "a song can have {history.max_in_force} transfers in force",
-      code: "too_many_transfers",
-    )
-    :too_many_recorded => fail error.conflict(
-      "a song can have {history.max_recorded} transfers, counting the voided ones",
-      code: "too_many_transfers",
-    )
-    :overdrawn(transfer, territory, available) => http.json(409, json.encode(Overdrawn {
-      error: "overdrawn",
-      message: "this transfer would move more than its giver held",
-      song,
-      transfer: written_transfers.from_transfer(transfer),
-      territory,
-      held: shares.fraction(available),
-    }))
-  }
 }
 
 data HistoryReply is Json { transfers: List<EntryReply>, revisions: List<RevisionReply> }
