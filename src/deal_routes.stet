@@ -45,16 +45,10 @@ fn put_deal(caller: Staff<Text>, request: Request, deal: Id, mode: Mode, terms: 
 
   // The id makes a repeat safe. By a key, it would get a stale reply, or a 409 if that was large.
   database.write(request, rules.staff(caller).ignore_idempotency_key(), (state, tx) => {
+    // The server has checked this. But ignoring the key hides the caller's role from the proof that
+    // only accountants change songs and deals.
     if tx.role < access.accountant_role { fail error.forbidden() }
-    is_new = record_once(edit state, deal, terms, tx.user_id, tx.now) catch Refusal(refusal) {
-      return refusals.of_deal(refusal)
-    }
-
-    if is_new {
-      http.json_of(201, reply_with_warnings(state, deal))
-    } else {
-      http.json_of(200, to_reply(state, deal))
-    }
+    record_once(edit state, deal, terms, tx.user_id, tx.now, status_if_new: 201)
   })
 }
 
@@ -64,24 +58,30 @@ fn preview_deal(request: Request, id: Str, terms: Terms, by: Str) -> Response {
     var trial = copy state
 
     // allow(lost-edit): the deal is recorded in a copy, so that nothing is saved.
-    is_new = record_once(edit trial, id, terms, by, now) catch Refusal(refusal) {
-      return refusals.of_deal(refusal)
-    }
-
-    http.json_of(200, if is_new { reply_with_warnings(trial, id) } else { to_reply(trial, id) })
+    record_once(edit trial, id, terms, by, now, status_if_new: 200)
   })
 }
 
-// Returns false if the same deal is already there.
-fn record_once(edit state: State, id: Str, terms: Terms, by: Str, at: Moment) -> Bool {
+// Records nothing if the same deal is already there.
+fn record_once(
+  edit state: State,
+  id: Str,
+  terms: Terms,
+  by: Str,
+  at: Moment,
+  status_if_new: http.Success,
+) -> Response {
   check_names(state, terms)
   if state.deals.get(id) is some(recorded) {
-    if recorded.terms.means_the_same_as(terms) { return false }
+    if recorded.terms.means_the_same_as(terms) { return http.json_of(200, to_reply(state, id)) }
     fail error.conflict("a deal with other terms has that id", code: "deal_differs")
   }
 
-  deals.record(edit state, id, terms, by, at)
-  true
+  deals.record(edit state, id, terms, by, at) catch Refusal(refusal) {
+    return refusals.of_deal(refusal)
+  }
+
+  http.json_of(status_if_new, reply_with_warnings(state, id))
 }
 
 fn check_names(state: State, terms: Terms) {
