@@ -11,5 +11,7 @@ limits src/main.stet
   // A party is only given a portion by `statements.show`, which puts that on record.
   only src/search, src/statements may use src/access.Viewer.view
   only src/access, src/exposures, src/splits may use src/portions.view, src/portions.portion
-  only src/privacy, src/statement_routes may use src/statements.show
+  only src/privacy, src/reading may use src/statements.show
+  // These routes read within the party's allowance.
+  only src/statement_routes may use src/reading.stet
   only src/line_routes may use src/splits.split

@@ -9,6 +9,12 @@ import ./state { database }
 
 pub const max_open = 40
 
+// Each request for totals holds memory while it runs, so the rest of a party's wait their turn.
+const totals_at_once = 4
+
+// Without this, someone could keep their party's allowance after being removed, by sending slowly.
+pub const body_timeout = 60s
+
 // The server can't turn a tenant's limit off, but it can make it this many times larger.
 const unlimited = 1_000_000
 
@@ -40,4 +46,16 @@ pub fn run<R: Owned>(caller: SignedIn<Text>, party: Str, answer: fn() -> R fails
   _ = access.viewer_for(database.state(), party, caller.id, Clock.now())
   slots.try_run(slots.Limit { name: "readers", max_per_key: max_open }, party, answer)
     else fail error.with_retry_after(error.new(429), 1s)
+}
+
+// The same for a request for totals, which may also have to wait its turn.
+pub fn run_totals<R: Owned>(
+  caller: SignedIn<Text>,
+  party: Str,
+  answer: fn() -> R fails error.Error,
+) -> R {
+  run(caller, party, () => {
+    slots.run_when_free("totals of {party}", () => totals_at_once, forever, answer)
+      else fail error.new(503, code: "unavailable")
+  })
 }
