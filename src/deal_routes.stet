@@ -135,7 +135,7 @@ fn show_deal(_: Staff<Text>, request: Request, deal: Id) -> DealReply {
 fn to_reply(state: State, id: Str) -> DealReply {
   deal = error.found(state.deals.get(id))
   changes = deal.changes.map((SongRevision { song, revision }) => {
-    added = state.history_of(song).entries.filter(entry => entry.recorded_in == revision)
+    added = state.history_of(song).recorded_by(revision)
     transfers = added.sorted_by(entry => entry.number).map(entry => {
       TransferReply {
         number: entry.number,

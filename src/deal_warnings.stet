@@ -62,9 +62,7 @@ fn touched_by(state: State, revisions: [SongRevision]) -> List<Touched> {
 
   revisions.flat_map((SongRevision { song, revision }) => {
     state.songs.read(song, row => {
-      row.history.entries
-        .filter(entry => entry.recorded_in == revision or entry.voided_in == revision)
-        .map(entry => Touched { song, transfer: entry.transfer })
+      row.history.touched_by(revision).map(entry => Touched { song, transfer: entry.transfer })
     }) else panic("songs are never removed")
   })
 }

@@ -200,9 +200,7 @@ fn after_voiding(change: SongRevision, history: History, revision: Revision) -> 
 
   claim if succeeds { is_undone(change, history, result else history) }
 
-  numbers = history.entries
-    .filter(entry => entry.recorded_in == change.revision and entry.voided_in is none)
-    .map(entry => entry.number)
+  numbers = history.left_in_force(change.revision)
   if numbers.is_empty() { return none }
   if numbers.size > max_in_force { panic("no song has that many in force") }
   history.revised(numbers, [], revision) catch reason {

@@ -335,6 +335,23 @@ pub fn History.extends(self, earlier: History) -> Bool {
   @as_of(earlier.revision()) == earlier
 }
 
+// The entries that the revision added, including any that were voided later.
+pub fn History.recorded_by(self, revision: Int) -> List<Entry> {
+  @entries.filter(entry => entry.recorded_in == revision)
+}
+
+// The numbers of those that are still in force.
+pub fn History.left_in_force(self, revision: Int) -> List<Int> {
+  @entries
+    .filter(entry => entry.recorded_in == revision and entry.voided_in is none)
+    .map(entry => entry.number)
+}
+
+// The entries that the revision recorded or voided.
+pub fn History.touched_by(self, revision: Int) -> List<Entry> {
+  @entries.filter(entry => entry.recorded_in == revision or entry.voided_in == revision)
+}
+
 // The earliest day of a transfer that the revision recorded or voided.
 pub fn History.first_day_changed(self, revision: Int) -> Day? {
   require revision >= 1
@@ -345,8 +362,7 @@ pub fn History.first_day_changed(self, revision: Int) -> Day? {
     }
   }
 
-  changed = @entries.filter(entry => entry.recorded_in == revision or entry.voided_in == revision)
-  first = changed.map(entry => entry.transfer.day).min()
+  first = @touched_by(revision).map(entry => entry.transfer.day).min()
   prove every entry in @entries {
     if entry.recorded_in == revision or entry.voided_in == revision {
       first is some(day) and day <= entry.transfer.day

@@ -58,6 +58,15 @@ test "a revision extends the history, and nothing else does" {
   expect not history.extends(corrected) and not sold_on(31).extends(history)
 }
 
+test "a revision's entries are told apart by what it recorded, what's left and what it touched" {
+  sales = [move(ann, cy, "1/4", 20), move(ann, cy, "1/4", 40)]
+  history = sold_on(30).after([2], sales).after([3], [])
+  expect history.recorded_by(3).map(entry => entry.number) == [3, 4]
+  expect history.left_in_force(3) == [4]
+  expect history.touched_by(3).map(entry => entry.number).sorted() == [2, 3, 4]
+  expect history.recorded_by(4).is_empty() and history.first_day_changed(4) == 20
+}
+
 // Adds transfers that can be made, on so few days that many rest on another of the same day.
 fn History.with_drawn(self, edit rng: random.Rng, count: Int) -> History {
   holders: List<Holder> = [:unclaimed, ann, bo, cy]

@@ -52,7 +52,7 @@ fn revise(caller: Staff<Text>, request: Request, song: Id, new: NewRevision) -> 
     }
 
     latest = updated.revision()
-    added = updated.entries.filter(entry => entry.recorded_in == latest)
+    added = updated.recorded_by(latest)
     state.songs.put(song, Song { ..row, history: updated })
     exposures = exposure_routes.first_page(state, song, latest)
     http.json_of(201, Revised {
