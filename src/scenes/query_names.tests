@@ -41,7 +41,7 @@ test "a misspelt or misplaced preview is refused, and changes nothing" with scen
   })
 }
 
-// The query names that README.md gives each route.
+// The query names that API.md gives each route.
 fn names_taken(route: Str) -> List<Text> {
   match route {
     "PUT /deals/:deal" | "POST /deals/:deal/void" => ["preview"]
