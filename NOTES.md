@@ -61,12 +61,12 @@ These are the ones that SPEC.md, README.md and its reference, API.md, don't give
   voids. The message says which limit, and gives the 4,000 if it's both.
 
 ### Deals
-- A deal's id is what makes a repeat safe, so an `idempotency-key` is ignored. A repeat has to mean the
-  same, with the same `note` and `songs`, however it writes the part, the territories or the order of
-  songs. A preview of an id that's in use is answered as a repeat would be.
+- A deal's id is what makes a repeat safe, so recording one ignores an `idempotency-key`. A repeat has
+  to mean the same, with the same `note` and `songs`, however it writes the part, the territories or the
+  order of songs. A preview of an id that's in use is answered as a repeat would be.
 - A deal's `terms` are always as first sent, with `part` as a fraction, and its `changes` are what it
-  first recorded. It's only `voided` by its own route. Voiding its transfers by hand just lists it among
-  the `deals_to_check`.
+  first recorded. It's only `voided` by its own route. Voiding any or all of its transfers by hand just
+  lists it among the `deals_to_check`.
 - A song that a deal lists twice counts once. An empty list covers no song, so it gets `nothing_held`,
   and a null one gets 400.
 - A deal's bad terms get their 400 before `deal_differs`. Within one song, `inexact_share` comes before
